@@ -1,0 +1,52 @@
+// almost-read STORIES
+//
+// Loads the tutor's files, and shows the library on the terminal until they quit.
+import cli
+import io
+import screen_io { ScreenIo }
+import terminal
+import extra/term_ui as ui
+import ./app { App }
+import ./load
+import ./story { Story }
+import ./view
+
+// Finds the stories that a learner can almost read.
+data Options {
+  stories: cli.File,  // a folder with a .txt file for each story
+}
+
+Options is cli.Cli { stories as "STORIES" }
+
+// How long the program has to finish after a signal such as SIGTERM.
+const time_to_stop = 5s
+
+// Takes over the terminal, runs the view until it ends, and then puts the terminal back.
+fn run_on_screen(stories: [Story], edit app: App) -> ui.Ending {
+  (ending, received) = terminal.full_screen(time_to_stop, screen => with ScreenIo = screen.io() {
+    ui.run(edit app, (edit draft, edit provider) => with ui.View = edit provider {
+      view.show(stories, edit draft)
+    })
+  })
+
+  // If a signal stopped the program, it exits by that signal once main has returned.
+  if received is some(signal) { Signals.exit_with_signal(signal) }
+  ending
+}
+
+fn main() -> u8 {
+  options = cli.read<Options>("almost-read") catch e { return cli.report(e) }
+  stories = load.stories(options.stories.path()) catch e {
+    return io.report(1, "almost-read: {e.message}")
+  }
+
+  var app = App {}
+  ending = run_on_screen(stories, edit app) catch e {
+    return io.report(1, "almost-read: can't use the terminal: {e}")
+  }
+
+  match ending {
+    :quit => 0
+    :interrupted => 130  // as a shell reports Ctrl-C
+  }
+}

@@ -1,0 +1,59 @@
+// These tests run the real main on a fake terminal. Time is simulated, so waiting takes no time.
+import sockets { FakeSignals }
+import system { FakeDisk, FakeEnv, FakeLog, FakeStdin, FakeStdout }
+import unix { FakeTerminal }
+
+fn tutors_disk() -> FakeDisk {
+  var disk = FakeDisk.new()
+  disk.files["stories/cats.txt"] = copy "\u{feff}# Two Cats\nThe cat saw the cats.".bytes
+  disk.files["stories/dogs.TXT"] = copy "The dog saw the cat.".bytes
+  disk.files["stories/cover.png"] = [0xff]
+  disk.files["stories/._cats.txt"] = [0xff]
+  disk
+}
+
+with Env = FakeEnv { vars: Map(), arguments: ["stories"] },
+  Fs, Disk, FileInfo, FileControl = tutors_disk(),
+  Log = FakeLog.new(),
+  Signals = FakeSignals.new(),
+  Stdin = FakeStdin { input: [], stays_open: true },
+  Stdout, Console = FakeStdout.new(),
+  Terminal = FakeTerminal.new()
+
+test "q quits, and the terminal is put back" {
+  // If the q were lost, the program would rightly keep running.
+  run_as_written()
+  Stdin.after(2s, "q")
+  expect main() == 0 and Terminal.mode is :normal
+  expect Stdout.out.contains("Two Cats") and Stdout.out.contains("dogs")
+}
+
+test "Ctrl-C isn't a success" {
+  run_as_written()
+  Stdin.after(1s, "\x03")
+  expect main() == 130
+}
+
+test "the terminal is put back after SIGTERM" {
+  run_as_written()  // If the signal were lost, the program would rightly keep running.
+  Signals.after(1s, :term)
+  _ = main()
+  expect Terminal.mode is :normal and Signals.exit_signal == :term
+}
+
+test "it says so if there's no terminal" {
+  Terminal.attached = false
+  expect main() == 1 and Log.lines.any(line => line.contains("can't use the terminal"))
+}
+
+test "a story that can't be read is named" {
+  run_as_written()
+  Fs.files["stories/cats.txt"] = [0xe9]
+  expect main() == 1 and Log.lines.any(line => line.contains("cats.txt") and line.contains("UTF-8"))
+}
+
+test "a folder with no stories is refused" {
+  run_as_written()
+  Fs.files.retain((name, _) => name.ends_with(".png"))
+  expect main() == 1 and Log.lines == ["almost-read: there are no .txt files in stories"]
+}
