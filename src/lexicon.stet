@@ -1,0 +1,85 @@
+// The table of word forms, which says what dictionary forms a word in a story can stand for.
+import csv
+import unicode
+
+// The dictionary forms that one spelling can stand for. Every occurrence shares the list.
+pub type Meanings = Frozen<List<Text>>
+
+pub type Lexicon { meanings_by_key: Map<Text, Meanings> }
+
+pub type Problem = bad_quotes | not_a_pair | ambiguous(word: Text, meanings: List<Text>)
+pub data BadLine { number: Int, problem: Problem }
+
+// Spellings match whatever their case, their kind of apostrophe or the way that an accent was
+// typed. Invisible characters, such as soft hyphens, are dropped.
+pub fn key(spelling: Str) -> Text {
+  if spelling.is_ascii() { return spelling.lower_ascii() }
+  var visible = ""
+  for char in spelling.chars {
+    if not unicode.is_default_ignorable(char) {
+      visible.push_char(if char == '’' { '\'' } else { char })
+    }
+  }
+
+  unicode.nfc(unicode.lower(visible))
+}
+
+// Returns a line's cells, which tabs or else commas separate. A comment has none.
+fn cells(line: Str, number: Int) -> List<Text> {
+  if line.trim().starts_with("#") { return [] }
+  rows = csv.rows(line, if line.has('\t') { '\t' } else { ',' }) catch _ {
+    fail BadLine { number, problem: :bad_quotes }
+  }
+
+  rows.flat_map(row => row.map(cell => unicode.nfc(unicode.trim(cell).replace("’", "'"))))
+}
+
+// Each line of the table has a form and then its dictionary form, as in "went,go".
+pub fn parse(form_table: Str) -> Lexicon {
+  var lexicon = Lexicon { meanings_by_key: Map() }
+  for index, line in form_table.lines() {
+    match cells(line, index + 1) {
+      row if row.all(cell => cell.is_empty()) => {}
+      [form, meaning] if not form.is_empty() and not meaning.is_empty() => {
+        lexicon.add(form, meaning)
+        lexicon.add(meaning, meaning)
+      }
+      else => fail BadLine { number: index + 1, problem: :not_a_pair }
+    }
+  }
+
+  lexicon
+}
+
+fn Lexicon.add(edit self, form: Str, meaning: Str) {
+  edit meanings = @meanings_by_key.get_or_insert_by(key(form), () => Frozen.of(List<Text>()))
+  meanings.edit_value(list => { _ = list.push_unique(meaning) })
+}
+
+pub fn Lexicon.has(self, spelling: Str) -> Bool { @meanings_by_key.has(key(spelling)) }
+
+// A word that the table leaves out is its own dictionary form.
+pub fn Lexicon.meanings(self, spelling: Str) -> Meanings {
+  form = key(spelling)
+  if @meanings_by_key.get(form) is some(listed) { listed } else { Frozen.of([form]) }
+}
+
+// Reads the learner's words, and returns their dictionary forms. A word that the table leaves out
+// is added to it. An inflected form stands for its dictionary form, unless it has several: to guess
+// would credit the learner with a word that they may not know.
+pub fn Lexicon.read_known(edit self, word_list: Str) -> Set<Text> {
+  var known = Set<Text>()
+  for index, line in word_list.lines() {
+    for word in cells(line, index + 1) {
+      if word.is_empty() { continue }
+      if not @has(word) { @add(word, word) }
+      match @meanings(word).value {
+        meanings if meanings.has(word) => known.add(word)
+        [only] => known.add(only)
+        meanings => fail BadLine { number: index + 1, problem: :ambiguous(word, meanings) }
+      }
+    }
+  }
+
+  known
+}
