@@ -5,7 +5,7 @@ import unicode
 // The dictionary forms that one spelling can stand for. Every occurrence shares the list.
 pub type Meanings = Frozen<List<Text>>
 
-pub type Lexicon { meanings_by_key: Map<Text, Meanings> }
+pub type Lexicon { meanings_by_key: Map<Text, Meanings>, name_keys: Set<Text> = Set() }
 
 pub type Problem = bad_quotes | not_a_pair | ambiguous(word: Text, meanings: List<Text>)
 pub data BadLine { number: Int, problem: Problem }
@@ -83,3 +83,14 @@ pub fn Lexicon.read_known(edit self, word_list: Str) -> Set<Text> {
 
   known
 }
+
+// Reads the names that the tutor has listed. Each part of "Mary-Ann Lee" is a name.
+pub fn Lexicon.read_names(edit self, name_list: Str) {
+  for index, line in name_list.lines() {
+    for name in cells(line, index + 1) {
+      for part in unicode.words(name.replace("-", " ")) { @name_keys.add(key(part)) }
+    }
+  }
+}
+
+pub fn Lexicon.lists_name(self, spelling: Str) -> Bool { @name_keys.has(key(spelling)) }

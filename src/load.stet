@@ -1,5 +1,6 @@
 // Reads the tutor's files. Nothing else in the program uses the disk.
 import io
+import ./lexicon { BadLine, Lexicon }
 import ./story { Story }
 
 pub data Unusable { message: LogLine }
@@ -10,15 +11,26 @@ fn read_text(path: Path) -> Text {
   text.trim_prefix("\u{feff}")
 }
 
+fn explain(path: Path, line: BadLine) -> Unusable {
+  reason: LogLine = match line.problem {
+    :bad_quotes => "a quotation mark is out of place"
+    :not_a_pair => "expected a form and its dictionary form, with a comma or a tab between them"
+    :ambiguous(word, meanings) =>
+      "{word} is ambiguous, so list those of {meanings.join(", ")} that are known"
+  }
+
+  Unusable { message: "{path.display()}, line {line.number}: {reason}" }
+}
+
 fn is_story_file(name: Str) -> Bool { name.lower_ascii().ends_with(".txt") and name[0] != '.' }
 
 // Returns the folder's stories, in the order of their files' names.
-pub fn stories(folder: Path) -> List<Story> {
+fn read_stories(folder: Path, forms: Lexicon) -> List<Story> {
   names = io.list_names(folder) catch e { fail Unusable { message: "{e}" } }
   var found = List<Story>()
   for name in names {
     if not is_story_file(name) { continue }
-    found.push(story.parse(name.cut_last('.').0, read_text("{folder}/{name}")))
+    found.push(story.parse(name.cut_last('.').0, read_text("{folder}/{name}"), forms))
   }
 
   if found.is_empty() {
@@ -26,4 +38,20 @@ pub fn stories(folder: Path) -> List<Story> {
   }
 
   found
+}
+
+pub fn stories(folder: Path, form_table: Path, known_words: Path, names: Path?) -> List<Story> {
+  var forms = lexicon.parse(read_text(form_table)) catch BadLine(line) {
+    fail explain(form_table, line)
+  }
+
+  _ = forms.read_known(read_text(known_words)) catch BadLine(line) {
+    fail explain(known_words, line)
+  }
+
+  if names is some(path) {
+    forms.read_names(read_text(path)) catch BadLine(line) { fail explain(path, line) }
+  }
+
+  read_stories(folder, forms)
 }

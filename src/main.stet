@@ -1,4 +1,4 @@
-// almost-read STORIES
+// almost-read STORIES FORMS KNOWN
 //
 // Loads the tutor's files, and shows the library on the terminal until they quit.
 import cli
@@ -14,9 +14,12 @@ import ./view
 // Finds the stories that a learner can almost read.
 data Options {
   stories: cli.File,  // a folder with a .txt file for each story
+  forms: cli.File,    // a table with a form and its dictionary form on each line
+  known: cli.File,    // the words that the learner knows
+  names: cli.File?,   // names to set aside, besides those that are recognized
 }
 
-Options is cli.Cli { stories as "STORIES" }
+Options is cli.Cli { stories as "STORIES", forms as "FORMS", known as "KNOWN" }
 
 // How long the program has to finish after a signal such as SIGTERM.
 const time_to_stop = 5s
@@ -36,7 +39,12 @@ fn run_on_screen(stories: [Story], edit app: App) -> ui.Ending {
 
 fn main() -> u8 {
   options = cli.read<Options>("almost-read") catch e { return cli.report(e) }
-  stories = load.stories(options.stories.path()) catch e {
+  stories = load.stories(
+    options.stories.path(),
+    options.forms.path(),
+    options.known.path(),
+    options.names?.path(),
+  ) catch e {
     return io.report(1, "almost-read: {e.message}")
   }
 

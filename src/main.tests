@@ -9,10 +9,12 @@ fn tutors_disk() -> FakeDisk {
   disk.files["stories/dogs.TXT"] = copy "The dog saw the cat.".bytes
   disk.files["stories/cover.png"] = [0xff]
   disk.files["stories/._cats.txt"] = [0xff]
+  disk.files["forms.csv"] = copy "cats,cat\nsaw,see\nsawed,saw\nleaves,leaf\nleaves,leave".bytes
+  disk.files["known.txt"] = copy "the\nsee\nsaw\ndog".bytes
   disk
 }
 
-with Env = FakeEnv { vars: Map(), arguments: ["stories"] },
+with Env = FakeEnv { vars: Map(), arguments: ["stories", "forms.csv", "known.txt"] },
   Fs, Disk, FileInfo, FileControl = tutors_disk(),
   Log = FakeLog.new(),
   Signals = FakeSignals.new(),
@@ -54,6 +56,22 @@ test "a story that can't be read is named" {
 
 test "a folder with no stories is refused" {
   run_as_written()
-  Fs.files.retain((name, _) => name.ends_with(".png"))
+  Fs.files.retain((name, _) => not name.lower_ascii().ends_with("s.txt"))
   expect main() == 1 and Log.lines == ["almost-read: there are no .txt files in stories"]
+}
+
+test "a mistake in the table is reported with its line" {
+  run_as_written()
+  Fs.files["forms.csv"] = copy "cats,cat\nwent go".bytes
+  expect main() == 1
+  expect Log.lines[0].starts_with(`almost-read: "forms.csv", line 2: expected a form`)
+}
+
+test "a known word that could be several is reported with its meanings" {
+  run_as_written()
+  Fs.files["known.txt"] = copy "leaves".bytes
+  expect main() == 1
+  expect Log.lines == [
+    `almost-read: "known.txt", line 1: "leaves" is ambiguous, so list those of "leaf, leave" that are known`,
+  ]
 }

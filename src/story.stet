@@ -1,15 +1,70 @@
-// A story, as its file gives it.
+// A story, split into the words that a learner has to know and the names that they don't.
 import unicode
+import ./lexicon { Lexicon, Meanings }
+import ./spans { Span }
 
-pub data Story { title: Text, text: Text }
+// One occurrence of a word.
+pub data Word { span: Span, meanings: Meanings }
+
+pub data Story { title: Text, text: Text, words: List<Word>, names: List<Span> }
 
 // A first line such as "# The Storm" is the title, and isn't part of the text. A story that has no
 // such line is called by its file's name.
-pub fn parse(name: Str, contents: Str) -> Story {
+pub fn parse(file_name: Str, contents: Str, lexicon: Lexicon) -> Story {
   lines = unicode.trim(contents).lines()
   if lines.first()?.strip_prefix("# ") is some(heading) {
-    return Story { title: unicode.trim(heading), text: unicode.trim(lines[1..].join("\n")) }
+    return analyze(unicode.trim(heading), unicode.trim(lines[1..].join("\n")), lexicon)
   }
 
-  Story { title: name, text: lines.join("\n") }
+  analyze(file_name, lines.join("\n"), lexicon)
+}
+
+fn analyze(title: Str, text: Str, forms: Lexicon) -> Story {
+  found = spans.find_words(text, forms)
+  likely_names = guess_names(text, found, forms)
+  var story = Story { title, text, words: [], names: [] }
+  for span in found {
+    spelling = span.in_text(text)
+    if is_capitalized(spelling)
+        and (forms.lists_name(spelling) or likely_names.has(lexicon.key(spelling))) {
+      story.names.push(span)
+    } else {
+      story.words.push(Word { span, meanings: forms.meanings(spelling) })
+    }
+  }
+
+  story
+}
+
+fn is_capitalized(spelling: Str) -> Bool {
+  spelling.chars.first() is some(first) and unicode.is_upper(first)
+}
+
+// Says whether the text between two words leaves no doubt that they're in one sentence. A quotation
+// mark, a dash or a new line may begin another.
+fn continues_sentence(gap: Str) -> Bool {
+  gap == "-" or gap.chars.all(char => char is ' ' | '\u{a0}' | ',' | ';')
+}
+
+// Returns the keys of the words that look like names. To set aside a real word would make the story
+// look easier than it is, so a name has to be missing from the table, have a capital in the middle
+// of a sentence, and never be in lower case. A word that's all capitals may just be a shout.
+fn guess_names(text: Str, found: [Span], forms: Lexicon) -> Set<Text> {
+  var names = Set<Text>()
+  for at in 1..found.size {
+    spelling = found[at].in_text(text)
+    if is_capitalized(spelling)
+        and spelling.chars.any(char => unicode.is_lower(char))
+        and continues_sentence(text[found[at - 1].end..found[at].start])
+        and not forms.has(spelling) {
+      names.add(lexicon.key(spelling))
+    }
+  }
+
+  for span in found {
+    spelling = span.in_text(text)
+    if not is_capitalized(spelling) { _ = names.swap_remove(lexicon.key(spelling)) }
+  }
+
+  names
 }

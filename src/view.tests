@@ -1,7 +1,10 @@
 // A Session runs the view with no terminal.
 
 test "Down selects the next story" {
-  stories = [Story { title: "One", text: "" }, Story { title: "Two", text: "" }]
+  stories = [
+    Story { title: "One", text: "", words: [], names: [] },
+    Story { title: "Two", text: "", words: [], names: [] },
+  ]
   var app = App {}, session = ui.Session.new((40, 10))
   session.send_keys("\x1b[B")
   frame =

@@ -17,10 +17,14 @@ fn wait_for(terminal: net.Conn, edit screen: tui.Pane, text: Str) {
 }
 
 const stories = embed "../sample/stories/"
+const forms: [u8] = embed "../sample/forms.csv"
+const known: [u8] = embed "../sample/known.txt"
 
 fn main() {
   io.make_folders("stories")
   for (name, bytes) in stories { io.save("stories/{name}", bytes) }
+  io.save("forms.csv", forms)
+  io.save("known.txt", known)
 
   program = settings.program("PROGRAM") else panic("PROGRAM isn't set")
   options = exec.Start {
@@ -31,7 +35,8 @@ fn main() {
     input_permit: exec.any_input(),
   }
 
-  :started(child) = exec.start("{program} stories", options) else panic("it didn't start")
+  :started(child) =
+    exec.start("{program} stories forms.csv known.txt", options) else panic("it didn't start")
   terminal = Exec.stream(child, :input) else panic("it has no terminal")
   var screen = tui.Pane.new(80, 24, 0)
   wait_for(terminal, edit screen, "The Red Boat")
