@@ -1,6 +1,7 @@
 // Reads the tutor's files. Nothing else in the program uses the disk.
 import io
 import ./lexicon { BadLine, Lexicon }
+import ./library { Library }
 import ./story { Story }
 
 pub data Unusable { message: LogLine }
@@ -40,12 +41,12 @@ fn read_stories(folder: Path, forms: Lexicon) -> List<Story> {
   found
 }
 
-pub fn stories(folder: Path, form_table: Path, known_words: Path, names: Path?) -> List<Story> {
+pub fn read_library(folder: Path, form_table: Path, known_words: Path, names: Path?) -> Library {
   var forms = lexicon.parse(read_text(form_table)) catch BadLine(line) {
     fail explain(form_table, line)
   }
 
-  _ = forms.read_known(read_text(known_words)) catch BadLine(line) {
+  known = forms.read_known(read_text(known_words)) catch BadLine(line) {
     fail explain(known_words, line)
   }
 
@@ -53,5 +54,5 @@ pub fn stories(folder: Path, form_table: Path, known_words: Path, names: Path?) 
     forms.read_names(read_text(path)) catch BadLine(line) { fail explain(path, line) }
   }
 
-  read_stories(folder, forms)
+  Library.new(read_stories(folder, forms), known)
 }

@@ -7,16 +7,18 @@ import screen_io { ScreenIo }
 import terminal
 import extra/term_ui as ui
 import ./app { App }
+import ./coverage { Comfort }
+import ./library { Library }
 import ./load
-import ./story { Story }
 import ./view
 
 // Finds the stories that a learner can almost read.
 data Options {
-  stories: cli.File,  // a folder with a .txt file for each story
-  forms: cli.File,    // a table with a form and its dictionary form on each line
-  known: cli.File,    // the words that the learner knows
-  names: cli.File?,   // names to set aside, besides those that are recognized
+  stories: cli.File,      // a folder with a .txt file for each story
+  forms: cli.File,        // a table with a form and its dictionary form on each line
+  known: cli.File,        // the words that the learner knows
+  names: cli.File?,       // names to set aside, besides those that are recognized
+  comfort: Comfort = 95,  // the percentage of a story's words that have to be familiar
 }
 
 Options is cli.Cli { stories as "STORIES", forms as "FORMS", known as "KNOWN" }
@@ -25,10 +27,10 @@ Options is cli.Cli { stories as "STORIES", forms as "FORMS", known as "KNOWN" }
 const time_to_stop = 5s
 
 // Takes over the terminal, runs the view until it ends, and then puts the terminal back.
-fn run_on_screen(stories: [Story], edit app: App) -> ui.Ending {
+fn run_on_screen(library: Library, edit app: App) -> ui.Ending {
   (ending, received) = terminal.full_screen(time_to_stop, screen => with ScreenIo = screen.io() {
     ui.run(edit app, (edit draft, edit provider) => with ui.View = edit provider {
-      view.show(stories, edit draft)
+      view.show(library, edit draft)
     })
   })
 
@@ -39,7 +41,7 @@ fn run_on_screen(stories: [Story], edit app: App) -> ui.Ending {
 
 fn main() -> u8 {
   options = cli.read<Options>("almost-read") catch e { return cli.report(e) }
-  stories = load.stories(
+  library = load.read_library(
     options.stories.path(),
     options.forms.path(),
     options.known.path(),
@@ -48,8 +50,8 @@ fn main() -> u8 {
     return io.report(1, "almost-read: {e.message}")
   }
 
-  var app = App {}
-  ending = run_on_screen(stories, edit app) catch e {
+  var app = App.new(library, options.comfort)
+  ending = run_on_screen(library, edit app) catch e {
     return io.report(1, "almost-read: can't use the terminal: {e}")
   }
 

@@ -1,13 +1,48 @@
 // A Session runs the view with no terminal.
+import extra/tui { Frame }
+import ./fixtures
 
-test "Down selects the next story" {
-  stories = [
-    Story { title: "One", text: "", words: [], names: [] },
-    Story { title: "Two", text: "", words: [], names: [] },
-  ]
-  var app = App {}, session = ui.Session.new((40, 10))
-  session.send_keys("\x1b[B")
-  frame =
-    session.render((edit provider) => with ui.View = edit provider { show(stories, edit app) })
-  expect ui.highlighted_text(frame).trim() == "Two"
+const down = "\x1b[B"
+const end = "\x1b[F"
+
+fn frame_of(library: Library, keys: Str, size: (Int, Int) = (80, 24)) -> Frame {
+  var app = App.new(library, 95), session = ui.Session.new(size)
+  session.send_keys(keys, uses_alt: false)
+  session.render((edit provider) => with ui.View = edit provider { show(library, edit app) })
+}
+
+// Returns the text with one space between its words, and no borders.
+fn squeeze(text: Str) -> Text { text.replace("│", " ").words().list().join(" ") }
+
+fn screen_after(keys: Str) -> Text { squeeze(frame_of(fixtures.sample(), keys).text()) }
+
+fn selection_after(keys: Str) -> Text {
+  squeeze(ui.highlighted_text(frame_of(fixtures.sample(), keys)))
+}
+
+test "the library starts narrowed to what's readable, with the easiest first" {
+  screen = screen_after("")
+  expect screen.contains("Readable now: 5 of 9 stories") and not screen.contains("The Storm")
+  expect selection_after("").starts_with("The Cat Who Waited")
+}
+
+test "a shows every story, and then narrows them again" {
+  expect selection_after("a{end}").starts_with("The Clockmaker")
+  expect screen_after("aa") == screen_after("")
+}
+
+test "the comfort level narrows the library, and stays between 1 and 100" {
+  expect screen_after("--").contains("The Storm")
+  expect screen_after("+".repeat(9)).contains("Comfort 100%")
+  expect screen_after("+++++").contains("Readable now: 1 of 9 stories")
+  expect screen_after("-".repeat(120)).contains("Comfort 1%")
+}
+
+test "the selection stays on its story when the library is narrowed" {
+  expect selection_after("{down}a-") == selection_after(down)
+}
+
+test "a library with nothing readable says what to do" {
+  library = fixtures.library_of(["quite hard", ""], "", "")
+  expect frame_of(library, "").text().contains("No story is 95% familiar. Press a")
 }

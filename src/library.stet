@@ -1,0 +1,27 @@
+// The stories, each measured against what the learner knows. None of this changes once it's loaded.
+import ./coverage { Coverage }
+import ./story { Story }
+
+pub data Book { story: Story, coverage: Coverage }
+
+// A book is known by its position in `books`, which has the easiest first.
+pub type Library { pub readonly known: Set<Text>, pub readonly books: List<Book> }
+  claim every book in @books { is_measured(book, @known) }
+
+spec fn is_measured(book: Book, known: Set<Text>) -> Bool {
+  book.coverage.total == book.story.words.size
+    and book.coverage.familiar == book.story.words.count(word => coverage.is_familiar(word, known))
+}
+
+fn measure(take story: Story, known: Set<Text>) -> Book {
+  claim is_measured(result, known)
+
+  Book { coverage: Coverage.of_words(story.words, known), story }
+}
+
+pub fn Library.new(take stories: List<Story>, take known: Set<Text>) -> Library {
+  var books = List<Book>()
+  for story in take stories { books.push(measure(story, known)) }
+  books.sort_by(book => -(book.coverage.per_mille() else -1))
+  Library { known, books }
+}

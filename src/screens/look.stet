@@ -1,0 +1,13 @@
+// The styles and the wording that the screens share.
+import extra/tui { Style }
+import ../coverage { Coverage }
+
+pub const muted = Style { dim: true }
+pub const good = Style { color: :green }
+
+pub fn percent(coverage: Coverage) -> Text {
+  share = coverage.per_mille() else return "–"
+  "{share / 10}.{share % 10}%"
+}
+
+pub fn stories(count: Int) -> Text { count.with_noun("story", "stories") }
