@@ -1,8 +1,14 @@
 // The stories, each measured against what the learner knows. None of this changes once it's loaded.
 import ./coverage { Coverage }
-import ./story { Story }
+import ./patches { Patch }
+import ./story { Story, Word }
 
-pub data Book { story: Story, coverage: Coverage }
+pub data Book {
+  story: Story,
+  coverage: Coverage,
+  unfamiliar: List<Word>,
+  patches: List<Patch>,  // These index `unfamiliar`.
+}
 
 // A book is known by its position in `books`, which has the easiest first.
 pub type Library { pub readonly known: Set<Text>, pub readonly books: List<Book> }
@@ -11,12 +17,19 @@ pub type Library { pub readonly known: Set<Text>, pub readonly books: List<Book>
 spec fn is_measured(book: Book, known: Set<Text>) -> Bool {
   book.coverage.total == book.story.words.size
     and book.coverage.familiar == book.story.words.count(word => coverage.is_familiar(word, known))
+    and book.unfamiliar == book.story.words.filter(word => not coverage.is_familiar(word, known))
 }
 
 fn measure(take story: Story, known: Set<Text>) -> Book {
   claim is_measured(result, known)
 
-  Book { coverage: Coverage.of_words(story.words, known), story }
+  unfamiliar = story.words.filter(word => not coverage.is_familiar(word, known))
+  Book {
+    coverage: Coverage.of_words(story.words, known),
+    patches: patches.find(unfamiliar.map(word => word.position)),
+    unfamiliar,
+    story,
+  }
 }
 
 pub fn Library.new(take stories: List<Story>, take known: Set<Text>) -> Library {

@@ -3,8 +3,8 @@ import unicode
 import ./lexicon { Lexicon, Meanings }
 import ./spans { Span }
 
-// One occurrence of a word.
-pub data Word { span: Span, meanings: Meanings }
+// One occurrence of a word. `position` is the number of words before it, not counting names.
+pub data Word { position: Size, span: Span, meanings: Meanings }
 
 pub data Story { title: Text, text: Text, words: List<Word>, names: List<Span> }
 
@@ -29,7 +29,11 @@ fn analyze(title: Str, text: Str, forms: Lexicon) -> Story {
         and (forms.lists_name(spelling) or likely_names.has(lexicon.key(spelling))) {
       story.names.push(span)
     } else {
-      story.words.push(Word { span, meanings: forms.meanings(spelling) })
+      story.words.push(Word {
+        position: story.words.size,
+        span,
+        meanings: forms.meanings(spelling),
+      })
     }
   }
 

@@ -46,3 +46,8 @@ test "a library with nothing readable says what to do" {
   library = fixtures.library_of(["quite hard", ""], "", "")
   expect frame_of(library, "").text().contains("No story is 95% familiar. Press a")
 }
+
+test "a readable story still warns of its dense patch" {
+  screen = screen_after("")
+  expect screen.contains("The Letter 141 95.7% ! 1 dense patch") and screen.count("dense") == 1
+}
