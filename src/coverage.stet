@@ -55,3 +55,42 @@ pub fn Coverage.per_mille(self) -> Int? {
 
   if @total == 0 { none } else { @familiar * 1000 / @total }
 }
+
+// How often a story uses a dictionary form, or 0 if the learner knows it.
+pub spec fn new_uses(words: [Word], known: Set<Text>, meaning: Text) -> Int {
+  if known.has(meaning) { 0 } else { words.count(word => word.meanings.value.has(meaning)) }
+}
+
+// Counts the occurrences of each dictionary form that isn't known, in the order that they first
+// appear. An ambiguous form counts for each of its meanings.
+pub fn count_new_words(words: [Word], known: Set<Text>) -> Map<Text, Int> {
+  claim every meaning: Text {
+    (result.get(meaning) else 0) == new_uses(words, known, meaning)
+  }
+
+  var counts = Map<Text, Int>()
+  for at, word in words {
+    invariant every meaning: Text {
+      (counts.get(meaning) else 0) == new_uses(words[..at], known, meaning)
+    }
+
+    if is_familiar(word, known) { continue }
+    spec before = counts
+    meanings = Set.of(word.meanings.value)
+    for meaning in meanings {
+      invariant every other: Text {
+        (counts.get(other) else 0)
+          == (before.get(other) else 0)
+            + if meanings.has(other) and not _rest.has(other) and not known.has(other) {
+              1
+            } else {
+              0
+            }
+      }
+
+      if not known.has(meaning) { counts.increment(meaning) }
+    }
+  }
+
+  counts
+}

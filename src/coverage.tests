@@ -26,3 +26,10 @@ test "exactly the comfort level is enough, and a hair below it isn't" {
 test "a story with no words is never readable" {
   expect not coverage_of("1, 2, 3", []).is_readable(1)
 }
+
+test "new words are counted by dictionary form" {
+  forms = lexicon.parse("cats,cat\nsaw,see\nsaw,saw\nleaves,leaf\nleaves,leave")
+  words = story.parse("story", "A cat saw cats leave leaves.", forms).words
+  expect count_new_words(words, Set.of(["a", "see"]))
+    == Map.of_pairs([("cat", 2), ("saw", 1), ("leave", 2), ("leaf", 1)])
+}

@@ -7,7 +7,8 @@ pub data Book {
   story: Story,
   coverage: Coverage,
   unfamiliar: List<Word>,
-  patches: List<Patch>,  // These index `unfamiliar`.
+  patches: List<Patch>,       // These index `unfamiliar`.
+  new_words: Map<Text, Int>,  // How often each dictionary form that isn't known occurs.
 }
 
 // A book is known by its position in `books`, which has the easiest first.
@@ -18,6 +19,9 @@ spec fn is_measured(book: Book, known: Set<Text>) -> Bool {
   book.coverage.total == book.story.words.size
     and book.coverage.familiar == book.story.words.count(word => coverage.is_familiar(word, known))
     and book.unfamiliar == book.story.words.filter(word => not coverage.is_familiar(word, known))
+    and every meaning: Text {
+      (book.new_words.get(meaning) else 0) == coverage.new_uses(book.story.words, known, meaning)
+    }
 }
 
 fn measure(take story: Story, known: Set<Text>) -> Book {
@@ -27,6 +31,7 @@ fn measure(take story: Story, known: Set<Text>) -> Book {
   Book {
     coverage: Coverage.of_words(story.words, known),
     patches: patches.find(unfamiliar.map(word => word.position)),
+    new_words: coverage.count_new_words(story.words, known),
     unfamiliar,
     story,
   }

@@ -49,5 +49,5 @@ test "a library with nothing readable says what to do" {
 
 test "a readable story still warns of its dense patch" {
   screen = screen_after("")
-  expect screen.contains("The Letter 141 95.7% ! 1 dense patch") and screen.count("dense") == 1
+  expect screen.contains("The Letter 141 6 95.7% ! 1 dense patch") and screen.count("dense") == 1
 }

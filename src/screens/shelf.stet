@@ -8,6 +8,7 @@ import ./look
 const columns = [
   ui.TableColumn { title: "Story" },
   ui.TableColumn { title: "Words", width: :fixed(7), align: :right },
+  ui.TableColumn { title: "New", width: :fixed(5), align: :right },
   ui.TableColumn { title: "Familiar", width: :fixed(8), align: :right },
   ui.TableColumn { title: "", width: :fixed(19) },
 ]
@@ -39,7 +40,8 @@ fn cell(library: Library, app: App, id: Size, column: Size) {
   match column {
     0 => ui.label(book.story.title, style: style)
     1 => ui.label("{book.coverage.total}", style: style, align: :right)
-    2 => ui.label(look.percent(book.coverage), style: style, align: :right)
+    2 => ui.label("{book.new_words.size}", style: style, align: :right)
+    3 => ui.label(look.percent(book.coverage), style: style, align: :right)
     _ if book.patches.is_empty() => {}
     else => ui.label(" ! {look.dense_patches(book.patches.size)}", style: look.warning)
   }
