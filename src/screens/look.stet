@@ -6,11 +6,17 @@ pub const muted = Style { dim: true }
 pub const good = Style { color: :green }
 pub const warning = Style { color: :red }
 
+// The underlines keep these visible on a terminal that has no colors.
+pub const unfamiliar = Style { color: :yellow, underline: true }
+pub const partly_known = Style { color: :magenta, underline: true }
+pub const count = Style { color: :yellow, dim: true }
+pub const name = Style { color: :cyan, italic: true }
+
 pub fn percent(coverage: Coverage) -> Text {
   share = coverage.per_mille() else return "–"
   "{share / 10}.{share % 10}%"
 }
 
-pub fn stories(count: Int) -> Text { count.with_noun("story", "stories") }
+pub fn stories(number: Int) -> Text { number.with_noun("story", "stories") }
 
-pub fn dense_patches(count: Int) -> Text { count.with_noun("dense patch", "dense patches") }
+pub fn dense_patches(number: Int) -> Text { number.with_noun("dense patch", "dense patches") }

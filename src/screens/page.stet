@@ -1,0 +1,101 @@
+// A story's text with its unfamiliar words marked, wrapped into rows.
+import extra/tui { Run, Style, StyledRange }
+import ../coverage
+import ../library { Book }
+import ../spans { Span }
+import ../story { Word }
+import ./look
+
+// All of the offsets are in `text`, which is the story's text with the marks added.
+pub type Page {
+  pub readonly columns: Size,
+  pub readonly rows: List<Span> = [],
+  text: Text = "",
+  styles: List<StyledRange> = [],  // These are in order, and don't overlap.
+  words: List<Span> = [],          // There's one for each of the book's unfamiliar words.
+  patches: List<Span> = [],
+}
+
+pub fn Page.new(book: Book, known: Set<Text>, columns: Size) -> Page {
+  var page = Page { columns }
+  page.add_story(book, known)
+  page.patches = book.patches.map(patch => Span {
+    start: page.words[patch.first].start,
+    end: page.words[patch.last].end,
+  })
+
+  var start = 0
+  for row in tui.wrap([Run { text: page.text }], columns) {
+    end = start + row.sum(run => run.text.size)
+    page.rows.push(Span { start, end })
+    start = end
+  }
+
+  page
+}
+
+fn Page.add_story(edit self, book: Book, known: Set<Text>) {
+  var highlights: List<(Span, Size?)> = book.story.names.map(span => (span, none))
+  for index, word in book.unfamiliar { highlights.push((word.span, index)) }
+  highlights.sort_by(((span, _)) => span.start)
+
+  text = book.story.text
+  var done = 0
+  for (span, unfamiliar) in highlights {
+    @text.add(text[done..span.start])
+    if unfamiliar is some(index) {
+      @add_word(book, book.unfamiliar[index], known)
+    } else {
+      @add_styled(span.in_text(text), look.name)
+    }
+
+    done = span.end
+  }
+
+  @text.add(text[done..])
+}
+
+fn Page.add_word(edit self, book: Book, word: Word, known: Set<Text>) {
+  start = @text.size
+  spelling = word.span.in_text(book.story.text)
+  if coverage.familiarity(word.meanings.value, known) is :partly_known {
+    @add_styled("{spelling}†", look.partly_known)
+  } else {
+    @add_styled(spelling, look.unfamiliar)
+  }
+
+  // An ambiguous form shows the count of its commonest new meaning.
+  uses = word.meanings.value.filter_map(meaning => book.new_words.get(meaning)).max()
+  if uses is some(count) and count > 1 { @add_styled("×{count}", look.count) }
+  @words.push(Span { start, end: @text.size })
+}
+
+fn Page.add_styled(edit self, text: Str, style: Style) {
+  @styles.push(StyledRange { start: @text.size, end: @text.size + text.size, style })
+  @text.add(text)
+}
+
+// Returns the row where one of the book's unfamiliar words begins.
+pub fn Page.row_of(self, word: Size) -> Size {
+  @rows.partition_point(row => row.end <= @words[word].start)
+}
+
+pub fn Page.is_dense(self, row: Size) -> Bool {
+  next = @patches.partition_point(patch => patch.end <= @rows[row].start)
+  @patches.get(next) is some(patch) and patch.start < @rows[row].end
+}
+
+pub fn Page.runs(self, row: Size, selected_word: Size?) -> List<Run> {
+  span = @rows[row]
+  first = @styles.partition_point(range => range.end <= span.start)
+  end = @styles.partition_point(range => range.start < span.end)
+  var styles = copy @styles[first..end]
+  if selected_word is some(index) {
+    word = @words[index]
+    for edit range in styles {
+      if word.start <= range.start < word.end { range.style.reverse = true }
+    }
+  }
+
+  tui.styled_runs(tui.without_line_break(span.in_text(@text)), styles, offset: span.start)
+}

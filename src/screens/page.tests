@@ -1,0 +1,45 @@
+import ../fixtures
+
+const forms = "cats,cat\nsaw,see\nsaw,saw\nleaves,leaf\nleaves,leave"
+
+fn page_of(text: Text, columns: Size) -> Page {
+  shelf = fixtures.library_of([text], forms, "the, see, and")
+  Page.new(shelf.books[0], shelf.known, columns)
+}
+
+fn Page.row_text(self, row: Size) -> Text { @runs(row, none).map(run => run.text).join("") }
+
+fn Page.styled(self, style: Style, selected_word: Size? = none) -> List<Text> {
+  @runs(0, selected_word).filter(run => run.style == style).map(run => run.text)
+}
+
+test "repeats are counted across forms, and only a half-known form has a dagger" {
+  page = page_of("The cat and Nora saw the cats, and saw leaves.", 80)
+  expect page.row_text(0) == "The cat×2 and Nora saw†×2 the cats×2, and saw†×2 leaves."
+  expect page.styled(look.unfamiliar) == ["cat", "cats", "leaves"]
+  expect page.styled(look.partly_known) == ["saw†", "saw†"]
+  expect page.styled(look.name) == ["Nora"]
+  expect page.styled(Style { ..look.unfamiliar, reverse: true }, 2) == ["cats"]
+}
+
+test "just the rows of a dense patch are flagged" {
+  page = page_of("the and\nthe a b\nthe\nc d the\nthe the the the the the the the e", 80)
+  expect page.rows.size == 5 and [0, 1, 2, 3, 4].filter(row => page.is_dense(row)) == [1, 2, 3]
+  expect page.row_of(0) == 1 and page.row_of(2) == 3 and page.row_of(4) == 4
+}
+
+test "at any width, the rows show the whole story and every mark" (picks: List<u8>, columns: u8) {
+  pieces = ["the ", "saw ", "Nora, ", "cats.\n", "\n", "naïve-", "猫 ", "\t"]
+  text = picks.map(pick => pieces[pick % pieces.size]).join("")
+  page = page_of(text, Size(columns))
+  var shown = ""
+  for row in 0..page.rows.size { shown.add(page.row_text(row)) }
+  expect shown.count("saw†") == text.count("saw") and shown.count("†") == text.count("saw")
+
+  var unmarked = ""
+  for char in shown.chars {
+    if char is not '†' | '×' | '0'..='9' { unmarked.push_char(char) }
+  }
+
+  expect unmarked == text.trim().replace("\n", "")
+}
