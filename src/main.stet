@@ -10,7 +10,7 @@ import ./app { App }
 import ./coverage { Comfort }
 import ./library { Library }
 import ./load
-import ./view
+import ./view { State }
 
 // Finds the stories that a learner can almost read.
 data Options {
@@ -27,9 +27,9 @@ Options is cli.Cli { stories as "STORIES", forms as "FORMS", known as "KNOWN" }
 const time_to_stop = 5s
 
 // Takes over the terminal, runs the view until it ends, and then puts the terminal back.
-fn run_on_screen(library: Library, edit app: App) -> ui.Ending {
+fn run_on_screen(library: Library, edit state: State) -> ui.Ending {
   (ending, received) = terminal.full_screen(time_to_stop, screen => with ScreenIo = screen.io() {
-    ui.run(edit app, (edit draft, edit provider) => with ui.View = edit provider {
+    ui.run(edit state, (edit draft, edit provider) => with ui.View = edit provider {
       view.show(library, edit draft)
     })
   })
@@ -50,8 +50,8 @@ fn main() -> u8 {
     return io.report(1, "almost-read: {e.message}")
   }
 
-  var app = App.new(library, options.comfort)
-  ending = run_on_screen(library, edit app) catch e {
+  var state = State { app: App.new(library, options.comfort) }
+  ending = run_on_screen(library, edit state) catch e {
     return io.report(1, "almost-read: can't use the terminal: {e}")
   }
 

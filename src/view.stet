@@ -3,15 +3,23 @@ import extra/term_ui as ui
 import ./app { App }
 import ./library { Library }
 import ./screens/look
+import ./screens/reader { Reader }
 import ./screens/shelf
 
-// This runs again after every key, so it changes the state only inside a handler.
-pub fn show(library: Library, edit app: App) {
-  ui.label("Comfort {app.comfort}% (-/+) ", style: look.muted, align: :right)
-  shelf.show(library, edit app)
+pub data State { app: App, reader: Reader? = none }
 
-  if ui.is_pressed(:char('-')) { app.change_comfort(library, -1) }
-  if ui.is_pressed(:char('+')) or ui.is_pressed(:char('=')) { app.change_comfort(library, 1) }
+// This runs again after every key, so it changes the state only inside a handler.
+pub fn show(library: Library, edit state: State) {
+  ui.label("Comfort {state.app.comfort}% (-/+) ", style: look.muted, align: :right)
+  if edit state.reader is some(reader) {
+    reader.show(library)
+    if ui.is_pressed(:escape, help: "back") { state.reader = none }
+  } else if shelf.show(library, edit state.app) is some(book) {
+    state.reader = Reader.new(library, book)
+  }
+
+  if ui.is_pressed(:char('-')) { state.app.change_comfort(library, -1) }
+  if ui.is_pressed(:char('+')) or ui.is_pressed(:char('=')) { state.app.change_comfort(library, 1) }
   if ui.is_pressed(:char('q'), help: "quit") { ui.quit() }
   ui.key_help()
 }

@@ -3,12 +3,15 @@ import extra/tui { Frame }
 import ./fixtures
 
 const down = "\x1b[B"
+const right = "\x1b[C"
+const left = "\x1b[D"
+const escape = "\x1b"
 const end = "\x1b[F"
 
 fn frame_of(library: Library, keys: Str, size: (Int, Int) = (80, 24)) -> Frame {
-  var app = App.new(library, 95), session = ui.Session.new(size)
+  var state = State { app: App.new(library, 95) }, session = ui.Session.new(size)
   session.send_keys(keys, uses_alt: false)
-  session.render((edit provider) => with ui.View = edit provider { show(library, edit app) })
+  session.render((edit provider) => with ui.View = edit provider { show(library, edit state) })
 }
 
 // Returns the text with one space between its words, and no borders.
@@ -50,4 +53,27 @@ test "a library with nothing readable says what to do" {
 test "a readable story still warns of its dense patch" {
   screen = screen_after("")
   expect screen.contains("The Letter 141 6 95.7% ! 1 dense patch") and screen.count("dense") == 1
+}
+
+const open_the_letter = "\x1b[B\x1b[B\x1b[B\r"
+
+test "Enter opens a story, and Escape goes back to where it was" {
+  screen = screen_after("{down}\r")
+  expect screen.contains("The Red Boat · 96.7% familiar") and screen.contains("harbor×2")
+  expect screen.contains("net ×2")
+  expect screen_after("{down}\r{escape}") == screen_after(down)
+}
+
+test "the arrows step through the unfamiliar words, and explain each" {
+  expect selection_after("{open_the_letter}{right}{right}") == "rusty"
+  expect selection_after("{open_the_letter}{left}") == "saw†"
+  expect screen_after("{open_the_letter}{left}").contains("saw: saw (new, 1 time) or see (known)")
+}
+
+test "d scrolls to each dense patch in turn" {
+  filler = "so\n".repeat(100)
+  library = fixtures.library_of(["odd {filler}a b c d\n{filler}w x y z"], "", "so")
+  expect frame_of(library, "\rd").text().contains("! a b c d")
+  expect frame_of(library, "\rdd").text().contains("! w x y z")
+  expect frame_of(library, "\rddd").text().contains("! a b c d")
 }

@@ -13,7 +13,8 @@ const columns = [
   ui.TableColumn { title: "", width: :fixed(19) },
 ]
 
-pub fn show(library: Library, edit app: App) {
+// Returns the book to open, if the tutor has just chosen one.
+pub fn show(library: Library, edit app: App) -> Size? {
   readable = library.books.count(book => book.coverage.is_readable(app.comfort))
   ui.panel("Readable now: {readable} of {look.stories(library.books.size)}", height: :fill, () => {
     if app.shelf.is_empty() {
@@ -32,6 +33,9 @@ pub fn show(library: Library, edit app: App) {
   if ui.is_pressed(:char('a'), help: if app.shows_all { "narrow" } else { "all" }) {
     app.toggle_all(library)
   }
+
+  id = try app.selected_book()
+  if ui.is_pressed(:enter, help: "open") { id } else { none }
 }
 
 fn cell(library: Library, app: App, id: Size, column: Size) {
