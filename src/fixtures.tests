@@ -17,3 +17,38 @@ pub fn sample() -> Library {
   texts = sample_stories.map(((_, bytes)) => bytes.utf8_lossy())
   library_of(texts, sample_forms.utf8_lossy(), sample_known.utf8_lossy())
 }
+
+// A tiny language for generated libraries, in which stories often share words.
+pub table Token | meanings: List<Text> {
+  the           | ["the"]
+  cat           | ["cat"]
+  cats          | ["cat"]
+  dog           | ["dog"]
+  owl           | ["owl"]
+  see           | ["see"]
+  saw           | ["saw", "see"]
+  left          | ["left", "leave"]
+  leaves        | ["leaf", "leave"]
+  nora          | []
+}
+
+pub table Headword | text: Text {
+  cat              | "cat"
+  see              | "see"
+  saw              | "saw"
+  leave            | "leave"
+}
+
+pub const tiny_forms =
+  "cats,cat\nsaw,see\nsaw,saw\nleft,left\nleft,leave\nleaves,leaf\nleaves,leave"
+
+// Each story's title is its position in `stories`. The learner also knows "the".
+pub fn tiny_library(stories: [List<Token>], known: [Headword]) -> Library {
+  var texts = List<Text>()
+  for index, tokens in stories {
+    text = tokens.map(token => if token is :nora { "Nora" } else { token.name }).join(" ")
+    texts.push("# {index}\nThe {text}")
+  }
+
+  library_of(texts, tiny_forms, "the, {known.map(word => word.text).join(", ")}")
+}

@@ -1,5 +1,5 @@
 // The stories, each measured against what the learner knows. None of this changes once it's loaded.
-import ./coverage { Coverage }
+import ./coverage { Comfort, Coverage }
 import ./patches { Patch }
 import ./story { Story, Word }
 
@@ -42,4 +42,49 @@ pub fn Library.new(take stories: List<Story>, take known: Set<Text>) -> Library 
   for story in take stories { books.push(measure(story, known)) }
   books.sort_by(book => -(book.coverage.per_mille() else -1))
   Library { known, books }
+}
+
+// The number of a story's words whose meanings are all known or learned.
+spec fn familiar_after(words: [Word], known: Set<Text>, learned: Set<Text>) -> Int {
+  words.count(
+    word => word.meanings.value.all(meaning => known.has(meaning) or learned.has(meaning))
+  )
+}
+
+pub spec fn Library.is_readable_now(self, id: Int, comfort: Comfort) -> Bool {
+  @books.get(id) is some(book)
+    and book.story.words.size > 0
+    and 100 * book.story.words.count(word => coverage.is_familiar(word, @known))
+      >= comfort * book.story.words.size
+}
+
+pub spec fn Library.is_readable_after(self, id: Int, comfort: Comfort, learned: Set<Text>) -> Bool {
+  @books.get(id) is some(book)
+    and book.story.words.size > 0
+    and 100 * familiar_after(book.story.words, @known, learned) >= comfort * book.story.words.size
+}
+
+// Returns what a book's coverage would be once these words were learned too.
+pub fn Library.coverage_after(self, id: Size, learned: Set<Text>) -> Coverage {
+  require id < @books.size
+
+  claim result.total == @books[id].story.words.size
+  claim result.familiar == familiar_after(@books[id].story.words, @known, learned)
+
+  book = @books[id]
+  proof only_unfamiliar_words_change(book.story.words, @known, learned)
+  gained = book.unfamiliar.count(
+    word => word.meanings.value.all(meaning => @known.has(meaning) or learned.has(meaning))
+  )
+  Coverage { ..book.coverage, familiar: book.coverage.familiar + gained }
+}
+
+proof fn only_unfamiliar_words_change(words: [Word], known: Set<Text>, learned: Set<Text>) {
+  claim familiar_after(words, known, learned)
+    == words.count(word => coverage.is_familiar(word, known))
+      + familiar_after(words.filter(word => not coverage.is_familiar(word, known)), known, learned)
+
+  if words.size > 0 {
+    only_unfamiliar_words_change(words[..words.size - 1], known, learned)
+  }
 }

@@ -1,0 +1,153 @@
+// The reading list, and what follows from it. A plan is always worked out afresh from its list, so
+// a story that's been removed leaves no trace.
+import ./coverage { Comfort }
+import ./library { Library }
+
+// A word is repeated if one story uses it this often, in any of its forms.
+pub const repeated = 2
+
+pub type Plan {
+  pub readonly comfort: Comfort,
+  // The reading list, in the order that its books were added.
+  pub readonly listed: List<Size>,
+  // The dictionary forms to learn, in the order that the list brings them up.
+  pub readonly study: Set<Text>,
+  // The books off the list that aren't readable now, and would be after that study.
+  pub readonly opened: List<Size>,
+}
+
+spec fn repeats(library: Library, id: Int, meaning: Text) -> Bool {
+  library.books.get(id) is some(book)
+    and coverage.new_uses(book.story.words, library.known, meaning) >= 2
+}
+
+spec fn opens(library: Library, comfort: Comfort, learned: Set<Text>, id: Int) -> Bool {
+  not library.is_readable_now(id, comfort) and library.is_readable_after(id, comfort, learned)
+}
+
+// Says that the study list and the preview are exactly those that the reading list calls for.
+pub spec fn Plan.is_right(self, library: Library) -> Bool {
+  (every meaning: Text {
+    @study.has(meaning) == @listed.any(id => repeats(library, id, meaning))
+  })
+    and every id: Size {
+      @opened.has(id) == (not @listed.has(id) and opens(library, @comfort, @study, id))
+    }
+}
+
+fn repeated_words(library: Library, listed: [Size]) -> Set<Text> {
+  claim every meaning: Text {
+    result.has(meaning) == listed.any(id => repeats(library, id, meaning))
+  }
+
+  var study = Set<Text>()
+  for id in listed {
+    for meaning, uses in library.books[id].new_words {
+      if uses >= repeated { study.add(meaning) }
+    }
+  }
+
+  study
+}
+
+// Returns the books off the list that would become readable once these words were learned.
+pub fn books_opened(
+  library: Library,
+  comfort: Comfort,
+  listed: [Size],
+  learned: Set<Text>,
+) -> List<Size> {
+  claim every id: Size {
+    result.has(id) == (not listed.has(id) and opens(library, comfort, learned, id))
+  }
+
+  var opened = List<Size>()
+  for id in 0..library.books.size {
+    invariant every other: Size {
+      opened.has(other)
+        == (other < id and not listed.has(other) and opens(library, comfort, learned, other))
+    }
+
+    if is_opened(library, comfort, learned, id) and not listed.has(id) { opened.push(id) }
+  }
+
+  opened
+}
+
+fn is_opened(library: Library, comfort: Comfort, learned: Set<Text>, id: Size) -> Bool {
+  claim result == opens(library, comfort, learned, id)
+
+  not library.books[id].coverage.is_readable(comfort)
+    and library.coverage_after(id, learned).is_readable(comfort)
+}
+
+pub fn Plan.new(library: Library, comfort: Comfort, take listed: List<Size>) -> Plan {
+  claim result.is_right(library) and result.comfort == comfort and result.listed == listed
+
+  // The learner is never told to study a word that they know.
+  claim every meaning in result.study { not library.known.has(meaning) }
+
+  study = repeated_words(library, listed)
+  Plan { comfort, opened: books_opened(library, comfort, listed, study), listed, study }
+}
+
+// Returns the plan with this book added to the end of the list, or removed if it's already there.
+pub fn Plan.toggled(self, library: Library, id: Size) -> Plan {
+  claim result.is_right(library) and result.comfort == @comfort
+  claim result.listed
+    == if @listed.has(id) { @listed.filter(other => other != id) } else { @listed + [id] }
+
+  listed = if @listed.has(id) { @listed.filter(other => other != id) } else { @listed + [id] }
+  Plan.new(library, @comfort, listed)
+}
+
+pub fn Plan.study_list(self) -> List<Text> {
+  claim every meaning: Text {
+    result.count(other => other == meaning) == if @study.has(meaning) { 1 } else { 0 }
+  }
+
+  @study.keys()
+}
+
+// Adds a book and removes it again, and says whether the plan is just as it was.
+pub fn removing_undoes_adding(
+  library: Library,
+  comfort: Comfort,
+  listed: List<Size>,
+  id: Size,
+) -> Bool {
+  require not listed.has(id)
+
+  claim result
+
+  before = Plan.new(library, comfort, listed)
+  after = before.toggled(library, id).toggled(library, id)
+  prove identical(after.listed, listed)
+  after == before
+}
+
+// What having one book on the list brings that the rest of the list doesn't.
+pub data Contribution { words: List<Text>, opened: List<Size> }
+
+// For a book that's off the list, this is what adding it would bring. For one that's on it, this is
+// what removing it would take away.
+pub fn Plan.contribution(self, library: Library, id: Size) -> Contribution {
+  other = @toggled(library, id)
+  if @listed.has(id) { @beyond(other) } else { other.beyond(self) }
+}
+
+fn Plan.beyond(self, smaller: Plan) -> Contribution {
+  claim every meaning: Text {
+    result.words.has(meaning) == (@study.has(meaning) and not smaller.study.has(meaning))
+  }
+
+  claim every id: Size {
+    result.opened.has(id) == (@opened.has(id) and not smaller.opened.has(id))
+  }
+
+  already_opened = Set.of(smaller.opened)
+  Contribution {
+    words: @study_list().filter(meaning => not smaller.study.has(meaning)),
+    opened: @opened.filter(id => not already_opened.has(id)),
+  }
+}
