@@ -97,7 +97,7 @@ pub fn Plan.toggled(self, library: Library, id: Size) -> Plan {
   claim result.listed
     == if @listed.has(id) { @listed.filter(other => other != id) } else { @listed + [id] }
 
-  listed = if @listed.has(id) { @listed.filter(other => other != id) } else { @listed + [id] }
+  listed = if @listed.has(id) { @listed.filter(other => other != id) } else { copy @listed + [id] }
   Plan.new(library, @comfort, listed)
 }
 

@@ -10,12 +10,20 @@ pub data State { app: App, reader: Reader? = none }
 
 // This runs again after every key, so it changes the state only inside a handler.
 pub fn show(library: Library, edit state: State) {
-  ui.label("Comfort {state.app.comfort}% (-/+) ", style: look.muted, align: :right)
+  ui.label("Comfort {state.app.plan.comfort}% (-/+) ", style: look.muted, align: :right)
   if edit state.reader is some(reader) {
     reader.show(library)
     if ui.is_pressed(:escape, help: "back") { state.reader = none }
-  } else if shelf.show(library, edit state.app) is some(book) {
-    state.reader = Reader.new(library, book)
+  } else {
+    shelf.show(library, edit state.app)
+    if state.app.selected_book() is some(id) and ui.is_pressed(:enter, help: "open") {
+      state.reader = Reader.new(library, id)
+    }
+  }
+
+  if (state.reader?.book else state.app.selected_book()) is some(id) {
+    help = if state.app.plan.listed.has(id) { "remove from list" } else { "add to list" }
+    if ui.is_pressed(:char(' '), help: help) { state.app.toggle_listed(library, id) }
   }
 
   if ui.is_pressed(:char('-')) { state.app.change_comfort(library, -1) }

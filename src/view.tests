@@ -52,7 +52,8 @@ test "a library with nothing readable says what to do" {
 
 test "a readable story still warns of its dense patch" {
   screen = screen_after("")
-  expect screen.contains("The Letter 141 6 95.7% ! 1 dense patch") and screen.count("dense") == 1
+  expect screen.contains("The Letter 141 6 95.7% ! 1") and screen.count("!") == 1
+  expect screen_after(down.repeat(3)).contains("! 1 dense patch of unfamiliar words")
 }
 
 const open_the_letter = "\x1b[B\x1b[B\x1b[B\r"
@@ -76,4 +77,25 @@ test "d scrolls to each dense patch in turn" {
   expect frame_of(library, "\rd").text().contains("! a b c d")
   expect frame_of(library, "\rdd").text().contains("! w x y z")
   expect frame_of(library, "\rddd").text().contains("! a b c d")
+}
+
+test "selecting a story previews what it would teach and open" {
+  screen = screen_after(down)
+  expect screen.contains("If added to the reading list: The Red Boat")
+  expect screen.contains("Learn 2 harbor ×2, net ×2 Opens 2 The Fish Who Talked, The Lighthouse")
+}
+
+test "Space lists a story, which brings those that it opens into the library" {
+  screen = screen_after("{down} ")
+  expect screen.contains("✓ The Red Boat") and screen.contains("the reading list opens 2 more")
+  expect screen.contains("The Lighthouse 120 5 93.3% → 96.6%")
+  expect screen_after("{down}\r {escape}") == screen
+}
+
+test "Space again puts the screen back as it was" {
+  expect screen_after("{down}  ") == screen_after(down)
+}
+
+test "the preview follows the comfort level" {
+  expect screen_after("{down} ++").contains("Opens 1 The Fish Who Talked")
 }

@@ -4,6 +4,7 @@ import ../coverage { Coverage }
 
 pub const muted = Style { dim: true }
 pub const good = Style { color: :green }
+pub const new_word = Style { color: :yellow }
 pub const warning = Style { color: :red }
 
 // The underlines keep these visible on a terminal that has no colors.
