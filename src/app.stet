@@ -3,14 +3,19 @@ import ./coverage { Comfort }
 import ./library { Library }
 import ./plan { Contribution, Plan }
 
+pub type Tab = library | reading_list
+
 pub type App {
   pub readonly plan: Plan,
   pub readonly shows_all: Bool = false,
-  // The books that the library has been narrowed to, and the selected position among them.
+  pub readonly tab: Tab = :library,
+  // The books that the tab shows, and the selected position among them.
   pub readonly shelf: List<Size> = [],
   pub readonly selected: Size = 0,
   // What the selected book brings to the reading list, or would bring.
   pub readonly preview: Contribution? = none,
+  // The book that was selected when each tab was last left.
+  bookmarks: Map<Tab, Size> = Map(),
 }
 
 pub fn App.new(library: Library, comfort: Comfort) -> App {
@@ -42,12 +47,24 @@ fn App.narrowed(self, library: Library) -> List<Size> {
   shelf
 }
 
-// The selection stays on its book, or moves to the nearest easier one if that has gone.
-fn App.refresh(edit self, library: Library) {
-  was_selected = @selected_book() else 0
-  @shelf = @narrowed(library)
-  @selected = @shelf.find_last_where(id => id <= was_selected) else 0
+// Selects `book` if it's still on the shelf, and otherwise stays as near the same row as it can.
+fn App.refill_shelf(edit self, library: Library, book: Size?) {
+  @shelf = match @tab {
+    :library => @narrowed(library)
+    :reading_list => @plan.listed
+  }
+
+  @selected = @shelf.find_where(id => id == book) else min(@selected, max(@shelf.size - 1, 0))
   @refresh_preview(library)
+}
+
+fn App.refresh(edit self, library: Library) { @refill_shelf(library, @selected_book()) }
+
+pub fn App.show_tab(edit self, library: Library, tab: Tab) {
+  if @selected_book() is some(id) { @bookmarks[@tab] = id }
+  @tab = tab
+  @selected = 0
+  @refill_shelf(library, @bookmarks.get(tab))
 }
 
 pub fn App.toggle_all(edit self, library: Library) {

@@ -10,6 +10,7 @@ import ./app { App }
 import ./coverage { Comfort }
 import ./library { Library }
 import ./load
+import ./summary
 import ./view { State }
 
 // Finds the stories that a learner can almost read.
@@ -54,6 +55,9 @@ fn main() -> u8 {
   ending = run_on_screen(library, edit state) catch e {
     return io.report(1, "almost-read: can't use the terminal: {e}")
   }
+
+  // However it ended, the list isn't kept anywhere else.
+  if summary.of_plan(library, state.app.plan) is some(text) { Console.print(text) }
 
   match ending {
     :quit => 0

@@ -76,3 +76,14 @@ test "a known word that could be several is reported with its meanings" {
     `almost-read: "known.txt", line 1: "leaves" is ambiguous, so list those of "leaf, leave" that are known`,
   ]
 }
+
+test "the reading list is printed at the end, even after Ctrl-C" {
+  run_as_written()
+  Fs.files["stories/cats.txt"] = copy "# Two\x07Cats\nThe cat saw the cats.".bytes
+  Stdin.after(1s, "a\x1b[B ")
+  Stdin.after(2s, each("q", "\x03"))
+  _ = main()
+  expect Stdout.out.ends_with(
+    "Reading list\n  Two\u{fffd}Cats\n\nStudy list\n  cat ×2\n\nThen readable at 95%\n  dogs\n"
+  )
+}

@@ -109,6 +109,16 @@ pub fn Plan.study_list(self) -> List<Text> {
   @study.keys()
 }
 
+// Returns the listed books that repeat a word.
+pub fn Plan.sources(self, library: Library, meaning: Str) -> List<Size> {
+  @listed.filter(id => library.books[id].new_words.get(meaning) is some(uses) and uses >= repeated)
+}
+
+// Returns how often the learner would meet a new word in the whole of the reading list.
+pub fn Plan.uses(self, library: Library, meaning: Str) -> Int {
+  @listed.sum(id => library.books[id].new_words.get(meaning) else 0)
+}
+
 // Adds a book and removes it again, and says whether the plan is just as it was.
 pub fn removing_undoes_adding(
   library: Library,

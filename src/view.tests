@@ -99,3 +99,22 @@ test "Space again puts the screen back as it was" {
 test "the preview follows the comfort level" {
   expect screen_after("{down} ++").contains("Opens 1 The Fish Who Talked")
 }
+
+const list_boat_and_bread = "\x1b[B \x1b[B "
+
+test "the reading list shows its stories, its words and what they open" {
+  screen = screen_after("{list_boat_and_bread}2")
+  expect screen.contains("Reading list: 2 stories") and screen.contains("Study list: 4 words")
+  expect screen.contains("net ×2 The Red Boat") and screen.contains("The Lighthouse 93.3% → 96.6%")
+}
+
+test "a story can be removed on the reading list's own screen" {
+  screen = screen_after("{list_boat_and_bread}2 ")
+  expect screen == screen_after("{down}{down} 2") and not screen.contains("harbor")
+  expect screen_after("{list_boat_and_bread}2   \r") == screen_after("2")
+}
+
+test "a tab remembers its selection" {
+  expect selection_after("{list_boat_and_bread}2{down}1").contains("Bread for the King")
+  expect selection_after("{list_boat_and_bread}{down}2{down}1").contains("The Letter")
+}

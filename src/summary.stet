@@ -1,0 +1,24 @@
+// What's printed when the program ends, for the tutor to keep.
+import printf
+import ./library { Library }
+import ./plan { Plan }
+
+fn section(heading: Str, items: [Text]) -> Text? {
+  if items.is_empty() { return none }
+  lines = items.map(item => "  {printf.replace_control_chars(item)}")
+  "{heading}\n{lines.join("\n")}"
+}
+
+// Returns none if nothing was listed.
+pub fn of_plan(library: Library, plan: Plan) -> Text? {
+  if plan.listed.is_empty() { return none }
+  sections = [
+    section("Reading list", plan.listed.map(id => library.books[id].story.title)),
+    section("Study list", plan.study_list().map(word => "{word} ×{plan.uses(library, word)}")),
+    section(
+      "Then readable at {plan.comfort}%",
+      plan.opened.map(id => library.books[id].story.title),
+    ),
+  ]
+  sections.filter_map(text => text).join("\n\n")
+}
