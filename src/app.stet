@@ -1,9 +1,10 @@
 // Where the tutor is, and what they've chosen. This module knows nothing about the screen.
 import ./coverage { Comfort }
+import ./key_words { Budget, KeyWords }
 import ./library { Library }
 import ./plan { Contribution, Plan }
 
-pub type Tab = library | reading_list
+pub type Tab = library | reading_list | key_words
 
 pub type App {
   pub readonly plan: Plan,
@@ -14,6 +15,9 @@ pub type App {
   pub readonly selected: Size = 0,
   // What the selected book brings to the reading list, or would bring.
   pub readonly preview: Contribution? = none,
+  pub readonly budget: Budget = 3,
+  // The search can be slow, so these are only found while their tab is shown.
+  pub readonly key_words: KeyWords? = none,
   // The book that was selected when each tab was last left.
   bookmarks: Map<Tab, Size> = Map(),
 }
@@ -49,9 +53,15 @@ fn App.narrowed(self, library: Library) -> List<Size> {
 
 // Selects `book` if it's still on the shelf, and otherwise stays as near the same row as it can.
 fn App.refill_shelf(edit self, library: Library, book: Size?) {
+  @key_words = none
   @shelf = match @tab {
     :library => @narrowed(library)
     :reading_list => @plan.listed
+    :key_words => {
+      found = key_words.find(library, @plan, @budget)
+      @key_words = found
+      found.opened
+    }
   }
 
   @selected = @shelf.find_where(id => id == book) else min(@selected, max(@shelf.size - 1, 0))
@@ -80,5 +90,10 @@ pub fn App.toggle_listed(edit self, library: Library, id: Size) {
 pub fn App.change_comfort(edit self, library: Library, change: Int) {
   comfort = Comfort.of(@plan.comfort + change) else return
   @plan = Plan.new(library, comfort, @plan.listed)
+  @refresh(library)
+}
+
+pub fn App.change_budget(edit self, library: Library, change: Int) {
+  @budget = Budget.of(@budget + change) else return
   @refresh(library)
 }

@@ -21,7 +21,8 @@ spec fn repeats(library: Library, id: Int, meaning: Text) -> Bool {
     and coverage.new_uses(book.story.words, library.known, meaning) >= 2
 }
 
-spec fn opens(library: Library, comfort: Comfort, learned: Set<Text>, id: Int) -> Bool {
+// Says that a book isn't readable now, and would be once these words were learned.
+pub spec fn opens(library: Library, comfort: Comfort, learned: Set<Text>, id: Int) -> Bool {
   not library.is_readable_now(id, comfort) and library.is_readable_after(id, comfort, learned)
 }
 

@@ -3,6 +3,7 @@ import extra/term_ui as ui
 import extra/tui { Style }
 import ./app { App, Tab }
 import ./library { Library }
+import ./screens/best_words
 import ./screens/look
 import ./screens/reader { Reader }
 import ./screens/reading_list
@@ -21,6 +22,7 @@ pub fn show(library: Library, edit state: State) {
     ui.component(state.app.tab.name, () => match state.app.tab {
       :library => shelf.show(library, edit state.app)
       :reading_list => reading_list.show(library, edit state.app)
+      :key_words => best_words.show(library, edit state.app)
     })
 
     if state.app.selected_book() is some(id) and ui.is_pressed(:enter, help: "open") {
@@ -45,6 +47,7 @@ fn show_header(library: Library, edit state: State) {
       (key, title): (Char, Text) = match tab {
         :library => ('1', "Library")
         :reading_list => ('2', "Reading list ({state.app.plan.listed.size})")
+        :key_words => ('3', "Key words")
       }
 
       style = if tab == state.app.tab { Style { bold: true, underline: true } } else { look.muted }

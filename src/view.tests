@@ -118,3 +118,46 @@ test "a tab remembers its selection" {
   expect selection_after("{list_boat_and_bread}2{down}1").contains("Bread for the King")
   expect selection_after("{list_boat_and_bread}{down}2{down}1").contains("The Letter")
 }
+
+test "the key words open more stories as their number grows" {
+  expect screen_after("3{left}{left}{left}").contains("Key words: up to 1")
+  expect screen_after("3{left}{left}").contains("Then readable: 2 more")
+  expect screen_after("3{left}").contains("Then readable: 3 more")
+}
+
+test "the key words take the study list as learned" {
+  screen = screen_after("{down} 3")
+  expect screen.contains("beyond the study list") and screen.contains("Then readable: 1 more")
+  expect screen.contains("The Storm") and not screen.contains("The Lighthouse")
+}
+
+test "it says so if there are no key words" {
+  expect screen_after("{"-".repeat(30)}3")
+    .contains("No other story can be opened with just 3 words")
+}
+
+test "any keys, clicks and sizes leave the screen in step with the list" (
+  steps: List<(u8, (u8, u8)?)>,
+) {
+  library = fixtures.sample()
+  var state = State { app: App.new(library, 95) }, session = ui.Session.new((80, 24))
+  _ = session.render((edit provider) => with ui.View = edit provider { show(library, edit state) })
+  for (choice, size) in steps.first_items(30) {
+    events = session.active_events().filter(event => event is not :key(:char('q'), _))
+    session.send_event(events[choice % events.size])
+    if size is some((columns, rows)) { session.resize((Int(columns % 100), Int(rows % 40))) }
+    _ = session.render((edit provider) => with ui.View = edit provider {
+      show(library, edit state)
+    })
+
+    app = state.app
+    expect app.selected_book() is not none or app.shelf.is_empty()
+    expect app.preview == app.selected_book().map(id => app.plan.contribution(library, id))
+    if app.tab is :library {
+      for id in 0..library.books.size {
+        is_in_reach = library.coverage_after(id, app.plan.study).is_readable(app.plan.comfort)
+        expect app.shelf.has(id) == (is_in_reach or app.shows_all or app.plan.listed.has(id))
+      }
+    }
+  }
+}

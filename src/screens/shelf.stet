@@ -15,7 +15,9 @@ pub fn show(library: Library, edit app: App) {
 
   ui.panel(title, height: :fill, () => {
     if app.shelf.is_empty() {
-      ui.text("No story is {comfort}% familiar. Press a to see them all, or - to ask for less.")
+      ui.text(
+        "No story is {comfort}% familiar. Press a to see them all, 3 for the words that would help most, or - to ask for less."
+      )
     } else {
       books.show_table(library, edit app, copy app.plan.study)
     }

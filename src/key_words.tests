@@ -1,0 +1,31 @@
+import ./coverage { Comfort }
+import ./fixtures { Headword, Token }
+
+test "the words are found beyond the study list, for stories that aren't listed" {
+  library =
+    fixtures.library_of(["cat cat elk", "cat owl", "owl cats", "cat", "elk"], "cats,cat", "")
+  found = find(library, Plan.new(library, 95, [0]), 1)
+  expect found == KeyWords { words: ["owl"], opened: [1, 2], is_best: true }
+}
+
+test "no other two words open more" (
+  stories: [List<Token>; 6],
+  known: List<Headword>,
+  comfort: Comfort,
+  lists_one: Bool,
+) {
+  library = fixtures.tiny_library(stories, known)
+  current = Plan.new(library, comfort, if lists_one { [0] } else { [] })
+  words: List<Text> = ["cat", "dog", "leaf", "leave", "left", "owl", "saw", "see"]
+  var most = 0
+  for first in words {
+    for second in words {
+      learned = current.study.union(Set.of([first, second]))
+      most = max(most, plan.books_opened(library, comfort, current.listed, learned).size)
+    }
+  }
+
+  found = find(library, current, 2)
+  expect found.is_best and found.words.size <= 2 and found.opened.size == most - current.opened.size
+  expect found.words.all(word => not library.known.has(word) and not current.study.has(word))
+}

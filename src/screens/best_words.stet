@@ -1,0 +1,44 @@
+// The third screen: the few words that would open the most stories, and those stories.
+import extra/term_ui as ui
+import ../app { App }
+import ../key_words { KeyWords }
+import ../library { Library }
+import ./books
+import ./look
+
+pub fn show(library: Library, edit app: App) {
+  found = copy app.key_words else panic("the key words are found when their tab is shown")
+  beyond = if app.plan.study.is_empty() { "" } else { ", beyond the study list" }
+  ui.panel(
+    "Key words: up to {app.budget}{beyond}",
+    padding: (1, 0),
+    () => show_words(library, app, found),
+  )
+  ui.panel("Then readable: {found.opened.size} more", height: :fill, () => {
+    if not app.shelf.is_empty() {
+      books.show_table(library, edit app, app.plan.study.union(Set.of(found.words)))
+    }
+  })
+
+  if ui.is_pressed(:left, help: "fewer") { app.change_budget(library, -1) }
+  if ui.is_pressed(:right, help: "more") { app.change_budget(library, 1) }
+}
+
+fn show_words(library: Library, app: App, found: KeyWords) {
+  for word in found.words {
+    uses = found.opened.filter_map(id => library.books[id].new_words.get(word))
+    ui.row(gap: 1, () => {
+      ui.label(word, style: look.new_word, width: :percent(30))
+      ui.label("×{uses.sum()} in {uses.size} of the stories below", style: look.muted)
+    })
+  }
+
+  if not found.is_best {
+    ui.text(
+      "There were too many choices to try them all, so a better one may exist.",
+      style: look.muted,
+    )
+  } else if found.words.is_empty() {
+    ui.text("No other story can be opened with just {app.budget.with_noun("word", "words")}.")
+  }
+}
