@@ -1,0 +1,44 @@
+// Takes the built program through each screen with 2,000 stories of 1,000 words, a book of 200,000
+// words in one paragraph, and a table of 200,000 forms.
+import io
+import random
+import ./driver
+
+const known_count = 2000
+const word_count = 200_000
+
+fn word(number: Int) -> Text { "w{number}" }
+
+// Each story has 60 unfamiliar words, which is 10 too many. They're five uses each of 12 topic
+// words, so any two of those open it.
+fn story(edit rng: random.Rng) -> Text {
+  var words = List.filled_by(940, _ => word(rng.below(known_count)))
+  for _ in 0..12 { words.grow_by(5, "{word(known_count + rng.below(300))}s") }
+  rng.shuffle(edit words)
+  words.join(" ")
+}
+
+fn main() {
+  var rng = random.new(1)
+  io.make_folders("stories")
+  for number in 0..2000 {
+    io.save("stories/{number}.txt", story(edit rng), durable: false)
+  }
+
+  every_word = List.filled_by(word_count, number => word(number))
+  io.save("stories/book.txt", "# The Book\n{every_word.join(" ")}")
+  io.save("forms.csv", every_word.map(each_word => "{each_word}s,{each_word}\n").join(""))
+  io.save("known.txt", every_word[..known_count].join("\n"))
+
+  var program = driver.start()
+  program.press("", "Readable now: 0 of 2,001 stories")
+  program.press("a ", "the reading list opens")
+  program.press("\x1b[F\r", "The Book · 1.0% familiar")
+  program.press("\x1b[D", "w199999: w199999 (new, 1 time)")
+  program.press("2", "Study list: 12 words")
+  program.press("3", "Key words: up to 3")
+  program.press("\x1b[C".repeat(7), "Key words: up to 10")
+  program.press("", "a better one may exist")
+  program.press("q", "")
+  program.finish()
+}
