@@ -87,3 +87,13 @@ test "the reading list is printed at the end, even after Ctrl-C" {
     "Reading list\n  Two\u{fffd}Cats\n\nStudy list\n  cat ×2\n\nThen readable at 95%\n  dogs\n"
   )
 }
+
+test "the options set the comfort level and list more names" {
+  run_as_written()
+  Fs.files["stories/dogs.TXT"] = copy "Cat saw the dog.".bytes
+  Fs.files["names.txt"] = copy "Cat".bytes
+  Env.arguments.append(["--comfort", "60", "--names", "names.txt"])
+  Stdin.after(1s, "q")
+  expect main() == 0 and Stdout.out.contains("Readable now: 2 of 2")
+  expect Stdout.out.contains("100.0%")
+}

@@ -42,7 +42,7 @@ pub fn show(library: Library, edit state: State) {
 }
 
 fn show_header(library: Library, edit state: State) {
-  ui.row(gap: 3, padding: (1, 0), () => {
+  ui.row(gap: 2, padding: (1, 0), () => {
     for tab in Tab.all {
       (key, title): (Char, Text) = match tab {
         :library => ('1', "Library")
@@ -58,7 +58,6 @@ fn show_header(library: Library, edit state: State) {
       }
     }
 
-    ui.spacer()
-    ui.label("Comfort {state.app.plan.comfort}% (-/+)")
+    ui.label("Comfort {state.app.plan.comfort}% (-/+)", align: :right, width: :fill)
   })
 }

@@ -161,3 +161,15 @@ test "any keys, clicks and sizes leave the screen in step with the list" (
     }
   }
 }
+
+test "a narrow screen keeps the tabs and the comfort level" {
+  header = frame_of(fixtures.sample(), "", (60, 14)).text().lines()[0]
+  expect squeeze(header).starts_with("1 Library 2 Reading list (0) 3 Key words Comfort 95%")
+}
+
+test "a word that two listed stories share is on the study list once" {
+  library = fixtures.library_of(["# A\ncat cat", "# B\ncats cat", "# C\ncat"], "cats,cat", "")
+  screen = squeeze(frame_of(library, "a {down} {down} 2").text())
+  expect screen.contains("cat ×5 A, B ") and screen.count("cat") == 1
+  expect frame_of(library, "a {down}").text().contains("other listed stories repeat its words")
+}

@@ -59,7 +59,7 @@ pub fn show_preview(library: Library, app: App) {
       words,
       look.new_word,
       if repeats_any {
-        "nothing that the other listed stories don't teach"
+        "nothing more, since other listed stories repeat its words"
       } else {
         "nothing, since no new word is repeated"
       },
