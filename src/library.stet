@@ -38,6 +38,8 @@ fn measure(take story: Story, known: Set<Text>) -> Book {
 }
 
 pub fn Library.new(take stories: List<Story>, take known: Set<Text>) -> Library {
+  claim result.known == known and result.books.size == stories.size
+
   var books = List<Book>()
   for story in take stories { books.push(measure(story, known)) }
   books.sort_by(book => -(book.coverage.per_mille() else -1))

@@ -140,21 +140,30 @@ pub fn removing_undoes_adding(
 // What having one book on the list brings that the rest of the list doesn't.
 pub data Contribution { words: List<Text>, opened: List<Size> }
 
+spec fn Contribution.is_difference(self, with_book: Plan, without: Plan) -> Bool {
+  (every meaning: Text {
+    @words.has(meaning) == (with_book.study.has(meaning) and not without.study.has(meaning))
+  })
+    and every id: Size {
+      @opened.has(id) == (with_book.opened.has(id) and not without.opened.has(id))
+    }
+}
+
 // For a book that's off the list, this is what adding it would bring. For one that's on it, this is
 // what removing it would take away.
 pub fn Plan.contribution(self, library: Library, id: Size) -> Contribution {
+  claim if @listed.has(id) {
+    result.is_difference(self, @toggled(library, id))
+  } else {
+    result.is_difference(@toggled(library, id), self)
+  }
+
   other = @toggled(library, id)
   if @listed.has(id) { @beyond(other) } else { other.beyond(self) }
 }
 
 fn Plan.beyond(self, smaller: Plan) -> Contribution {
-  claim every meaning: Text {
-    result.words.has(meaning) == (@study.has(meaning) and not smaller.study.has(meaning))
-  }
-
-  claim every id: Size {
-    result.opened.has(id) == (@opened.has(id) and not smaller.opened.has(id))
-  }
+  claim result.is_difference(self, smaller)
 
   already_opened = Set.of(smaller.opened)
   Contribution {
