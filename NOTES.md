@@ -6,6 +6,9 @@
   meanings are known.
 - **What is comfortable, dense or repeated?** SPEC.md gives no numbers. Here they are 95% of the
   words (the tutor can change that), 4 unfamiliar words within 10, and twice in one story.
+- **What is a name?** One that `--names` lists, or a word that isn't in the table or the known words,
+  has a capital in the middle of a sentence, and is never in lower case in that story. In German, a
+  noun that the table leaves out passes for a name, so the table needs all the nouns.
 - **Should the reading list outlast a session?** SPEC.md doesn't ask for it, so the program writes
   no files. It prints the reading list and the study list when it ends.
 
@@ -20,3 +23,29 @@
    would be once the words were learned.
 6. Removing a story from the reading list undoes exactly its contribution. A word that another
    listed story repeats stays.
+
+## Other rules
+- A word that the table leaves out is its own dictionary form, and every dictionary form is a form of
+  itself.
+- Forms match whatever their case, but accents matter. Dictionary forms keep their case, so "essen"
+  and "Essen" are two.
+- An inflected form among the known words stands for its dictionary form. If it could stand for
+  several, the file is refused, with the line's number.
+- A hyphen splits a word unless the table has the whole. An apostrophe splits one only if the table
+  has the short part, such as `l'` or `'s`. A form with a space in it never matches.
+- A language that's written without spaces needs them, or zero-width ones, between its words.
+- Titles and numbers aren't counted. A story with no words is never readable.
+- A story without a title is called by its file's name. Hidden files and subfolders aren't read, and
+  a `.txt` file that can't be read stops the program, which names it.
+- A story's line breaks are kept.
+- Percentages are rounded down, so one that shows the comfort level has reached it.
+- A dense patch is a warning, and doesn't keep a story out of the library. Names don't count toward
+  its ten words.
+- An ambiguous form counts as an occurrence of each meaning that isn't known. In the text, it shows
+  the count of the commonest.
+- The library has the easiest story first. When it's narrowed, it also keeps the stories that are on
+  the reading list, and those that the list opens.
+- The study list is in the order that the reading list brings its words up. Its counts cover all of
+  the listed stories.
+- Key words come on top of the study list. There are 3 at most to begin with, which can be set from 1
+  to 10, and none that could be left out without losing a story.
