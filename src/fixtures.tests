@@ -7,9 +7,10 @@ const sample_stories = embed "../sample/stories/"
 const sample_forms: [u8] = embed "../sample/forms.csv"
 const sample_known: [u8] = embed "../sample/known.txt"
 
-pub fn library_of(texts: [Text], form_table: Str, known_words: Str) -> Library {
+pub fn library_of(texts: [Text], form_table: Str, known_words: Str, names: Str = "") -> Library {
   var forms = lexicon.parse(form_table)
   known = forms.read_known(known_words)
+  forms.read_names(names)
   Library.new(texts.map(text => story.parse("Untitled", text, forms)), known)
 }
 

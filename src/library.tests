@@ -1,0 +1,32 @@
+import ./fixtures
+
+// Returns a story's number of words, its coverage in tenths of a percent, and its new words.
+fn counts(text: Text, known: Str, form_table: Str = "", names: Str = "") -> (Size, Int?, Text) {
+  library = fixtures.library_of([text], form_table, known, names)
+  book = library.books[0]
+  new_words = book.new_words.map((word, count) => "{word} ×{count}")
+  (book.coverage.total, book.coverage.per_mille(), new_words.join(", "))
+}
+
+test "a name's possessive isn't a word to learn" {
+  text = "Tom has a dog. Tom's dog is big. We like Tom. Tom’s dog is a big dog."
+  expect counts(text, "has, a, dog, is, big, we, like") == (13, 1000, "")
+}
+
+test "a listed name's possessive isn't a word to learn" {
+  expect counts("Anna's dog is big.", "dog, is, big", names: "Anna") == (3, 1000, "")
+}
+
+test "a possessive can show that a word is a name" {
+  expect counts("We like Tom's dog. Tom is big.", "we, like, dog, is, big") == (5, 1000, "")
+}
+
+test "a possessive isn't a name if the story has its word in lower case" {
+  expect counts("We like Wolf's den. A wolf is big.", "we, like, den, a, is, big")
+    == (8, 750, "wolf's ×1, wolf ×1")
+}
+
+test "a listed 's is split off a name, and counted" {
+  expect counts("We like Tom. Tom's dog is big.", "we, like, dog, is, big", "'s,'s")
+    == (6, 833, "'s ×1")
+}
