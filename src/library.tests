@@ -1,4 +1,6 @@
 import ./fixtures
+import ./key_words
+import ./plan { Plan }
 
 // Returns a story's number of words, its coverage in tenths of a percent, and its new words.
 fn counts(text: Text, known: Str, form_table: Str = "", names: Str = "") -> (Size, Int?, Text) {
@@ -29,4 +31,14 @@ test "a possessive isn't a name if the story has its word in lower case" {
 test "a listed 's is split off a name, and counted" {
   expect counts("We like Tom. Tom's dog is big.", "we, like, dog, is, big", "'s,'s")
     == (6, 833, "'s ×1")
+}
+
+test "a name never counts, and is never offered for study" {
+  (first, second) = (each("Tom", "Tom's", "Tom’s"), each("Tom", "Tom's", "Tom’s"))
+  (opening, names) = each(("We like", ""), ("We like.", "Tom"), ("We like.", "Tom's"))
+  text = "{opening} {first}. {second} owl. {second} owl."
+  library = fixtures.library_of([text], "", "we, like", names)
+  expect library.books[0].coverage == Coverage { familiar: 2, total: 4 }
+  expect Plan.new(library, 100, [0]).study_list() == ["owl"]
+  expect key_words.find(library, Plan.new(library, 100, []), 10).words == ["owl"]
 }

@@ -39,3 +39,54 @@ test "a listed name is one wherever it has a capital" {
   expect names_in("Rose picked a rose. Mary-Ann Lee left.", "rose,rise", "Rose\nMary-Ann Lee")
     == ["Rose", "Mary", "Ann", "Lee"]
 }
+
+table Noun | text: Text {
+  tom      | "Tom"
+  elise    | "Élise"
+  obrien   | "O'Brien"
+}
+
+type Casing = capitalized | lower | upper
+
+table Ending | text: Text {
+  bare       | ""
+  straight   | "'s"
+  curly      | "’s"
+  shouted    | "'S"
+}
+
+data Mention { noun: Noun, casing: Casing, ending: Ending, begins_sentence: Bool }
+
+fn Mention.text(self) -> Text {
+  spelling = match @casing {
+    :capitalized => @noun.text
+    :lower => unicode.lower(@noun.text)
+    :upper => unicode.upper(@noun.text)
+  }
+
+  spelling + @ending.text
+}
+
+// This model of the rule never looks at an ending.
+fn is_name(mention: Mention, story: [Mention], in_table: Noun?, listed: Noun?) -> Bool {
+  same = story.filter(other => other.noun == mention.noun)
+  is_likely = in_table != mention.noun
+    and same.any(other => other.casing is :capitalized and not other.begins_sentence)
+    and same.all(other => other.casing is not :lower)
+  mention.casing is not :lower and (listed == mention.noun or is_likely)
+}
+
+test "'s makes no difference to what's a name, in a story or in the list of names" (
+  mentions: List<Mention>,
+  in_table: Noun?,
+  listed: Noun?,
+) {
+  text = mentions
+    .map(mention => "{if mention.begins_sentence { "So." } else { "So" }} {mention.text()}.")
+    .join(" ")
+  form_table = in_table.map(noun => "{noun.text},{noun.text}") else ""
+  ending = each(Ending.all)
+  name_list = listed.map(noun => noun.text + ending.text) else ""
+  names = mentions.filter(mention => is_name(mention, mentions, in_table, listed))
+  expect names_in(text, form_table, name_list) == names.map(mention => mention.text())
+}
