@@ -9,12 +9,14 @@
 - **What is a name?** One that `--names` lists, or a word that isn't in the table or the known words,
   has a capital in the middle of a sentence, and is never in lower case in that story. In German, a
   noun that the table leaves out passes for a name, so the table needs all the nouns.
+- **Does a table that lists "Tom's" whole stop "Tom" from being a name?** Here it doesn't. The listed
+  form is a word of its own, like "let's", and says nothing about "Tom".
 - **Should the reading list outlast a session?** SPEC.md doesn't ask for it, so the program writes
   no files. It prints the reading list and the study list when it ends.
 
 ## Rules that must always hold
 1. A story is offered as readable exactly when enough of its words are familiar. Every occurrence of
-   a word counts, and names count neither for it nor against it.
+   a word counts, and names count neither for it nor against it, with or without 's.
 2. An ambiguous form is marked whenever only some of its meanings are known.
 3. No dense patch of unfamiliar words goes without a warning.
 4. The study list names each dictionary form once. It has the repeated new words of the stories on
@@ -23,6 +25,7 @@
    would be once the words were learned.
 6. Removing a story from the reading list undoes exactly its contribution. A word that another
    listed story repeats stays.
+7. A name never reaches the study list or the key words, with or without 's.
 
 ## Other rules
 - A word that the table leaves out is its own dictionary form, and every dictionary form is a form of
@@ -33,6 +36,10 @@
   several, the file is refused, with the line's number.
 - A hyphen splits a word unless the table has the whole. An apostrophe splits one only if the table
   has the short part, such as `l'` or `'s`. A form with a space in it never matches.
+- A name with 's is set aside whole, unless the table lists that form, or lists `'s`, which is then
+  split off and counted. What the story, the table or `--names` shows about "Tom" or "Tom's" goes for
+  both. Any other word with 's, such as "wolf's", is a word of its own.
+- A word that's all capitals may be a shout, so neither "NASA" nor "NASA's" shows that it's a name.
 - A language that's written without spaces needs them, or zero-width ones, between its words.
 - Titles and numbers aren't counted. A story with no words is never readable.
 - A story without a title is called by its file's name. Hidden files and subfolders aren't read, and

@@ -24,6 +24,14 @@ pub fn key(spelling: Str) -> Text {
   unicode.nfc(unicode.lower(visible))
 }
 
+pub fn is_apostrophe(char: Char) -> Bool { char is '\'' | '’' }
+
+fn without_possessive(spelling: Str) -> Str {
+  (head, ending) = unicode.split_suffix_where(spelling, char => not is_apostrophe(char))
+  if head.is_empty() or key(ending) != "s" { return spelling }
+  unicode.split_suffix_where(head, is_apostrophe).0
+}
+
 // Returns a line's cells, which tabs or else commas separate. A comment has none.
 fn cells(line: Str, number: Int) -> List<Text> {
   if line.trim().starts_with("#") { return [] }
@@ -84,13 +92,23 @@ pub fn Lexicon.read_known(edit self, word_list: Str) -> Set<Text> {
   known
 }
 
-// Reads the names that the tutor has listed. Each part of "Mary-Ann Lee" is a name.
+// Reads the names that the tutor has listed. Each part of "Mary-Ann Lee" is a name, and "Tom's"
+// lists "Tom" too.
 pub fn Lexicon.read_names(edit self, name_list: Str) {
   for index, line in name_list.lines() {
     for name in cells(line, index + 1) {
-      for part in unicode.words(name.replace("-", " ")) { @name_keys.add(key(part)) }
+      for part in unicode.words(name.replace("-", " ")) {
+        @name_keys.extend([key(part), key(without_possessive(part))])
+      }
     }
   }
+}
+
+// Returns the part of a word that decides whether it's a name, which is "Tom" for "Tom's". A form
+// that the table lists whole, such as "let's", is a word of its own.
+pub fn Lexicon.name_part(self, spelling: Str) -> Str {
+  bare = without_possessive(spelling)
+  if bare.size < spelling.size and @has(spelling) { spelling } else { bare }
 }
 
 pub fn Lexicon.lists_name(self, spelling: Str) -> Bool { @name_keys.has(key(spelling)) }

@@ -1,7 +1,7 @@
 // Finds where the words are in a text. Unicode's own word boundaries won't do, since they take
 // "_so_" and "end.Then" for single words, and can't ask the table about "well-known".
 import unicode
-import ./lexicon { Lexicon }
+import ./lexicon { Lexicon, is_apostrophe }
 
 // A range of bytes in a text.
 pub data Span { start: Size, end: Size }
@@ -17,8 +17,6 @@ fn continues_word(char: Char) -> Bool {
     or unicode.category(char) is :nonspacing_mark | :spacing_mark
     or (unicode.is_default_ignorable(char) and char != zero_width_space)
 }
-
-fn is_apostrophe(char: Char) -> Bool { char is '\'' | '’' }
 
 // Returns the runs of letters and digits, which single hyphens and apostrophes may join.
 fn compounds(text: Str) -> List<Span> {

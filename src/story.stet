@@ -25,8 +25,8 @@ fn analyze(title: Str, text: Str, forms: Lexicon) -> Story {
   var story = Story { title, text, words: [], names: [] }
   for span in found {
     spelling = span.in_text(text)
-    if is_capitalized(spelling)
-        and (forms.lists_name(spelling) or likely_names.has(lexicon.key(spelling))) {
+    name = forms.name_part(spelling)
+    if is_capitalized(name) and (forms.lists_name(name) or likely_names.has(lexicon.key(name))) {
       story.names.push(span)
     } else {
       story.words.push(Word {
@@ -56,7 +56,7 @@ fn continues_sentence(gap: Str) -> Bool {
 fn guess_names(text: Str, found: [Span], forms: Lexicon) -> Set<Text> {
   var names = Set<Text>()
   for at in 1..found.size {
-    spelling = found[at].in_text(text)
+    spelling = forms.name_part(found[at].in_text(text))
     if is_capitalized(spelling)
         and spelling.chars.any(char => unicode.is_lower(char))
         and continues_sentence(text[found[at - 1].end..found[at].start])
@@ -66,7 +66,7 @@ fn guess_names(text: Str, found: [Span], forms: Lexicon) -> Set<Text> {
   }
 
   for span in found {
-    spelling = span.in_text(text)
+    spelling = forms.name_part(span.in_text(text))
     if not is_capitalized(spelling) { _ = names.swap_remove(lexicon.key(spelling)) }
   }
 

@@ -40,6 +40,20 @@ test "a listed name is one wherever it has a capital" {
     == ["Rose", "Mary", "Ann", "Lee"]
 }
 
+test "the table's word isn't taken for a name when it has 's" {
+  expect names_in("We like Wolf's den.", "wolves,wolf").is_empty()
+}
+
+test "a form that the table lists whole is a word of its own" {
+  expect names_in("We met Let. Let's go, let’s.", "let's,let us", each("", "Let")) == ["Let"]
+  expect names_in("Let's go.", "let's,let us", "Let's") == ["Let's"]
+}
+
+test "only 's makes a possessive, wherever the name is in a compound" {
+  expect names_in("We met Jean-Luc's d'Anna’s\u{200e}. Luc'd go. Luc'ss. Luc. Anna.", "d',de")
+    == ["Jean", "Luc's", "Anna’s\u{200e}", "Luc", "Anna"]
+}
+
 table Noun | text: Text {
   tom      | "Tom"
   elise    | "Élise"
