@@ -42,3 +42,13 @@ test "a name never counts, and is never offered for study" {
   expect Plan.new(library, 100, [0]).study_list() == ["owl"]
   expect key_words.find(library, Plan.new(library, 100, []), 10).words == ["owl"]
 }
+
+test "a listed compound stays whole after a listed beginning" {
+  text = "Il dort l'après-midi. L’après-midi, il dort."
+  expect counts(text, "il, dort, le, après-midi", "l',le\naprès-midi,après-midi") == (8, 1000, "")
+}
+
+test "a listed compound stays whole before a listed ending" {
+  expect counts("My mother-in-law's dog.", "my, 's, dog", "'s,'s\nmother-in-law,mother-in-law")
+    == (4, 750, "mother-in-law ×1")
+}
