@@ -34,3 +34,43 @@ test "the words of any text are in order, and don't overlap" (text: Str, pieces:
     done = word.end
   }
 }
+
+fn table_of(forms: [Str]) -> Text { forms.map(form => "{form},{form}").join("\n") }
+
+test "beside any listed beginning or ending, a compound is split just as it is alone" {
+  compound = each("après-midi", "arc-en-ciel", "hors-d'œuvre", "aujourd'hui-même")
+  (beginning, ending) = (each("", "l'", "qu'"), each("", "'s", "'ll"))
+  is_listed = each(true, false)
+  form_table = table_of(["l'", "qu'", "'s", "'ll"]) + if is_listed { "\n{compound},x" } else { "" }
+  middle = if is_listed { compound } else { compound.replace("-", " ") }
+
+  apostrophe = each("'", "’")
+  text = "a {beginning}{compound}{ending} b".replace("'", apostrophe)
+  expect words_of(text, form_table).join(" ")
+    == "a {beginning} {middle} {ending} b".replace("'", apostrophe).words().list().join(" ")
+}
+
+table Piece | text: Text {
+  l         | "l"
+  s         | "s"
+  accented  | "é"
+  compound  | "é-l"
+  straight  | "'"
+  curly     | "’"
+  hyphen    | "-"
+  space     | " "
+}
+
+fn text_of(pieces: [Piece]) -> Text { pieces.map(piece => piece.text).join("") }
+
+fn letters_in(text: Str) -> List<Char> { text.char_list().filter(char => unicode.is_letter(char)) }
+
+test "whatever the table lists, each letter is in exactly one word" (
+  pieces: List<Piece>,
+  more_forms: List<[Piece; 3]>,
+) {
+  text = text_of(pieces)
+  forms = more_forms.map(form => text_of(form)).filter(form => not form.is_blank())
+  form_table = "l',le\n's,be\né-l,x\n" + forms.map(form => "{form},x").join("\n")
+  expect letters_in(words_of(text, form_table).join("")) == letters_in(text)
+}
