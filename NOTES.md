@@ -26,6 +26,7 @@
 6. Removing a story from the reading list undoes exactly its contribution. A word that another
    listed story repeats stays.
 7. A name never reaches the study list or the key words, with or without 's.
+8. No word is lost or counted twice when something is split off it.
 
 ## Other rules
 - A word that the table leaves out is its own dictionary form, and every dictionary form is a form of
@@ -36,6 +37,8 @@
   several, the file is refused, with the line's number.
 - A hyphen splits a word unless the table has the whole. An apostrophe splits one only if the table
   has the short part, such as `l'` or `'s`. A form with a space in it never matches.
+- What's left of a word after a listed beginning, a listed ending or both is one word if the table
+  lists it, hyphens and all, as in "l'après-midi".
 - A name with 's is set aside whole, unless the table lists that form, or lists `'s`, which is then
   split off and counted. What the story, the table or `--names` shows about "Tom" or "Tom's" goes for
   both. Any other word with 's, such as "wolf's", is a word of its own.

@@ -37,46 +37,95 @@ fn compounds(text: Str) -> List<Span> {
   found
 }
 
+// Numbers, such as "12" and "3rd", aren't words.
+fn is_word(spelling: Str) -> Bool {
+  spelling.chars.first() is some(first) and not unicode.is_digit(first)
+}
+
+fn apostrophes(text: Str, within: Span) -> List<Span> {
+  var found = List<Span>()
+  for (at, char) in unicode.char_indices(within.in_text(text)) {
+    start = within.start + at
+    if is_apostrophe(char) { found.push(Span { start, end: start + char.utf8_size() }) }
+  }
+
+  found
+}
+
+// One of a text's compounds, while it's being split.
+type Compound { text: Str, whole: Span, lexicon: read Lexicon }
+
+fn Compound.is_listed(self, piece: Span) -> Bool { @lexicon.has(piece.in_text(@text)) }
+
 // Splits off a beginning such as "l'" or an ending such as "'s", if the table lists it.
-fn split_at_apostrophe(text: Str, whole: Span, lexicon: Lexicon) -> List<Span> {
-  word = whole.in_text(text)
-  if lexicon.has(word) { return [whole] }
-  for (at, char) in unicode.char_indices(word) {
-    if not is_apostrophe(char) { continue }
-    after = at + char.utf8_size()
-    cut = if lexicon.has(word[..after]) {
-      after
-    } else if lexicon.has(word[at..]) {
-      at
+fn Compound.split_at_apostrophe(self, part: Span) -> List<Span> {
+  if @is_listed(part) { return [part] }
+  for mark in apostrophes(@text, part) {
+    cut = if @is_listed(Span { ..part, end: mark.end }) {
+      mark.end
+    } else if @is_listed(Span { ..part, start: mark.start }) {
+      mark.start
     } else {
       continue
     }
 
-    return [Span { ..whole, end: whole.start + cut }, Span { ..whole, start: whole.start + cut }]
+    return [Span { ..part, end: cut }, Span { ..part, start: cut }]
   }
 
-  [whole]
+  [part]
+}
+
+// Looks for a listed form with hyphens in what's left once a listed beginning, a listed ending or
+// both are split off, as in "l'après-midi".
+fn Compound.listed_middle(self, parts: [Span]) -> Span? {
+  [first, .., last] = parts else return none
+  starts =
+    apostrophes(@text, first).map(mark => mark.end).filter(end => @is_listed(Span { ..first, end }))
+  ends = apostrophes(@text, last)
+    .map(mark => mark.start)
+    .filter(start => @is_listed(Span { ..last, start }))
+  for end in [last.end] + ends {
+    for start in [first.start] + starts {
+      if @is_listed(Span { start, end }) { return Span { start, end } }
+    }
+  }
+
+  none
+}
+
+fn Compound.split(self) -> List<Span> {
+  var parts = List<Span>(), start = @whole.start
+  for part in @whole.in_text(@text).split('-') {
+    parts.push(Span { start, end: start + part.size })
+    start += part.size + 1
+  }
+
+  // The middle is a word even if it begins with a digit, or "20-something's" would lose one.
+  if @listed_middle(parts) is some(middle) {
+    pieces: List<Span> = [
+      Span { ..@whole, end: middle.start },
+      middle,
+      Span { ..@whole, start: middle.end },
+    ]
+    return pieces.filter(piece => piece == middle or is_word(piece.in_text(@text)))
+  }
+
+  parts.flat_map(part => @split_at_apostrophe(part)).filter(piece => is_word(piece.in_text(@text)))
 }
 
 // Returns the words in order. A compound is one word if the table lists it, and otherwise its parts
-// are. Numbers, such as "12" and "3rd", aren't words.
+// are.
 pub fn find_words(text: Str, lexicon: Lexicon) -> List<Span> {
   var words = List<Span>()
-  for compound in compounds(text) {
-    spelling = compound.in_text(text)
-    if spelling.bytes.all(byte => byte.is_letter()) or lexicon.has(spelling) {
-      words.push(compound)
-      continue
-    }
-
-    var start = compound.start
-    for part in spelling.split('-') {
-      words.append(split_at_apostrophe(text, Span { start, end: start + part.size }, lexicon))
-      start += part.size + 1
+  for whole in compounds(text) {
+    compound = Compound { text, whole, lexicon }
+    spelling = whole.in_text(text)
+    if spelling.bytes.all(byte => byte.is_letter()) or compound.is_listed(whole) {
+      if is_word(spelling) { words.push(whole) }
+    } else {
+      words.append(compound.split())
     }
   }
 
-  words.filter(
-    word => word.in_text(text).chars.first() is some(first) and not unicode.is_digit(first)
-  )
+  words
 }

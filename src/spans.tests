@@ -35,6 +35,21 @@ test "the words of any text are in order, and don't overlap" (text: Str, pieces:
   }
 }
 
+test "a form that the table lists whole comes before its beginning or ending" {
+  expect words_of("c'est-à-dire c'est-ça", table_of(["c'", "c'est", "est-à-dire", "c'est-à-dire"]))
+    == ["c'est-à-dire", "c'est", "ça"]
+}
+
+test "only a listed beginning or ending leaves a compound, and only if all of the rest is listed" {
+  form_table = table_of(["l'", "après-midi"])
+  expect words_of("d'après-midi après-midi's", form_table) == ["d'après", "midi", "après", "midi's"]
+  expect words_of("l'après-midi-là", form_table) == ["l'", "après", "midi", "là"]
+}
+
+test "a listed compound isn't lost for beginning with a digit when an ending is split off" {
+  expect words_of("20-something's", table_of(["20-something", "'s"])) == ["20-something", "'s"]
+}
+
 fn table_of(forms: [Str]) -> Text { forms.map(form => "{form},{form}").join("\n") }
 
 test "beside any listed beginning or ending, a compound is split just as it is alone" {
