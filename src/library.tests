@@ -52,3 +52,8 @@ test "a listed compound stays whole before a listed ending" {
   expect counts("My mother-in-law's dog.", "my, 's, dog", "'s,'s\nmother-in-law,mother-in-law")
     == (4, 750, "mother-in-law ×1")
 }
+
+test "a listed form that ends or begins with an apostrophe is found" {
+  text = "Un po' di pane. Un po’ di pane. 'Get 'em.'"
+  expect counts(text, "un, poco, di, pane, get, they", "po',poco\n'em,they") == (10, 1000, "")
+}
