@@ -89,3 +89,24 @@ test "whatever the table lists, each letter is in exactly one word" (
   form_table = "l',le\n's,be\né-l,x\n" + forms.map(form => "{form},x").join("\n")
   expect letters_in(words_of(text, form_table).join("")) == letters_in(text)
 }
+
+test "a word takes an apostrophe at its edge just when the table lists it with that" {
+  word = each("po", "città", "good-lookin", "d'accord")
+  (before, after) = (each("", "'", "’"), each("", "'", "’"))
+  form = "{each("", "'")}{word}{each("", "'")}"
+  (left, right) = each(("", ""), ("un ", " di"), ("\"", ".\""), ("un - ", "-"))
+  form_table = table_of([form, word])
+
+  is_there =
+    (before != "" or not form.starts_with("'")) and (after != "" or not form.ends_with("'"))
+  found = words_of("{left}{before}{word}{after}{right}", form_table)
+  expect found.filter(other => other is not "un" | "di").map(other => other.replace("’", "'"))
+    == [if is_there { form } else { Text(word) }]
+}
+
+test "a listed form keeps its apostrophe when the rest of its compound is split off" {
+  form_table = table_of(["l'", "'s", "po'", "'em", "good-lookin'", "'s-gravenhage"])
+  words = each("l' po'", "un po'", "l' good-lookin'", "'em all", "'em 's", "'s-gravenhage 's")
+  text = words.replace("' ", "'").replace(" '", "'").replace(" ", "-")
+  expect words_of(text, form_table).join(" ") == words
+}
