@@ -39,6 +39,8 @@
   has the short part, such as `l'` or `'s`. A form with a space in it never matches.
 - What's left of a word after a listed beginning, a listed ending or both is one word if the table
   lists it, hyphens and all, as in "l'après-midi".
+- If a word has an apostrophe on each side, the table's form with both comes first, as in "'n'", and
+  then the one that ends with it.
 - A name with 's is set aside whole, unless the table lists that form, or lists `'s`, which is then
   split off and counted. What the story, the table or `--names` shows about "Tom" or "Tom's" goes for
   both. Any other word with 's, such as "wolf's", is a word of its own.

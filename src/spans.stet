@@ -52,10 +52,37 @@ fn apostrophes(text: Str, within: Span) -> List<Span> {
   found
 }
 
-// One of a text's compounds, while it's being split.
-type Compound { text: Str, whole: Span, lexicon: read Lexicon }
+// One of a text's compounds, while it's being split. `outer` also has any apostrophe that stands
+// directly before or after it. No other compound can have that one, since it would join the two.
+type Compound { text: Str, whole: Span, outer: Span, lexicon: read Lexicon }
 
-fn Compound.is_listed(self, piece: Span) -> Bool { @lexicon.has(piece.in_text(@text)) }
+fn Compound.new(text: Str, whole: Span, lexicon: Lexicon) -> Compound {
+  var outer = whole
+  for mark in ["'", "’"] {
+    // An apostrophe doesn't make a word of a number, such as "'90s".
+    if text[..whole.start].ends_with(mark) and is_word(whole.in_text(text)) {
+      outer.start -= mark.size
+    }
+
+    if text[whole.end..].starts_with(mark) { outer.end += mark.size }
+  }
+
+  Compound { text, whole, outer, lexicon }
+}
+
+// Returns a piece of the compound as the table lists it, if it does. At the compound's edge, it
+// takes the apostrophe there if the table has it with that, as in "po'" and "'em".
+fn Compound.listed(self, piece: Span) -> Span? {
+  start = if piece.start == @whole.start { @outer.start } else { piece.start }
+  end = if piece.end == @whole.end { @outer.end } else { piece.end }
+  for form in [Span { start, end }, Span { ..piece, end }, Span { ..piece, start }] {
+    if form != piece and @lexicon.has(form.in_text(@text)) { return form }
+  }
+
+  if @lexicon.has(piece.in_text(@text)) { piece } else { none }
+}
+
+fn Compound.is_listed(self, piece: Span) -> Bool { @listed(piece) is not none }
 
 // Splits off a beginning such as "l'" or an ending such as "'s", if the table lists it.
 fn Compound.split_at_apostrophe(self, part: Span) -> List<Span> {
@@ -79,13 +106,17 @@ fn Compound.split_at_apostrophe(self, part: Span) -> List<Span> {
 // both are split off, as in "l'après-midi".
 fn Compound.listed_middle(self, parts: [Span]) -> Span? {
   [first, .., last] = parts else return none
-  starts =
-    apostrophes(@text, first).map(mark => mark.end).filter(end => @is_listed(Span { ..first, end }))
-  ends = apostrophes(@text, last)
-    .map(mark => mark.start)
-    .filter(start => @is_listed(Span { ..last, start }))
-  for end in [last.end] + ends {
-    for start in [first.start] + starts {
+  var starts: List<Size> = [first.start], ends: List<Size> = [last.end]
+  for mark in apostrophes(@text, first) {
+    if @is_listed(Span { ..first, end: mark.end }) { starts.push(mark.end) }
+  }
+
+  for mark in apostrophes(@text, last) {
+    if @is_listed(Span { ..last, start: mark.start }) { ends.push(mark.start) }
+  }
+
+  for end in ends {
+    for start in starts {
       if @is_listed(Span { start, end }) { return Span { start, end } }
     }
   }
@@ -100,17 +131,16 @@ fn Compound.split(self) -> List<Span> {
     start += part.size + 1
   }
 
-  // The middle is a word even if it begins with a digit, or "20-something's" would lose one.
-  if @listed_middle(parts) is some(middle) {
-    pieces: List<Span> = [
-      Span { ..@whole, end: middle.start },
-      middle,
-      Span { ..@whole, start: middle.end },
-    ]
-    return pieces.filter(piece => piece == middle or is_word(piece.in_text(@text)))
+  middle = @listed_middle(parts)
+  pieces: List<Span> = if middle is some(rest) {
+    [Span { ..@whole, end: rest.start }, rest, Span { ..@whole, start: rest.end }]
+  } else {
+    parts.flat_map(part => @split_at_apostrophe(part))
   }
 
-  parts.flat_map(part => @split_at_apostrophe(part)).filter(piece => is_word(piece.in_text(@text)))
+  // The middle is a word even if it begins with a digit, or "20-something's" would lose one.
+  words = pieces.filter(piece => middle == piece or is_word(piece.in_text(@text)))
+  words.map(word => @listed(word) else word)
 }
 
 // Returns the words in order. A compound is one word if the table lists it, and otherwise its parts
@@ -118,10 +148,12 @@ fn Compound.split(self) -> List<Span> {
 pub fn find_words(text: Str, lexicon: Lexicon) -> List<Span> {
   var words = List<Span>()
   for whole in compounds(text) {
-    compound = Compound { text, whole, lexicon }
+    compound = Compound.new(text, whole, lexicon)
     spelling = whole.in_text(text)
-    if spelling.bytes.all(byte => byte.is_letter()) or compound.is_listed(whole) {
-      if is_word(spelling) { words.push(whole) }
+    if compound.outer == whole and spelling.bytes.all(byte => byte.is_letter()) {
+      words.push(whole)
+    } else if compound.listed(whole) is some(form) {
+      if is_word(spelling) { words.push(form) }
     } else {
       words.append(compound.split())
     }

@@ -50,6 +50,17 @@ test "a listed compound isn't lost for beginning with a digit when an ending is 
   expect words_of("20-something's", table_of(["20-something", "'s"])) == ["20-something", "'s"]
 }
 
+test "an apostrophe goes to one word at most, and never to a number" {
+  form_table = table_of(["po'", "'em", "'90s"])
+  expect words_of("po'em po''em ''em po'' '90s", form_table)
+    == ["po'", "em", "po'", "'em", "'em", "po'"]
+}
+
+test "a form with both apostrophes comes first, and then the one with the last" {
+  expect words_of("rock 'n' roll", table_of(["'n", "n'", "'n'"])) == ["rock", "'n'", "roll"]
+  expect words_of("rock 'n' roll", table_of(["'n", "n'"])) == ["rock", "n'", "roll"]
+}
+
 fn table_of(forms: [Str]) -> Text { forms.map(form => "{form},{form}").join("\n") }
 
 test "beside any listed beginning or ending, a compound is split just as it is alone" {
@@ -80,7 +91,7 @@ fn text_of(pieces: [Piece]) -> Text { pieces.map(piece => piece.text).join("") }
 
 fn letters_in(text: Str) -> List<Char> { text.char_list().filter(char => unicode.is_letter(char)) }
 
-test "whatever the table lists, each letter is in exactly one word" (
+test "whatever the table lists, each letter is in exactly one word, and words don't overlap" (
   pieces: List<Piece>,
   more_forms: List<[Piece; 3]>,
 ) {
@@ -88,6 +99,8 @@ test "whatever the table lists, each letter is in exactly one word" (
   forms = more_forms.map(form => text_of(form)).filter(form => not form.is_blank())
   form_table = "l',le\n's,be\né-l,x\n" + forms.map(form => "{form},x").join("\n")
   expect letters_in(words_of(text, form_table).join("")) == letters_in(text)
+  found = find_words(text, lexicon.parse(form_table))
+  for at in 1..found.size { expect found[at - 1].end <= found[at].start }
 }
 
 test "a word takes an apostrophe at its edge just when the table lists it with that" {
