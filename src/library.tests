@@ -57,3 +57,10 @@ test "a listed form that ends or begins with an apostrophe is found" {
   text = "Un po' di pane. Un po’ di pane. 'Get 'em.'"
   expect counts(text, "un, poco, di, pane, get, they", "po',poco\n'em,they") == (10, 1000, "")
 }
+
+test "a name's possessive isn't split by a form that ends with an apostrophe" {
+  text = "We like Lil. Lil's dog is lil'."
+  known = "we, like, dog, is, little"
+  expect counts(text, known, "lil',little") == (5, 1000, "")
+  expect counts(text, known, "lil',little\n's,'s") == (6, 833, "'s ×1")
+}
