@@ -104,3 +104,10 @@ test "'s makes no difference to what's a name, in a story or in the list of name
   names = mentions.filter(mention => is_name(mention, mentions, in_table, listed))
   expect names_in(text, form_table, name_list) == names.map(mention => mention.text())
 }
+
+test "no listed beginning or other form takes a part of a name's possessive" {
+  (noun, ending) = (each(Noun.all), each(Ending.straight, :curly, :shouted))
+  form = each("{noun.text}'", "'{noun.text}", "s", "s'", "'s'")
+  name = noun.text + ending.text
+  expect names_in("We like {name} dog.", "{form},x", each("", noun.text)) == [name]
+}
