@@ -26,7 +26,11 @@ pub fn key(spelling: Str) -> Text {
 
 pub fn is_apostrophe(char: Char) -> Bool { char is '\'' | '’' }
 
-fn without_possessive(spelling: Str) -> Str {
+pub fn is_capitalized(spelling: Str) -> Bool {
+  spelling.chars.first() is some(first) and unicode.is_upper(first)
+}
+
+pub fn without_possessive(spelling: Str) -> Str {
   (head, ending) = unicode.split_suffix_where(spelling, char => not is_apostrophe(char))
   if head.is_empty() or key(ending) != "s" { return spelling }
   unicode.split_suffix_where(head, is_apostrophe).0

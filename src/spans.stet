@@ -1,7 +1,7 @@
 // Finds where the words are in a text. Unicode's own word boundaries won't do, since they take
 // "_so_" and "end.Then" for single words, and can't ask the table about "well-known".
 import unicode
-import ./lexicon { Lexicon, is_apostrophe }
+import ./lexicon { Lexicon, is_apostrophe, is_capitalized, without_possessive }
 
 // A range of bytes in a text.
 pub data Span { start: Size, end: Size }
@@ -84,11 +84,15 @@ fn Compound.listed(self, piece: Span) -> Span? {
 
 fn Compound.is_listed(self, piece: Span) -> Bool { @listed(piece) is not none }
 
-// Splits off a beginning such as "l'" or an ending such as "'s", if the table lists it.
+// Splits off a beginning such as "l'" or an ending such as "'s", if the table lists it. "Lil's" may
+// be a name, so it isn't split into "Lil'" and "s".
 fn Compound.split_at_apostrophe(self, part: Span) -> List<Span> {
   if @is_listed(part) { return [part] }
+  spelling = part.in_text(@text)
+  name_end = part.start + without_possessive(spelling).size
   for mark in apostrophes(@text, part) {
-    cut = if @is_listed(Span { ..part, end: mark.end }) {
+    may_end_name = mark.start == name_end and is_capitalized(spelling)
+    cut = if not may_end_name and @is_listed(Span { ..part, end: mark.end }) {
       mark.end
     } else if @is_listed(Span { ..part, start: mark.start }) {
       mark.start

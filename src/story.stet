@@ -1,6 +1,6 @@
 // A story, split into the words that a learner has to know and the names that they don't.
 import unicode
-import ./lexicon { Lexicon, Meanings }
+import ./lexicon { Lexicon, Meanings, is_capitalized }
 import ./spans { Span }
 
 // One occurrence of a word. `position` is the number of words before it, not counting names.
@@ -38,10 +38,6 @@ fn analyze(title: Str, text: Str, forms: Lexicon) -> Story {
   }
 
   story
-}
-
-fn is_capitalized(spelling: Str) -> Bool {
-  spelling.chars.first() is some(first) and unicode.is_upper(first)
 }
 
 // Says whether the text between two words leaves no doubt that they're in one sentence. A quotation
