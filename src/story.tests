@@ -111,3 +111,10 @@ test "no listed beginning or other form takes a part of a name's possessive" {
   name = noun.text + ending.text
   expect names_in("We like {name} dog.", "{form},x", each("", noun.text)) == [name]
 }
+
+test "a listed name with a hyphen is set aside, whether or not the table has it whole" {
+  text = each("Saint-Ange", "Saint-Ange's", "d'Saint-Ange", "d'Saint-Ange's")
+  form_table = "d',de\n's,'s\n{each("", "saint-ange,saint-ange")}"
+  expect names_in(text, form_table, each("Saint-Ange", "Mary Saint-Ange's")).join("-")
+    == "Saint-Ange"
+}
