@@ -11,6 +11,9 @@
   noun that the table leaves out passes for a name, so the table needs all the nouns.
 - **Does a table that lists "Tom's" whole stop "Tom" from being a name?** Here it doesn't. The listed
   form is a word of its own, like "let's", and says nothing about "Tom".
+- **Should two more kinds of listed form be found?** "20-something" alone is taken for a number, though
+  it's a word in "20-something's" if `'s` is listed. And "jack-o'-lantern" is split, since two marks in
+  a row end a word.
 - **Should the reading list outlast a session?** SPEC.md doesn't ask for it, so the program writes
   no files. It prints the reading list and the study list when it ends.
 

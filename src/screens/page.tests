@@ -22,6 +22,14 @@ test "repeats are counted across forms, and only a half-known form has a dagger"
   expect page.styled(Style { ..look.unfamiliar, reverse: true }, 2) == ["cats"]
 }
 
+test "a name's possessive is shown as a name, and a listed form is marked with its apostrophe" {
+  shelf = fixtures.library_of(["Nora's po’ and Nora, 'em 'and'."], "po',poco\n'em,they", "and")
+  page = Page.new(shelf.books[0], shelf.known, 80)
+  expect page.row_text(0) == "Nora's po’ and Nora, 'em 'and'."
+  expect page.styled(look.name) == ["Nora's", "Nora"]
+  expect page.styled(look.unfamiliar) == ["po’", "'em"]
+}
+
 test "just the rows of a dense patch are flagged" {
   page = page_of("the and\nthe a b\nthe\nc d the\nthe the the the the the the the e", 80)
   expect page.rows.size == 5 and [0, 1, 2, 3, 4].filter(row => page.is_dense(row)) == [1, 2, 3]
