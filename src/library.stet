@@ -14,6 +14,14 @@ pub data Book {
 // A book is known by its position in `books`, which has the easiest first.
 pub type Library { pub readonly known: Set<Text>, pub readonly books: List<Book> }
   claim every book in @books { is_measured(book, @known) }
+  claim every later in 0..@books.size {
+    every earlier in 0..later { ease(@books[earlier]) >= ease(@books[later]) }
+  }
+
+// A book's share of familiar words, in tenths of a percent. One with no words comes last.
+spec fn ease(book: Book) -> Int {
+  if book.coverage.total == 0 { -1 } else { 1000 * book.coverage.familiar / book.coverage.total }
+}
 
 spec fn is_measured(book: Book, known: Set<Text>) -> Bool {
   book.coverage.total == book.story.words.size
@@ -25,7 +33,7 @@ spec fn is_measured(book: Book, known: Set<Text>) -> Bool {
 }
 
 fn measure(take story: Story, known: Set<Text>) -> Book {
-  claim is_measured(result, known)
+  claim is_measured(result, known) and identical(result.story, story)
 
   unfamiliar = story.words.filter(word => not coverage.is_familiar(word, known))
   Book {
@@ -39,6 +47,9 @@ fn measure(take story: Story, known: Set<Text>) -> Book {
 
 pub fn Library.new(take stories: List<Story>, take known: Set<Text>) -> Library {
   claim result.known == known and result.books.size == stories.size
+
+  // The books are those very stories, with none lost, repeated or changed.
+  claim is_permutation(result.books.map(book => book.story), stories)
 
   var books = List<Book>()
   for story in take stories { books.push(measure(story, known)) }
