@@ -3,10 +3,17 @@ import unicode
 import ./lexicon { Lexicon, Meanings, is_capitalized }
 import ./spans { Span }
 
-// One occurrence of a word. `position` is the number of words before it, not counting names.
+// One occurrence of a word.
 pub data Word { position: Size, span: Span, meanings: Meanings }
 
-pub data Story { title: Text, text: Text, words: List<Word>, names: List<Span> }
+pub type Story {
+  pub readonly title: Text,
+  pub readonly text: Text,
+  pub readonly words: List<Word>,
+  pub readonly names: List<Span>,
+}
+  // A word's position is the number of words before it, not counting names.
+  claim every place, word in @words { word.position == place }
 
 // A first line such as "# The Storm" is the title, and isn't part of the text. A story that has no
 // such line is called by its file's name.
