@@ -11,6 +11,11 @@ spec fn ends_crowd(positions: [Size], at: Int) -> Bool {
   3 <= at < positions.size and positions[at] - positions[at - 3] < 10
 }
 
+// Says that one crowd has both the unfamiliar word at `at` and the next.
+spec fn is_step_in_crowd(positions: [Size], at: Int) -> Bool {
+  ends_crowd(positions, at + 1) or ends_crowd(positions, at + 2) or ends_crowd(positions, at + 3)
+}
+
 // `positions` says where each unfamiliar word is among the story's words, and the patches index it.
 // Crowds that share a word make one patch.
 pub fn find(positions: [Size]) -> List<Patch> {
@@ -25,6 +30,18 @@ pub fn find(positions: [Size]) -> List<Patch> {
   claim every patch in result {
     ends_crowd(positions, patch.first + 3) and ends_crowd(positions, patch.last)
   }
+
+  // A patch never bridges easy text: each step from one of its words to the next is in a crowd.
+  claim every patch in result {
+    every at in patch.first..patch.last { is_step_in_crowd(positions, at) }
+  }
+
+  // The patches are in order, and no word is in two.
+  claim every later in 0..result.size {
+    every earlier in 0..later { result[earlier].last < result[later].first }
+  }
+
+  claim every patch in result { patch.first + 3 <= patch.last }
 
   var patches = List<Patch>()
   for last in crowd - 1..positions.size {
