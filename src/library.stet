@@ -27,6 +27,7 @@ spec fn is_measured(book: Book, known: Set<Text>) -> Bool {
   book.coverage.total == book.story.words.size
     and book.coverage.familiar == book.story.words.count(word => coverage.is_familiar(word, known))
     and book.unfamiliar == book.story.words.filter(word => not coverage.is_familiar(word, known))
+    and patches.are_dense(book.patches, book.unfamiliar, book.story, known)
     and every meaning: Text {
       (book.new_words.get(meaning) else 0) == coverage.new_uses(book.story.words, known, meaning)
     }
@@ -38,7 +39,7 @@ fn measure(take story: Story, known: Set<Text>) -> Book {
   unfamiliar = story.words.filter(word => not coverage.is_familiar(word, known))
   Book {
     coverage: Coverage.of_words(story.words, known),
-    patches: patches.find(unfamiliar.map(word => word.position)),
+    patches: patches.in_story(story, known, unfamiliar),
     new_words: coverage.count_new_words(story.words, known),
     unfamiliar,
     story,

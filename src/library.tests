@@ -70,3 +70,11 @@ test "the easiest story is first, ties keep their order, and a story given twice
   expect fixtures.library_of(texts, "", "so").books.map(book => book.story.title)
     == ["D", "C", "B", "B", "E", "A"]
 }
+
+test "a book's patches go by its words, and names don't thin them out" {
+  easy = "so ".repeat(9)
+  text = "a so Tom so b Tom Tom so so c so Tom so d {easy}lone {easy}w x y z"
+  book = fixtures.library_of([text], "", "so").books[0]
+  ends = book.patches.flat_map(patch => [patch.first, patch.last])
+  expect ends.map(at => book.unfamiliar[at].span.in_text(text)) == ["a", "d", "w", "z"]
+}

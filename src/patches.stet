@@ -1,5 +1,10 @@
 // Dense patches: places where unfamiliar words come too close together to be guessed from context.
 
+part proofs/patches
+
+import ./coverage
+import ./story { Story, Word }
+
 // A patch has at least `crowd` unfamiliar words within `window` words in a row.
 pub const crowd = 4
 pub const window = 10
@@ -55,4 +60,70 @@ pub fn find(positions: [Size]) -> List<Patch> {
   }
 
   patches
+}
+
+// Says that four or more of the ten words from `start` on are unfamiliar.
+spec fn is_crowded(story: Story, known: Set<Text>, start: Int) -> Bool {
+  story.words.count(
+    word => start <= word.position < start + 10 and not coverage.is_familiar(word, known)
+  ) >= 4
+}
+
+// Says that a place in the story is among some ten words that are crowded.
+spec fn is_dense_at(story: Story, known: Set<Text>, place: Int) -> Bool {
+  any start in place - 9..=place { is_crowded(story, known, start) }
+}
+
+// Says that these are a story's dense patches, in terms of its words alone. Every unfamiliar word
+// at a dense place is in one patch, and every word from a patch's first to its last is at such a
+// place.
+pub spec fn are_dense(
+  patches: [Patch],
+  unfamiliar: [Word],
+  story: Story,
+  known: Set<Text>,
+) -> Bool {
+  (every patch in patches { patch.first + 3 <= patch.last < unfamiliar.size })
+    and (every later in 0..patches.size {
+      every earlier in 0..later { patches[earlier].last < patches[later].first }
+    })
+    and (every at, word in unfamiliar {
+      if is_dense_at(story, known, word.position) {
+        patches.any(patch => patch.first <= at <= patch.last)
+      }
+    })
+    and every patch in patches {
+      every place in unfamiliar[patch.first].position..=unfamiliar[patch.last].position {
+        is_dense_at(story, known, place)
+      }
+    }
+}
+
+// Finds a story's patches, which index its list of unfamiliar words.
+pub fn in_story(story: Story, known: Set<Text>, unfamiliar: [Word]) -> List<Patch> {
+  proved require unfamiliar == story.words.filter(word => not coverage.is_familiar(word, known))
+
+  claim are_dense(result, unfamiliar, story, known)
+
+  positions = unfamiliar.map(word => word.position)
+  found = find(positions)
+  prove positions == unfamiliar_positions(story.words, known)
+  proof unfamiliar_positions_rise(story.words, known)
+  prove every at, word in unfamiliar {
+    if is_dense_at(story, known, word.position) {
+      found.any(patch => patch.first <= at <= patch.last)
+    }
+  } by {
+    dense_word_is_in_a_crowd(story, known, positions, at)
+  }
+
+  prove every patch in found {
+    every place in positions[patch.first]..=positions[patch.last] {
+      is_dense_at(story, known, place)
+    }
+  } by {
+    patch_is_dense(story, known, positions, patch.first, patch.last, place)
+  }
+
+  found
 }
