@@ -22,7 +22,52 @@ pub type App {
   bookmarks: Map<Tab, Size> = Map(),
 }
 
+// Says that the library's tab should have a book: it's readable, or will be after the study list,
+// or the tutor has listed it or asked for everything.
+spec fn App.offers(self, library: Library, id: Int) -> Bool {
+  0 <= id < library.books.size
+    and (@shows_all
+      or @plan.listed.any(listed => listed == id)
+      or library.is_readable_after(id, @plan.comfort, @plan.study))
+}
+
+spec fn App.has_right_shelf(self, library: Library) -> Bool {
+  match @tab {
+    :library => (every id: Size { @shelf.has(id) == @offers(library, id) }) and is_in_order(@shelf)
+    :reading_list => @shelf == @plan.listed
+    :key_words =>
+      @key_words is some(found) and found.is_right(library, @plan) and @shelf == found.opened
+  }
+}
+
+spec fn is_in_order(shelf: [Size]) -> Bool {
+  every at in 1..shelf.size { shelf[at - 1] < shelf[at] }
+}
+
+spec fn App.has_right_preview(self, library: Library) -> Bool {
+  if @shelf.get(@selected) is some(id) {
+    @preview == @plan.contribution(library, id)
+  } else {
+    @preview is none
+  }
+}
+
+// Says that the plan, the shelf and the preview are up to date. Every public method that edits an
+// App has to claim that it keeps this, given the library that the App was made with.
+spec fn App.is_in_step(self, library: Library) -> Bool {
+  @plan.is_right(library) and @has_right_shelf(library) and @has_right_preview(library)
+}
+
 pub fn App.new(library: Library, comfort: Comfort) -> App {
+  claim result.is_in_step(library)
+    and result.plan.comfort == comfort
+    and result.plan.listed.is_empty()
+    and result.tab is :library
+    and not result.shows_all
+
+  // To begin with, the library has just the stories that are readable now.
+  claim every id: Size { result.shelf.has(id) == library.is_readable_now(id, comfort) }
+
   var app = App { plan: Plan.new(library, comfort, []) }
   app.refresh(library)
   app
@@ -31,6 +76,9 @@ pub fn App.new(library: Library, comfort: Comfort) -> App {
 pub fn App.selected_book(self) -> Size? { @shelf.get(@selected) }
 
 pub fn App.select(edit self, library: Library, position: Size) {
+  claim if (old self).is_in_step(library) { @is_in_step(library) }
+  claim identical(@plan, old @plan)
+
   if position == @selected { return }
   @selected = position
   @refresh_preview(library)
@@ -42,9 +90,20 @@ fn App.refresh_preview(edit self, library: Library) {
 
 // The narrowed library has what's readable, what's on the reading list and what that list opens.
 fn App.narrowed(self, library: Library) -> List<Size> {
+  claim if @plan.is_right(library) {
+    every id: Size { result.has(id) == @offers(library, id) }
+  }
+
+  claim is_in_order(result)
+
   planned = Set.of(@plan.listed + @plan.opened)
   var shelf = List<Size>()
   for id, book in library.books {
+    invariant if @plan.is_right(library) {
+      every other: Size { shelf.has(other) == (other < id and @offers(library, other)) }
+    }
+
+    proof library.stays_readable(id, @plan.comfort, @plan.study)
     if @shows_all or book.coverage.is_readable(@plan.comfort) or planned.has(id) { shelf.push(id) }
   }
 
@@ -53,6 +112,8 @@ fn App.narrowed(self, library: Library) -> List<Size> {
 
 // Selects `book` if it's still on the shelf, and otherwise stays as near the same row as it can.
 fn App.refill_shelf(edit self, library: Library, book: Size?) {
+  claim if @plan.is_right(library) { @is_in_step(library) }
+
   @key_words = none
   @shelf = match @tab {
     :library => @narrowed(library)
@@ -71,6 +132,9 @@ fn App.refill_shelf(edit self, library: Library, book: Size?) {
 fn App.refresh(edit self, library: Library) { @refill_shelf(library, @selected_book()) }
 
 pub fn App.show_tab(edit self, library: Library, tab: Tab) {
+  claim if (old self).is_in_step(library) { @is_in_step(library) }
+  claim identical(@plan, old @plan) and @tab == tab
+
   if @selected_book() is some(id) { @bookmarks[@tab] = id }
   @tab = tab
   @selected = 0
@@ -78,22 +142,36 @@ pub fn App.show_tab(edit self, library: Library, tab: Tab) {
 }
 
 pub fn App.toggle_all(edit self, library: Library) {
+  claim if (old self).is_in_step(library) { @is_in_step(library) }
+  claim identical(@plan, old @plan) and @shows_all != old @shows_all
+
   @shows_all = not @shows_all
   @refresh(library)
 }
 
 pub fn App.toggle_listed(edit self, library: Library, id: Size) {
+  claim if (old self).is_in_step(library) { @is_in_step(library) }
+  claim identical(@plan, (old @plan).toggled(library, id))
+
   @plan = @plan.toggled(library, id)
   @refresh(library)
 }
 
 pub fn App.change_comfort(edit self, library: Library, change: Int) {
+  claim if (old self).is_in_step(library) { @is_in_step(library) }
+  claim @plan.listed == old @plan.listed
+  claim @plan.comfort
+    == old @plan.comfort + if 1 <= old @plan.comfort + change <= 100 { change } else { 0 }
+
   comfort = Comfort.of(@plan.comfort + change) else return
   @plan = Plan.new(library, comfort, @plan.listed)
   @refresh(library)
 }
 
 pub fn App.change_budget(edit self, library: Library, change: Int) {
+  claim if (old self).is_in_step(library) { @is_in_step(library) }
+  claim identical(@plan, old @plan)
+
   @budget = Budget.of(@budget + change) else return
   @refresh(library)
 }

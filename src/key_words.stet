@@ -15,14 +15,18 @@ pub data KeyWords {
   is_best: Bool,  // It's false if the search had to stop early.
 }
 
-pub fn find(library: Library, current: Plan, budget: Budget) -> KeyWords {
-  // However good the choice of words is, what it's said to open is exact.
-  claim every id: Size {
-    result.opened.has(id)
+// However good the choice of words is, what it's said to open is exact.
+pub spec fn KeyWords.is_right(self, library: Library, current: Plan) -> Bool {
+  every id: Size {
+    @opened.has(id)
       == (not current.listed.has(id)
         and not current.opened.has(id)
-        and plan.opens(library, current.comfort, current.study.union(Set.of(result.words)), id))
+        and plan.opens(library, current.comfort, current.study.union(Set.of(@words)), id))
   }
+}
+
+pub fn find(library: Library, current: Plan, budget: Budget) -> KeyWords {
+  claim result.is_right(library, current)
 
   (words, is_best) = choose(library, current, budget)
   learned = current.study.union(Set.of(words))

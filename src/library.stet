@@ -78,6 +78,15 @@ pub spec fn Library.is_readable_after(self, id: Int, comfort: Comfort, learned: 
     and 100 * familiar_after(book.story.words, @known, learned) >= comfort * book.story.words.size
 }
 
+// Learning more words never puts a story out of reach.
+pub proof fn Library.stays_readable(self, id: Int, comfort: Comfort, learned: Set<Text>) {
+  claim if @is_readable_now(id, comfort) { @is_readable_after(id, comfort, learned) }
+
+  if @books.get(id) is some(book) {
+    only_unfamiliar_words_change(book.story.words, @known, learned)
+  }
+}
+
 // Returns what a book's coverage would be once these words were learned too.
 pub fn Library.coverage_after(self, id: Size, learned: Set<Text>) -> Coverage {
   require id < @books.size
