@@ -35,8 +35,9 @@ spec fn App.has_right_shelf(self, library: Library) -> Bool {
   match @tab {
     :library => (every id: Size { @shelf.has(id) == @offers(library, id) }) and is_in_order(@shelf)
     :reading_list => @shelf == @plan.listed
-    :key_words =>
-      @key_words is some(found) and found.is_right(library, @plan) and @shelf == found.opened
+    :key_words => @key_words is some(found)
+      and found.is_right(library, @plan, @budget)
+      and @shelf == found.opened
   }
 }
 

@@ -7,7 +7,7 @@ import ./search { Gap, Need }
 pub type Budget = Int where 1 <= it <= 10
 
 // The screen waits for the search, and this much of it takes a few tenths of a second.
-const effort = 2_000_000
+const usual_effort = 2_000_000
 
 pub data KeyWords {
   words: List<Text>,
@@ -15,9 +15,10 @@ pub data KeyWords {
   is_best: Bool,  // It's false if the search had to stop early.
 }
 
-// However good the choice of words is, what it's said to open is exact.
-pub spec fn KeyWords.is_right(self, library: Library, current: Plan) -> Bool {
-  every id: Size {
+// Says that the words are within the budget, and that what they're said to open is exact. That
+// holds however good the choice is, and whether or not the search finished.
+pub spec fn KeyWords.is_right(self, library: Library, current: Plan, budget: Budget) -> Bool {
+  @words.size <= budget and @words.all_distinct(word => word) and every id: Size {
     @opened.has(id)
       == (not current.listed.has(id)
         and not current.opened.has(id)
@@ -25,17 +26,24 @@ pub spec fn KeyWords.is_right(self, library: Library, current: Plan) -> Bool {
   }
 }
 
-pub fn find(library: Library, current: Plan, budget: Budget) -> KeyWords {
-  claim result.is_right(library, current)
+pub fn find(
+  library: Library,
+  current: Plan,
+  budget: Budget,
+  effort: Size = usual_effort,
+) -> KeyWords {
+  claim result.is_right(library, current, budget)
 
-  (words, is_best) = choose(library, current, budget)
+  (words, is_best) = choose(library, current, budget, effort)
   learned = current.study.union(Set.of(words))
   already_opened = Set.of(current.opened)
   opened = plan.books_opened(library, current.comfort, current.listed, learned)
   KeyWords { words, opened: opened.filter(id => not already_opened.has(id)), is_best }
 }
 
-fn choose(library: Library, current: Plan, budget: Budget) -> (List<Text>, Bool) {
+fn choose(library: Library, current: Plan, budget: Budget, effort: Size) -> (List<Text>, Bool) {
+  claim result.0.size <= budget and result.0.all_distinct(word => word)
+
   vocabulary = library.known.union(current.study)
   var numbers = Map<Text, Size>(), needs = List<Need>()
   for id, book in library.books {

@@ -29,3 +29,13 @@ test "no other two words open more" (
   expect found.is_best and found.words.size <= 2 and found.opened.size == most - current.opened.size
   expect found.words.all(word => not library.known.has(word) and not current.study.has(word))
 }
+
+test "a search that's stopped early says what its words open, and that there may be better" {
+  texts: List<Text> = ["so owl", "so elk", "so cat", "ant bee", "ant bee"]
+  library = fixtures.library_of(texts, "", "")
+  current = Plan.new(library, 100, [])
+  expect find(library, current, 2, effort: 0)
+    == KeyWords { words: ["so", "owl"], opened: [0], is_best: false }
+  expect find(library, current, 2)
+    == KeyWords { words: ["ant", "bee"], opened: [3, 4], is_best: true }
+}

@@ -26,9 +26,19 @@ type Search {
   most_opened: Size = 0,
 }
 
+spec fn is_allowed(words: [Size], budget: Int) -> Bool {
+  words.size <= budget and words.all_distinct(word => word)
+}
+
+spec fn may_add(words: [Size], budget: Int, word: Size) -> Bool {
+  words.size < budget and not words.has(word)
+}
+
 // Chooses at most `budget` words, none of which could be left out. The search stops once it has
 // looked at about `effort` gaps.
 pub fn best_words(needs: [Need], budget: Size, effort: Size) -> Choice {
+  claim is_allowed(result.words, budget)
+
   var search = Search { budget, effort_left: effort }
   search.explore(needs, List.filled_by(needs.size, story => story), 0)
 
@@ -48,8 +58,16 @@ fn Need.left_after(self, words: [Size]) -> Int {
 // Tries the ways to add to the words chosen so far. `stories` are those that were still within
 // reach before the latest word, and `opened_before` had been opened by then.
 fn Search.explore(edit self, needs: [Need], stories: [Size], opened_before: Size) {
+  proved require is_allowed(@chosen, @budget) and is_allowed(@best.words, @budget)
+
+  claim @chosen == old @chosen and @budget == old @budget and is_allowed(@best.words, @budget)
+
   var opened = opened_before, in_reach = List<Size>(), scores = Map<Size, Int>()
   for story in stories {
+    invariant every word: Size {
+      if scores.has(word) { may_add(@chosen, @budget, word) }
+    }
+
     need = needs[story]
     @effort_left -= need.gaps.size
     shortfall = need.left_after(@chosen)
@@ -67,7 +85,10 @@ fn Search.explore(edit self, needs: [Need], stories: [Size], opened_before: Size
 
   ranked = scores.entry_list().sorted_by(entry => -entry.value)
   var tried = 0
+  prove every entry in ranked { may_add(@chosen, @budget, entry.key) }
   for at, entry in ranked {
+    invariant @chosen == old @chosen and @budget == old @budget and is_allowed(@best.words, @budget)
+
     hope = ranked[at..].first_items(@words_left()).sum(other => other.value) / whole_story
     if opened + min(hope, in_reach.size) <= @most_opened { break }
     if at > 0 and @effort_left <= 0 {
@@ -90,6 +111,10 @@ fn Search.words_left(self) -> Size { @budget - @chosen.size }
 // Credits each word that could help to open this story, and returns false if it's out of reach. The
 // scores are never too low: any words that open it are given `whole_story` or more between them.
 fn Search.score_words(self, need: Need, shortfall: Int, edit scores: Map<Size, Int>) -> Bool {
+  claim every word: Size {
+    if scores.has(word) { (old scores).has(word) or may_add(@chosen, @budget, word) }
+  }
+
   if @words_left() == 0 { return false }
   gains = @possible_gains(need)
   largest = gains.values().sorted_by(gain => -gain)
@@ -108,6 +133,10 @@ fn Search.score_words(self, need: Need, shortfall: Int, edit scores: Map<Size, I
 // Returns the most occurrences that each further word could make familiar. A gap that needs several
 // words counts in full for each.
 fn Search.possible_gains(self, need: Need) -> Map<Size, Int> {
+  claim every word: Size {
+    if result.has(word) { not @chosen.has(word) }
+  }
+
   var gains = Map<Size, Int>()
   for gap in need.gaps {
     if gap.missing.any(word => @ruled_out.has(word)) { continue }
