@@ -39,3 +39,27 @@ test "a search that's stopped early says what its words open, and that there may
   expect find(library, current, 2)
     == KeyWords { words: ["ant", "bee"], opened: [3, 4], is_best: true }
 }
+
+test "a word that the search tried, and that turned out not to help, is left out" {
+  library = fixtures.library_of(["so ant", "so bee", "so cat", "owl"], "", "")
+  expect without_spares(library, Plan.new(library, 100, []), ["so", "owl"], [3]) == ["owl"]
+}
+
+test "however early the search stops, each word is needed, and only the best is called the best" (
+  stories: [List<Token>; 6],
+  known: List<Headword>,
+  comfort: Comfort,
+  budget: Budget,
+  effort: u8,
+) {
+  library = fixtures.tiny_library(stories, known)
+  current = Plan.new(library, comfort, [])
+  found = find(library, current, budget, effort: Size(effort))
+  expect found.opened == plan.books_opened(library, comfort, [], Set.of(found.words))
+  for word in found.words {
+    others = Set.of(found.words.filter(other => other != word))
+    expect plan.books_opened(library, comfort, [], others).size < found.opened.size
+  }
+
+  expect not found.is_best or found.opened.size == find(library, current, budget).opened.size
+}

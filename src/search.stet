@@ -34,21 +34,14 @@ spec fn may_add(words: [Size], budget: Int, word: Size) -> Bool {
   words.size < budget and not words.has(word)
 }
 
-// Chooses at most `budget` words, none of which could be left out. The search stops once it has
-// looked at about `effort` gaps.
+// Chooses at most `budget` words, which may include some that turned out not to help. The search
+// stops once it has looked at about `effort` gaps.
 pub fn best_words(needs: [Need], budget: Size, effort: Size) -> Choice {
   claim is_allowed(result.words, budget)
 
   var search = Search { budget, effort_left: effort }
   search.explore(needs, List.filled_by(needs.size, story => story), 0)
-
-  var words = copy search.best.words
-  for word in reverse search.best.words {
-    others = words.filter(other => other != word)
-    if needs.count(need => need.left_after(others) <= 0) == search.most_opened { words = others }
-  }
-
-  Choice { words, is_best: search.best.is_best }
+  search.best
 }
 
 fn Need.left_after(self, words: [Size]) -> Int {

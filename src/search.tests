@@ -67,6 +67,5 @@ test "it opens as many stories as trying every choice does" (seed: u64, effort: 
     learned = choice.words.sum(word => 1 << word)
     opened = model_opened(needs, learned)
     expect choice.words.size <= budget and (opened == most or not choice.is_best)
-    for word in choice.words { expect model_opened(needs, learned - (1 << word)) < opened }
   }
 }
