@@ -48,6 +48,7 @@
   split off and counted. What the story, the table or `--names` shows about "Tom" or "Tom's" goes for
   both. Any other word with 's, such as "wolf's", is a word of its own.
 - A listed name with a hyphen is a name whether or not the table has the whole, and so are its parts.
+- A listed name isn't split at its own apostrophe, so "O'Brien" is whole even if the table has `o'`.
 - A capitalized word with 's may be a name, so a listed `lil'` doesn't split "Lil's" into "Lil'" and "s".
 - A word that's all capitals may be a shout, so neither "NASA" nor "NASA's" shows that it's a name.
 - A language that's written without spaces needs them, or zero-width ones, between its words.

@@ -78,3 +78,11 @@ test "a book's patches go by its words, and names don't thin them out" {
   ends = book.patches.flat_map(patch => [patch.first, patch.last])
   expect ends.map(at => book.unfamiliar[at].span.in_text(text)) == ["a", "d", "w", "z"]
 }
+
+test "a listed name isn't split by a listed beginning or ending" {
+  (name, ending) = (each("O'Brien", "D’Artagnan", "Ra'id", "O'Neil-Day"), each("", "'s"))
+  text = "{name}{ending} dog. {name}{ending} dog."
+  form_table = "o',of\nd',de\n'id,x"
+  expect counts(text, "dog", form_table, name) == (2, 1000, "")
+  expect counts(text, "dog, 's", form_table, name) == (if ending == "" { 2 } else { 4 }, 1000, "")
+}

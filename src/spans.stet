@@ -85,12 +85,14 @@ fn Compound.listed(self, piece: Span) -> Span? {
 fn Compound.is_listed(self, piece: Span) -> Bool { @listed(piece) is not none }
 
 // Splits off a beginning such as "l'" or an ending such as "'s", if the table lists it. "Lil's" may
-// be a name, so it isn't split into "Lil'" and "s".
+// be a name, so it isn't split into "Lil'" and "s", and a listed "O'Brien" isn't split at all.
 fn Compound.split_at_apostrophe(self, part: Span) -> List<Span> {
   if @is_listed(part) { return [part] }
   spelling = part.in_text(@text)
-  name_end = part.start + without_possessive(spelling).size
+  name = without_possessive(spelling)
+  name_end = part.start + name.size
   for mark in apostrophes(@text, part) {
+    if mark.start < name_end and is_capitalized(name) and @lexicon.lists_name(name) { continue }
     may_end_name = mark.start == name_end and is_capitalized(spelling)
     cut = if not may_end_name and @is_listed(Span { ..part, end: mark.end }) {
       mark.end
