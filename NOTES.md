@@ -9,6 +9,9 @@
 - **What is a name?** One that `--names` lists, or a word that isn't in the table or the known words,
   has a capital in the middle of a sentence, and is never in lower case in that story. In German, a
   noun that the table leaves out passes for a name, so the table needs all the nouns.
+- **Should a listed name of several words only match whole?** Here each part is a name wherever it has
+  a capital. So listing "The Hague" or "A. A. Milne" sets aside every "The" or "A", and the "van" of
+  "van Gogh" still counts as a word.
 - **Does a table that lists "Tom's" whole stop "Tom" from being a name?** Here it doesn't. The listed
   form is a word of its own, like "let's", and says nothing about "Tom".
 - **Should two more kinds of listed form be found?** "20-something" alone is taken for a number, though
@@ -48,6 +51,7 @@
   split off and counted. What the story, the table or `--names` shows about "Tom" or "Tom's" goes for
   both. Any other word with 's, such as "wolf's", is a word of its own.
 - A listed name with a hyphen is a name whether or not the table has the whole, and so are its parts.
+- A full stop in a listed name is punctuation, so "Dr. Watson" lists "Dr" and "Watson".
 - A listed name isn't split at its own apostrophe, so "O'Brien" is whole even if the table has `o'`.
 - A capitalized word with 's may be a name, so a listed `lil'` doesn't split "Lil's" into "Lil'" and "s".
 - A word that's all capitals may be a shout, so neither "NASA" nor "NASA's" shows that it's a name.

@@ -97,11 +97,11 @@ pub fn Lexicon.read_known(edit self, word_list: Str) -> Set<Text> {
 }
 
 // Reads the names that the tutor has listed. Each part of "Mary-Ann Lee" is a name, and so is
-// "Mary-Ann", which the table may keep whole. "Tom's" lists "Tom" too.
+// "Mary-Ann", which the table may keep whole. "Tom's" lists "Tom" too, and "Dr." lists "Dr".
 pub fn Lexicon.read_names(edit self, name_list: Str) {
   for index, line in name_list.lines() {
     for name in cells(line, index + 1) {
-      for part in unicode.words("{name} {name.replace("-", " ")}") {
+      for part in unicode.words("{name} {name.replace("-", " ").replace(".", " ")}") {
         @name_keys.extend([key(part), key(without_possessive(part))])
       }
     }

@@ -86,3 +86,8 @@ test "a listed name isn't split by a listed beginning or ending" {
   expect counts(text, "dog", form_table, name) == (2, 1000, "")
   expect counts(text, "dog, 's", form_table, name) == (if ending == "" { 2 } else { 4 }, 1000, "")
 }
+
+test "a listed name with a full stop is set aside" {
+  text = "Dr. Watson ran. Dr. Watson ran. J.R. Hartley ran."
+  expect counts(text, "ran", names: "Dr. Watson\nJ.R. Hartley") == (3, 1000, "")
+}
