@@ -18,6 +18,29 @@ pub type Story {
 // A first line such as "# The Storm" is the title, and isn't part of the text. A story that has no
 // such line is called by its file's name.
 pub fn parse(file_name: Str, contents: Str, lexicon: Lexicon) -> Story {
+  // Whatever is found in the text is kept once, as a word or as a name.
+  claim is_permutation(
+    result.words.map(word => word.span) + result.names,
+    spans.find_words(result.text, lexicon),
+  )
+
+  claim every word in result.words {
+    word.meanings == lexicon.meanings(word.span.in_text(result.text))
+  }
+
+  // A name that the tutor has listed never counts where it has a capital.
+  claim every word in result.words {
+    name = lexicon.name_part(word.span.in_text(result.text))
+    not (is_capitalized(name) and lexicon.lists_name(name))
+  }
+
+  // No story is made to look easier by setting aside a word in lower case, or one from the table
+  // that the tutor hasn't called a name.
+  claim every span in result.names {
+    name = lexicon.name_part(span.in_text(result.text))
+    is_capitalized(name) and (lexicon.lists_name(name) or not lexicon.has(name))
+  }
+
   lines = unicode.trim(contents).lines()
   if lines.first()?.strip_prefix("# ") is some(heading) {
     return analyze(unicode.trim(heading), unicode.trim(lines[1..].join("\n")), lexicon)
@@ -27,13 +50,40 @@ pub fn parse(file_name: Str, contents: Str, lexicon: Lexicon) -> Story {
 }
 
 fn analyze(title: Str, text: Str, forms: Lexicon) -> Story {
+  // Every occurrence of a name is set aside, and nothing else is.
+  claim every span in result.names {
+    is_set_aside(span.in_text(text), forms, guess_names(text, spans.find_words(text, forms), forms))
+  }
+
+  claim every word in result.words {
+    not is_set_aside(
+      word.span.in_text(text),
+      forms,
+      guess_names(text, spans.find_words(text, forms), forms),
+    )
+  }
+
+  claim result.text == text
+  claim is_permutation(
+    result.words.map(word => word.span) + result.names,
+    spans.find_words(text, forms),
+  )
+  claim every word in result.words { word.meanings == forms.meanings(word.span.in_text(text)) }
+
   found = spans.find_words(text, forms)
   likely_names = guess_names(text, found, forms)
   var story = Story { title, text, words: [], names: [] }
-  for span in found {
+  for at, span in found {
+    invariant is_permutation(story.words.map(word => word.span) + story.names, found[..at])
+    invariant every name in story.names { is_set_aside(name.in_text(text), forms, likely_names) }
+    invariant every word in story.words {
+      not is_set_aside(word.span.in_text(text), forms, likely_names)
+    }
+
+    invariant every word in story.words { word.meanings == forms.meanings(word.span.in_text(text)) }
+
     spelling = span.in_text(text)
-    name = forms.name_part(spelling)
-    if is_capitalized(name) and (forms.lists_name(name) or likely_names.has(lexicon.key(name))) {
+    if is_set_aside(spelling, forms, likely_names) {
       story.names.push(span)
     } else {
       story.words.push(Word {
@@ -47,6 +97,17 @@ fn analyze(title: Str, text: Str, forms: Lexicon) -> Story {
   story
 }
 
+fn is_set_aside(spelling: Str, forms: Lexicon, likely_names: Set<Text>) -> Bool {
+  // What the story shows about a name goes for each of its occurrences that has a capital.
+  claim if is_capitalized(forms.name_part(spelling))
+      and likely_names.has(lexicon.key(forms.name_part(spelling))) {
+    result
+  }
+
+  name = forms.name_part(spelling)
+  is_capitalized(name) and (forms.lists_name(name) or likely_names.has(lexicon.key(name)))
+}
+
 // Says whether the text between two words leaves no doubt that they're in one sentence. A quotation
 // mark, a dash or a new line may begin another.
 fn continues_sentence(gap: Str) -> Bool {
@@ -55,23 +116,56 @@ fn continues_sentence(gap: Str) -> Bool {
 
 // Returns the keys of the words that look like names. To set aside a real word would make the story
 // look easier than it is, so a name has to be missing from the table, have a capital in the middle
-// of a sentence, and never be in lower case. A word that's all capitals may just be a shout.
+// of a sentence, and never be in lower case.
 fn guess_names(text: Str, found: [Span], forms: Lexicon) -> Set<Text> {
-  var names = Set<Text>()
-  for at in 1..found.size {
-    spelling = forms.name_part(found[at].in_text(text))
-    if is_capitalized(spelling)
-        and spelling.chars.any(char => unicode.is_lower(char))
-        and continues_sentence(text[found[at - 1].end..found[at].start])
-        and not forms.has(spelling) {
-      names.add(lexicon.key(spelling))
+  claim every key in result {
+    any at in 1..found.size { name_shown(text, found, at, forms) == key }
+  }
+
+  claim every span in found {
+    name = forms.name_part(span.in_text(text))
+    if result.has(lexicon.key(name)) { is_capitalized(name) }
+  }
+
+  claim every at in 1..found.size {
+    if name_shown(text, found, at, forms) is some(key) {
+      result.has(key) or any span in found { name_ruled_out(text, span, forms) == key }
     }
   }
 
+  var names = Set<Text>()
+  for at in 1..found.size {
+    invariant every earlier in 1..at {
+      if name_shown(text, found, earlier, forms) is some(key) { names.has(key) }
+    }
+
+    if name_shown(text, found, at, forms) is some(key) { names.add(key) }
+  }
+
+  spec shown = names
   for span in found {
-    spelling = forms.name_part(span.in_text(text))
-    if not is_capitalized(spelling) { _ = names.swap_remove(lexicon.key(spelling)) }
+    invariant every key in shown {
+      names.has(key) or any other in found { name_ruled_out(text, other, forms) == key }
+    }
+
+    if name_ruled_out(text, span, forms) is some(key) { _ = names.swap_remove(key) }
   }
 
   names
+}
+
+// Returns a word's key if it looks like a name here. One that's all capitals may just be a shout.
+fn name_shown(text: Str, found: [Span], at: Int, forms: Lexicon) -> Text? {
+  spelling = forms.name_part(found[at].in_text(text))
+  looks_like_name = is_capitalized(spelling)
+    and spelling.chars.any(char => unicode.is_lower(char))
+    and continues_sentence(text[found[at - 1].end..found[at].start])
+    and not forms.has(spelling)
+  if looks_like_name { lexicon.key(spelling) } else { none }
+}
+
+// Returns a word's key if it has no capital here.
+fn name_ruled_out(text: Str, span: Span, forms: Lexicon) -> Text? {
+  spelling = forms.name_part(span.in_text(text))
+  if is_capitalized(spelling) { none } else { lexicon.key(spelling) }
 }
