@@ -30,10 +30,30 @@ pub fn is_capitalized(spelling: Str) -> Bool {
   spelling.chars.first() is some(first) and unicode.is_upper(first)
 }
 
+// Says that a spelling is this name with 's, in either kind of apostrophe.
+spec fn is_possessive_of(spelling: [u8], name: [u8]) -> Bool {
+  spelling == name + "'s".bytes or spelling == name + "’s".bytes
+}
+
 pub fn without_possessive(spelling: Str) -> Str {
-  (head, ending) = unicode.split_suffix_where(spelling, char => not is_apostrophe(char))
-  if head.is_empty() or key(ending) != "s" { return spelling }
-  unicode.split_suffix_where(head, is_apostrophe).0
+  claim result.bytes.is_prefix_of(spelling.bytes)
+  claim every name: Text {
+    if is_possessive_of(spelling, name) { result == name }
+  }
+
+  var head = spelling
+  while head.next_back() is some(char) {
+    invariant head.bytes.is_prefix_of(spelling.bytes)
+    invariant every name: Text {
+      if is_possessive_of(spelling, name) { head.size >= spelling.size - 1 }
+    }
+
+    if is_apostrophe(char) {
+      return if key(spelling[head.size + char.utf8_size()..]) == "s" { head } else { spelling }
+    }
+  }
+
+  spelling
 }
 
 // Returns a line's cells, which tabs or else commas separate. A comment has none.
@@ -111,6 +131,10 @@ pub fn Lexicon.read_names(edit self, name_list: Str) {
 // Returns the part of a word that decides whether it's a name, which is "Tom" for "Tom's". A form
 // that the table lists whole, such as "let's", is a word of its own.
 pub fn Lexicon.name_part(self, spelling: Str) -> Str {
+  claim every name: Text {
+    if is_possessive_of(spelling, name) and not @has(spelling) { result == name }
+  }
+
   bare = without_possessive(spelling)
   if bare.size < spelling.size and @has(spelling) { spelling } else { bare }
 }
