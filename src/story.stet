@@ -14,6 +14,8 @@ pub type Story {
 }
   // A word's position is the number of words before it, not counting names.
   claim every place, word in @words { word.position == place }
+  // The words are in the order of the text, and so are the names.
+  claim spans.are_in_order(@words.map(word => word.span)) and spans.are_in_order(@names)
 
 // A first line such as "# The Storm" is the title, and isn't part of the text. A story that has no
 // such line is called by its file's name.
@@ -26,19 +28,6 @@ pub fn parse(file_name: Str, contents: Str, lexicon: Lexicon) -> Story {
 
   claim every word in result.words {
     word.meanings == lexicon.meanings(word.span.in_text(result.text))
-  }
-
-  // A name that the tutor has listed never counts where it has a capital.
-  claim every word in result.words {
-    name = lexicon.name_part(word.span.in_text(result.text))
-    not (is_capitalized(name) and lexicon.lists_name(name))
-  }
-
-  // No story is made to look easier by setting aside a word in lower case, or one from the table
-  // that the tutor hasn't called a name.
-  claim every span in result.names {
-    name = lexicon.name_part(span.in_text(result.text))
-    is_capitalized(name) and (lexicon.lists_name(name) or not lexicon.has(name))
   }
 
   lines = unicode.trim(contents).lines()
@@ -61,6 +50,19 @@ fn analyze(title: Str, text: Str, forms: Lexicon) -> Story {
       forms,
       guess_names(text, spans.find_words(text, forms), forms),
     )
+  }
+
+  // A name that the tutor has listed never counts where it has a capital.
+  claim every word in result.words {
+    name = forms.name_part(word.span.in_text(text))
+    not (is_capitalized(name) and forms.lists_name(name))
+  }
+
+  // No story is made to look easier by setting aside a word in lower case, or one from the table
+  // that the tutor hasn't called a name.
+  claim every span in result.names {
+    name = forms.name_part(span.in_text(text))
+    is_capitalized(name) and (forms.lists_name(name) or not forms.has(name))
   }
 
   claim result.text == text
@@ -124,7 +126,7 @@ fn guess_names(text: Str, found: [Span], forms: Lexicon) -> Set<Text> {
 
   claim every span in found {
     name = forms.name_part(span.in_text(text))
-    if result.has(lexicon.key(name)) { is_capitalized(name) }
+    if result.has(lexicon.key(name)) { is_capitalized(name) and not forms.has(name) }
   }
 
   claim every at in 1..found.size {

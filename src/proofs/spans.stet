@@ -1,0 +1,38 @@
+// Terms for the steps between a text's compounds and its words.
+part of spans
+
+// Says that these pieces have each byte of a span once, apart from its hyphens. Some may be empty.
+spec fn are_pieces_of(pieces: [Span], whole: Span, text: [u8]) -> Bool {
+  (every piece in pieces { whole.start <= piece.start <= piece.end <= whole.end })
+    and (every later in 0..pieces.size {
+      every earlier in 0..later { pieces[earlier].end <= pieces[later].start }
+    })
+    and every at in whole.start..whole.end { text.get(at) == '-' or cover(pieces, at) }
+}
+
+// Where a span would start or end if it took in an apostrophe beside it.
+spec fn widest_start(text: [u8], start: Int) -> Int {
+  if appears_at(text, "'".bytes, start - 1) {
+    start - 1
+  } else if appears_at(text, "’".bytes, start - 3) {
+    start - 3
+  } else {
+    start
+  }
+}
+
+spec fn widest_end(text: [u8], end: Int) -> Int {
+  if appears_at(text, "'".bytes, end) {
+    end + 1
+  } else if appears_at(text, "’".bytes, end) {
+    end + 3
+  } else {
+    end
+  }
+}
+
+// Says that a form is this piece, with at most the apostrophes at the compound's edges.
+spec fn Compound.widens(self, piece: Span, form: Span) -> Bool {
+  (form.start == piece.start or (piece.start == @whole.start and form.start == @outer.start))
+    and (form.end == piece.end or (piece.end == @whole.end and form.end == @outer.end))
+}
