@@ -16,7 +16,26 @@ pub type Page {
   patches: List<Span> = [],
 }
 
+// Says that a span of the page has this word as the story spells it, and then a dagger exactly if
+// some of its meanings are known and some aren't.
+spec fn shows(page: [u8], span: Span, story: [u8], word: Word, known: Set<Text>) -> Bool {
+  is_partly_known = word.meanings.value.any(meaning => known.has(meaning))
+    and word.meanings.value.any(meaning => not known.has(meaning))
+  end = span.start + word.span.end - word.span.start
+  word.span.start <= word.span.end <= story.size
+    and end <= span.end <= page.size
+    and page[span.start..end] == story[word.span.start..word.span.end]
+    and page[end..span.end].starts_with("†") == is_partly_known
+}
+
+spec fn Page.marks_words_of(self, book: Book, known: Set<Text>) -> Bool {
+  @words.size == book.unfamiliar.size
+    and every at, word in book.unfamiliar { shows(@text, @words[at], book.story.text, word, known) }
+}
+
 pub fn Page.new(book: Book, known: Set<Text>, columns: Size) -> Page {
+  claim result.marks_words_of(book, known)
+
   var page = Page { columns }
   page.add_story(book, known)
   page.patches = book.patches.map(patch => Span {
@@ -35,16 +54,27 @@ pub fn Page.new(book: Book, known: Set<Text>, columns: Size) -> Page {
 }
 
 fn Page.add_story(edit self, book: Book, known: Set<Text>) {
+  claim @marks_words_of(book, known)
+
   var highlights: List<(Span, Size?)> = book.story.names.map(span => (span, none))
   for index, word in book.unfamiliar { highlights.push((word.span, index)) }
   highlights.sort_by(((span, _)) => span.start)
 
   text = book.story.text
   var done = 0
-  for (span, unfamiliar) in highlights {
+  @words = List.filled(book.unfamiliar.size, Span { start: 0, end: 0 })
+  prove every index in 0..book.unfamiliar.size { highlights.any(highlight => highlight.1 == index) }
+  for at, (span, unfamiliar) in highlights {
+    invariant @words.size == book.unfamiliar.size
+    invariant every highlight in highlights[..at] {
+      if highlight.1 is some(index) {
+        index < @words.size and shows(@text, @words[index], text, book.unfamiliar[index], known)
+      }
+    }
+
     @text.add(text[done..span.start])
     if unfamiliar is some(index) {
-      @add_word(book, book.unfamiliar[index], known)
+      @words[index] = @add_word(book, book.unfamiliar[index], known)
     } else {
       @add_styled(span.in_text(text), look.name)
     }
@@ -55,7 +85,11 @@ fn Page.add_story(edit self, book: Book, known: Set<Text>) {
   @text.add(text[done..])
 }
 
-fn Page.add_word(edit self, book: Book, word: Word, known: Set<Text>) {
+// Returns where the word and its marks are.
+fn Page.add_word(edit self, book: Book, word: Word, known: Set<Text>) -> Span {
+  claim shows(@text, result, book.story.text, word, known)
+  claim (old @text).bytes.is_prefix_of(@text.bytes) and @words == old @words
+
   start = @text.size
   spelling = word.span.in_text(book.story.text)
   if coverage.familiarity(word.meanings.value, known) is :partly_known {
@@ -67,7 +101,7 @@ fn Page.add_word(edit self, book: Book, word: Word, known: Set<Text>) {
   // An ambiguous form shows the count of its commonest new meaning.
   uses = word.meanings.value.filter_map(meaning => book.new_words.get(meaning)).max()
   if uses is some(count) and count > 1 { @add_styled("×{count}", look.count) }
-  @words.push(Span { start, end: @text.size })
+  Span { start, end: @text.size }
 }
 
 fn Page.add_styled(edit self, text: Str, style: Style) {
