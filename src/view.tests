@@ -173,3 +173,27 @@ test "a word that two listed stories share is on the study list once" {
   expect screen.contains("cat ×5 A, B ") and screen.count("cat") == 1
   expect frame_of(library, "a {down}").text().contains("other listed stories repeat its words")
 }
+
+test "a story's dense patches are warned of wherever it's shown" {
+  easy = "so ".repeat(200)
+  texts: List<Text> = ["# A\ncat cat", "# B\ncat cat cat cat\n{easy}\ncat cat cat cat"]
+  library = fixtures.library_of(texts, "", "so")
+  shown_after = [
+    ("", "B 208 1 96.1% ! 2"),
+    ("", "! 2 dense patches of unfamiliar words"),
+    (" 2", "✓ B 208 1 96.1% → 100.0% ! 2"),
+    ("++3", "B 208 1 96.1% → 100.0% ! 2"),
+    ("++a{down} 2", "B ! 96.1% → 100.0%"),
+    ("\r", "! cat×8 cat×8 cat×8 cat×8"),
+  ]
+  for (keys, text) in shown_after {
+    expect squeeze(frame_of(library, keys).text()).contains(text)
+  }
+}
+
+test "each key word is shown with its uses, and what it opens has the study list too" {
+  texts: List<Text> = ["# A\ncat cat", "# B\ncat owl owl", "# C\nelk owl"]
+  screen = squeeze(frame_of(fixtures.library_of(texts, "", ""), "a 3").text())
+  expect screen.contains("owl ×3 in 2 of the stories below elk ×1 in 1 of the stories below")
+  expect screen.contains("B 3 2 0.0% → 100.0% C 2 2 0.0% → 100.0%")
+}
