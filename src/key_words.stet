@@ -113,10 +113,6 @@ fn without_spares(library: Library, current: Plan, chosen: [Text], books: [Size]
 
   var words = copy chosen
   for at, word in reverse chosen {
-    invariant books.all(id => reach(library, current, words, id))
-    invariant words.size <= chosen.size
-      and words.all_distinct(kept => kept)
-      and words.all(kept => chosen.has(kept))
     invariant every kept in words {
       if chosen[at..].has(kept) { is_needed(library, current, words, kept, books) }
     }

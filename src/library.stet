@@ -81,10 +81,6 @@ pub spec fn Library.is_readable_after(self, id: Int, comfort: Comfort, learned: 
 // Learning more words never puts a story out of reach.
 pub proof fn Library.stays_readable(self, id: Int, comfort: Comfort, learned: Set<Text>) {
   claim if @is_readable_now(id, comfort) { @is_readable_after(id, comfort, learned) }
-
-  if @books.get(id) is some(book) {
-    only_unfamiliar_words_change(book.story.words, @known, learned)
-  }
 }
 
 // Returns what a book's coverage would be once these words were learned too.

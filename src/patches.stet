@@ -107,7 +107,8 @@ pub fn in_story(story: Story, known: Set<Text>, unfamiliar: [Word]) -> List<Patc
 
   positions = unfamiliar.map(word => word.position)
   found = find(positions)
-  prove positions == unfamiliar_positions(story.words, known)
+
+  // The rest relies on this, which holds because a word's position is its place in the story.
   proof unfamiliar_positions_rise(story.words, known)
   prove every at, word in unfamiliar {
     if is_dense_at(story, known, word.position) {

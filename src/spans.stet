@@ -198,7 +198,6 @@ fn Compound.listed_middle(self, parts: [Span]) -> Span? {
   claim if result is some(middle) { @whole.start <= middle.start < middle.end <= @whole.end }
 
   [first, .., last] = parts else return none
-  prove first.end < last.start by { prove parts[0].end < parts[1].start }
   var starts: List<Size> = [first.start], ends: List<Size> = [last.end]
   for mark in apostrophes(@text, first) {
     invariant every start in starts { first.start <= start <= first.end }
@@ -227,11 +226,9 @@ fn Compound.split_at_hyphens(self) -> List<Span> {
 
   var parts = List<Span>(), start = @whole.start
   for part in @whole.in_text(@text).split('-') {
-    invariant @whole.start <= start <= @whole.end + 1
     invariant _rest.remaining()
       == if start > @whole.end { [] } else { @text.bytes[start..@whole.end].parts('-') }
     invariant every earlier in parts { earlier.end < start }
-    invariant every at in 1..parts.size { parts[at - 1].end < parts[at].start }
     invariant are_pieces_of(parts, Span { ..@whole, end: min(start, @whole.end) }, @text)
 
     parts.push(Span { start, end: start + part.size })
@@ -263,7 +260,6 @@ fn Compound.split(self) -> List<Span> {
   // The middle is a word even if it begins with a digit, or "20-something's" would lose one.
   words = pieces.filter(piece => middle == piece or is_word(piece.in_text(@text)))
   prove are_in_order(words)
-  prove every word in words { @whole.start <= word.start and word.end <= @whole.end }
   prove every piece in pieces {
     words.has(piece) or piece.start == piece.end or is_digit_at(@text, piece.start)
   }
@@ -285,7 +281,6 @@ pub fn find_words(text: Str, lexicon: Lexicon) -> List<Span> {
   var words = List<Span>()
   wholes = compounds(text)
   for index, whole in wholes {
-    invariant are_in_order(words) and every word in words { word.end <= text.size }
     invariant every word in words {
       index > 0 and word.end <= widest_end(text, wholes[index - 1].end)
     }

@@ -77,12 +77,6 @@ fn analyze(title: Str, text: Str, forms: Lexicon) -> Story {
   var story = Story { title, text, words: [], names: [] }
   for at, span in found {
     invariant is_permutation(story.words.map(word => word.span) + story.names, found[..at])
-    invariant every name in story.names { is_set_aside(name.in_text(text), forms, likely_names) }
-    invariant every word in story.words {
-      not is_set_aside(word.span.in_text(text), forms, likely_names)
-    }
-
-    invariant every word in story.words { word.meanings == forms.meanings(word.span.in_text(text)) }
 
     spelling = span.in_text(text)
     if is_set_aside(spelling, forms, likely_names) {

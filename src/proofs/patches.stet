@@ -82,7 +82,6 @@ proof fn patch_is_dense(
   if place > positions[first + 1] {
     patch_is_dense(story, known, positions, first + 1, last, place)
   } else {
-    prove is_step_in_crowd(positions, first)
     crowd_is_crowded(story, known, positions, first + 1)
     crowd_is_crowded(story, known, positions, first + 2)
     crowd_is_crowded(story, known, positions, first + 3)

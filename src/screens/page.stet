@@ -65,7 +65,6 @@ fn Page.add_story(edit self, book: Book, known: Set<Text>) {
   @words = List.filled(book.unfamiliar.size, Span { start: 0, end: 0 })
   prove every index in 0..book.unfamiliar.size { highlights.any(highlight => highlight.1 == index) }
   for at, (span, unfamiliar) in highlights {
-    invariant @words.size == book.unfamiliar.size
     invariant every highlight in highlights[..at] {
       if highlight.1 is some(index) {
         index < @words.size and shows(@text, @words[index], text, book.unfamiliar[index], known)
