@@ -41,6 +41,12 @@ pub fn without_possessive(spelling: Str) -> Str {
     if is_possessive_of(spelling, name) { result == name }
   }
 
+  // Nothing but an apostrophe and an s is ever taken off.
+  claim result == spelling
+    or (spelling[result.size..].strip_prefix("'") else spelling[result.size..].strip_prefix("’"))
+        is some(ending)
+      and key(ending) == "s"
+
   var head = spelling
   while head.next_back() is some(char) {
     invariant head.bytes.is_prefix_of(spelling.bytes)
@@ -131,6 +137,7 @@ pub fn Lexicon.read_names(edit self, name_list: Str) {
 // Returns the part of a word that decides whether it's a name, which is "Tom" for "Tom's". A form
 // that the table lists whole, such as "let's", is a word of its own.
 pub fn Lexicon.name_part(self, spelling: Str) -> Str {
+  claim result == spelling or result == without_possessive(spelling)
   claim every name: Text {
     if is_possessive_of(spelling, name) and not @has(spelling) { result == name }
   }
