@@ -78,6 +78,13 @@ fn analyze(title: Str, text: Str, forms: Lexicon) -> Story {
   for at, span in found {
     invariant is_permutation(story.words.map(word => word.span) + story.names, found[..at])
 
+    // Each span so far has gone to the right list. The proof is much slower without these.
+    invariant every name in story.names { is_set_aside(name.in_text(text), forms, likely_names) }
+    invariant every word in story.words {
+      not is_set_aside(word.span.in_text(text), forms, likely_names)
+        and word.meanings == forms.meanings(word.span.in_text(text))
+    }
+
     spelling = span.in_text(text)
     if is_set_aside(spelling, forms, likely_names) {
       story.names.push(span)
