@@ -91,3 +91,12 @@ test "a listed name with a full stop is set aside" {
   text = "Dr. Watson ran. Dr. Watson ran. J.R. Hartley ran."
   expect counts(text, "ran", names: "Dr. Watson\nJ.R. Hartley") == (3, 1000, "")
 }
+
+test "a listed name is set aside in a script that has no capitals" {
+  expect counts("राम घर गया। राम खुश है।", "घर, गया, खुश, है", names: "राम") == (4, 1000, "")
+}
+
+test "a listed name is set aside when its capital isn't its first letter" {
+  text = "We met d'Artagnan, and d'Artagnan ran."
+  expect counts(text, "we, met, and, ran", each("", "d',de"), "d'Artagnan") == (4, 1000, "")
+}
