@@ -30,6 +30,16 @@ pub fn is_capitalized(spelling: Str) -> Bool {
   spelling.chars.first() is some(first) and unicode.is_upper(first)
 }
 
+// Says that a word could have had a capital, and has none. Many scripts have no capitals, and
+// Georgian doesn't begin words with them, so a letter counts only if it has a title case.
+pub fn is_in_lower_case(spelling: Str) -> Bool {
+  claim if is_capitalized(spelling) { not result }
+
+  not is_capitalized(spelling)
+    and not spelling.chars.any(char => unicode.is_upper(char))
+    and spelling.chars.any(char => unicode.title_char(char) != char)
+}
+
 // Says that a spelling is this name with 's, in either kind of apostrophe.
 spec fn is_possessive_of(spelling: [u8], name: [u8]) -> Bool {
   spelling == name + "'s".bytes or spelling == name + "’s".bytes

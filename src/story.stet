@@ -1,6 +1,6 @@
 // A story, split into the words that a learner has to know and the names that they don't.
 import unicode
-import ./lexicon { Lexicon, Meanings, is_capitalized }
+import ./lexicon { Lexicon, Meanings, is_capitalized, is_in_lower_case }
 import ./spans { Span }
 
 // One occurrence of a word.
@@ -52,10 +52,10 @@ fn analyze(title: Str, text: Str, forms: Lexicon) -> Story {
     )
   }
 
-  // A name that the tutor has listed never counts where it has a capital.
+  // A name that the tutor has listed never counts, unless it's written in lower case.
   claim every word in result.words {
     name = forms.name_part(word.span.in_text(text))
-    not (is_capitalized(name) and forms.lists_name(name))
+    if forms.lists_name(name) { is_in_lower_case(name) }
   }
 
   // No story is made to look easier by setting aside a word in lower case, or one from the table

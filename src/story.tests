@@ -118,3 +118,17 @@ test "a listed name with a hyphen is set aside, whether or not the table has it 
   expect names_in(text, form_table, each("Saint-Ange", "Mary Saint-Ange's")).join("-")
     == "Saint-Ange"
 }
+
+test "a listed name is set aside in any script, wherever its capitals are" {
+  name =
+    each("Tom", "Иван", "d'Arc", "eBay", "राम", "小明", "さくら", "민수", "سارة", "דוד", "ნინო")
+  spelling = name + each(Ending.all).text
+  text = "{spelling} ran. So {spelling} ran."
+  expect names_in(text, each("", "d',de", "{name},x"), name) == [spelling, spelling]
+  expect names_in(text.replace("So ", "So. ")).is_empty()
+}
+
+test "a listed name is a word where it's in lower case" {
+  name = each("Tom", "Иван", "d'Arc", "eBay", "Straße")
+  expect names_in("So {unicode.lower(name)} ran.", "", name).is_empty()
+}
