@@ -50,6 +50,8 @@
 - A name with 's is set aside whole, unless the table lists that form, or lists `'s`, which is then
   split off and counted. What the story, the table or `--names` shows about "Tom" or "Tom's" goes for
   both. Any other word with 's, such as "wolf's", is a word of its own.
+- A listed name is set aside unless it's all in lower case there. So "d'Artagnan" is, and in a script
+  without capitals every occurrence is. In such a script, only `--names` finds names.
 - A listed name with a hyphen is a name whether or not the table has the whole, and so are its parts.
 - A full stop in a listed name is punctuation, so "Dr. Watson" lists "Dr" and "Watson".
 - A listed name isn't split at its own apostrophe, so "O'Brien" is whole even if the table has `o'`.

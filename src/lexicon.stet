@@ -35,8 +35,7 @@ pub fn is_capitalized(spelling: Str) -> Bool {
 pub fn is_in_lower_case(spelling: Str) -> Bool {
   claim if is_capitalized(spelling) { not result }
 
-  not is_capitalized(spelling)
-    and not spelling.chars.any(char => unicode.is_upper(char))
+  not spelling.chars.any(char => unicode.is_upper(char))
     and spelling.chars.any(char => unicode.title_char(char) != char)
 }
 

@@ -3,7 +3,7 @@
 part proofs/spans
 
 import unicode
-import ./lexicon { Lexicon, is_apostrophe, is_capitalized, without_possessive }
+import ./lexicon { Lexicon, is_apostrophe, is_capitalized, is_in_lower_case, without_possessive }
 
 // A range of bytes in a text.
 pub data Span { start: Size, end: Size }
@@ -154,7 +154,10 @@ fn Compound.split_at_apostrophe(self, part: Span) -> List<Span> {
   name = without_possessive(spelling)
   name_end = part.start + name.size
   for mark in apostrophes(@text, part) {
-    if mark.start < name_end and is_capitalized(name) and @lexicon.lists_name(name) { continue }
+    if mark.start < name_end and not is_in_lower_case(name) and @lexicon.lists_name(name) {
+      continue
+    }
+
     may_end_name = mark.start == name_end and is_capitalized(spelling)
     cut = if not may_end_name and @is_listed(Span { ..part, end: mark.end }) {
       mark.end

@@ -62,7 +62,8 @@ fn analyze(title: Str, text: Str, forms: Lexicon) -> Story {
   // that the tutor hasn't called a name.
   claim every span in result.names {
     name = forms.name_part(span.in_text(text))
-    is_capitalized(name) and (forms.lists_name(name) or not forms.has(name))
+    not is_in_lower_case(name)
+      and (forms.lists_name(name) or (is_capitalized(name) and not forms.has(name)))
   }
 
   claim result.text == text
@@ -77,6 +78,12 @@ fn analyze(title: Str, text: Str, forms: Lexicon) -> Story {
   var story = Story { title, text, words: [], names: [] }
   for at, span in found {
     invariant is_permutation(story.words.map(word => word.span) + story.names, found[..at])
+
+    // Both lists stay in order, since each span comes after all that they have.
+    invariant spans.are_in_order(story.words.map(word => word.span))
+      and spans.are_in_order(story.names)
+    invariant every word in story.words { at > 0 and word.span.end <= found[at - 1].end }
+    invariant every name in story.names { at > 0 and name.end <= found[at - 1].end }
 
     // Each span so far has gone to the right list. The proof is much slower without these.
     invariant every name in story.names { is_set_aside(name.in_text(text), forms, likely_names) }
@@ -108,7 +115,8 @@ fn is_set_aside(spelling: Str, forms: Lexicon, likely_names: Set<Text>) -> Bool 
   }
 
   name = forms.name_part(spelling)
-  is_capitalized(name) and (forms.lists_name(name) or likely_names.has(lexicon.key(name)))
+  if is_in_lower_case(name) { return false }
+  forms.lists_name(name) or (is_capitalized(name) and likely_names.has(lexicon.key(name)))
 }
 
 // Says whether the text between two words leaves no doubt that they're in one sentence. A quotation
