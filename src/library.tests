@@ -100,3 +100,8 @@ test "a listed name is set aside when its capital isn't its first letter" {
   text = "We met d'Artagnan, and d'Artagnan ran."
   expect counts(text, "we, met, and, ran", each("", "d',de"), "d'Artagnan") == (4, 1000, "")
 }
+
+test "a listed name is set aside whatever punctuation it has" {
+  name = each("哈利·波特", "Mary\u{2011}Ann", "Robert (Bob)", "James'")
+  expect counts("{name} ran. {name} ran.", "ran", names: name) == (2, 1000, "")
+}
