@@ -132,3 +132,29 @@ test "a listed name is a word where it's in lower case" {
   name = each("Tom", "Иван", "d'Arc", "eBay", "Straße")
   expect names_in("So {unicode.lower(name)} ran.", "", name).is_empty()
 }
+
+test "whatever is around or between its parts, a name that's written as it's listed is set aside" (
+  parts: List<(Noun, u8)>,
+) {
+  marks = [
+    " ",
+    "-",
+    ".",
+    "'",
+    "’",
+    "·",
+    "・",
+    "\u{2011}",
+    "–",
+    "/",
+    "(",
+    ")",
+    "_",
+    "\u{200b}",
+    "' ",
+  ]
+  name = parts.map(((noun, mark)) => noun.text + marks[mark % marks.size]).join("")
+  var forms = lexicon.parse("")
+  forms.read_names(name)
+  expect parse("story", name, forms).words.is_empty()
+}
