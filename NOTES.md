@@ -53,7 +53,7 @@
 - A listed name is set aside unless it's all in lower case there. So "d'Artagnan" is, and in a script
   without capitals every occurrence is. In such a script, only `--names` finds names.
 - A listed name with a hyphen is a name whether or not the table has the whole, and so are its parts.
-- A full stop in a listed name is punctuation, so "Dr. Watson" lists "Dr" and "Watson".
+- Punctuation splits a listed name as it does a story, so "Dr. Watson" lists "Dr" and "Watson".
 - A listed name isn't split at its own apostrophe, so "O'Brien" is whole even if the table has `o'`.
 - A capitalized word with 's may be a name, so a listed `lil'` doesn't split "Lil's" into "Lil'" and "s".
 - A word that's all capitals may be a shout, so neither "NASA" nor "NASA's" shows that it's a name.

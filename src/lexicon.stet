@@ -1,6 +1,7 @@
 // The table of word forms, which says what dictionary forms a word in a story can stand for.
 import csv
 import unicode
+import ./spans
 
 // The dictionary forms that one spelling can stand for. Every occurrence shares the list.
 pub type Meanings = Frozen<List<Text>>
@@ -132,15 +133,21 @@ pub fn Lexicon.read_known(edit self, word_list: Str) -> Set<Text> {
 }
 
 // Reads the names that the tutor has listed. Each part of "Mary-Ann Lee" is a name, and so is
-// "Mary-Ann", which the table may keep whole. "Tom's" lists "Tom" too, and "Dr." lists "Dr".
+// "Mary-Ann", which the table may keep whole. "Tom's" lists "Tom" too. Other punctuation splits a
+// name as it does a story, so "Dr." lists "Dr".
 pub fn Lexicon.read_names(edit self, name_list: Str) {
   for index, line in name_list.lines() {
     for name in cells(line, index + 1) {
-      for part in unicode.words("{name} {name.replace("-", " ").replace(".", " ")}") {
-        @name_keys.extend([key(part), key(without_possessive(part))])
+      for part in unicode.words("{name} {name.replace("-", " ")}") {
+        @add_name(part)
+        for span in spans.compounds(part) { @add_name(span.in_text(part)) }
       }
     }
   }
+}
+
+fn Lexicon.add_name(edit self, name: Str) {
+  @name_keys.extend([key(name), key(without_possessive(name))])
 }
 
 // Returns the part of a word that decides whether it's a name, which is "Tom" for "Tom's". A form

@@ -51,7 +51,7 @@ fn continues_word(char: Char) -> Bool {
 }
 
 // Returns the runs of letters and digits, which single hyphens and apostrophes may join.
-fn compounds(text: Str) -> List<Span> {
+pub fn compounds(text: Str) -> List<Span> {
   claim every span in result {
     span.start < span.end <= text.size and has_no_space(text, span.start, span.end)
   }
