@@ -105,3 +105,8 @@ test "a listed name is set aside whatever punctuation it has" {
   name = each("哈利·波特", "Mary\u{2011}Ann", "Robert (Bob)", "James'")
   expect counts("{name} ran. {name} ran.", "ran", names: name) == (2, 1000, "")
 }
+
+test "I'm and I'll are words to learn, and not names" {
+  text = "Now I'm here and I’ll stay, and I'm here."
+  expect counts(text, "now, here, and, stay, I") == (9, 666, "i'm ×2, i'll ×1")
+}
