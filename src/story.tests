@@ -158,3 +158,11 @@ test "whatever is around or between its parts, a name that's written as it's lis
   forms.read_names(name)
   expect parse("story", name, forms).words.is_empty()
 }
+
+test "an ending after an apostrophe never makes a name of a word that isn't one" {
+  (word, is_one) = each(("I", false), ("OK", false), ("Dad", false), ("Tom", true), ("O'Day", true))
+  ending = each("", "'s", "'m", "'ll", "'d've", "'étais").replace("'", each("'", "’"))
+  spelling = word + ending
+  expect names_in("So {spelling} ran.", "dads,dad\ndays,day")
+    == if is_one { [spelling] } else { [] }
+}
