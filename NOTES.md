@@ -57,6 +57,8 @@
 - A listed name isn't split at its own apostrophe, so "O'Brien" is whole even if the table has `o'`.
 - A capitalized word with 's may be a name, so a listed `lil'` doesn't split "Lil's" into "Lil'" and "s".
 - A word that's all capitals may be a shout, so neither "NASA" nor "NASA's" shows that it's a name.
+- An ending doesn't make a name, so "I'm" is a word, and so is "Dad'll" if the table has "dad". A name
+  of that shape, such as "T'challa", has to be listed.
 - A language that's written without spaces needs them, or zero-width ones, between its words.
 - Titles and numbers aren't counted. A story with no words is never readable.
 - A story without a title is called by its file's name. Hidden files and subfolders aren't read, and

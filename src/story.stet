@@ -1,6 +1,6 @@
 // A story, split into the words that a learner has to know and the names that they don't.
 import unicode
-import ./lexicon { Lexicon, Meanings, is_capitalized, is_in_lower_case }
+import ./lexicon { Lexicon, Meanings, is_apostrophe, is_capitalized, is_in_lower_case }
 import ./spans { Span }
 
 // One occurrence of a word.
@@ -168,11 +168,25 @@ fn guess_names(text: Str, found: [Span], forms: Lexicon) -> Set<Text> {
 // Returns a word's key if it looks like a name here. One that's all capitals may just be a shout.
 fn name_shown(text: Str, found: [Span], at: Int, forms: Lexicon) -> Text? {
   spelling = forms.name_part(found[at].in_text(text))
-  looks_like_name = is_capitalized(spelling)
-    and spelling.chars.any(char => unicode.is_lower(char))
+  if not is_capitalized(spelling) { return none }
+  stem = without_endings(spelling)
+  looks_like_name = stem.chars.any(char => unicode.is_lower(char))
     and continues_sentence(text[found[at - 1].end..found[at].start])
     and not forms.has(spelling)
+    and not forms.has(stem)
   if looks_like_name { lexicon.key(spelling) } else { none }
+}
+
+// Returns "I" for "I'd've". What follows an apostrophe is an ending unless it has a capital, as in
+// "O'Day".
+fn without_endings(spelling: Str) -> Str {
+  for (at, char) in unicode.char_indices(spelling) {
+    if is_apostrophe(char) and not is_capitalized(spelling[at + char.utf8_size()..]) {
+      return spelling[..at]
+    }
+  }
+
+  spelling
 }
 
 // Returns a word's key if it has no capital here.
