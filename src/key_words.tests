@@ -63,3 +63,10 @@ test "however early the search stops, each word is needed, and only the best is 
 
   expect not found.is_best or found.opened.size == find(library, current, budget).opened.size
 }
+
+test "a search that's stopped early doesn't open fewer stories for being allowed another word" {
+  decoys = ["cat", "dog", "elk", "fox", "hen", "owl"].map(word => "so to {word}")
+  library = fixtures.library_of(decoys + ["ant bee", "ant bee", "ant bee"], "", "")
+  current = Plan.new(library, 100, [])
+  expect find(library, current, each(2, 3), effort: 0).opened.size == 3
+}
