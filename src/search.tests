@@ -69,3 +69,23 @@ test "it opens as many stories as trying every choice does" (seed: u64, effort: 
     expect choice.words.size <= budget and (opened == most or not choice.is_best)
   }
 }
+
+fn opened_by(needs: [Need], words: [Size]) -> Int {
+  model_opened(needs, words.sum(word => 1 << word))
+}
+
+test "however early it stops, another word does at least what it would on top of the last choice" (
+  seed: u64,
+  effort: u8,
+) {
+  var rng = random.new(seed)
+  needs = List.filled_by(rng.below(30), _ => random_need(edit rng))
+  for budget in 0..5 {
+    fewer = best_words(needs, budget, Size(effort)).words
+    opened = opened_by(needs, best_words(needs, budget + 1, Size(effort)).words)
+    expect opened >= opened_by(needs, fewer)
+    for word in 0..word_count {
+      if not fewer.has(word) { expect opened >= opened_by(needs, fewer + [word]) }
+    }
+  }
+}
