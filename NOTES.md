@@ -74,4 +74,4 @@
 - The study list is in the order that the reading list brings its words up. Its counts cover all of
   the listed stories.
 - Key words come on top of the study list. There are 3 at most to begin with, which can be set from 1
-  to 10, and none that could be left out without losing a story.
+  to 10, and none that could be left out without losing a story. Allowing more never opens fewer.

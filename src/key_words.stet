@@ -9,7 +9,7 @@ import ./story { Word }
 // How many words the tutor will take.
 pub type Budget = Int where 1 <= it <= 10
 
-// The screen waits for the search, and this much of it takes a few tenths of a second.
+// The screen waits for the search, and a round of this much takes a tenth of a second or two.
 const usual_effort = 2_000_000
 
 pub data KeyWords {

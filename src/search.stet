@@ -34,14 +34,38 @@ spec fn may_add(words: [Size], budget: Int, word: Size) -> Bool {
   words.size < budget and not words.has(word)
 }
 
-// Chooses at most `budget` words, which may include some that turned out not to help. The search
-// stops once it has looked at about `effort` gaps.
+// Chooses at most `budget` words, which may include some that turned out not to help. It works up
+// from one word, and each round starts from the last one's answer, so a larger budget never does
+// worse. A round stops once it has looked at about `effort` gaps.
 pub fn best_words(needs: [Need], budget: Size, effort: Size) -> Choice {
   claim is_allowed(result.words, budget)
 
-  var search = Search { budget, effort_left: effort }
-  search.explore(needs, List.filled_by(needs.size, story => story), 0)
+  var search = Search { budget: 0, effort_left: 0 }
+  for size in 1..=budget {
+    invariant is_allowed(search.best.words, size - 1)
+
+    // After a round has stopped early, a larger one will hardly finish, so it isn't worth the wait.
+    round_effort = if search.best.is_best { effort } else { effort / 10 }
+
+    // The best single word to add takes no effort to find, since it's the first that's tried.
+    search.start_from(needs, search.best.words, search.best.words.size + 1, effort: 0)
+    search.start_from(needs, [], size, round_effort)
+  }
+
   search.best
+}
+
+// Looks for a better choice than the best so far, among those that have these words.
+fn Search.start_from(edit self, needs: [Need], take words: List<Size>, budget: Size, effort: Size) {
+  proved require is_allowed(words, budget) and is_allowed(@best.words, budget)
+
+  claim is_allowed(@best.words, budget)
+
+  @chosen = words
+  @budget = budget
+  @effort_left = effort
+  @best.is_best = true
+  @explore(needs, List.filled_by(needs.size, story => story), 0)
 }
 
 fn Need.left_after(self, words: [Size]) -> Int {
