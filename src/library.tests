@@ -110,3 +110,8 @@ test "I'm and I'll are words to learn, and not names" {
   text = "Now I'm here and I’ll stay, and I'm here."
   expect counts(text, "now, here, and, stay, I") == (9, 666, "i'm ×2, i'll ×1")
 }
+
+test "a listed compound that begins with a number is a word" {
+  text = "A 5-year-old met a 5-year-old."
+  expect counts(text, "a, met", "5-year-old,5-year-old") == (5, 600, "5-year-old ×2")
+}
