@@ -35,9 +35,15 @@ spec fn has_no_space(text: [u8], start: Int, end: Int) -> Bool {
   every at in start..end { text.get(at) != ' ' and text.get(at) != '\n' }
 }
 
-// Says that a digit comes before this place, or is at it, with no space in between.
+spec fn has_no_hyphen(text: [u8], start: Int, end: Int) -> Bool {
+  every at in start..end { text.get(at) != '-' }
+}
+
+// Says that a digit comes before this place, or is at it, with no space or hyphen in between.
 spec fn is_in_number(text: [u8], at: Int) -> Bool {
-  any start in 0..=at { is_digit_at(text, start) and has_no_space(text, start, at) }
+  any start in 0..=at {
+    is_digit_at(text, start) and has_no_space(text, start, at) and has_no_hyphen(text, start, at)
+  }
 }
 
 const zero_width_space = '\u{200b}'
@@ -177,6 +183,9 @@ fn Compound.split_at_apostrophes(self, parts: [Span]) -> List<Span> {
   proved require are_pieces_of(parts, @whole, @text)
 
   claim are_pieces_of(result, @whole, @text)
+  claim every piece in result {
+    parts.any(part => part.start <= piece.start and piece.end <= part.end)
+  }
 
   var pieces = List<Span>()
   for at, part in parts {
@@ -199,6 +208,9 @@ fn Compound.listed_middle(self, parts: [Span]) -> Span? {
   proved require every at in 1..parts.size { parts[at - 1].end < parts[at].start }
 
   claim if result is some(middle) { @whole.start <= middle.start < middle.end <= @whole.end }
+  claim if result is some(middle) {
+    parts.size > 1 and middle.start <= parts[0].end and parts[parts.size - 1].start <= middle.end
+  }
 
   [first, .., last] = parts else return none
   var starts: List<Size> = [first.start], ends: List<Size> = [last.end]
@@ -226,12 +238,19 @@ fn Compound.listed_middle(self, parts: [Span]) -> Span? {
 fn Compound.split_at_hyphens(self) -> List<Span> {
   claim are_pieces_of(result, @whole, @text)
   claim every at in 1..result.size { result[at - 1].end < result[at].start }
+  claim every part in result { has_no_hyphen(@text, part.start, part.end) }
+  claim result.size > 0
+    and result[0].start == @whole.start
+    and result[result.size - 1].end == @whole.end
 
   var parts = List<Span>(), start = @whole.start
   for part in @whole.in_text(@text).split('-') {
     invariant _rest.remaining()
       == if start > @whole.end { [] } else { @text.bytes[start..@whole.end].parts('-') }
-    invariant every earlier in parts { earlier.end < start }
+    invariant every earlier in parts {
+      earlier.end < start and has_no_hyphen(@text, earlier.start, earlier.end)
+    }
+
     invariant are_pieces_of(parts, Span { ..@whole, end: min(start, @whole.end) }, @text)
 
     parts.push(Span { start, end: start + part.size })
@@ -245,9 +264,9 @@ fn Compound.split(self) -> List<Span> {
   claim are_in_order(result)
   claim every word in result { @outer.start <= word.start and word.end <= @outer.end }
   claim every at in @whole.start..@whole.end {
-    @text.get(at) == '-'
-      or cover(result, at)
-      or any start in @whole.start..=at { is_digit_at(@text, start) }
+    @text.get(at) == '-' or cover(result, at) or any start in @whole.start..=at {
+      is_digit_at(@text, start) and has_no_hyphen(@text, start, at)
+    }
   }
 
   parts = @split_at_hyphens()
@@ -259,6 +278,9 @@ fn Compound.split(self) -> List<Span> {
   }
 
   prove are_pieces_of(pieces, @whole, @text)
+  prove every piece in pieces {
+    middle == piece or has_no_hyphen(@text, piece.start, piece.end)
+  }
 
   // The middle is a word even if it begins with a digit, or "20-something's" would lose one.
   words = pieces.filter(piece => middle == piece or is_word(piece.in_text(@text)))
