@@ -14,9 +14,8 @@
   "van Gogh" still counts as a word.
 - **Does a table that lists "Tom's" whole stop "Tom" from being a name?** Here it doesn't. The listed
   form is a word of its own, like "let's", and says nothing about "Tom".
-- **Should two more kinds of listed form be found?** "20-something" alone is taken for a number, though
-  it's a word in "20-something's" if `'s` is listed. And "jack-o'-lantern" is split, since two marks in
-  a row end a word.
+- **Should one more kind of listed form be found?** "jack-o'-lantern" is split, since two marks in a
+  row end a word.
 - **Should the reading list outlast a session?** SPEC.md doesn't ask for it, so the program writes
   no files. It prints the reading list and the study list when it ends.
 
@@ -60,7 +59,8 @@
 - An ending doesn't make a name, so "I'm" is a word, and so is "Dad'll" if the table has "dad". A name
   of that shape, such as "T'challa", has to be listed.
 - A language that's written without spaces needs them, or zero-width ones, between its words.
-- Titles and numbers aren't counted. A story with no words is never readable.
+- Titles and numbers aren't counted, but a listed form with a hyphen, such as "5-year-old", is a word.
+- A story with no words is never readable.
 - A story without a title is called by its file's name. Hidden files and subfolders aren't read, and
   a `.txt` file that can't be read stops the program, which names it.
 - A story's line breaks are kept.

@@ -282,7 +282,7 @@ fn Compound.split(self) -> List<Span> {
     middle == piece or has_no_hyphen(@text, piece.start, piece.end)
   }
 
-  // The middle is a word even if it begins with a digit, or "20-something's" would lose one.
+  // The middle is a word even if it begins with a digit, as "5-year-old" does.
   words = pieces.filter(piece => middle == piece or is_word(piece.in_text(@text)))
   prove are_in_order(words)
   prove every piece in pieces {
@@ -320,8 +320,8 @@ pub fn find_words(text: Str, lexicon: Lexicon) -> List<Span> {
     spelling = whole.in_text(text)
     if compound.outer == whole and spelling.bytes.all(byte => byte.is_letter()) {
       words.push(whole)
-    } else if compound.listed(whole) is some(form) {
-      if is_word(spelling) { words.push(form) }
+    } else if is_word(spelling) and compound.listed(whole) is some(form) {
+      words.push(form)
     } else {
       words.append(compound.split())
     }
