@@ -115,3 +115,9 @@ test "a listed compound that begins with a number is a word" {
   text = "A 5-year-old met a 5-year-old."
   expect counts(text, "a, met", "5-year-old,5-year-old") == (5, 600, "5-year-old ×2")
 }
+
+test "a word with two listed endings or beginnings is split at both" {
+  expect counts("He'd've gone.", "he, would, have, gone", "'d,would\n've,have") == (4, 1000, "")
+  expect counts("Faut qu'j'aille.", "faut, que, je, aller", "qu',que\nj',je\naille,aller")
+    == (4, 1000, "")
+}
