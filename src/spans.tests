@@ -123,3 +123,15 @@ test "a listed form keeps its apostrophe when the rest of its compound is split 
   text = words.replace("' ", "'").replace(" '", "'").replace(" ", "-")
   expect words_of(text, form_table).join(" ") == words
 }
+
+test "every listed beginning and ending is split off, however many there are" (
+  beginnings: List<Bool>,
+  endings: List<Bool>,
+) {
+  stem = each("eau", "Anna", "aujourd'hui")
+  words = beginnings.map(is_long => Text(if is_long { "qu'" } else { "l’" }))
+    + [Text(stem)]
+    + endings.map(is_long => Text(if is_long { "’ve" } else { "'s" }))
+  form_table = table_of(["l'", "qu'", "'s", "'ve"]) + each("", "\n{stem},x")
+  expect words_of(words.join(""), form_table) == words
+}
