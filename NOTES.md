@@ -41,7 +41,8 @@
 - An inflected form among the known words stands for its dictionary form. If it could stand for
   several, the file is refused, with the line's number.
 - A hyphen splits a word unless the table has the whole. An apostrophe splits one only if the table
-  has the short part, such as `l'` or `'s`. A form with a space in it never matches.
+  has the short part, such as `l'` or `'s`, and then what's left may be split again, as in "he'd've".
+- A form with a space in it never matches.
 - What's left of a word after a listed beginning, a listed ending or both is one word if the table
   lists it, hyphens and all, as in "l'après-midi".
 - If a word has an apostrophe on each side, the table's form with both comes first, as in "'n'", and

@@ -150,8 +150,8 @@ fn Compound.listed(self, piece: Span) -> Span? {
 
 fn Compound.is_listed(self, piece: Span) -> Bool { @listed(piece) is not none }
 
-// Splits off a beginning such as "l'" or an ending such as "'s", if the table lists it. "Lil's" may
-// be a name, so it isn't split into "Lil'" and "s", and a listed "O'Brien" isn't split at all.
+// Splits off each beginning such as "l'" and each ending such as "'s" that the table lists. "Lil's"
+// may be a name, so it isn't split into "Lil'" and "s", and a listed "O'Brien" isn't split at all.
 fn Compound.split_at_apostrophe(self, part: Span) -> List<Span> {
   claim if part.start <= part.end { are_pieces_of(result, part, @text) }
 
@@ -173,7 +173,8 @@ fn Compound.split_at_apostrophe(self, part: Span) -> List<Span> {
       continue
     }
 
-    return [Span { ..part, end: cut }, Span { ..part, start: cut }]
+    return @split_at_apostrophe(Span { ..part, end: cut })
+      + @split_at_apostrophe(Span { ..part, start: cut })
   }
 
   [part]
