@@ -52,3 +52,8 @@ test "a known word that could be several is refused" {
     problem: :ambiguous("leaves", ["leaf", "leave"]),
   }
 }
+
+test "a stray tab doesn't hide a line's commas" {
+  expect known_from("", "cat, dog,\t\n\towl, elk") == ["cat", "dog", "owl", "elk"]
+  expect meanings_in("went,\tgo", "went") == ["go"]
+}
