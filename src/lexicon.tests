@@ -57,3 +57,21 @@ test "a stray tab doesn't hide a line's commas" {
   expect known_from("", "cat, dog,\t\n\towl, elk") == ["cat", "dog", "owl", "elk"]
   expect meanings_in("went,\tgo", "went") == ["go"]
 }
+
+test "spaces and tabs around a word make no difference, in the table or the lists" {
+  (before, after) = (each("", " ", "\t"), each("", " ", "\t"))
+  expect meanings_in("{before}went{after},{before}go{after}", "went") == ["go"]
+
+  (first, second) = (each(",", "\t", "\n"), each(",", "\t", "\n"))
+  list = "{before}# Elk\n{before}Cat{after}{first}{before}Dog{after}{second}{before}Owl{after}"
+  expect known_from("", list) == ["Cat", "Dog", "Owl"]
+  var lexicon = parse("")
+  lexicon.read_names(list)
+  expect lexicon.name_keys == Set.of(["cat", "dog", "owl"].map(name => Text(name)))
+}
+
+test "a dictionary form may have a comma, after a tab or in quotes" {
+  form_table = each("bank\tbank (river, lake)", `bank,"bank (river, lake)"`)
+  expect meanings_in(form_table, "bank") == ["bank (river, lake)"]
+  expect known_from(form_table, "cat\t\"bank (river, lake)\"") == ["cat", "bank (river, lake)"]
+}
