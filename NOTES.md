@@ -38,6 +38,7 @@
   itself.
 - Forms match whatever their case, but accents matter. Dictionary forms keep their case, so "essen"
   and "Essen" are two.
+- In the lists, a tab separates words as a comma does. A word that has a comma goes in double quotes.
 - An inflected form among the known words stands for its dictionary form. If it could stand for
   several, the file is refused, with the line's number.
 - A hyphen splits a word unless the table has the whole. An apostrophe splits one only if the table

@@ -72,14 +72,21 @@ pub fn without_possessive(spelling: Str) -> Str {
   spelling
 }
 
-// Returns a line's cells, which tabs or else commas separate. A comment has none.
+// Returns a line's cells, which tabs or else commas separate. A tab beside a comma or at an end of
+// the line is just spacing. A comment has no cells.
 fn cells(line: Str, number: Int) -> List<Text> {
   if line.trim().starts_with("#") { return [] }
-  rows = csv.rows(line, if line.has('\t') { '\t' } else { ',' }) catch _ {
+  uses_tabs = line.split(',').any(piece => piece.trim().has('\t'))
+  rows = csv.rows(line, if uses_tabs { '\t' } else { ',' }) catch _ {
     fail BadLine { number, problem: :bad_quotes }
   }
 
   rows.flat_map(row => row.map(cell => unicode.nfc(unicode.trim(cell).replace("’", "'"))))
+}
+
+// Returns what one line of a list has between its commas and its tabs.
+fn entries(line: Str, number: Int) -> List<Text> {
+  cells(line.trim().replace("\t", ","), number).filter(cell => not cell.is_empty())
 }
 
 // Each line of the table has a form and then its dictionary form, as in "went,go".
@@ -118,8 +125,7 @@ pub fn Lexicon.meanings(self, spelling: Str) -> Meanings {
 pub fn Lexicon.read_known(edit self, word_list: Str) -> Set<Text> {
   var known = Set<Text>()
   for index, line in word_list.lines() {
-    for word in cells(line, index + 1) {
-      if word.is_empty() { continue }
+    for word in entries(line, index + 1) {
       if not @has(word) { @add(word, word) }
       match @meanings(word).value {
         meanings if meanings.has(word) => known.add(word)
@@ -137,7 +143,7 @@ pub fn Lexicon.read_known(edit self, word_list: Str) -> Set<Text> {
 // name as it does a story, so "Dr." lists "Dr".
 pub fn Lexicon.read_names(edit self, name_list: Str) {
   for index, line in name_list.lines() {
-    for name in cells(line, index + 1) {
+    for name in entries(line, index + 1) {
       for part in unicode.words("{name} {name.replace("-", " ")}") {
         @add_name(part)
         for span in spans.compounds(part) { @add_name(span.in_text(part)) }
