@@ -97,3 +97,24 @@ test "the options set the comfort level and list more names" {
   expect main() == 0 and Stdout.out.contains("Readable now: 2 of 2")
   expect Stdout.out.contains("100.0%")
 }
+
+test "the files mean the same with any kind of line ending" {
+  run_as_written()
+  ending = each("\n", "\r\n", "\r")
+  for (name, text) in [
+    ("stories/cats.txt", "# Two Cats\nThe cat saw\nthe cats.\nTom saw Tom."),
+    ("forms.csv", "# forms\ncats,cat"),
+    ("known.txt", "# week 1\nthe\nsaw\ndog"),
+    ("names.txt", "# names\nDog"),
+  ] {
+    Fs.files[name] = copy text.replace("\n", ending).bytes
+  }
+
+  Fs.files["stories/dogs.TXT"] = copy "Dog. Dog. Cat.".bytes
+  Env.arguments.append(["--names", "names.txt"])
+  Stdin.after(1s, "a q")
+  expect main() == 0
+  expect Stdout.out.ends_with(
+    "Reading list\n  Two Cats\n\nStudy list\n  cat ×2\n\nThen readable at 95%\n  dogs\n"
+  )
+}
