@@ -65,7 +65,7 @@
 - A story with no words is never readable.
 - A story without a title is called by its file's name. Hidden files and subfolders aren't read, and
   a `.txt` file that can't be read stops the program, which names it.
-- A story's line breaks are kept.
+- A story's line breaks are kept. In every file, a line may end with LF, CR LF or CR.
 - Percentages are rounded down, so one that shows the comfort level has reached it.
 - A dense patch is a warning, and doesn't keep a story out of the library. Names don't count toward
   its ten words.

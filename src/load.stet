@@ -6,10 +6,10 @@ import ./story { Story }
 
 pub data Unusable { message: LogLine }
 
-// Some editors begin a file with a byte-order mark.
+// Some editors begin a file with a byte-order mark, and some end its lines with CR alone.
 fn read_text(path: Path) -> Text {
   text = io.read_text(path) catch e { fail Unusable { message: "{e}" } }
-  text.trim_prefix("\u{feff}")
+  text.trim_prefix("\u{feff}").replace("\r\n", "\n").replace("\r", "\n")
 }
 
 fn explain(path: Path, line: BadLine) -> Unusable {
