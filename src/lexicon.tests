@@ -75,3 +75,7 @@ test "a dictionary form may have a comma, after a tab or in quotes" {
   expect meanings_in(form_table, "bank") == ["bank (river, lake)"]
   expect known_from(form_table, "cat\t\"bank (river, lake)\"") == ["cat", "bank (river, lake)"]
 }
+
+test "a Turkish word is the same with its dotted capital" {
+  expect meanings_in("iyiyim,iyi", each("İyiyim", "İYİYİM", "I\u{307}yiyim")) == ["iyi"]
+}
