@@ -79,3 +79,11 @@ test "a dictionary form may have a comma, after a tab or in quotes" {
 test "a Turkish word is the same with its dotted capital" {
   expect meanings_in("iyiyim,iyi", each("İyiyim", "İYİYİM", "I\u{307}yiyim")) == ["iyi"]
 }
+
+test "every letter that has a small form matches that" {
+  for code in 0..0x20000 {
+    letter = Char.of(u32(code)) else continue
+    small = unicode.lower_char(letter)
+    if small != letter { expect key("{letter}a") == key("{small}a") }
+  }
+}
