@@ -22,7 +22,8 @@ pub fn key(spelling: Str) -> Text {
     }
   }
 
-  unicode.nfc(unicode.lower(visible))
+  // The Turkish İ is lowered to an i with a second dot.
+  unicode.nfc(unicode.lower(visible).replace("i\u{307}", "i"))
 }
 
 pub fn is_apostrophe(char: Char) -> Bool { char is '\'' | '’' }
