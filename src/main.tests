@@ -118,3 +118,10 @@ test "the files mean the same with any kind of line ending" {
     "Reading list\n  Two Cats\n\nStudy list\n  cat ×2\n\nThen readable at 95%\n  dogs\n"
   )
 }
+
+test "a subfolder isn't read, whatever it's called" {
+  run_as_written()
+  Fs.files["stories/{each("old", "old.txt")}/owls.txt"] = copy "The owl.".bytes
+  Stdin.after(1s, "q")
+  expect main() == 0 and Stdout.out.contains("of 2 stories")
+}
