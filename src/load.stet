@@ -25,13 +25,19 @@ fn explain(path: Path, line: BadLine) -> Unusable {
 
 fn is_story_file(name: Str) -> Bool { name.lower_ascii().ends_with(".txt") and name[0] != '.' }
 
+fn is_folder(path: Path) -> Bool {
+  details = io.stat(path) catch e { fail Unusable { message: "{e}" } }
+  details?.kind == :folder
+}
+
 // Returns the folder's stories, in the order of their files' names.
 fn read_stories(folder: Path, forms: Lexicon) -> List<Story> {
   names = io.list_names(folder) catch e { fail Unusable { message: "{e}" } }
   var found = List<Story>()
   for name in names {
-    if not is_story_file(name) { continue }
-    found.push(story.parse(name.cut_last('.').0, read_text("{folder}/{name}"), forms))
+    path: Path = "{folder}/{name}"
+    if not is_story_file(name) or is_folder(path) { continue }
+    found.push(story.parse(name.cut_last('.').0, read_text(path), forms))
   }
 
   if found.is_empty() {
