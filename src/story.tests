@@ -15,6 +15,11 @@ test "a story with no heading keeps its first line" {
   expect story.title == "storm" and story.text == "It rained.\n# Later"
 }
 
+test "a story whose heading is blank is called by its file's name" {
+  story = parse("storm", "#{each(" ", " \t", " \u{a0}")}\nIt rained.", lexicon.parse(""))
+  expect story.title == "storm" and story.text == "It rained."
+}
+
 test "every occurrence but a name's is a word" {
   story = parse("story", "Cats saw Nora, saw 2 cats.", lexicon.parse("cats,cat\nsaw,see\nsaw,saw"))
   expect story.words.map(word => word.meanings.value.join("/"))
