@@ -18,7 +18,7 @@ pub type Story {
   claim spans.are_in_order(@words.map(word => word.span)) and spans.are_in_order(@names)
 
 // A first line such as "# The Storm" is the title, and isn't part of the text. A story that has no
-// such line is called by its file's name.
+// title is called by its file's name.
 pub fn parse(file_name: Str, contents: Str, lexicon: Lexicon) -> Story {
   // Whatever is found in the text is kept once, as a word or as a name.
   claim is_permutation(
@@ -32,7 +32,9 @@ pub fn parse(file_name: Str, contents: Str, lexicon: Lexicon) -> Story {
 
   lines = unicode.trim(contents).lines()
   if lines.first()?.strip_prefix("# ") is some(heading) {
-    return analyze(unicode.trim(heading), unicode.trim(lines[1..].join("\n")), lexicon)
+    title = unicode.trim(heading)
+    text = lines[1..].join("\n")
+    return analyze(if title.is_empty() { file_name } else { title }, unicode.trim(text), lexicon)
   }
 
   analyze(file_name, lines.join("\n"), lexicon)
