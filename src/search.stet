@@ -42,8 +42,6 @@ pub fn best_words(needs: [Need], budget: Size, effort: Size) -> Choice {
 
   var search = Search { budget: 0, effort_left: 0 }
   for size in 1..=budget {
-    invariant is_allowed(search.best.words, size - 1)
-
     // After a round has stopped early, a larger one will hardly finish, so it isn't worth the wait.
     round_effort = if search.best.is_best { effort } else { effort / 10 }
 

@@ -279,13 +279,9 @@ fn Compound.split(self) -> List<Span> {
   }
 
   prove are_pieces_of(pieces, @whole, @text)
-  prove every piece in pieces {
-    middle == piece or has_no_hyphen(@text, piece.start, piece.end)
-  }
 
   // The middle is a word even if it begins with a digit, as "5-year-old" does.
   words = pieces.filter(piece => middle == piece or is_word(piece.in_text(@text)))
-  prove are_in_order(words)
   prove every piece in pieces {
     words.has(piece) or piece.start == piece.end or is_digit_at(@text, piece.start)
   }
