@@ -7,15 +7,26 @@
 - **What is comfortable, dense or repeated?** SPEC.md gives no numbers. Here they are 95% of the
   words (the tutor can change that), 4 unfamiliar words within 10, and twice in one story.
 - **What is a name?** One that `--names` lists, or a word that isn't in the table or the known words,
-  has a capital in the middle of a sentence, and is never in lower case in that story. In German, a
-  noun that the table leaves out passes for a name, so the table needs all the nouns.
-- **Should a listed name of several words only match whole?** Here each part is a name wherever it has
-  a capital. So listing "The Hague" or "A. A. Milne" sets aside every "The" or "A", and the "van" of
-  "van Gogh" still counts as a word.
+  has a capital in the middle of a sentence, and is never in lower case in that story. So "Monday" or
+  a German noun passes for a name if the table leaves it out, and the story looks easier than it is.
+- **Should more names be recognized without `--names`?** A full stop or a new line may end a sentence,
+  so a story that only says "Mr. Darcy" puts "darcy" on the study list. And each story is judged
+  alone, so "Nora" is a word in one where she only begins sentences. A list of titles, or sharing
+  names between stories, would find these, at some risk of setting aside real words.
+- **Should a listed name of several words only match whole?** Here each part is a name wherever it isn't
+  in lower case. So listing "The Hague" or "A. A. Milne" sets aside every "The" or "A", and the "van"
+  of "van Gogh" and the "al" of "al-Rashid" still count as words. In a script without capitals, a part
+  that's also a common word is always set aside.
 - **Does a table that lists "Tom's" whole stop "Tom" from being a name?** Here it doesn't. The listed
   form is a word of its own, like "let's", and says nothing about "Tom".
-- **Should one more kind of listed form be found?** "jack-o'-lantern" is split, since two marks in a
-  row end a word.
+- **Should a form with other punctuation be found, or refused?** Only a single `-`, `'` or `’` joins
+  letters. So "Mr.", "p.m.", Catalan "col·legi" and "jack-o'-lantern" never match, in the table or the
+  known words, and nothing says so. Nor does "well-known" in a story that has a no-break hyphen.
+- **Should the tutor say what the language is?** Case follows Unicode's general rules, so Turkish "Işık"
+  doesn't match "ışık", nor "STRASSE" "Straße". To match them everywhere would confuse other words,
+  such as "Masse" and "Maße". The table can list such a spelling as a form.
+- **Should the other files be passed over if they're in the stories' folder?** Here every `.txt` file
+  in it is a story, so a known.txt there is offered as one that's 100% familiar.
 - **Should the reading list outlast a session?** SPEC.md doesn't ask for it, so the program writes
   no files. It prints the reading list and the study list when it ends.
 
@@ -53,7 +64,8 @@
   both. Any other word with 's, such as "wolf's", is a word of its own.
 - A listed name is set aside unless it's all in lower case there. So "d'Artagnan" is, and in a script
   without capitals every occurrence is. In such a script, only `--names` finds names.
-- A listed name with a hyphen is a name whether or not the table has the whole, and so are its parts.
+- A listed name with a hyphen is a name whether or not the table has the whole, and so are its parts,
+  apart from those in lower case.
 - Punctuation splits a listed name as it does a story, so "Dr. Watson" lists "Dr" and "Watson".
 - A listed name isn't split at its own apostrophe, so "O'Brien" is whole even if the table has `o'`.
 - A capitalized word with 's may be a name, so a listed `lil'` doesn't split "Lil's" into "Lil'" and "s".
@@ -64,7 +76,7 @@
 - Titles and numbers aren't counted, but a listed form with a hyphen, such as "5-year-old", is a word.
 - A story with no words is never readable.
 - A story without a title is called by its file's name. Hidden files and subfolders aren't read, and
-  a `.txt` file that can't be read stops the program, which names it.
+  a `.txt` file that can't be read, or is a link out of the folder, stops the program, which names it.
 - A story's line breaks are kept. In every file, a line may end with LF, CR LF or CR.
 - Percentages are rounded down, so one that shows the comfort level has reached it.
 - A dense patch is a warning, and doesn't keep a story out of the library. Names don't count toward
