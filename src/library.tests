@@ -121,3 +121,20 @@ test "a word with two listed endings or beginnings is split at both" {
   expect counts("Faut qu'j'aille.", "faut, que, je, aller", "qu',que\nj',je\naille,aller")
     == (4, 1000, "")
 }
+
+test "a known word with full stops is one word, and a sentence may begin after it" {
+  text = "We eat at 6 p.m. Owls sleep at 9 p.m."
+  expect counts(text, "we, eat, at, sleep, p.m.") == (8, 875, "owls ×1")
+}
+
+test "a listed form with a middle dot is one word, even after a listed beginning" {
+  form_table = "l',el\nil·lusió,il·lusió\ncol·legis,col·legi"
+  expect counts("L'il·lusió de col·legis.", "el, de, col·legi", form_table)
+    == (4, 750, "il·lusió ×1")
+}
+
+test "a listed form is one word with an apostrophe beside its hyphen, or with a no-break hyphen" {
+  text = "My jack-o’-lantern is well\u{2011}known."
+  expect counts(text, "my, is, well-known", "jack-o'-lantern,jack-o'-lantern")
+    == (4, 750, "jack-o'-lantern ×1")
+}
