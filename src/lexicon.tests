@@ -87,3 +87,10 @@ test "every letter that has a small form matches that" {
     if small != letter { expect key("{letter}a") == key("{small}a") }
   }
 }
+
+test "the three hyphens are the same, in a story, the table and the known words" {
+  (first, second) = (each("-", "\u{2010}", "\u{2011}"), each("-", "\u{2010}", "\u{2011}"))
+  expect meanings_in("x{first}rays,x{first}ray", "X{second}rays") == ["x-ray"]
+  expect known_from("x{first}rays,x{first}ray", "x{second}ray, t{second}shirt")
+    == ["x-ray", "t-shirt"]
+}

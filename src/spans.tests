@@ -135,3 +135,73 @@ test "every listed beginning and ending is split off, however many there are" (
   form_table = table_of(["l'", "qu'", "'s", "'ve"]) + each("", "\n{stem},x")
   expect words_of(words.join(""), form_table) == words
 }
+
+const marks = [".", "·", "-", "'-", "-'", "/", ":", "&", "_", "--", "''", "(", "–", ".-"]
+
+test "whatever punctuation a listed form has, it's one word, wherever it stands" (
+  inner_marks: List<u8>,
+  first_mark: u8,
+) {
+  (opening, closing) = each(("", ""), ("", "."), ("'", "'"), ("(", ")"), ("", "++"))
+  inner = ([first_mark] + inner_marks).map(mark => marks[mark % marks.size]).join("é")
+  form = "{opening}col{inner}legi{closing}"
+  spelling = each(form, unicode.upper(form).replace("'", "’").replace("-", "\u{2011}"))
+  forms = lexicon.parse(table_of([form, "l'", "qu'", "'s", "'ve"]))
+
+  // A bar is where one word ends and the next begins.
+  for before in ["", "so |", "so-|", "\"|", "l'|", "qu'|l’|"] {
+    for after in ["", "| so", "|-so", "|,\"", "|'s", "|’s|'ve"] {
+      marked = "{before}{spelling}{after}"
+      text = marked.replace("|", "")
+      expected = marked.split('|').map(word => if word.contains("so") { "so" } else { word })
+      expect find_words(text, forms).map(span => span.in_text(text))
+        == expected.filter(word => not word.has('"'))
+    }
+  }
+}
+
+table Sign | char: Char {
+  a        | 'a'
+  accented | 'é'
+  stop     | '.'
+  dot      | '·'
+  hyphen   | '-'
+  space    | ' '
+}
+
+fn Sign.is_letter(self) -> Bool { self is :a | :accented }
+
+fn spell(signs: [Sign]) -> Text { signs.map(sign => "{sign.char}").join("") }
+
+// This model tries every end at each place. It knows nothing of apostrophes or digits.
+fn model_words(text: [Sign], forms: [List<Sign>]) -> List<Text> {
+  var words = List<Text>(), start = 0
+  while start < text.size {
+    var longest = start
+    for end in start + 1..=text.size {
+      word = text[start..end]
+      is_form = forms.any(form => form == word)
+        and word.any(sign => sign.is_letter())
+        and not word.has(:space)
+      is_inside_run = end < text.size and text[end - 1].is_letter() and text[end].is_letter()
+      if (is_form or word.all(sign => sign.is_letter())) and not is_inside_run { longest = end }
+    }
+
+    if longest > start { words.push(spell(text[start..longest])) }
+    start = max(longest, start + 1)
+  }
+
+  words
+}
+
+test "the words are the longest listed forms, from the left, and the runs of letters between" (
+  text: List<Sign>,
+  cuts: List<(u8, u8)>,
+) {
+  // The forms are cut from the text, so that they often overlap or end inside a run.
+  forms = cuts
+    .map(((start, size)) => copy text[start % (text.size + 1)..].first_items(1 + size % 6))
+    .filter(form => form.first() != :space and form.last() != :space)
+  expect words_of(spell(text), table_of(forms.map(form => spell(form)).map(form => form[..])))
+    == model_words(text, forms)
+}
