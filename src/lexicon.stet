@@ -11,19 +11,22 @@ pub type Lexicon { meanings_by_key: Map<Text, Meanings>, name_keys: Set<Text> = 
 pub type Problem = bad_quotes | not_a_pair | ambiguous(word: Text, meanings: List<Text>)
 pub data BadLine { number: Int, problem: Problem }
 
-// Spellings match whatever their case, their kind of apostrophe or the way that an accent was
-// typed. Invisible characters, such as soft hyphens, are dropped.
+// Spellings match whatever their case, their kind of apostrophe or hyphen, or the way that an
+// accent was typed. Invisible characters, such as soft hyphens, are dropped.
 pub fn key(spelling: Str) -> Text {
   if spelling.is_ascii() { return spelling.lower_ascii() }
   var visible = ""
   for char in spelling.chars {
-    if not unicode.is_default_ignorable(char) {
-      visible.push_char(if char == '’' { '\'' } else { char })
-    }
+    if not unicode.is_default_ignorable(char) { visible.push_char(char) }
   }
 
   // The Turkish İ is lowered to an i with a second dot.
-  unicode.nfc(unicode.lower(visible).replace("i\u{307}", "i"))
+  unicode.nfc(unicode.lower(with_plain_marks(visible)).replace("i\u{307}", "i"))
+}
+
+// Returns the text with just the apostrophe and the hyphen that a keyboard has.
+fn with_plain_marks(text: Str) -> Text {
+  text.replace("’", "'").replace("\u{2010}", "-").replace("\u{2011}", "-")
 }
 
 pub fn is_apostrophe(char: Char) -> Bool { char is '\'' | '’' }
@@ -82,7 +85,7 @@ fn cells(line: Str, number: Int) -> List<Text> {
     fail BadLine { number, problem: :bad_quotes }
   }
 
-  rows.flat_map(row => row.map(cell => unicode.nfc(unicode.trim(cell).replace("’", "'"))))
+  rows.flat_map(row => row.map(cell => unicode.nfc(with_plain_marks(unicode.trim(cell)))))
 }
 
 // Returns what one line of a list has between its commas and its tabs.

@@ -124,7 +124,7 @@ fn is_set_aside(spelling: Str, forms: Lexicon, likely_names: Set<Text>) -> Bool 
 // Says whether the text between two words leaves no doubt that they're in one sentence. A quotation
 // mark, a dash or a new line may begin another.
 fn continues_sentence(gap: Str) -> Bool {
-  gap == "-" or gap.chars.all(char => char is ' ' | '\u{a0}' | ',' | ';')
+  gap.chars.all(char => char is ' ' | '\u{a0}' | ',' | ';') or lexicon.key(gap) == "-"
 }
 
 // Returns the keys of the words that look like names. To set aside a real word would make the story

@@ -31,6 +31,10 @@ test "a capital inside a sentence makes a name, wherever else it appears" {
     == ["Nora", "Nora", "Élise", "Jean", "Luc", "NORA"]
 }
 
+test "any kind of hyphen keeps a sentence going" {
+  expect names_in("We met Jean{each("-", "\u{2010}", "\u{2011}")}Luc.") == ["Jean", "Luc"]
+}
+
 test "a capital that may only begin a sentence or a shout isn't a name" {
   expect names_in("Gulls cried, \"Flee\" - Away: Now\nQuickly. Then I said HELP").is_empty()
 }
