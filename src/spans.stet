@@ -48,9 +48,11 @@ spec fn is_in_number(text: [u8], at: Int) -> Bool {
 
 const zero_width_space = '\u{200b}'
 
-fn starts_word(char: Char) -> Bool { unicode.is_letter(char) or unicode.is_digit(char) }
+pub fn is_space(char: Char) -> Bool { char.is_space() or char == zero_width_space }
 
-fn continues_word(char: Char) -> Bool {
+pub fn starts_word(char: Char) -> Bool { unicode.is_letter(char) or unicode.is_digit(char) }
+
+pub fn continues_word(char: Char) -> Bool {
   starts_word(char)
     or unicode.category(char) is :nonspacing_mark | :spacing_mark
     or (unicode.is_default_ignorable(char) and char != zero_width_space)
