@@ -19,9 +19,11 @@
   that's also a common word is always set aside.
 - **Does a table that lists "Tom's" whole stop "Tom" from being a name?** Here it doesn't. The listed
   form is a word of its own, like "let's", and says nothing about "Tom".
-- **Should a form with other punctuation be found, or refused?** Only a single `-`, `'` or `’` joins
-  letters. So "Mr.", "p.m.", Catalan "col·legi" and "jack-o'-lantern" never match, in the table or the
-  known words, and nothing says so. Nor does "well-known" in a story that has a no-break hyphen.
+- **Is a listed form found inside a longer compound?** Beside a hyphen it is, so "après-midi-là" has
+  "après-midi". Beside an apostrophe it's found only if the table has the beginning or the ending, so
+  "can" isn't found in "can't", nor "col·legi" in "col·legi's" unless `'s` is listed.
+- **Is a listed number or sign a word?** Here "3rd", "'90s" and "&" aren't, even if they're listed. A
+  listed number with other punctuation is, such as "5-year-old", "24/7" or "90's".
 - **Should the tutor say what the language is?** Case follows Unicode's general rules, so Turkish "Işık"
   doesn't match "ışık", nor "STRASSE" "Straße". To match them everywhere would confuse other words,
   such as "Masse" and "Maße". The table can list such a spelling as a form.
@@ -42,7 +44,8 @@
 6. Removing a story from the reading list undoes exactly its contribution. A word that another
    listed story repeats stays.
 7. A name never reaches the study list or the key words, with or without 's.
-8. No word is lost or counted twice when something is split off it.
+8. No word is lost or counted twice when something is split off it, whatever punctuation a listed
+   form has.
 
 ## Other rules
 - A word that the table leaves out is its own dictionary form, and every dictionary form is a form of
@@ -52,11 +55,15 @@
 - In the lists, a tab separates words as a comma does. A word that has a comma goes in double quotes.
 - An inflected form among the known words stands for its dictionary form. If it could stand for
   several, the file is refused, with the line's number.
-- A hyphen splits a word unless the table has the whole. An apostrophe splits one only if the table
+- Punctuation splits a word unless it's in a listed form. An apostrophe splits one only if the table
   has the short part, such as `l'` or `'s`, and then what's left may be split again, as in "he'd've".
 - A form with a space in it never matches.
-- What's left of a word after a listed beginning, a listed ending or both is one word if the table
-  lists it, hyphens and all, as in "l'après-midi".
+- A listed form is found beside any listed beginnings and endings, as in "l'après-midi". It takes all
+  of the punctuation that it's listed with, as "C++" and "friend(s)" do.
+- Where listed forms overlap, the one that begins first is found. One with no punctuation but
+  apostrophes gives way, so "d'après-midi" has "après-midi" even if the table has "d'après" too.
+- A listed form may follow a number if it has punctuation between its letters. So "6p.m." has "p.m.",
+  and "1st." doesn't have "st.".
 - If a word has an apostrophe on each side, the table's form with both comes first, as in "'n'", and
   then the one that ends with it.
 - A name with 's is set aside whole, unless the table lists that form, or lists `'s`, which is then
@@ -64,6 +71,7 @@
   both. Any other word with 's, such as "wolf's", is a word of its own.
 - A listed name is set aside unless it's all in lower case there. So "d'Artagnan" is, and in a script
   without capitals every occurrence is. In such a script, only `--names` finds names.
+- A listed name is set aside even if the table has it with a full stop, as with "Jan" and "Jan.".
 - A listed name with a hyphen is a name whether or not the table has the whole, and so are its parts,
   apart from those in lower case.
 - Punctuation splits a listed name as it does a story, so "Dr. Watson" lists "Dr" and "Watson".
@@ -73,7 +81,7 @@
 - An ending doesn't make a name, so "I'm" is a word, and so is "Dad'll" if the table has "dad". A name
   of that shape, such as "T'challa", has to be listed.
 - A language that's written without spaces needs them, or zero-width ones, between its words.
-- Titles and numbers aren't counted, but a listed form with a hyphen, such as "5-year-old", is a word.
+- Titles and numbers aren't counted.
 - A story with no words is never readable.
 - A story without a title is called by its file's name. Hidden files and subfolders aren't read, and
   a `.txt` file that can't be read, or is a link out of the folder, stops the program, which names it.

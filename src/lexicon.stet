@@ -1,12 +1,17 @@
 // The table of word forms, which says what dictionary forms a word in a story can stand for.
 import csv
 import unicode
-import ./spans
+import ./phrases { Phrases }
+import ./spans { Span }
 
 // The dictionary forms that one spelling can stand for. Every occurrence shares the list.
 pub type Meanings = Frozen<List<Text>>
 
-pub type Lexicon { meanings_by_key: Map<Text, Meanings>, name_keys: Set<Text> = Set() }
+pub type Lexicon {
+  meanings_by_key: Map<Text, Meanings>,
+  punctuated_forms: Phrases = Phrases.new(),
+  name_keys: Set<Text> = Set(),
+}
 
 pub type Problem = bad_quotes | not_a_pair | ambiguous(word: Text, meanings: List<Text>)
 pub data BadLine { number: Int, problem: Problem }
@@ -113,9 +118,15 @@ pub fn parse(form_table: Str) -> Lexicon {
 fn Lexicon.add(edit self, form: Str, meaning: Str) {
   edit meanings = @meanings_by_key.get_or_insert_by(key(form), () => Frozen.of(List<Text>()))
   meanings.edit_value(list => { _ = list.push_unique(meaning) })
+  if spans.is_punctuated(form) { @punctuated_forms.add(form) }
 }
 
 pub fn Lexicon.has(self, spelling: Str) -> Bool { @meanings_by_key.has(key(spelling)) }
+
+// Returns each place where a text spells a form such as "p.m." or "well-known". They may overlap.
+pub fn Lexicon.punctuated_forms_in(self, text: Str) -> List<Span> {
+  @punctuated_forms.find_all(text).filter(span => not span.in_text(text).chars.any(spans.is_space))
+}
 
 // A word that the table leaves out is its own dictionary form.
 pub fn Lexicon.meanings(self, spelling: Str) -> Meanings {
@@ -172,4 +183,8 @@ pub fn Lexicon.name_part(self, spelling: Str) -> Str {
   if bare.size < spelling.size and @has(spelling) { spelling } else { bare }
 }
 
-pub fn Lexicon.lists_name(self, spelling: Str) -> Bool { @name_keys.has(key(spelling)) }
+// The name "Jan" takes the full stop that ends its sentence if the table has "Jan.".
+pub fn Lexicon.lists_name(self, spelling: Str) -> Bool {
+  form = key(spelling)
+  @name_keys.has(form) or (form.strip_suffix(".") is some(name) and @name_keys.has(name))
+}

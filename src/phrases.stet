@@ -14,6 +14,8 @@ type Kind = number | letters | mark
 // Returns the runs of letters and digits, and each other character that can be seen. A number at
 // the start of a run is a piece of its own, as in "6p.m.".
 fn pieces(text: Str) -> List<Span> {
+  claim spans.are_in_order(result) and every piece in result { piece.end <= text.size }
+
   var found = List<Span>(), kind = Kind.mark
   for (at, char) in unicode.char_indices(text) {
     end = at + char.utf8_size()
@@ -58,6 +60,8 @@ pub fn Phrases.add(edit self, phrase: Str) {
 
 // Returns every occurrence, even those that overlap, from the left and then with the longest first.
 pub fn Phrases.find_all(self, text: Str) -> List<Span> {
+  claim every span in result { span.start < span.end <= text.size }
+
   if @next_node.is_empty() { return [] }
   var found = List<Span>()
   all_pieces = pieces(text)

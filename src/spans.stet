@@ -31,19 +31,15 @@ spec fn is_digit_at(text: [u8], at: Int) -> Bool {
   any char: Char { stands_at(text, at, char) and unicode.is_digit(char) }
 }
 
-spec fn has_no_space(text: [u8], start: Int, end: Int) -> Bool {
-  every at in start..end { text.get(at) != ' ' and text.get(at) != '\n' }
-}
-
-spec fn has_no_hyphen(text: [u8], start: Int, end: Int) -> Bool {
-  every at in start..end { text.get(at) != '-' }
+spec fn is_unbroken(text: [u8], start: Int, end: Int) -> Bool {
+  every at in start..end {
+    text.get(at) != ' ' and text.get(at) != '\n' and text.get(at) != '-'
+  }
 }
 
 // Says that a digit comes before this place, or is at it, with no space or hyphen in between.
 spec fn is_in_number(text: [u8], at: Int) -> Bool {
-  any start in 0..=at {
-    is_digit_at(text, start) and has_no_space(text, start, at) and has_no_hyphen(text, start, at)
-  }
+  any start in 0..=at { is_digit_at(text, start) and is_unbroken(text, start, at) }
 }
 
 const zero_width_space = '\u{200b}'
@@ -58,10 +54,10 @@ pub fn continues_word(char: Char) -> Bool {
     or (unicode.is_default_ignorable(char) and char != zero_width_space)
 }
 
-// Returns the runs of letters and digits, which single hyphens and apostrophes may join.
+// Returns the runs of letters and digits, which single apostrophes may join.
 pub fn compounds(text: Str) -> List<Span> {
   claim every span in result {
-    span.start < span.end <= text.size and has_no_space(text, span.start, span.end)
+    span.start < span.end <= text.size and is_unbroken(text, span.start, span.end)
   }
 
   // No apostrophe is beside two of them.
@@ -80,7 +76,7 @@ pub fn compounds(text: Str) -> List<Span> {
     end = at + char.utf8_size()
     if edit found.last() is some(last) {
       is_adjacent = last.end == at and continues_word(char)
-      if is_adjacent or (text[last.end..at] is "-" | "'" | "’" and starts_word(char)) {
+      if is_adjacent or (text[last.end..at] is "'" | "’" and starts_word(char)) {
         last.end = end
         continue
       }
@@ -155,7 +151,7 @@ fn Compound.is_listed(self, piece: Span) -> Bool { @listed(piece) is not none }
 // Splits off each beginning such as "l'" and each ending such as "'s" that the table lists. "Lil's"
 // may be a name, so it isn't split into "Lil'" and "s", and a listed "O'Brien" isn't split at all.
 fn Compound.split_at_apostrophe(self, part: Span) -> List<Span> {
-  claim if part.start <= part.end { are_pieces_of(result, part, @text) }
+  claim if part.start <= part.end { are_pieces_of(result, part) }
 
   if @is_listed(part) { return [part] }
   spelling = part.in_text(@text)
@@ -182,108 +178,15 @@ fn Compound.split_at_apostrophe(self, part: Span) -> List<Span> {
   [part]
 }
 
-fn Compound.split_at_apostrophes(self, parts: [Span]) -> List<Span> {
-  proved require are_pieces_of(parts, @whole, @text)
-
-  claim are_pieces_of(result, @whole, @text)
-  claim every piece in result {
-    parts.any(part => part.start <= piece.start and piece.end <= part.end)
-  }
-
-  var pieces = List<Span>()
-  for at, part in parts {
-    invariant are_pieces_of(
-      pieces,
-      Span { ..@whole, end: if at == 0 { @whole.start } else { parts[at - 1].end } },
-      @text,
-    )
-
-    pieces.append(@split_at_apostrophe(part))
-  }
-
-  pieces
-}
-
-// Looks for a listed form with hyphens in what's left once a listed beginning, a listed ending or
-// both are split off, as in "l'après-midi".
-fn Compound.listed_middle(self, parts: [Span]) -> Span? {
-  proved require are_pieces_of(parts, @whole, @text)
-  proved require every at in 1..parts.size { parts[at - 1].end < parts[at].start }
-
-  claim if result is some(middle) { @whole.start <= middle.start < middle.end <= @whole.end }
-  claim if result is some(middle) {
-    parts.size > 1 and middle.start <= parts[0].end and parts[parts.size - 1].start <= middle.end
-  }
-
-  [first, .., last] = parts else return none
-  var starts: List<Size> = [first.start], ends: List<Size> = [last.end]
-  for mark in apostrophes(@text, first) {
-    invariant every start in starts { first.start <= start <= first.end }
-
-    if @is_listed(Span { ..first, end: mark.end }) { starts.push(mark.end) }
-  }
-
-  for mark in apostrophes(@text, last) {
-    invariant every end in ends { last.start <= end <= last.end }
-
-    if @is_listed(Span { ..last, start: mark.start }) { ends.push(mark.start) }
-  }
-
-  for end in ends {
-    for start in starts {
-      if @is_listed(Span { start, end }) { return Span { start, end } }
-    }
-  }
-
-  none
-}
-
-fn Compound.split_at_hyphens(self) -> List<Span> {
-  claim are_pieces_of(result, @whole, @text)
-  claim every at in 1..result.size { result[at - 1].end < result[at].start }
-  claim every part in result { has_no_hyphen(@text, part.start, part.end) }
-  claim result.size > 0
-    and result[0].start == @whole.start
-    and result[result.size - 1].end == @whole.end
-
-  var parts = List<Span>(), start = @whole.start
-  for part in @whole.in_text(@text).split('-') {
-    invariant _rest.remaining()
-      == if start > @whole.end { [] } else { @text.bytes[start..@whole.end].parts('-') }
-    invariant every earlier in parts {
-      earlier.end < start and has_no_hyphen(@text, earlier.start, earlier.end)
-    }
-
-    invariant are_pieces_of(parts, Span { ..@whole, end: min(start, @whole.end) }, @text)
-
-    parts.push(Span { start, end: start + part.size })
-    start += part.size + 1
-  }
-
-  parts
-}
-
 fn Compound.split(self) -> List<Span> {
   claim are_in_order(result)
   claim every word in result { @outer.start <= word.start and word.end <= @outer.end }
   claim every at in @whole.start..@whole.end {
-    @text.get(at) == '-' or cover(result, at) or any start in @whole.start..=at {
-      is_digit_at(@text, start) and has_no_hyphen(@text, start, at)
-    }
+    cover(result, at) or any start in @whole.start..=at { is_digit_at(@text, start) }
   }
 
-  parts = @split_at_hyphens()
-  middle = @listed_middle(parts)
-  pieces: List<Span> = if middle is some(rest) {
-    [Span { ..@whole, end: rest.start }, rest, Span { ..@whole, start: rest.end }]
-  } else {
-    @split_at_apostrophes(parts)
-  }
-
-  prove are_pieces_of(pieces, @whole, @text)
-
-  // The middle is a word even if it begins with a digit, as "5-year-old" does.
-  words = pieces.filter(piece => middle == piece or is_word(piece.in_text(@text)))
+  pieces = @split_at_apostrophe(@whole)
+  words = pieces.filter(piece => is_word(piece.in_text(@text)))
   prove every piece in pieces {
     words.has(piece) or piece.start == piece.end or is_digit_at(@text, piece.start)
   }
@@ -291,13 +194,9 @@ fn Compound.split(self) -> List<Span> {
   words.map(word => @listed(word) else word)
 }
 
-// Returns the words in order. A compound is one word if the table lists it, and otherwise its parts
-// are.
-pub fn find_words(text: Str, lexicon: Lexicon) -> List<Span> {
-  // No letter is counted twice.
+// Returns the words of a text in which all punctuation but an apostrophe comes between words.
+fn plain_words(text: Str, lexicon: Lexicon) -> List<Span> {
   claim are_in_order(result) and every word in result { word.end <= text.size }
-
-  // No letter is lost, unless it's part of a number such as "3rd".
   claim every at in 0..text.size {
     if is_letter_at(text, at) { cover(result, at) or is_in_number(text, at) }
   }
@@ -310,20 +209,124 @@ pub fn find_words(text: Str, lexicon: Lexicon) -> List<Span> {
     }
 
     invariant every done in wholes[..index] {
-      every at in done.start..done.end {
-        text.get(at) == '-' or cover(words, at) or is_in_number(text, at)
-      }
+      every at in done.start..done.end { cover(words, at) or is_in_number(text, at) }
     }
 
     compound = Compound.new(text, whole, lexicon)
-    spelling = whole.in_text(text)
-    if compound.outer == whole and spelling.bytes.all(byte => byte.is_letter()) {
+    if compound.outer == whole and whole.in_text(text).bytes.all(byte => byte.is_letter()) {
       words.push(whole)
-    } else if is_word(spelling) and compound.listed(whole) is some(form) {
-      words.push(form)
     } else {
       words.append(compound.split())
     }
+  }
+
+  words
+}
+
+// Says that a form can be a word, but not a plain one. It has no space, and has punctuation besides
+// the apostrophes of "don't" and "'em", as "p.m.", "well-known" and "90's" do.
+pub fn is_punctuated(form: Str) -> Bool {
+  bare = form.trim_prefix("'").trim_suffix("'")
+  if bare.chars.all(continues_word) or bare.chars.any(is_space) { return false }
+  first = compounds(bare).first() else return false
+  first.in_text(bare) != bare or not is_word(bare)
+}
+
+// Says that a listed form may begin or end where it does, inside one of the text's compounds.
+// What's beside it there has to keep the apostrophe, as a listed beginning or ending does.
+fn stands_apart(form: Span, text: Str, wholes: [Span], lexicon: Lexicon) -> Bool {
+  spelling = form.in_text(text)
+  if around(wholes, form.start) is some(whole) {
+    before = text[whole.start..form.start]
+
+    // After a number, "6p.m." has a word, but "1st." has no "st.".
+    may_begin = if ends_with_digit(before) {
+      compounds(spelling).size > 1
+    } else {
+      plain_words(before, lexicon).last()?.end == before.size
+    }
+
+    if not may_begin { return false }
+  }
+
+  whole = around(wholes, form.end) else return true
+  after = text[form.end..whole.end]
+  splits_number =
+    ends_with_digit(spelling) and after.chars.first() is some(next) and starts_word(next)
+  not splits_number and plain_words(after, lexicon).first()?.start == 0
+}
+
+// Returns the compound that a cut here would split.
+fn around(wholes: [Span], at: Size) -> Span? {
+  whole = try wholes.get(wholes.partition_point(other => other.end <= at))
+  if whole.start < at { whole } else { none }
+}
+
+fn ends_with_digit(text: Str) -> Bool {
+  var rest = text
+  rest.next_back() is some(last) and unicode.is_digit(last)
+}
+
+// Returns the listed forms that aren't plain words. Where they overlap, the first is taken, and of
+// two that begin together, the longer.
+fn punctuated_words(text: Str, lexicon: Lexicon) -> List<Span> {
+  claim are_in_order(result) and every form in result { form.end <= text.size }
+
+  candidates = lexicon.punctuated_forms_in(text)
+  if candidates.is_empty() { return [] }
+  wholes = compounds(text)
+  var found = List<Span>()
+  for form in candidates {
+    is_free = (found.last()?.end else 0) <= form.start
+    if is_free and stands_apart(form, text, wholes, lexicon) { found.push(form) }
+  }
+
+  found
+}
+
+// Returns the words in order: the listed forms that have punctuation, and the plain words between.
+pub fn find_words(text: Str, lexicon: Lexicon) -> List<Span> {
+  // No letter is counted twice.
+  claim are_in_order(result) and every word in result { word.end <= text.size }
+
+  // No letter is lost, unless it's part of a number such as "3rd".
+  claim every at in 0..text.size {
+    if is_letter_at(text, at) { cover(result, at) or is_in_number(text, at) }
+  }
+
+  var words = List<Span>(), done: Size = 0
+  forms = punctuated_words(text, lexicon)
+  for index, form in forms {
+    invariant done == if index == 0 { 0 } else { forms[index - 1].end }
+    invariant are_in_order(words) and every word in words { word.end <= done }
+    invariant every at in 0..done {
+      if is_letter_at(text, at) { cover(words, at) or is_in_number(text, at) }
+    }
+
+    words.append(plain_words_in(text, Span { start: done, end: form.start }, lexicon))
+    words.push(form)
+    done = form.end
+  }
+
+  words.append(plain_words_in(text, Span { start: done, end: text.size }, lexicon))
+  words
+}
+
+fn plain_words_in(text: Str, within: Span, lexicon: Lexicon) -> List<Span> {
+  claim are_in_order(result)
+  claim every word in result { within.start <= word.start and word.end <= within.end }
+  claim every at in within.start..within.end {
+    if is_letter_at(text, at) { cover(result, at) or is_in_number(text, at) }
+  }
+
+  part = within.in_text(text)
+  found = plain_words(part, lexicon)
+  words = found.map(word => Span { start: within.start + word.start, end: within.start + word.end })
+  prove every at in within.start..within.end {
+    if is_letter_at(text, at) { cover(words, at) or is_in_number(text, at) }
+  } by {
+    reads_alike(text, within, at)
+    prove if cover(found, at - within.start) { cover(words, at) }
   }
 
   words

@@ -40,10 +40,21 @@ test "a form that the table lists whole comes before its beginning or ending" {
     == ["c'est-à-dire", "c'est", "ça"]
 }
 
-test "only a listed beginning or ending leaves a compound, and only if all of the rest is listed" {
+test "an apostrophe leaves a listed compound only with a listed beginning or ending" {
   form_table = table_of(["l'", "après-midi"])
   expect words_of("d'après-midi après-midi's", form_table) == ["d'après", "midi", "après", "midi's"]
-  expect words_of("l'après-midi-là", form_table) == ["l'", "après", "midi", "là"]
+  expect words_of("l'après-midi-là", form_table) == ["l'", "après-midi", "là"]
+  expect words_of("d'après-midi", table_of(["d'", "d'après", "après-midi"])) == ["d'", "après-midi"]
+}
+
+test "a listed form is never a part of a number, but may follow one" {
+  form_table = table_of(["p.m.", "st.", "5-year", "a-1", "24/7", "90's", "3rd", "&"])
+  expect words_of("6p.m. 1st. 15-year a-1st 24/7 & 90's 3rd", form_table)
+    == ["p.m.", "year", "a", "24/7", "90's"]
+}
+
+test "a form isn't found with a space in it, in the table or in the story" {
+  expect words_of("p. m. a.\u{200b}m.", table_of(["p. m.", "p.m.", "a.m."])) == ["p", "m", "a", "m"]
 }
 
 test "a listed compound isn't lost for beginning with a digit when an ending is split off" {

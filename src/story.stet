@@ -122,8 +122,13 @@ fn is_set_aside(spelling: Str, forms: Lexicon, likely_names: Set<Text>) -> Bool 
 }
 
 // Says whether the text between two words leaves no doubt that they're in one sentence. A quotation
-// mark, a dash or a new line may begin another.
-fn continues_sentence(gap: Str) -> Bool {
+// mark, a dash or a new line may begin another, and so may the punctuation that ends a listed form.
+fn continues_sentence(text: Str, before: Span, after: Span) -> Bool {
+  (stem, _) = unicode.split_suffix_where(
+    before.in_text(text),
+    char => not spans.continues_word(char) and not is_apostrophe(char),
+  )
+  gap = text[before.start + stem.size..after.start]
   gap.chars.all(char => char is ' ' | '\u{a0}' | ',' | ';') or lexicon.key(gap) == "-"
 }
 
@@ -173,7 +178,7 @@ fn name_shown(text: Str, found: [Span], at: Int, forms: Lexicon) -> Text? {
   if not is_capitalized(spelling) { return none }
   stem = without_endings(spelling)
   looks_like_name = stem.chars.any(char => unicode.is_lower(char))
-    and continues_sentence(text[found[at - 1].end..found[at].start])
+    and continues_sentence(text, found[at - 1], found[at])
     and not forms.has(spelling)
     and not forms.has(stem)
   if looks_like_name { lexicon.key(spelling) } else { none }

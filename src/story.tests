@@ -175,3 +175,16 @@ test "an ending after an apostrophe never makes a name of a word that isn't one"
   expect names_in("So {spelling} ran.", "dads,dad\ndays,day")
     == if is_one { [spelling] } else { [] }
 }
+
+test "a listed name is set aside before a full stop, even if the table has it with one" {
+  expect names_in("Jan ran. We like Jan.", "jan.,January", "Jan") == ["Jan", "Jan."]
+}
+
+test "a listed name isn't set aside where it's a part of a listed form" {
+  expect names_in("Jack-o'-lantern, Jack", "jack-o'-lantern,x", "Jack") == ["Jack"]
+}
+
+test "the punctuation that ends a listed form may end its sentence" {
+  mark = each(".", "!", ".,", ")")
+  expect names_in("So hey{mark} Owls sleep.", "hey{mark.trim_suffix(",")},x").is_empty()
+}
