@@ -138,3 +138,12 @@ test "a listed form is one word with an apostrophe beside its hyphen, or with a 
   expect counts(text, "my, is, well-known", "jack-o'-lantern,jack-o'-lantern")
     == (4, 750, "jack-o'-lantern ×1")
 }
+
+test "the name after a listed title isn't a word to learn" {
+  text = "Mr. Darcy is here. We like Mr. Darcy."
+  library = fixtures.library_of([text], "Mr.,mister", "mister, is, here, we, like")
+  book = library.books[0]
+  expect book.coverage == Coverage { familiar: 6, total: 6 }
+  expect book.story.words.count(word => word.span.in_text(text) == "Mr.") == 2
+  expect book.story.names.map(span => span.in_text(text)) == ["Darcy", "Darcy"]
+}
