@@ -188,3 +188,24 @@ test "the punctuation that ends a listed form may end its sentence" {
   mark = each(".", "!", ".,", ")")
   expect names_in("So hey{mark} Owls sleep.", "hey{mark.trim_suffix(",")},x").is_empty()
 }
+
+test "a listed form's full stop ends a sentence just when the form has no capital in the story" {
+  (spelling, has_capital) = each(
+    ("Mr.", true),
+    ("MR.", true),
+    ("z.B.", true),
+    ("Г.", true),
+    ("mr.", false),
+    ("p.m.", false),
+    ("डॉ.", false),
+  )
+  form_table = "{each(spelling, unicode.lower(spelling), unicode.upper(spelling))},x\ndogs,dog"
+  rest =
+    each(" ", ", ", "\n", ". ", " \"") + each("Darcy ran.", "Dog ran.", "Wolf, a wolf.", "RUN!")
+  stand_in = if has_capital { "so" } else { "so." }
+  expect names_in("So {spelling}{rest}", form_table) == names_in("So {stand_in}{rest}", form_table)
+}
+
+test "no title is built in" {
+  expect names_in("We like. Mr. Darcy ran.", each("", "Mr,mister")).is_empty()
+}
