@@ -9,10 +9,6 @@
 - **What is a name?** One that `--names` lists, or a word that isn't in the table or the known words,
   has a capital in the middle of a sentence, and is never in lower case in that story. So "Monday" or
   a German noun passes for a name if the table leaves it out, and the story looks easier than it is.
-- **Should more names be recognized without `--names`?** A full stop or a new line may end a sentence,
-  so a story that only says "Mr. Darcy" puts "darcy" on the study list. And each story is judged
-  alone, so "Nora" is a word in one where she only begins sentences. A list of titles, or sharing
-  names between stories, would find these, at some risk of setting aside real words.
 - **Should a listed name of several words only match whole?** Here each part is a name wherever it isn't
   in lower case. So listing "The Hague" or "A. A. Milne" sets aside every "The" or "A", and the "van"
   of "van Gogh" and the "al" of "al-Rashid" still count as words. In a script without capitals, a part
@@ -69,6 +65,8 @@
 - A name with 's is set aside whole, unless the table lists that form, or lists `'s`, which is then
   split off and counted. What the story, the table or `--names` shows about "Tom" or "Tom's" goes for
   both. Any other word with 's, such as "wolf's", is a word of its own.
+- Each story is judged alone, and a full stop or a new line may end a sentence, so "Nora" has to be
+  listed if in some story she only begins sentences.
 - A listed name is set aside unless it's all in lower case there. So "d'Artagnan" is, and in a script
   without capitals every occurrence is. In such a script, only `--names` finds names.
 - A listed name is set aside even if the table has it with a full stop, as with "Jan" and "Jan.".

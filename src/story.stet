@@ -122,14 +122,20 @@ fn is_set_aside(spelling: Str, forms: Lexicon, likely_names: Set<Text>) -> Bool 
 }
 
 // Says whether the text between two words leaves no doubt that they're in one sentence. A quotation
-// mark, a dash or a new line may begin another, and so may the punctuation that ends a listed form.
+// mark, a dash or a new line may begin another.
 fn continues_sentence(text: Str, before: Span, after: Span) -> Bool {
-  (stem, _) = unicode.split_suffix_where(
-    before.in_text(text),
-    char => not spans.continues_word(char) and not is_apostrophe(char),
-  )
-  gap = text[before.start + stem.size..after.start]
+  gap = text[before.end - closing_marks(before.in_text(text)).size..after.start]
   gap.chars.all(char => char is ' ' | '\u{a0}' | ',' | ';') or lexicon.key(gap) == "-"
+}
+
+// Returns the punctuation at the end of a listed form that may also be the sentence's. The full
+// stop of "p.m." may be, but a form with a capital, such as "Mr.", has its stop to itself.
+fn closing_marks(spelling: Str) -> Str {
+  if spelling.ends_with(".") and spelling.chars.any(char => unicode.is_upper(char)) { return "" }
+  unicode.split_suffix_where(
+    spelling,
+    char => not spans.continues_word(char) and not is_apostrophe(char),
+  ).1
 }
 
 // Returns the keys of the words that look like names. To set aside a real word would make the story
