@@ -147,3 +147,16 @@ test "the name after a listed title isn't a word to learn" {
   expect book.story.words.count(word => word.span.in_text(text) == "Mr.") == 2
   expect book.story.names.map(span => span.in_text(text)) == ["Darcy", "Darcy"]
 }
+
+test "the table's words in a listed name count where the name isn't whole" {
+  text = "We like Little Red Riding Hood. Little cat is big. Red dog is big. Hood is big."
+  known = "we, like, cat, dog, is, big"
+  expect counts(text, known, "little,little\nred,red", "Little Red Riding Hood")
+    == (12, 833, "little ×1, red ×1")
+}
+
+test "a listed name's parts in lower case are set aside with it, and only with it" {
+  text = "We like van Gogh's van. The van is in The Hague. We like al-Rashid."
+  expect counts(text, "we, like, the, is, in", "van,van", "van Gogh\nal-Rashid\nThe Hague")
+    == (9, 777, "van ×2")
+}
