@@ -209,3 +209,83 @@ test "a listed form's full stop ends a sentence just when the form has no capita
 test "no title is built in" {
   expect names_in("We like. Mr. Darcy ran.", each("", "Mr,mister")).is_empty()
 }
+
+type Part = red | van | lee
+
+table Joint | text: Text   | mark: Text {
+  space     | " "          | ""
+  line      | " \n "       | ""
+  hyphen    | "-"          | "-"
+  no_break  | "\u{2011}\n" | "-"
+  stop      | "."          | "."
+  initial   | ". "         | "."
+}
+
+// A word and what comes before it.
+data Link { joint: Joint, part: Part, has_capital: Bool }
+
+fn Link.word(self) -> Text {
+  name = @part.name
+  if @has_capital { name[..1].upper_ascii() + name[1..] } else { name }
+}
+
+fn spell(links: [Link]) -> Text {
+  links[0].word() + links[1..].map(link => link.joint.text + link.word()).join("")
+}
+
+// This model compares the links that the story and the names were written from, and not their text.
+fn model_is_name(at: Size, story: [Link], names: [List<Link>], in_table: [Part]) -> Bool {
+  for name in names {
+    for start in max(at + 1 - name.size, 0)..=min(at, story.size - name.size) {
+      there = story[start..start + name.size]
+      is_whole = there.map(link => link.part) == name.map(link => link.part)
+        and there[1..].map(link => link.joint.mark) == name[1..].map(link => link.joint.mark)
+      if is_whole and there.any(link => link.has_capital) { return true }
+    }
+  }
+
+  story[at].has_capital
+    and not in_table.has(story[at].part)
+    and names.any(name => name.any(link => link.part == story[at].part))
+}
+
+test "a listed name is set aside where it's whole, and a part elsewhere only if it isn't a word" (
+  links: List<Link>,
+  cuts: List<(u8, u8)>,
+  in_table: List<Part>,
+) {
+  // The story has each word in lower case, so only the list can make a name.
+  story = Part.all.map(part => Link { joint: :space, part, has_capital: false }) + links
+
+  // The names are cut from the story, so that they often stand whole, and overlap.
+  names = cuts.first_items(3)
+    .map(((start, size)) => copy story[start % story.size..].first_items(1 + size % 4))
+  form_table = in_table.map(part => "{part.name},x").join("\n")
+  name_list = names.map(name => spell(name).replace("\n", "")).join("\n")
+  var expected = List<Text>()
+  for at, link in story {
+    if model_is_name(at, story, names, in_table) { expected.push(link.word()) }
+  }
+
+  expect names_in(spell(story), form_table, name_list) == expected
+}
+
+test "whatever the table lists, nothing of a name counts where it's whole, and no other word is lost" (
+  picks: List<u8>,
+  cuts: List<(u8, u8)>,
+) {
+  signs = ["d", "s", "Éa", "'", "’", "-", ".", "·", " ", "(", "7"]
+  name = picks.map(pick => Text(signs[pick % signs.size])) + [" van-Lee"]
+  cut_forms =
+    cuts.map(((start, size)) => name[start % name.size..].first_items(1 + size % 5).join(""))
+  form_table = ["van", "lee", each("lee", "lee.", "lee'", "lee's", "van-lee")].map(
+    form => Text(form)
+  ) + cut_forms.filter(form => not form.is_blank())
+  var forms = lexicon.parse(form_table.map(form => "{form},x").join("\n"))
+  forms.read_names(name.join(""))
+
+  text = "Van, {name.join("")}{each("", ".", "'", "'s")}, Lee"
+  counted = parse("story", text, forms).words.map(word => word.span.in_text(text))
+  has_ending = text.ends_with("'s, Lee") and forms.has("'s")
+  expect counted.filter(word => not has_ending or word != "'s") == ["Van", "Lee"]
+}
