@@ -9,10 +9,9 @@
 - **What is a name?** One that `--names` lists, or a word that isn't in the table or the known words,
   has a capital in the middle of a sentence, and is never in lower case in that story. So "Monday" or
   a German noun passes for a name if the table leaves it out, and the story looks easier than it is.
-- **Should a listed name of several words only match whole?** Here each part is a name wherever it isn't
-  in lower case. So listing "The Hague" or "A. A. Milne" sets aside every "The" or "A", and the "van"
-  of "van Gogh" and the "al" of "al-Rashid" still count as words. In a script without capitals, a part
-  that's also a common word is always set aside.
+- **Does a name stand whole if its first or last word is part of a longer word?** Here it doesn't. With
+  "p.m." and "red-haired" in the table, "6 p.m. Poirot" doesn't have the name "M. Poirot", nor
+  "Little red-haired girl" the name "Little Red".
 - **Does a table that lists "Tom's" whole stop "Tom" from being a name?** Here it doesn't. The listed
   form is a word of its own, like "let's", and says nothing about "Tom".
 - **Is a listed form found inside a longer compound?** Beside a hyphen it is, so "après-midi-là" has
@@ -41,7 +40,9 @@
    listed story repeats stays.
 7. A name never reaches the study list or the key words, with or without 's.
 8. No word is lost or counted twice when something is split off it, whatever punctuation a listed
-   form has.
+   form or name has.
+9. Nothing of a listed name counts where the name stands whole, and elsewhere a word from the table is
+   set aside only if it's listed as a name by itself.
 
 ## Other rules
 - A word that the table leaves out is its own dictionary form, and every dictionary form is a form of
@@ -70,9 +71,11 @@
 - A listed name is set aside unless it's all in lower case there. So "d'Artagnan" is, and in a script
   without capitals every occurrence is. In such a script, only `--names` finds names.
 - A listed name is set aside even if the table has it with a full stop, as with "Jan" and "Jan.".
-- A listed name with a hyphen is a name whether or not the table has the whole, and so are its parts,
-  apart from those in lower case.
-- Punctuation splits a listed name as it does a story, so "Dr. Watson" lists "Dr" and "Watson".
+- A listed name with a hyphen is a name whether or not the table has the whole.
+- Only the punctuation between a listed name's words has to be in the story, so "Dr." lists "Dr".
+  Spaces beside it don't matter, so "J.R. Lee" is found in "J. R. Lee".
+- A name that's listed with 's, such as "St. Mary's", keeps it even if the table lists `'s`.
+- Listed names may overlap, and then all of each is set aside.
 - A listed name isn't split at its own apostrophe, so "O'Brien" is whole even if the table has `o'`.
 - A capitalized word with 's may be a name, so a listed `lil'` doesn't split "Lil's" into "Lil'" and "s".
 - A word that's all capitals may be a shout, so neither "NASA" nor "NASA's" shows that it's a name.

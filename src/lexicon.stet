@@ -10,7 +10,10 @@ pub type Meanings = Frozen<List<Text>>
 pub type Lexicon {
   meanings_by_key: Map<Text, Meanings>,
   punctuated_forms: Phrases = Phrases.new(),
+  // The names as they're listed, those of them that have several parts, and the parts.
   name_keys: Set<Text> = Set(),
+  long_names: Phrases = Phrases.new(),
+  name_part_keys: Set<Text> = Set(),
 }
 
 pub type Problem = bad_quotes | not_a_pair | ambiguous(word: Text, meanings: List<Text>)
@@ -153,23 +156,38 @@ pub fn Lexicon.read_known(edit self, word_list: Str) -> Set<Text> {
   known
 }
 
-// Reads the names that the tutor has listed. Each part of "Mary-Ann Lee" is a name, and so is
-// "Mary-Ann", which the table may keep whole. "Tom's" lists "Tom" too. Other punctuation splits a
-// name as it does a story, so "Dr." lists "Dr".
+// Reads the names that the tutor has listed. Only the punctuation between a name's words has to be
+// in the story, so "Dr." lists "Dr". "Tom's" lists "Tom" too.
 pub fn Lexicon.read_names(edit self, name_list: Str) {
   for index, line in name_list.lines() {
     for name in entries(line, index + 1) {
-      for part in unicode.words("{name} {name.replace("-", " ")}") {
-        @add_name(part)
-        for span in spans.compounds(part) { @add_name(span.in_text(part)) }
+      bare = without_outer_marks(name)
+      for spelling in [name[..], bare, without_outer_marks(without_possessive(bare))] {
+        @add_name(spelling)
+      }
+
+      // After a full stop, the s of a possessive would be left as a word.
+      if name.ends_with(".") and not @has("'s") { @add_name("{name}'s") }
+
+      for span in spans.compounds(name) {
+        part = span.in_text(name)
+        @name_part_keys.extend([key(part), key(without_possessive(part))])
       }
     }
   }
 }
 
-fn Lexicon.add_name(edit self, name: Str) {
-  @name_keys.extend([key(name), key(without_possessive(name))])
+fn without_outer_marks(name: Str) -> Str {
+  unicode.trim_where(name, char => not spans.continues_word(char))
 }
+
+fn Lexicon.add_name(edit self, name: Str) {
+  @name_keys.add(key(name))
+  if not name.chars.all(spans.continues_word) { @long_names.add(name) }
+}
+
+// Returns each place where a text spells a listed name of several parts. They may overlap.
+pub fn Lexicon.names_in(self, text: Str) -> List<Span> { @long_names.find_all(text) }
 
 // Returns the part of a word that decides whether it's a name, which is "Tom" for "Tom's". A form
 // that the table lists whole, such as "let's", is a word of its own.
@@ -183,8 +201,17 @@ pub fn Lexicon.name_part(self, spelling: Str) -> Str {
   if bare.size < spelling.size and @has(spelling) { spelling } else { bare }
 }
 
-// The name "Jan" takes the full stop that ends its sentence if the table has "Jan.".
-pub fn Lexicon.lists_name(self, spelling: Str) -> Bool {
+// Says that a word is listed as a name by itself. The name "Jan" takes the full stop that ends its
+// sentence if the table has "Jan.".
+pub fn Lexicon.lists_name_alone(self, spelling: Str) -> Bool {
   form = key(spelling)
   @name_keys.has(form) or (form.strip_suffix(".") is some(name) and @name_keys.has(name))
+}
+
+// Says that the list makes a word a name even on its own. A part of a longer name is one only if
+// neither the table nor the known words have it.
+pub fn Lexicon.lists_name(self, spelling: Str) -> Bool {
+  claim if @lists_name_alone(spelling) { result }
+
+  @lists_name_alone(spelling) or (@name_part_keys.has(key(spelling)) and not @has(spelling))
 }

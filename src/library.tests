@@ -160,3 +160,9 @@ test "a listed name's parts in lower case are set aside with it, and only with i
   expect counts(text, "we, like, the, is, in", "van,van", "van Gogh\nal-Rashid\nThe Hague")
     == (9, 777, "van ×2")
 }
+
+test "a known word that's a part of a listed name is set aside alone only if it's listed alone too" {
+  text = "Rose Lee ran. Rose ran. Lee ran."
+  expect counts(text, "rose, ran", names: "Rose Lee") == (4, 1000, "")
+  expect counts(text, "rose, ran", names: "Rose Lee, Rose") == (3, 1000, "")
+}

@@ -257,7 +257,7 @@ fn stands_apart(form: Span, text: Str, wholes: [Span], lexicon: Lexicon) -> Bool
 }
 
 // Returns the compound that a cut here would split.
-fn around(wholes: [Span], at: Size) -> Span? {
+pub fn around(wholes: [Span], at: Size) -> Span? {
   whole = try wholes.get(wholes.partition_point(other => other.end <= at))
   if whole.start < at { whole } else { none }
 }

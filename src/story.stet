@@ -2,6 +2,7 @@
 import unicode
 import ./lexicon { Lexicon, Meanings, is_apostrophe, is_capitalized, is_in_lower_case }
 import ./spans { Span }
+import ./whole_names
 
 // One occurrence of a word.
 pub data Word { position: Size, span: Span, meanings: Meanings }
@@ -41,17 +42,16 @@ pub fn parse(file_name: Str, contents: Str, lexicon: Lexicon) -> Story {
 }
 
 fn analyze(title: Str, text: Str, forms: Lexicon) -> Story {
+  spec in_whole_name = whole_names.words_in(text, spans.find_words(text, forms), forms)
+  spec guessed = guess_names(text, spans.find_words(text, forms), forms)
+
   // Every occurrence of a name is set aside, and nothing else is.
   claim every span in result.names {
-    is_set_aside(span.in_text(text), forms, guess_names(text, spans.find_words(text, forms), forms))
+    in_whole_name.has(span) or is_name_alone(span.in_text(text), forms, guessed)
   }
 
   claim every word in result.words {
-    not is_set_aside(
-      word.span.in_text(text),
-      forms,
-      guess_names(text, spans.find_words(text, forms), forms),
-    )
+    not in_whole_name.has(word.span) and not is_name_alone(word.span.in_text(text), forms, guessed)
   }
 
   // A name that the tutor has listed never counts, unless it's written in lower case.
@@ -60,12 +60,14 @@ fn analyze(title: Str, text: Str, forms: Lexicon) -> Story {
     if forms.lists_name(name) { is_in_lower_case(name) }
   }
 
-  // No story is made to look easier by setting aside a word in lower case, or one from the table
-  // that the tutor hasn't called a name.
+  // Outside a whole name, no story is made to look easier by setting aside a word in lower case, or
+  // one from the table that the tutor hasn't listed as a name by itself.
   claim every span in result.names {
     name = forms.name_part(span.in_text(text))
-    not is_in_lower_case(name)
-      and (forms.lists_name(name) or (is_capitalized(name) and not forms.has(name)))
+    in_whole_name.has(span)
+      or (not is_in_lower_case(name)
+        and (forms.lists_name(name) or is_capitalized(name))
+        and (forms.lists_name_alone(name) or not forms.has(name)))
   }
 
   claim result.text == text
@@ -77,6 +79,7 @@ fn analyze(title: Str, text: Str, forms: Lexicon) -> Story {
 
   found = spans.find_words(text, forms)
   likely_names = guess_names(text, found, forms)
+  name_parts = whole_names.words_in(text, found, forms)
   var story = Story { title, text, words: [], names: [] }
   for at, span in found {
     invariant is_permutation(story.words.map(word => word.span) + story.names, found[..at])
@@ -88,14 +91,18 @@ fn analyze(title: Str, text: Str, forms: Lexicon) -> Story {
     invariant every name in story.names { at > 0 and name.end <= found[at - 1].end }
 
     // Each span so far has gone to the right list. The proof is much slower without these.
-    invariant every name in story.names { is_set_aside(name.in_text(text), forms, likely_names) }
+    invariant every name in story.names {
+      name_parts.has(name) or is_name_alone(name.in_text(text), forms, likely_names)
+    }
+
     invariant every word in story.words {
-      not is_set_aside(word.span.in_text(text), forms, likely_names)
+      not name_parts.has(word.span)
+        and not is_name_alone(word.span.in_text(text), forms, likely_names)
         and word.meanings == forms.meanings(word.span.in_text(text))
     }
 
     spelling = span.in_text(text)
-    if is_set_aside(spelling, forms, likely_names) {
+    if name_parts.has(span) or is_name_alone(spelling, forms, likely_names) {
       story.names.push(span)
     } else {
       story.words.push(Word {
@@ -109,7 +116,7 @@ fn analyze(title: Str, text: Str, forms: Lexicon) -> Story {
   story
 }
 
-fn is_set_aside(spelling: Str, forms: Lexicon, likely_names: Set<Text>) -> Bool {
+fn is_name_alone(spelling: Str, forms: Lexicon, likely_names: Set<Text>) -> Bool {
   // What the story shows about a name goes for each of its occurrences that has a capital.
   claim if is_capitalized(forms.name_part(spelling))
       and likely_names.has(lexicon.key(forms.name_part(spelling))) {

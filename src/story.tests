@@ -123,9 +123,13 @@ test "no listed beginning or other form takes a part of a name's possessive" {
 
 test "a listed name with a hyphen is set aside, whether or not the table has it whole" {
   text = each("Saint-Ange", "Saint-Ange's", "d'Saint-Ange", "d'Saint-Ange's")
-  form_table = "d',de\n's,'s\n{each("", "saint-ange,saint-ange")}"
-  expect names_in(text, form_table, each("Saint-Ange", "Mary Saint-Ange's")).join("-")
-    == "Saint-Ange"
+  is_in_table = each(false, true)
+  form_table = "d',de\n's,'s\n" + if is_in_table { "saint-ange,saint-ange" } else { "" }
+  expect names_in(text, form_table, "Saint-Ange").join("-") == "Saint-Ange"
+
+  // As a part of a longer name, it's one on its own only if the table doesn't have it.
+  expect names_in(text, form_table, "Mary Saint-Ange's").join("-")
+    == if is_in_table { "" } else { "Saint-Ange" }
 }
 
 test "a listed name is set aside in any script, wherever its capitals are" {
@@ -288,4 +292,32 @@ test "whatever the table lists, nothing of a name counts where it's whole, and n
   counted = parse("story", text, forms).words.map(word => word.span.in_text(text))
   has_ending = text.ends_with("'s, Lee") and forms.has("'s")
   expect counted.filter(word => not has_ending or word != "'s") == ["Van", "Lee"]
+}
+
+test "a whole name takes its 's, unless the table lists that or the whole form" {
+  expect names_in("van Gogh’s", each("van,x", "gogh's,x"), "van Gogh") == ["van", "Gogh’s"]
+  expect names_in("van Gogh's", "'s,x", "van Gogh") == ["van", "Gogh"]
+  expect names_in("al-Rashid's", "al-rashid's,x", "al-Rashid").is_empty()
+  expect names_in("van Lee Jr.'s", "", "van Lee Jr.") == ["van", "Lee", "Jr", "s"]
+}
+
+test "a name that's listed with 's is whole with it, and also without" {
+  expect names_in("St. Mary's, St. Mary", "'s,x\nst.,x\nmary,x", "St. Mary's")
+    == ["St.", "Mary", "'s", "St.", "Mary"]
+}
+
+test "a number in a name has to be there too" {
+  expect names_in("Apollo 11, Apollo 112, Apollo", "apollo,x", "Apollo 11") == ["Apollo"]
+}
+
+test "a name isn't whole if its first or last word is part of a longer one" {
+  (text, name) = each(
+    ("Little red-haired girl", "Little Red"),
+    ("Little red'll go", "Little Red"),
+    ("6 p.m. Little girl", "M. Little"),
+    ("Little d'Arc", "Little D."),
+    ("I'm Little", "M Little"),
+  )
+  form_table = "little,x\nred-haired,x\np.m.,x\nd',x\narc,x\n'm,x"
+  expect names_in(text, form_table, name).is_empty()
 }
