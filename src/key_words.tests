@@ -70,3 +70,13 @@ test "a search that's stopped early doesn't open fewer stories for being allowed
   current = Plan.new(library, 100, [])
   expect find(library, current, each(2, 3), effort: 0).opened.size == 3
 }
+
+test "words that a stopped search has left over go on opening stories" {
+  short = List.filled_by(5, at => "a{at} b{at}")
+  long = List.filled_by(200, at => "shared{at % 20} c{at} d{at} e{at}")
+  library = fixtures.library_of(each(short + long, long + short), "", "")
+  current = Plan.new(library, 100, [])
+  found = List.filled_by(10, at => find(library, current, at + 1))
+  expect found.map(choice => choice.opened.size) == [0, 1, 1, 2, 2, 3, 3, 4, 4, 5]
+  expect found[9].opened.all(id => library.books[id].coverage.total == 2)
+}
