@@ -1,3 +1,4 @@
+import random
 import ./coverage { Comfort }
 import ./fixtures { Headword, Token }
 
@@ -79,4 +80,51 @@ test "words that a stopped search has left over go on opening stories" {
   found = List.filled_by(10, at => find(library, current, at + 1))
   expect found.map(choice => choice.opened.size) == [0, 1, 1, 2, 2, 3, 3, 4, 4, 5]
   expect found[9].opened.all(id => library.books[id].coverage.total == 2)
+}
+
+// Most stories have a shared word, which draws the search, and rare ones that it may never afford.
+fn random_story(edit rng: random.Rng) -> Text {
+  var words = List<Text>()
+  for _ in 0..=rng.below(5) {
+    word: Text = match rng.below(8) {
+      0 | 1 => "shared{rng.below(4)}"
+      2 => ["saw", "see", "left", "leaves", "the"][rng.below(5)]
+      else => "rare{rng.below(200)}"
+    }
+
+    words.grow_by(if rng.below(4) == 0 { 2 + rng.below(2) } else { 1 }, word)
+  }
+
+  words.join(" ")
+}
+
+test "too few words are left to open another story, and allowing more never opens fewer" (
+  seed: u64,
+  lists_one: Bool,
+  effort: u8,
+) {
+  var rng = random.new(seed)
+  texts = List.filled_by(1 + rng.below(25), _ => random_story(edit rng))
+  library = fixtures.library_of(texts, fixtures.tiny_forms, "the")
+  current = Plan.new(library, [100, 80, 60][rng.below(3)], if lists_one { [0] } else { [] })
+  var opened_before = 0
+  for budget in 1..=10 {
+    found = find(library, current, budget, effort: Size(effort))
+    expect found.opened.size >= opened_before
+    opened_before = found.opened.size
+
+    learned = current.study.union(Set.of(found.words))
+    for id, book in library.books {
+      if current.listed.has(id)
+          or library.coverage_after(id, learned).is_readable(current.comfort) {
+        continue
+      }
+
+      new_words = book.new_words.keys().filter(word => not learned.has(word))
+      commonest =
+        new_words.sorted_by(word => -book.new_words[word]).first_items(budget - found.words.size)
+      expect not library.coverage_after(id, learned.union(Set.of(commonest)))
+        .is_readable(current.comfort)
+    }
+  }
 }
