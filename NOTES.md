@@ -43,6 +43,7 @@
    form or name has.
 9. Nothing of a listed name counts where the name stands whole, and elsewhere a word from the table is
    set aside only if it's listed as a name by itself.
+10. The key words never leave enough unused to open another story by its commonest new words.
 
 ## Other rules
 - A word that the table leaves out is its own dictionary form, and every dictionary form is a form of
@@ -98,3 +99,5 @@
   the listed stories.
 - Key words come on top of the study list. There are 3 at most to begin with, which can be set from 1
   to 10, and none that could be left out without losing a story. Allowing more never opens fewer.
+- Key words that are left over go first to the story that needs fewest of its commonest new words, and
+  in a tie to the easier story. Of two words that are as common, the one that it has first is taken.

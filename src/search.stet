@@ -34,13 +34,14 @@ spec fn may_add(words: [Size], budget: Int, word: Size) -> Bool {
   words.size < budget and not words.has(word)
 }
 
-// Chooses at most `budget` words, which may include some that turned out not to help. It works up
-// from one word, and each round starts from the last one's answer, so a larger budget never does
-// worse. A round stops once it has looked at about `effort` gaps.
+// Chooses at most `budget` words. If the search finishes, they may include some that turned out not
+// to help. It works up from one word, and each round starts from the last one's answer, so a larger
+// budget never does worse. A round stops once it has looked at about `effort` gaps.
 pub fn best_words(needs: [Need], budget: Size, effort: Size) -> Choice {
   claim is_allowed(result.words, budget)
 
   var search = Search { budget: 0, effort_left: 0 }
+  commonest = needs.map(need => need.commonest_words(budget))
   for size in 1..=budget {
     // After a round has stopped early, a larger one will hardly finish, so it isn't worth the wait.
     round_effort = if search.best.is_best { effort } else { effort / 10 }
@@ -48,6 +49,7 @@ pub fn best_words(needs: [Need], budget: Size, effort: Size) -> Choice {
     // The best single word to add takes no effort to find, since it's the first that's tried.
     search.start_from(needs, search.best.words, search.best.words.size + 1, effort: 0)
     search.start_from(needs, [], size, round_effort)
+    if not search.best.is_best { search.use_leftovers(needs, commonest) }
   }
 
   search.best
@@ -68,6 +70,73 @@ fn Search.start_from(edit self, needs: [Need], take words: List<Size>, budget: S
 
 fn Need.left_after(self, words: [Size]) -> Int {
   @shortfall - @gaps.sum(gap => if gap.missing.all(word => words.has(word)) { gap.uses } else { 0 })
+}
+
+// Returns a story's commonest words. Of two that are as common, the one that it has first is first.
+fn Need.commonest_words(self, count: Size) -> List<Size> {
+  var uses = Map<Size, Int>()
+  for gap in @gaps {
+    for word in gap.missing { uses.get_or_insert(word, 0) += gap.uses }
+  }
+
+  uses.entry_list().sorted_by(entry => -entry.value).first_items(count).map(entry => entry.key)
+}
+
+// A search that stops early may have spent some of its budget on words that open nothing. This
+// drops those, and spends what's left on one story after another. A story's words may make an
+// earlier one needless, so it drops them again each time.
+fn Search.use_leftovers(edit self, needs: [Need], commonest: [List<Size>]) {
+  proved require is_allowed(@best.words, @budget)
+
+  claim is_allowed(@best.words, @budget) and @budget == old @budget
+
+  loop {
+    opened = needs.filter(need => need.left_after(@best.words) <= 0)
+    @most_opened = opened.size
+    for word in reverse copy @best.words {
+      others = @best.words.filter(other => other != word)
+      if opened.all(need => need.left_after(others) <= 0) { @best.words = others }
+    }
+
+    @best.words = with_nearest_story(needs, commonest, @best.words, @budget) else return
+  }
+}
+
+// Returns these words and the commonest ones of the story that needs fewest, if any is in reach.
+fn with_nearest_story(
+  needs: [Need],
+  commonest: [List<Size>],
+  words: [Size],
+  budget: Size,
+) -> List<Size>? {
+  proved require is_allowed(words, budget)
+
+  claim if result is some(more) { is_allowed(more, budget) }
+
+  var nearest: List<Size>? = none, limit = budget
+  for story, need in needs {
+    invariant limit <= budget and if nearest is some(found) { is_allowed(found, budget) }
+
+    if limit == words.size { break }
+    var more = copy words
+    for word in commonest[story] {
+      invariant is_allowed(more, budget)
+
+      if more.size < limit { _ = more.push_unique(word) }
+    }
+
+    if need.left_after(more) > 0 or need.left_after(words) <= 0 { continue }
+    while need.left_after(more[..more.size - 1]) <= 0 {
+      invariant is_allowed(more, budget)
+
+      _ = more.pop()
+    }
+
+    limit = more.size - 1
+    nearest = more
+  }
+
+  nearest
 }
 
 // Tries the ways to add to the words chosen so far. `stories` are those that were still within

@@ -89,3 +89,11 @@ test "however early it stops, another word does at least what it would on top of
     }
   }
 }
+
+test "leftover words go first to the story that needs fewest, and are its commonest" {
+  gaps = [(40, 1), (41, 3), (42, 1), (43, 2)].map(((word, uses)) => Gap { missing: [word], uses })
+  needs = [needing([30, 31, 32]), Need { shortfall: 5, gaps }, needing([50, 51])]
+  var search = Search { budget: 4, effort_left: 0, best: Choice { words: [0, 1], is_best: false } }
+  search.use_leftovers(needs, needs.map(need => need.commonest_words(4)))
+  expect search.best.words == [41, 43, 50, 51] and search.most_opened == 2
+}
