@@ -125,3 +125,20 @@ test "a subfolder isn't read, whatever it's called" {
   Stdin.after(1s, "q")
   expect main() == 0 and Stdout.out.contains("of 2 stories")
 }
+
+test "the table, the known words and the names aren't stories when they're kept with them" {
+  run_as_written()
+  for (name, text) in [
+    ("a", "We go."),
+    ("forms", "went,go"),
+    ("known", "we,go"),
+    ("names", "Tom"),
+  ] {
+    Fs.files["s/{name}.txt"] = copy text.bytes
+  }
+
+  Env.arguments = ["s", "s/forms.txt", "./s/known.txt", "--names", "/here/s/names.txt"]
+  Stdin.after(1s, " q")
+  expect main() == 0 and Stdout.out.contains("Readable now: 1 of 1 ")
+  expect Stdout.out.contains("Reading list\n  a\n")
+}
