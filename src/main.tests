@@ -1,4 +1,5 @@
 // These tests run the real main on a fake terminal. Time is simulated, so waiting takes no time.
+import file_details
 import sockets { FakeSignals }
 import system { FakeDisk, FakeEnv, FakeLog, FakeStdin, FakeStdout }
 import unix { FakeTerminal }
@@ -141,4 +142,34 @@ test "the table, the known words and the names aren't stories when they're kept 
   Stdin.after(1s, " q")
   expect main() == 0 and Stdout.out.contains("Readable now: 1 of 1 ")
   expect Stdout.out.contains("Reading list\n  a\n")
+}
+
+test "however its path is spelled, a given file isn't a story, and one that's just like it is" {
+  run_as_written()
+  Env.arguments.append(["--names", "names.txt"])
+  for name in ["stories/given.txt", "stories/copy.txt", "given.txt", "names.txt"] {
+    Fs.files[name] = copy "the,the".bytes
+  }
+
+  file_details.make_symlink("stories/given.txt", "link")
+  file_details.make_symlink("stories", "shelf")
+  Env.arguments[0] = each("stories", "./stories/", "shelf")
+  (path, story_count) = each(
+    ("stories/given.txt", 3),
+    ("/here/stories/../stories//given.txt", 3),
+    ("shelf/given.txt", 3),
+    ("link", 3),
+    ("given.txt", 4),
+  )
+  Env.arguments[each(1, 2, 4)] = path
+  Stdin.after(1s, "q")
+  expect main() == 0 and Stdout.out.contains("of {story_count} stories")
+}
+
+test "a folder with only the given files is refused, as an empty one is" {
+  run_as_written()
+  Fs.files["lists/known.txt"] = copy "the".bytes
+  Env.arguments = ["lists", "forms.csv", "lists/known.txt"]
+  Stdin.after(1s, "q")
+  expect main() == 1 and Log.lines == ["almost-read: there are no .txt files in lists"]
 }
