@@ -22,8 +22,6 @@
 - **Should the tutor say what the language is?** Case follows Unicode's general rules, so Turkish "Işık"
   doesn't match "ışık", nor "STRASSE" "Straße". To match them everywhere would confuse other words,
   such as "Masse" and "Maße". The table can list such a spelling as a form.
-- **Should the other files be passed over if they're in the stories' folder?** Here every `.txt` file
-  in it is a story, so a known.txt there is offered as one that's 100% familiar.
 - **Should the reading list outlast a session?** SPEC.md doesn't ask for it, so the program writes
   no files. It prints the reading list and the study list when it ends.
 
@@ -87,6 +85,7 @@
 - A story with no words is never readable.
 - A story without a title is called by its file's name. Hidden files and subfolders aren't read, and
   a `.txt` file that can't be read, or is a link out of the folder, stops the program, which names it.
+- The table, the known words and the names may be such links, if they're given by those paths.
 - A story's line breaks are kept. In every file, a line may end with LF, CR LF or CR.
 - Percentages are rounded down, so one that shows the comfort level has reached it.
 - A dense patch is a warning, and doesn't keep a story out of the library. Names don't count toward

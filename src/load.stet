@@ -1,5 +1,7 @@
 // Reads the tutor's files. Nothing else in the program uses the disk.
+import file_details
 import io
+import unix { Metadata }
 import ./lexicon { BadLine, Lexicon }
 import ./library { Library }
 import ./story { Story }
@@ -30,13 +32,31 @@ fn is_folder(path: Path) -> Bool {
   details?.kind == :folder
 }
 
-// Returns the folder's stories, in the order of their files' names.
-fn read_stories(folder: Path, forms: Lexicon) -> List<Story> {
+// Links are compared as they are before they're followed, since one that leads out of the stories'
+// folder can only be followed by the path that the tutor gave.
+fn is_one_of(path: Path, files: [Path]) -> Bool {
+  for follow in [false, true] {
+    details = metadata(path, follow) else continue
+    for file in files {
+      if metadata(file, follow) is some(other) and other.is_same_file(details) { return true }
+    }
+  }
+
+  false
+}
+
+fn metadata(path: Path, follow: Bool) -> Metadata? {
+  file_details.metadata(path, follow) catch e { fail Unusable { message: "{e}" } }
+}
+
+// Returns the folder's stories, in the order of their files' names. The tutor may keep the other
+// files there too.
+fn read_stories(folder: Path, other_files: [Path], forms: Lexicon) -> List<Story> {
   names = io.list_names(folder) catch e { fail Unusable { message: "{e}" } }
   var found = List<Story>()
   for name in names {
     path: Path = "{folder}/{name}"
-    if not is_story_file(name) or is_folder(path) { continue }
+    if not is_story_file(name) or is_one_of(path, other_files) or is_folder(path) { continue }
     found.push(story.parse(name.cut_last('.').0, read_text(path), forms))
   }
 
@@ -56,9 +76,11 @@ pub fn read_library(folder: Path, form_table: Path, known_words: Path, names: Pa
     fail explain(known_words, line)
   }
 
+  var other_files: List<Path> = [form_table, known_words]
   if names is some(path) {
+    other_files.push(path)
     forms.read_names(read_text(path)) catch BadLine(line) { fail explain(path, line) }
   }
 
-  Library.new(read_stories(folder, forms), known)
+  Library.new(read_stories(folder, other_files, forms), known)
 }

@@ -173,3 +173,11 @@ test "a folder with only the given files is refused, as an empty one is" {
   Stdin.after(1s, "q")
   expect main() == 1 and Log.lines == ["almost-read: there are no .txt files in lists"]
 }
+
+test "a given file isn't a story if it's a link out of the stories' folder" {
+  run_as_written()
+  file_details.make_symlink("../known.txt", "stories/known.txt")
+  Env.arguments[2] = "./stories/known.txt"
+  Stdin.after(1s, "q")
+  expect main() == 0 and Stdout.out.contains("of 2 stories")
+}
