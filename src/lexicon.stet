@@ -25,16 +25,24 @@ pub fn key(spelling: Str) -> Text {
   if spelling.is_ascii() { return spelling.lower_ascii() }
   var visible = ""
   for char in spelling.chars {
-    if not unicode.is_default_ignorable(char) { visible.push_char(char) }
+    if not unicode.is_default_ignorable(char) { visible.push_char(plain_mark(char)) }
   }
 
   // The Turkish İ is lowered to an i with a second dot.
-  unicode.nfc(unicode.lower(with_plain_marks(visible)).replace("i\u{307}", "i"))
+  unicode.nfc(unicode.lower(visible).replace("i\u{307}", "i"))
 }
 
-// Returns the text with just the apostrophe and the hyphen that a keyboard has.
+// Returns the apostrophe or the hyphen that a keyboard has, in place of another kind.
+table plain_mark(char: Char) -> Char {
+  '’'                      => '\''
+  '\u{2010}' or '\u{2011}' => '-'
+  else                     => char
+}
+
 fn with_plain_marks(text: Str) -> Text {
-  text.replace("’", "'").replace("\u{2010}", "-").replace("\u{2011}", "-")
+  var plain = ""
+  for char in text.chars { plain.push_char(plain_mark(char)) }
+  plain
 }
 
 pub fn is_apostrophe(char: Char) -> Bool { char is '\'' | '’' }
@@ -128,7 +136,7 @@ pub fn Lexicon.has(self, spelling: Str) -> Bool { @meanings_by_key.has(key(spell
 
 // Returns each place where a text spells a form such as "p.m." or "well-known". They may overlap.
 pub fn Lexicon.punctuated_forms_in(self, text: Str) -> List<Span> {
-  @punctuated_forms.find_all(text).filter(span => not span.in_text(text).chars.any(spans.is_space))
+  @punctuated_forms.find_all(text, may_have_spaces: false)
 }
 
 // A word that the table leaves out is its own dictionary form.
@@ -187,7 +195,9 @@ fn Lexicon.add_name(edit self, name: Str) {
 }
 
 // Returns each place where a text spells a listed name of several parts. They may overlap.
-pub fn Lexicon.names_in(self, text: Str) -> List<Span> { @long_names.find_all(text) }
+pub fn Lexicon.names_in(self, text: Str) -> List<Span> {
+  @long_names.find_all(text, may_have_spaces: true)
+}
 
 // Returns the part of a word that decides whether it's a name, which is "Tom" for "Tom's". A form
 // that the table lists whole, such as "let's", is a word of its own.

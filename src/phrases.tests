@@ -1,7 +1,7 @@
 fn found_in(text: Str, listed: [Str]) -> List<Text> {
   var phrases = Phrases.new()
   for phrase in listed { phrases.add(phrase) }
-  phrases.find_all(text).map(span => Text(span.in_text(text)))
+  phrases.find_all(text, may_have_spaces: true).map(span => Text(span.in_text(text)))
 }
 
 test "every occurrence is found, from the left and with the longest first" {
