@@ -1,29 +1,14 @@
 # Notes
 
 ## Open questions
-- **Is a half-known ambiguous form familiar?** The program can't tell which meaning a sentence uses,
-  so it takes the cautious view. The form is marked, and counts as unfamiliar until all of its
-  meanings are known.
-- **What is comfortable, dense or repeated?** SPEC.md gives no numbers. Here they are 95% of the
-  words (the tutor can change that), 4 unfamiliar words within 10, and twice in one story.
-- **What is a name?** One that `--names` lists, or a word that isn't in the table or the known words,
-  has a capital in the middle of a sentence, and is never in lower case in that story. So "Monday" or
-  a German noun passes for a name if the table leaves it out, and the story looks easier than it is.
 - **Does a name stand whole if its first or last word is part of a longer word?** Here it doesn't. With
   "p.m." and "red-haired" in the table, "6 p.m. Poirot" doesn't have the name "M. Poirot", nor
   "Little red-haired girl" the name "Little Red".
-- **Does a table that lists "Tom's" whole stop "Tom" from being a name?** Here it doesn't. The listed
-  form is a word of its own, like "let's", and says nothing about "Tom".
 - **Is a listed form found inside a longer compound?** Beside a hyphen it is, so "après-midi-là" has
   "après-midi". Beside an apostrophe it's found only if the table has the beginning or the ending, so
   "can" isn't found in "can't", nor "col·legi" in "col·legi's" unless `'s` is listed.
 - **Is a listed number or sign a word?** Here "3rd", "'90s" and "&" aren't, even if they're listed. A
   listed number with other punctuation is, such as "5-year-old", "24/7" or "90's".
-- **Should the tutor say what the language is?** Case follows Unicode's general rules, so Turkish "Işık"
-  doesn't match "ışık", nor "STRASSE" "Straße". To match them everywhere would confuse other words,
-  such as "Masse" and "Maße". The table can list such a spelling as a form.
-- **Should the reading list outlast a session?** SPEC.md doesn't ask for it, so the program writes
-  no files. It prints the reading list and the study list when it ends.
 
 ## Rules that must always hold
 1. A story is offered as readable exactly when enough of its words are familiar. Every occurrence of
@@ -44,10 +29,13 @@
 10. The key words never leave enough unused to open another story by its commonest new words.
 
 ## Other rules
+- A half-known ambiguous form counts as unfamiliar until all of its meanings are known.
+- A word is repeated if one story uses it twice.
 - A word that the table leaves out is its own dictionary form, and every dictionary form is a form of
   itself.
 - Forms match whatever their case, but accents matter. Dictionary forms keep their case, so "essen"
-  and "Essen" are two.
+  and "Essen" are two. Case follows Unicode's general rules, so Turkish "Işık" doesn't match "ışık",
+  nor "STRASSE" "Straße", unless the table lists that spelling.
 - In the lists, a tab separates words as a comma does. A word that has a comma goes in double quotes.
 - An inflected form among the known words stands for its dictionary form. If it could stand for
   several, the file is refused, with the line's number.
@@ -62,6 +50,10 @@
   and "1st." doesn't have "st.".
 - If a word has an apostrophe on each side, the table's form with both comes first, as in "'n'", and
   then the one that ends with it.
+- A name that isn't listed is a word that isn't in the table or the known words, has a capital in the
+  middle of a sentence, and is never in lower case in that story. So "Monday" or a German noun passes
+  for one if the table leaves it out.
+- A table that lists "Tom's" whole doesn't stop "Tom" from being a name.
 - A name with 's is set aside whole, unless the table lists that form, or lists `'s`, which is then
   split off and counted. What the story, the table or `--names` shows about "Tom" or "Tom's" goes for
   both. Any other word with 's, such as "wolf's", is a word of its own.
@@ -85,7 +77,7 @@
 - A story with no words is never readable.
 - A story without a title is called by its file's name. Hidden files and subfolders aren't read, and
   a `.txt` file that can't be read, or is a link out of the folder, stops the program, which names it.
-- The table, the known words and the names may be such links, if they're given by those paths.
+  The table or a list may be such a link, if it's given by the link's own path.
 - A story's line breaks are kept. In every file, a line may end with LF, CR LF or CR.
 - Percentages are rounded down, so one that shows the comfort level has reached it.
 - A dense patch is a warning, and doesn't keep a story out of the library. Names don't count toward

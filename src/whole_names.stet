@@ -26,9 +26,9 @@ pub fn words_in(text: Str, words: [Span], forms: Lexicon) -> Set<Span> {
   found
 }
 
-// Says that what a word has beyond a name's edge is only punctuation, like the stop of "Jr.". An
-// apostrophe that joins it to more letters is more than that, so "Madame D" isn't in "Madame
-// d'Arc".
+// Says that what a word has beyond a name's edge is only punctuation, like the stop of "Jr.".
+// An apostrophe that joins it to more letters is more than that, so "Madame d'Arc" doesn't have
+// the name "Madame D".
 fn is_just_punctuation(excess: Str, edge: Size, wholes: [Span]) -> Bool {
   excess.is_empty()
     or (not excess.chars.any(spans.starts_word) and spans.around(wholes, edge) is none)
