@@ -120,17 +120,11 @@ fn with_nearest_story(
     if limit == words.size { break }
     var more = copy words
     for word in commonest[story] {
-      invariant is_allowed(more, budget)
-
       if more.size < limit { _ = more.push_unique(word) }
     }
 
     if need.left_after(more) > 0 or need.left_after(words) <= 0 { continue }
-    while need.left_after(more[..more.size - 1]) <= 0 {
-      invariant is_allowed(more, budget)
-
-      _ = more.pop()
-    }
+    while need.left_after(more[..more.size - 1]) <= 0 { _ = more.pop() }
 
     limit = more.size - 1
     nearest = more

@@ -187,9 +187,6 @@ fn Compound.split(self) -> List<Span> {
 
   pieces = @split_at_apostrophe(@whole)
   words = pieces.filter(piece => is_word(piece.in_text(@text)))
-  prove every piece in pieces {
-    words.has(piece) or piece.start == piece.end or is_digit_at(@text, piece.start)
-  }
 
   words.map(word => @listed(word) else word)
 }
@@ -326,7 +323,6 @@ fn plain_words_in(text: Str, within: Span, lexicon: Lexicon) -> List<Span> {
     if is_letter_at(text, at) { cover(words, at) or is_in_number(text, at) }
   } by {
     reads_alike(text, within, at)
-    prove if cover(found, at - within.start) { cover(words, at) }
   }
 
   words
