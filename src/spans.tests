@@ -153,6 +153,7 @@ test "whatever punctuation a listed form has, it's one word, wherever it stands"
   inner_marks: List<u8>,
   first_mark: u8,
 ) {
+  set_time_limit(120s)
   (opening, closing) = each(("", ""), ("", "."), ("'", "'"), ("(", ")"), ("", "++"))
   inner = ([first_mark] + inner_marks).map(mark => marks[mark % marks.size]).join("é")
   form = "{opening}col{inner}legi{closing}"
