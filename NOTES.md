@@ -1,24 +1,21 @@
 # Notes
 
 ## Open questions
-- **Does a name stand whole if its first or last word is part of a longer word?** Here it doesn't. With
-  "p.m." and "red-haired" in the table, "6 p.m. Poirot" doesn't have the name "M. Poirot", nor
-  "Little red-haired girl" the name "Little Red".
-- **Is a listed form found inside a longer compound?** Beside a hyphen it is, so "après-midi-là" has
-  "après-midi". Beside an apostrophe it's found only if the table has the beginning or the ending, so
-  "can" isn't found in "can't", nor "col·legi" in "col·legi's" unless `'s` is listed.
-- **Is a listed number or sign a word?** Here "3rd", "'90s" and "&" aren't, even if they're listed. A
-  listed number with other punctuation is, such as "5-year-old", "24/7" or "90's".
+- **What does taking a word back do if the table has since made two learned words into one?** Here it
+  takes back both, so that the word is new again. With `storms,storm` added, `x` on "storm" takes a
+  learned "storms" with it.
+- **Is another learner's record a story?** Here only the record that's given is passed over, as with
+  the table and the lists. So another one in the stories' folder is a story if its name ends in `.txt`.
 
 ## Rules that must always hold
-1. A story is offered as readable exactly when enough of its words are familiar. Every occurrence of
-   a word counts, and names count neither for it nor against it, with or without 's.
+1. A story is offered as readable exactly when it's unread and enough of its words are familiar. Every
+   occurrence of a word counts, and names count neither for it nor against it, with or without 's.
 2. An ambiguous form is marked whenever only some of its meanings are known.
 3. No dense patch of unfamiliar words goes without a warning.
 4. The study list names each dictionary form once. It has the repeated new words of the stories on
    the reading list, and nothing else.
-5. The preview keeps its promise. It names just those other stories that aren't readable now, and
-   would be once the words were learned.
+5. The preview keeps its promise. It names just those other unread stories that aren't readable now,
+   and would be once the words were learned.
 6. Removing a story from the reading list undoes exactly its contribution. A word that another
    listed story repeats stays.
 7. A name never reaches the study list or the key words, with or without 's.
@@ -26,7 +23,17 @@
    form or name has.
 9. Nothing of a listed name counts where the name stands whole, and elsewhere a word from the table is
    set aside only if it's listed as a name by itself.
-10. The key words never leave enough unused to open another story by its commonest new words.
+10. The key words never leave enough unused to open another unread story by its commonest new words.
+11. Finishing every listed story with all words ticked makes newly readable exactly the unread stories
+    that the list promised to open.
+12. Undoing a change restores exactly what was there before.
+13. However the program stops, starting again gives every change that it showed as made. It changes
+    none of the tutor's other files.
+14. A learned word counts as known at once, everywhere. It never changes how a story is split into
+    words, or which are names.
+15. A read story isn't listed, isn't counted as readable or opened, and has no part in choosing key
+    words.
+16. A story whose file is missing stays in the record, and so does a word that stands for nothing.
 
 ## Other rules
 - A half-known ambiguous form counts as unfamiliar until all of its meanings are known.
@@ -42,6 +49,9 @@
 - Punctuation splits a word unless it's in a listed form. An apostrophe splits one only if the table
   has the short part, such as `l'` or `'s`, and then what's left may be split again, as in "he'd've".
 - A form with a space in it never matches.
+- Beside a hyphen, a listed form is found inside a longer compound, so "après-midi-là" has
+  "après-midi". Beside an apostrophe it's found only if the table has the beginning or the ending, so
+  "can" isn't found in "can't", nor "col·legi" in "col·legi's" unless `'s` is listed.
 - A listed form is found beside any listed beginnings and endings, as in "l'après-midi". It takes all
   of the punctuation that it's listed with, as "C++" and "friend(s)" do.
 - Where listed forms overlap, the one that begins first is found. One with no punctuation but
@@ -66,6 +76,9 @@
 - Only the punctuation between a listed name's words has to be in the story, so "Dr." lists "Dr".
   Spaces beside it don't matter, so "J.R. Lee" is found in "J. R. Lee".
 - A name that's listed with 's, such as "St. Mary's", keeps it even if the table lists `'s`.
+- A name doesn't stand whole if its first or last word is part of a longer word. With "p.m." and
+  "red-haired" in the table, "6 p.m. Poirot" doesn't have the name "M. Poirot", nor "Little red-haired
+  girl" the name "Little Red".
 - Listed names may overlap, and then all of each is set aside.
 - A listed name isn't split at its own apostrophe, so "O'Brien" is whole even if the table has `o'`.
 - A capitalized word with 's may be a name, so a listed `lil'` doesn't split "Lil's" into "Lil'" and "s".
@@ -73,7 +86,8 @@
 - An ending doesn't make a name, so "I'm" is a word, and so is "Dad'll" if the table has "dad". A name
   of that shape, such as "T'challa", has to be listed.
 - A language that's written without spaces needs them, or zero-width ones, between its words.
-- Titles and numbers aren't counted.
+- Titles and numbers aren't counted. "3rd", "'90s" and "&" aren't words, even if they're listed. A
+  listed number with other punctuation is, such as "5-year-old", "24/7" or "90's".
 - A story with no words is never readable.
 - A story without a title is called by its file's name. Hidden files and subfolders aren't read, and
   a `.txt` file that can't be read, or is a link out of the folder, stops the program, which names it.
@@ -84,11 +98,24 @@
   its ten words.
 - An ambiguous form counts as an occurrence of each meaning that isn't known. In the text, it shows
   the count of the commonest.
-- The library has the easiest story first. When it's narrowed, it also keeps the stories that are on
-  the reading list, and those that the list opens.
+- The library has the easiest story first, and in a tie goes by the files' names. When it's narrowed,
+  it also keeps the stories that are on the reading list, and those that the list opens. Its total
+  includes the read stories.
 - The study list is in the order that the reading list brings its words up. Its counts cover all of
   the listed stories.
 - Key words come on top of the study list. There are 3 at most to begin with, which can be set from 1
   to 10, and none that could be left out without losing a story. Allowing more never opens fewer.
 - Key words that are left over go first to the story that needs fewest of its commonest new words, and
   in a tie to the easier story. Of two words that are as common, the one that it has first is taken.
+- `k` and `x` act on the selection in the panel that has the focus. If that has no selected word, `k`
+  says how to select one.
+- Once the word that's selected in a story's text is familiar, nothing is selected there, and Left and
+  Right go on from where it was.
+- A story that's finished while it's open stays open.
+- Undoing puts back the record and all that follows from it. It leaves the comfort level, the tab and
+  the selection as they are.
+- Progress leaves out a story whose file is missing. It has a word that stands for nothing, and says so.
+- A learned word that the table no longer has is its own dictionary form, as it would be in a story.
+- A word or a story that's taken back and gained again in one run isn't printed as gained.
+- A record counts as changed if its bytes aren't those that this run last read or saved. Every change
+  is then refused, even an undo, until the program is started again or the bytes are put back.
