@@ -11,7 +11,8 @@ pub fn library_of(texts: [Text], form_table: Str, known_words: Str, names: Str =
   var forms = lexicon.parse(form_table)
   known = forms.read_known(known_words)
   forms.read_names(names)
-  Library.new(texts.map(text => story.parse("Untitled", text, forms)), known)
+  stories = List.filled_by(texts.size, at => story.parse("{at.zero_pad(3)}.txt", texts[at], forms))
+  Library.new(stories, known)
 }
 
 pub fn sample() -> Library {

@@ -57,7 +57,7 @@ fn read_stories(folder: Path, other_files: [Path], forms: Lexicon) -> List<Story
   for name in names {
     path: Path = "{folder}/{name}"
     if not is_story_file(name) or is_one_of(path, other_files) or is_folder(path) { continue }
-    found.push(story.parse(name.cut_last('.').0, read_text(path), forms))
+    found.push(story.parse(name, read_text(path), forms))
   }
 
   if found.is_empty() {

@@ -8,6 +8,7 @@ import ./whole_names
 pub data Word { position: Size, span: Span, meanings: Meanings }
 
 pub type Story {
+  pub readonly file_name: Text,
   pub readonly title: Text,
   pub readonly text: Text,
   pub readonly words: List<Word>,
@@ -19,7 +20,7 @@ pub type Story {
   claim spans.are_in_order(@words.map(word => word.span)) and spans.are_in_order(@names)
 
 // A first line such as "# The Storm" is the title, and isn't part of the text. A story that has no
-// title is called by its file's name.
+// title is called by its file's name, without the extension.
 pub fn parse(file_name: Str, contents: Str, lexicon: Lexicon) -> Story {
   // Whatever is found in the text is kept once, as a word or as a name.
   claim is_permutation(
@@ -31,17 +32,25 @@ pub fn parse(file_name: Str, contents: Str, lexicon: Lexicon) -> Story {
     word.meanings == lexicon.meanings(word.span.in_text(result.text))
   }
 
+  claim result.file_name == file_name
+
   lines = unicode.trim(contents).lines()
+  untitled = file_name.cut_last('.').0
   if lines.first()?.strip_prefix("# ") is some(heading) {
     title = unicode.trim(heading)
     text = lines[1..].join("\n")
-    return analyze(if title.is_empty() { file_name } else { title }, unicode.trim(text), lexicon)
+    return analyze(
+      file_name,
+      if title.is_empty() { untitled } else { title },
+      unicode.trim(text),
+      lexicon,
+    )
   }
 
-  analyze(file_name, lines.join("\n"), lexicon)
+  analyze(file_name, untitled, lines.join("\n"), lexicon)
 }
 
-fn analyze(title: Str, text: Str, forms: Lexicon) -> Story {
+fn analyze(file_name: Str, title: Str, text: Str, forms: Lexicon) -> Story {
   spec in_whole_name = whole_names.words_in(text, spans.find_words(text, forms), forms)
   spec guessed = guess_names(text, spans.find_words(text, forms), forms)
 
@@ -70,7 +79,7 @@ fn analyze(title: Str, text: Str, forms: Lexicon) -> Story {
         and (forms.lists_name_alone(name) or not forms.has(name)))
   }
 
-  claim result.text == text
+  claim result.file_name == file_name and result.text == text
   claim is_permutation(
     result.words.map(word => word.span) + result.names,
     spans.find_words(text, forms),
@@ -80,7 +89,7 @@ fn analyze(title: Str, text: Str, forms: Lexicon) -> Story {
   found = spans.find_words(text, forms)
   likely_names = guess_names(text, found, forms)
   name_parts = whole_names.words_in(text, found, forms)
-  var story = Story { title, text, words: [], names: [] }
+  var story = Story { file_name, title, text, words: [], names: [] }
   for at, span in found {
     invariant is_permutation(story.words.map(word => word.span) + story.names, found[..at])
 

@@ -5,6 +5,11 @@ fn names_in(text: Str, form_table: Str = "", name_list: Str = "") -> List<Text> 
   story.names.map(span => Text(span.in_text(story.text)))
 }
 
+test "a story keeps its file's whole name, and without a title is called by the rest of it" {
+  story = parse("no. 1.TXT", "It rained.", lexicon.parse(""))
+  expect story.file_name == "no. 1.TXT" and story.title == "no. 1"
+}
+
 test "a heading is the title, and isn't part of the text" {
   story = parse("storm", "\n# The Storm \r\n\r\nIt rained.\r\nWe ran.\r\n", lexicon.parse(""))
   expect story.title == "The Storm" and story.text == "It rained.\nWe ran."
