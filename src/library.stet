@@ -1,18 +1,21 @@
-// The stories, each measured against what the learner knows. None of this changes once it's loaded.
+// The stories, each measured against what the learner knows. When that changes, a new library is
+// made, which shares the books that are just as they were.
+import parallel
 import ./coverage { Comfort, Coverage }
 import ./patches { Patch }
 import ./story { Story, Word }
 
 pub data Book {
-  story: Story,
+  story: Frozen<Story>,
   coverage: Coverage,
   unfamiliar: List<Word>,
   patches: List<Patch>,       // These index `unfamiliar`.
   new_words: Map<Text, Int>,  // How often each dictionary form that isn't known occurs.
 }
 
-// A book is known by its position in `books`, which has the easiest first.
-pub type Library { pub readonly known: Set<Text>, pub readonly books: List<Book> }
+// A book is known by its position in `books`, which has the easiest first. Learning a word moves
+// the books, so from one library to the next they're known by their files' names.
+pub type Library { pub readonly known: Set<Text>, pub readonly books: List<Frozen<Book>> }
   claim every book in @books { is_measured(book, @known) }
   claim every later in 0..@books.size {
     every earlier in 0..later { ease(@books[earlier]) >= ease(@books[later]) }
@@ -33,7 +36,7 @@ spec fn is_measured(book: Book, known: Set<Text>) -> Bool {
     }
 }
 
-fn measure(take story: Story, known: Set<Text>) -> Book {
+fn measure(take story: Frozen<Story>, known: Set<Text>) -> Book {
   claim is_measured(result, known) and identical(result.story, story)
 
   unfamiliar = story.words.filter(word => not coverage.is_familiar(word, known))
@@ -50,12 +53,41 @@ pub fn Library.new(take stories: List<Story>, take known: Set<Text>) -> Library 
   claim result.known == known and result.books.size == stories.size
 
   // The books are those very stories, with none lost, repeated or changed.
-  claim is_permutation(result.books.map(book => book.story), stories)
+  claim is_permutation(result.books.map(book => book.story.value), stories)
 
-  var books = List<Book>()
-  for story in take stories { books.push(measure(story, known)) }
-  books.sort_by(book => -(book.coverage.per_mille() else -1))
-  Library { known, books }
+  var books = List<Frozen<Book>>()
+  for story in take stories { books.push(Frozen.of(measure(Frozen.of(story), known))) }
+  Library { known, books: easiest_first(books) }
+}
+
+// Ties go by name, so that the order doesn't depend on what was learned and taken back before.
+fn easiest_first(take books: List<Frozen<Book>>) -> List<Frozen<Book>> {
+  books.sort_by(book => (-(book.coverage.per_mille() else -1), book.story.file_name[..]))
+  books
+}
+
+// Returns the library of a learner who knows just these words. The stories aren't split again, so
+// their words and their names stay as they are.
+pub fn Library.with_known(self, take known: Set<Text>) -> Library {
+  claim result.known == known
+  claim is_permutation(
+    result.books.map(book => book.story.value),
+    @books.map(book => book.story.value),
+  )
+
+  gained = known.difference(@known)
+  lost = @known.difference(known)
+  books = parallel.map(@books, book => {
+    if is_affected(book, gained, lost) { Frozen.of(measure(book.story, known)) } else { book }
+  })
+
+  Library { known, books: easiest_first(books) }
+}
+
+fn is_affected(book: Book, gained: Set<Text>, lost: Set<Text>) -> Bool {
+  gained.any(meaning => book.new_words.has(meaning))
+    or (not lost.is_empty()
+      and book.story.words.any(word => word.meanings.value.any(meaning => lost.has(meaning))))
 }
 
 // The number of a story's words whose meanings are all known or learned.

@@ -1,4 +1,4 @@
-import ./fixtures
+import ./fixtures { Headword, Token }
 import ./key_words
 import ./plan { Plan }
 
@@ -165,4 +165,26 @@ test "a known word that's a part of a listed name is set aside alone only if it'
   text = "Rose Lee ran. Rose ran. Lee ran."
   expect counts(text, "rose, ran", names: "Rose Lee") == (4, 1000, "")
   expect counts(text, "rose, ran", names: "Rose Lee, Rose") == (3, 1000, "")
+}
+
+test "a word that's learned changes the percentages and the order, and no name" {
+  library =
+    fixtures.library_of(["# G\nWe like Hope and owls.", "# E\nWe like hope."], "", "we, like, and")
+  after = library.with_known(library.known.union(Set.of(["hope"])))
+  expect after.books.map(book => (book.story.title, book.coverage.total, book.coverage.familiar))
+    == [("E", 3, 3), ("G", 4, 3)]
+}
+
+test "whatever was known before, a library is just as if it had been loaded with these words" (
+  stories: [List<Token>; 5],
+  vocabularies: [List<Headword>; 4],
+) {
+  var library = fixtures.tiny_library(stories, [])
+  for vocabulary in vocabularies {
+    loaded = fixtures.tiny_library(stories, vocabulary)
+    library = library.with_known(loaded.known)
+    expect library == loaded
+    expect library.books.map(book => book.new_words.keys())
+      == loaded.books.map(book => book.new_words.keys())
+  }
 }
