@@ -13,7 +13,7 @@ pub type App {
   // The books that the tab shows, and the selected position among them.
   pub readonly shelf: List<Size> = [],
   pub readonly selected: Size = 0,
-  // What the selected book brings to the reading list, or would bring.
+  // What the selected book brings to the reading list, or would bring. A read one has none.
   pub readonly preview: Contribution? = none,
   pub readonly budget: Budget = 3,
   // The search can be slow, so these are only found while their tab is shown.
@@ -22,13 +22,14 @@ pub type App {
   bookmarks: Map<Tab, Size> = Map(),
 }
 
-// Says that the library's tab should have a book: it's readable, or will be after the study list,
-// or the tutor has listed it or asked for everything.
+// Says that the library's tab should have a book: it's unread and is readable, or will be after the
+// study list, or the tutor has listed it or asked for everything.
 spec fn App.offers(self, library: Library, id: Int) -> Bool {
   0 <= id < library.books.size
     and (@shows_all
       or @plan.listed.any(listed => listed == id)
-      or library.is_readable_after(id, @plan.comfort, @plan.study))
+      or (not library.has_been_read(id)
+        and library.is_readable_after(id, @plan.comfort, @plan.study)))
 }
 
 spec fn App.has_right_shelf(self, library: Library) -> Bool {
@@ -46,7 +47,7 @@ spec fn is_in_order(shelf: [Size]) -> Bool {
 }
 
 spec fn App.has_right_preview(self, library: Library) -> Bool {
-  if @shelf.get(@selected) is some(id) {
+  if @shelf.get(@selected) is some(id) and not library.has_been_read(id) {
     @preview == @plan.contribution(library, id)
   } else {
     @preview is none
@@ -66,8 +67,10 @@ pub fn App.new(library: Library, comfort: Comfort) -> App {
     and result.tab is :library
     and not result.shows_all
 
-  // To begin with, the library has just the stories that are readable now.
-  claim every id: Size { result.shelf.has(id) == library.is_readable_now(id, comfort) }
+  // To begin with, the library has just the unread stories that are readable now.
+  claim every id: Size {
+    result.shelf.has(id) == (library.is_readable_now(id, comfort) and not library.has_been_read(id))
+  }
 
   var app = App { plan: Plan.new(library, comfort, []) }
   app.refresh(library)
@@ -86,10 +89,15 @@ pub fn App.select(edit self, library: Library, position: Size) {
 }
 
 fn App.refresh_preview(edit self, library: Library) {
-  @preview = @selected_book().map(id => @plan.contribution(library, id))
+  @preview = if @selected_book() is some(id) and not library.is_read(id) {
+    @plan.contribution(library, id)
+  } else {
+    none
+  }
 }
 
-// The narrowed library has what's readable, what's on the reading list and what that list opens.
+// The narrowed library has what's readable and unread, what's on the reading list and what that
+// list opens.
 fn App.narrowed(self, library: Library) -> List<Size> {
   claim if @plan.is_right(library) {
     every id: Size { result.has(id) == @offers(library, id) }
@@ -105,7 +113,8 @@ fn App.narrowed(self, library: Library) -> List<Size> {
     }
 
     proof library.stays_readable(id, @plan.comfort, @plan.study)
-    if @shows_all or book.coverage.is_readable(@plan.comfort) or planned.has(id) { shelf.push(id) }
+    is_waiting = book.coverage.is_readable(@plan.comfort) and not library.is_read(id)
+    if @shows_all or is_waiting or planned.has(id) { shelf.push(id) }
   }
 
   shelf

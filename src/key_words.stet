@@ -27,6 +27,7 @@ pub spec fn KeyWords.is_right(self, library: Library, current: Plan, budget: Bud
       @opened.has(id)
         == (not current.listed.has(id)
           and not current.opened.has(id)
+          and not library.has_been_read(id)
           and not library.is_readable_now(id, current.comfort)
           and reach(library, current, @words, id))
     })
@@ -152,7 +153,7 @@ fn choose(library: Library, current: Plan, budget: Budget, effort: Size) -> (Lis
   var numbers = Map<Text, Size>(), needs = List<Need>()
   for id, book in library.books {
     shortfall = library.coverage_after(id, current.study).shortfall(current.comfort)
-    if shortfall > 0 and not current.listed.has(id) {
+    if shortfall > 0 and not current.listed.has(id) and not library.is_read(id) {
       needs.push(Need { shortfall, gaps: gaps_in(book, vocabulary, edit numbers) })
     }
   }

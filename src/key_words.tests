@@ -128,3 +128,10 @@ test "too few words are left to open another story, and allowing more never open
     }
   }
 }
+
+test "read stories have no part in choosing the words" {
+  library = fixtures.library_of(["cat", "cat", "owl"], "", "")
+    .with_read_files(Set.of(["000.txt", "001.txt"]))
+  expect find(library, Plan.new(library, 95, []), each(1, 2))
+    == KeyWords { words: ["owl"], opened: [2], is_best: true }
+}

@@ -15,7 +15,11 @@ pub data Book {
 
 // A book is known by its position in `books`, which has the easiest first. Learning a word moves
 // the books, so from one library to the next they're known by their files' names.
-pub type Library { pub readonly known: Set<Text>, pub readonly books: List<Frozen<Book>> }
+pub type Library {
+  pub readonly known: Set<Text>,
+  pub readonly books: List<Frozen<Book>>,
+  pub readonly read_files: Set<Text> = Set(),  // These name the stories that have been read.
+}
   claim every book in @books { is_measured(book, @known) }
   claim every later in 0..@books.size {
     every earlier in 0..later { ease(@books[earlier]) >= ease(@books[later]) }
@@ -50,7 +54,7 @@ fn measure(take story: Frozen<Story>, known: Set<Text>) -> Book {
 }
 
 pub fn Library.new(take stories: List<Story>, take known: Set<Text>) -> Library {
-  claim result.known == known and result.books.size == stories.size
+  claim result.known == known and result.books.size == stories.size and result.read_files.is_empty()
 
   // The books are those very stories, with none lost, repeated or changed.
   claim is_permutation(result.books.map(book => book.story.value), stories)
@@ -69,7 +73,7 @@ fn easiest_first(take books: List<Frozen<Book>>) -> List<Frozen<Book>> {
 // Returns the library of a learner who knows just these words. The stories aren't split again, so
 // their words and their names stay as they are.
 pub fn Library.with_known(self, take known: Set<Text>) -> Library {
-  claim result.known == known
+  claim result.known == known and result.read_files == @read_files
   claim is_permutation(
     result.books.map(book => book.story.value),
     @books.map(book => book.story.value),
@@ -81,13 +85,33 @@ pub fn Library.with_known(self, take known: Set<Text>) -> Library {
     if is_affected(book, gained, lost) { Frozen.of(measure(book.story, known)) } else { book }
   })
 
-  Library { known, books: easiest_first(books) }
+  Library { known, books: easiest_first(books), read_files: @read_files }
 }
 
 fn is_affected(book: Book, gained: Set<Text>, lost: Set<Text>) -> Bool {
   gained.any(meaning => book.new_words.has(meaning))
     or (not lost.is_empty()
       and book.story.words.any(word => word.meanings.value.any(meaning => lost.has(meaning))))
+}
+
+pub fn Library.with_read_files(take self, take read_files: Set<Text>) -> Library {
+  Library { ..self, read_files }
+}
+
+pub spec fn Library.has_been_read(self, id: Int) -> Bool {
+  @books.get(id) is some(book) and @read_files.has(book.story.file_name)
+}
+
+pub fn Library.is_read(self, id: Size) -> Bool {
+  claim result == @has_been_read(id)
+
+  @read_files.has(@books[id].story.file_name)
+}
+
+// Returns the number of stories that are waiting to be read, and the number that have been.
+pub fn Library.readable_and_read(self, comfort: Comfort) -> (Size, Size) {
+  unread = @books.filter(book => not @read_files.has(book.story.file_name))
+  (unread.count(book => book.coverage.is_readable(comfort)), @books.size - unread.size)
 }
 
 // The number of a story's words whose meanings are all known or learned.

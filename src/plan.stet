@@ -12,7 +12,7 @@ pub type Plan {
   pub readonly listed: List<Size>,
   // The dictionary forms to learn, in the order that the list brings them up.
   pub readonly study: Set<Text>,
-  // The books off the list that aren't readable now, and would be after that study.
+  // The unread books off the list that aren't readable now, and would be after that study.
   pub readonly opened: List<Size>,
 }
 
@@ -21,9 +21,11 @@ spec fn repeats(library: Library, id: Int, meaning: Text) -> Bool {
     and coverage.new_uses(book.story.words, library.known, meaning) >= 2
 }
 
-// Says that a book isn't readable now, and would be once these words were learned.
+// Says that an unread book isn't readable now, and would be once these words were learned.
 pub spec fn opens(library: Library, comfort: Comfort, learned: Set<Text>, id: Int) -> Bool {
-  not library.is_readable_now(id, comfort) and library.is_readable_after(id, comfort, learned)
+  not library.has_been_read(id)
+    and not library.is_readable_now(id, comfort)
+    and library.is_readable_after(id, comfort, learned)
 }
 
 // Says that the study list and the preview are exactly those that the reading list calls for.
@@ -51,7 +53,7 @@ fn repeated_words(library: Library, listed: [Size]) -> Set<Text> {
   study
 }
 
-// Returns the books off the list that would become readable once these words were learned.
+// Returns the unread books off the list that would become readable once these words were learned.
 pub fn books_opened(
   library: Library,
   comfort: Comfort,
@@ -79,6 +81,7 @@ fn is_opened(library: Library, comfort: Comfort, learned: Set<Text>, id: Size) -
   claim result == opens(library, comfort, learned, id)
 
   not library.books[id].coverage.is_readable(comfort)
+    and not library.is_read(id)
     and library.coverage_after(id, learned).is_readable(comfort)
 }
 

@@ -92,3 +92,9 @@ test "any adding and removing agrees with a model" (
     expect titles(library, plan.opened) == model_opened(stories, listed, known, comfort)
   }
 }
+
+test "a read story isn't opened" {
+  library = fixtures.library_of(["# A\ncat cat", "# B\ncat", "# C\ncat"], "", "")
+    .with_read_files(Set.of(["001.txt"]))
+  expect titles(library, plan_for(library, ["A"]).opened) == ["C"]
+}

@@ -197,3 +197,13 @@ test "each key word is shown with its uses, and what it opens has the study list
   expect screen.contains("owl ×3 in 2 of the stories below elk ×1 in 1 of the stories below")
   expect screen.contains("B 3 2 0.0% → 100.0% C 2 2 0.0% → 100.0%")
 }
+
+test "a read story isn't counted or in the narrowed library, and a shows it as read" {
+  library =
+    fixtures.library_of(["# A\nso", "# B\nso"], "", "so").with_read_files(Set.of(["000.txt"]))
+  narrowed = squeeze(frame_of(library, "").text())
+  expect narrowed.contains("Readable now: 1 of 2 stories · 1 read")
+    and narrowed.count("100.0%") == 1
+  expect squeeze(frame_of(library, "a").text()).contains("(read) A 1 0 100.0% B 1 0 100.0%")
+  expect frame_of(library, "a\x1b[A").text().contains("This story has been read.")
+}

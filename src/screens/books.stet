@@ -26,16 +26,23 @@ pub fn show_table(library: Library, edit app: App, learned: Set<Text>) {
 
 fn cell(library: Library, app: App, learned: Set<Text>, id: Size, column: Size) -> (Text, Style) {
   book = library.books[id]
-  style = if book.coverage.is_readable(app.plan.comfort) { Style {} } else { look.muted }
+  is_read = library.is_read(id)
+  style = if book.coverage.is_readable(app.plan.comfort) and not is_read {
+    Style {}
+  } else {
+    look.muted
+  }
+
   match column {
     0 if app.plan.listed.has(id) => ("✓ {book.story.title}", Style { bold: true })
+    0 if is_read => ("  (read) {book.story.title}", style)
     0 => ("  {book.story.title}", style)
     1 => ("{book.coverage.total}", style)
     2 => ("{book.new_words.size}", style)
     3 => (look.percent(book.coverage), style)
     4 => {
       after = library.coverage_after(id, learned)
-      if after == book.coverage { return ("", style) }
+      if is_read or after == book.coverage { return ("", style) }
       (
         "→ {look.percent(after)}",
         if after.is_readable(app.plan.comfort) { look.good } else { style },
@@ -47,8 +54,15 @@ fn cell(library: Library, app: App, learned: Set<Text>, id: Size, column: Size) 
 
 pub fn show_preview(library: Library, app: App) {
   id = app.selected_book() else return
-  preview = app.preview else return
   book = library.books[id]
+  preview = app.preview else {
+    ui.panel("Read: {book.story.title}", height: :fixed(7), padding: (1, 0), () => {
+      ui.text("This story has been read.", style: look.muted)
+    })
+
+    return
+  }
+
   is_listed = app.plan.listed.has(id)
   title = if is_listed { "On the reading list" } else { "If added to the reading list" }
   ui.panel("{title}: {book.story.title}", height: :fixed(7), padding: (1, 0), () => {
