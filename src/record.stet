@@ -1,0 +1,75 @@
+// What's kept of one learner from lesson to lesson, and the text that it's kept as. It knows
+// nothing of the library, so a story whose file is missing stays in it like any other.
+import json
+import unicode
+
+// Stories are the names of their files. In each set, the oldest is first.
+pub type Record {
+  pub readonly listed: Set<Text> = Set(),
+  pub readonly finished: Set<Text> = Set(),
+  pub readonly learned: Set<Text> = Set(),
+}
+  claim every story in @listed { not @finished.has(story) }
+
+pub fn Record.new() -> Record { Record {} }
+
+// Without this, a story or a list that was given by mistake might pass for a record, and be
+// replaced.
+pub const heading = "almost-read record"
+
+pub fn Record.text(self) -> Text {
+  lines = @listed.map(story => line_for("listed", story))
+    + @finished.map(story => line_for("read", story))
+    + @learned.map(word => line_for("learned", word))
+  "{heading}\n{lines.join("")}"
+}
+
+fn line_for(kind: Str, name: Str) -> Text {
+  is_plain = not name.is_empty()
+    and name == unicode.trim(name)
+    and not name.starts_with("\"")
+    and not name.chars.any(char => char.is_unsafe_to_print())
+  if is_plain { "{kind} {name}\n" } else { "{kind} {json.encode(Text(name))}\n" }
+}
+
+pub type Damage = no_heading | not_utf8 | not_an_entry | repeated
+pub data Damaged { line_number: Int, damage: Damage }
+
+pub fn parse(contents: [u8]) -> Record {
+  unmarked = contents.strip_prefix("\u{feff}") else contents
+  lines = unmarked.replace("\r\n", "\n").replace("\r", "\n")
+  var record = Record {}, line_number = 0, has_heading = false
+  for bytes in lines.split('\n') {
+    line_number += 1
+    line = unicode.trim(bytes.utf8() else fail Damaged { line_number, damage: :not_utf8 })
+    if line.is_empty() { continue }
+    if has_heading {
+      record.add_entry(line, line_number)
+    } else if line == heading {
+      has_heading = true
+    } else {
+      fail Damaged { line_number, damage: :no_heading }
+    }
+  }
+
+  record
+}
+
+fn Record.add_entry(edit self, line: Str, line_number: Int) {
+  (kind, name) = parse_entry(line) else fail Damaged { line_number, damage: :not_an_entry }
+  is_new = match kind {
+    "listed" => not @finished.has(name) and @listed.add(name)
+    "read" => not @listed.has(name) and @finished.add(name)
+    "learned" => @learned.add(name)
+    else => fail Damaged { line_number, damage: :not_an_entry }
+  }
+
+  if not is_new { fail Damaged { line_number, damage: :repeated } }
+}
+
+fn parse_entry(line: Str) -> (Str, Text)? {
+  (kind, rest) = line.cut(' ')
+  name = unicode.trim(try rest)
+  if name.starts_with("\"") { return (kind, try json.try_decode<Text>(name)) }
+  if name.chars.any(char => char.is_unsafe_to_print()) { none } else { (kind, Text(name)) }
+}
