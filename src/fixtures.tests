@@ -1,23 +1,38 @@
 // Libraries for the other tests.
+import ./lesson { Lesson }
 import ./lexicon
 import ./library { Library }
+import ./record { Record }
 import ./story
 
 const sample_stories = embed "../sample/stories/"
 const sample_forms: [u8] = embed "../sample/forms.csv"
 const sample_known: [u8] = embed "../sample/known.txt"
 
-pub fn library_of(texts: [Text], form_table: Str, known_words: Str, names: Str = "") -> Library {
+// The stories' files are 000.txt, 001.txt and so on.
+pub fn lesson_of(
+  texts: [Text],
+  form_table: Str,
+  known_words: Str,
+  names: Str = "",
+  record: Record = Record.new(),
+) -> Lesson {
   var forms = lexicon.parse(form_table)
   known = forms.read_known(known_words)
   forms.read_names(names)
   stories = List.filled_by(texts.size, at => story.parse("{at.zero_pad(3)}.txt", texts[at], forms))
-  Library.new(stories, known)
+  Lesson.new(Library.new(stories, known), forms, record)
 }
 
-pub fn sample() -> Library {
+pub fn library_of(texts: [Text], form_table: Str, known_words: Str, names: Str = "") -> Library {
+  lesson_of(texts, form_table, known_words, names).library.value
+}
+
+pub fn sample() -> Library { sample_lesson().library.value }
+
+pub fn sample_lesson() -> Lesson {
   texts = sample_stories.map(((_, bytes)) => bytes.utf8_lossy())
-  library_of(texts, sample_forms.utf8_lossy(), sample_known.utf8_lossy())
+  lesson_of(texts, sample_forms.utf8_lossy(), sample_known.utf8_lossy())
 }
 
 // A tiny language for generated libraries, in which stories often share words.

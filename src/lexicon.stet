@@ -145,19 +145,28 @@ pub fn Lexicon.meanings(self, spelling: Str) -> Meanings {
   if @meanings_by_key.get(form) is some(listed) { listed } else { Frozen.of([form]) }
 }
 
+// Returns the dictionary form that one of the learner's words stands for. An inflected form that
+// has several stands for none: to guess would credit the learner with a word that they may not
+// know.
+pub fn Lexicon.stands_for(self, word: Str) -> Text? {
+  match @meanings(word).value {
+    meanings if meanings.has(word) => Text(word)
+    [only] => only
+    else => none
+  }
+}
+
 // Reads the learner's words, and returns their dictionary forms. A word that the table leaves out
-// is added to it. An inflected form stands for its dictionary form, unless it has several: to guess
-// would credit the learner with a word that they may not know.
+// is added to it.
 pub fn Lexicon.read_known(edit self, word_list: Str) -> Set<Text> {
   var known = Set<Text>()
   for index, line in word_list.lines() {
     for word in entries(line, index + 1) {
       if not @has(word) { @add(word, word) }
-      match @meanings(word).value {
-        meanings if meanings.has(word) => known.add(word)
-        [only] => known.add(only)
-        meanings => fail BadLine { number: index + 1, problem: :ambiguous(word, meanings) }
-      }
+      meaning = @stands_for(word)
+        else fail BadLine { number: index + 1, problem: :ambiguous(word, @meanings(word).value) }
+
+      known.add(meaning)
     }
   }
 

@@ -98,6 +98,25 @@ pub fn Library.with_read_files(take self, take read_files: Set<Text>) -> Library
   Library { ..self, read_files }
 }
 
+// Returns the books that have these files, in the same order. A file that's missing is left out.
+pub fn Library.ids_of(self, file_names: Set<Text>) -> List<Size> {
+  claim every id: Size {
+    result.has(id) == (@books.get(id) is some(book) and file_names.has(book.story.file_name))
+  }
+
+  ids: List<Size> = List.filled_by(@books.size, id => id)
+  ids
+    .filter(id => file_names.has(@books[id].story.file_name))
+    .sorted_by(
+      id => file_names.position(@books[id].story.file_name) else panic("it was just found")
+    )
+}
+
+pub fn Library.id_of(self, file_name: Str) -> Size {
+  @books.find_where(book => book.story.file_name == file_name)
+    else panic("no story is lost during a lesson")
+}
+
 pub spec fn Library.has_been_read(self, id: Int) -> Bool {
   @books.get(id) is some(book) and @read_files.has(book.story.file_name)
 }

@@ -13,6 +13,16 @@ pub type Record {
 
 pub fn Record.new() -> Record { Record {} }
 
+pub fn Record.with_listed(self, story: Text) -> Record {
+  require not @finished.has(story)
+
+  Record { ..self, listed: @listed.union(Set.of([story])) }
+}
+
+pub fn Record.without_listed(self, story: Text) -> Record {
+  Record { ..self, listed: @listed.filter(other => other != story) }
+}
+
 // Without this, a story or a list that was given by mistake might pass for a record, and be
 // replaced.
 pub const heading = "almost-read record"
