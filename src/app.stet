@@ -18,8 +18,8 @@ pub type App {
   pub readonly budget: Budget = 3,
   // The search can be slow, so these are only found while their tab is shown.
   pub readonly key_words: KeyWords? = none,
-  // The book that was selected when each tab was last left.
-  bookmarks: Map<Tab, Size> = Map(),
+  // The file of the story that was selected when each tab was last left.
+  bookmarks: Map<Tab, Text> = Map(),
 }
 
 // Says that the library's tab should have a book: it's unread and is readable, or will be after the
@@ -55,29 +55,36 @@ spec fn App.has_right_preview(self, library: Library) -> Bool {
 }
 
 // Says that the plan, the shelf and the preview are up to date. Every public method that edits an
-// App has to claim that it keeps this, given the library that the App was made with.
+// App has to claim that it keeps this, given the library that the App last followed.
 spec fn App.is_in_step(self, library: Library) -> Bool {
   @plan.is_right(library) and @has_right_shelf(library) and @has_right_preview(library)
 }
 
-pub fn App.new(library: Library, comfort: Comfort) -> App {
+pub fn App.new(library: Library, comfort: Comfort, take listed: List<Size> = []) -> App {
   claim result.is_in_step(library)
     and result.plan.comfort == comfort
-    and result.plan.listed.is_empty()
+    and result.plan.listed == listed
     and result.tab is :library
     and not result.shows_all
 
-  // To begin with, the library has just the unread stories that are readable now.
-  claim every id: Size {
-    result.shelf.has(id) == (library.is_readable_now(id, comfort) and not library.has_been_read(id))
+  // With nothing listed, the library begins with just the unread stories that are readable now.
+  claim if listed.is_empty() {
+    every id: Size {
+      result.shelf.has(id)
+        == (library.is_readable_now(id, comfort) and not library.has_been_read(id))
+    }
   }
 
-  var app = App { plan: Plan.new(library, comfort, []) }
+  var app = App { plan: Plan.new(library, comfort, listed) }
   app.refresh(library)
   app
 }
 
 pub fn App.selected_book(self) -> Size? { @shelf.get(@selected) }
+
+fn App.selected_file(self, library: Library) -> Text? {
+  @selected_book().map(id => library.books[id].story.file_name)
+}
 
 pub fn App.select(edit self, library: Library, position: Size) {
   claim if (old self).is_in_step(library) { @is_in_step(library) }
@@ -120,8 +127,9 @@ fn App.narrowed(self, library: Library) -> List<Size> {
   shelf
 }
 
-// Selects `book` if it's still on the shelf, and otherwise stays as near the same row as it can.
-fn App.refill_shelf(edit self, library: Library, book: Size?) {
+// Selects the story that has this file if it's still on the shelf, and otherwise stays as near the
+// same row as it can.
+fn App.refill_shelf(edit self, library: Library, file_name: Text?) {
   claim if @plan.is_right(library) { @is_in_step(library) }
 
   @key_words = none
@@ -135,17 +143,18 @@ fn App.refill_shelf(edit self, library: Library, book: Size?) {
     }
   }
 
-  @selected = @shelf.find_where(id => id == book) else min(@selected, max(@shelf.size - 1, 0))
+  @selected = @shelf.find_where(id => library.books[id].story.file_name == file_name)
+    else min(@selected, max(@shelf.size - 1, 0))
   @refresh_preview(library)
 }
 
-fn App.refresh(edit self, library: Library) { @refill_shelf(library, @selected_book()) }
+fn App.refresh(edit self, library: Library) { @refill_shelf(library, @selected_file(library)) }
 
 pub fn App.show_tab(edit self, library: Library, tab: Tab) {
   claim if (old self).is_in_step(library) { @is_in_step(library) }
   claim identical(@plan, old @plan) and @tab == tab
 
-  if @selected_book() is some(id) { @bookmarks[@tab] = id }
+  if @selected_file(library) is some(file_name) { @bookmarks[@tab] = file_name }
   @tab = tab
   @selected = 0
   @refill_shelf(library, @bookmarks.get(tab))
@@ -159,12 +168,14 @@ pub fn App.toggle_all(edit self, library: Library) {
   @refresh(library)
 }
 
-pub fn App.toggle_listed(edit self, library: Library, id: Size) {
-  claim if (old self).is_in_step(library) { @is_in_step(library) }
-  claim identical(@plan, (old @plan).toggled(library, id))
+// Moves from one library to the next after the record has changed, and takes up its reading list.
+pub fn App.follow(edit self, before: Library, library: Library, take listed: List<Size>) {
+  claim @is_in_step(library)
+  claim @plan.listed == listed and @plan.comfort == old @plan.comfort
 
-  @plan = @plan.toggled(library, id)
-  @refresh(library)
+  file_name = @selected_file(before)
+  @plan = Plan.new(library, @plan.comfort, listed)
+  @refill_shelf(library, file_name)
 }
 
 pub fn App.change_comfort(edit self, library: Library, change: Int) {

@@ -2,8 +2,10 @@
 import file_details
 import io
 import unix { Metadata }
+import ./lesson { Lesson }
 import ./lexicon { BadLine, Lexicon }
 import ./library { Library }
+import ./record { Record }
 import ./story { Story }
 
 pub data Unusable { message: LogLine }
@@ -67,7 +69,7 @@ fn read_stories(folder: Path, other_files: [Path], forms: Lexicon) -> List<Story
   found
 }
 
-pub fn read_library(folder: Path, form_table: Path, known_words: Path, names: Path?) -> Library {
+pub fn read_lesson(folder: Path, form_table: Path, known_words: Path, names: Path?) -> Lesson {
   var forms = lexicon.parse(read_text(form_table)) catch BadLine(line) {
     fail explain(form_table, line)
   }
@@ -82,5 +84,6 @@ pub fn read_library(folder: Path, form_table: Path, known_words: Path, names: Pa
     forms.read_names(read_text(path)) catch BadLine(line) { fail explain(path, line) }
   }
 
-  Library.new(read_stories(folder, other_files, forms), known)
+  library = Library.new(read_stories(folder, other_files, forms), known)
+  Lesson.new(library, forms, Record.new())
 }

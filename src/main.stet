@@ -6,9 +6,7 @@ import io
 import screen_io { ScreenIo }
 import terminal
 import extra/term_ui as ui
-import ./app { App }
 import ./coverage { Comfort }
-import ./library { Library }
 import ./load
 import ./summary
 import ./view { State }
@@ -28,10 +26,10 @@ Options is cli.Cli { stories as "STORIES", forms as "FORMS", known as "KNOWN" }
 const time_to_stop = 5s
 
 // Takes over the terminal, runs the view until it ends, and then puts the terminal back.
-fn run_on_screen(library: Library, edit state: State) -> ui.Ending {
+fn run_on_screen(edit state: State) -> ui.Ending {
   (ending, received) = terminal.full_screen(time_to_stop, screen => with ScreenIo = screen.io() {
     ui.run(edit state, (edit draft, edit provider) => with ui.View = edit provider {
-      view.show(library, edit draft)
+      view.show(edit draft)
     })
   })
 
@@ -42,7 +40,7 @@ fn run_on_screen(library: Library, edit state: State) -> ui.Ending {
 
 fn main() -> u8 {
   options = cli.read<Options>("almost-read") catch e { return cli.report(e) }
-  library = load.read_library(
+  lesson = load.read_lesson(
     options.stories.path(),
     options.forms.path(),
     options.known.path(),
@@ -51,13 +49,13 @@ fn main() -> u8 {
     return io.report(1, "almost-read: {e.message}")
   }
 
-  var state = State { app: App.new(library, options.comfort) }
-  ending = run_on_screen(library, edit state) catch e {
+  var state = State.new(lesson, options.comfort)
+  ending = run_on_screen(edit state) catch e {
     return io.report(1, "almost-read: can't use the terminal: {e}")
   }
 
   // However it ended, the list isn't kept anywhere else.
-  if summary.of_plan(library, state.app.plan) is some(text) { Console.print(text) }
+  if summary.of_plan(state.lesson.library, state.app.plan) is some(text) { Console.print(text) }
 
   match ending {
     :quit => 0

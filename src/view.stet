@@ -2,6 +2,8 @@
 import extra/term_ui as ui
 import extra/tui { Style }
 import ./app { App, Tab }
+import ./coverage { Comfort }
+import ./lesson { Change, Lesson }
 import ./library { Library }
 import ./screens/best_words
 import ./screens/look
@@ -9,10 +11,53 @@ import ./screens/reader { Reader }
 import ./screens/reading_list
 import ./screens/shelf
 
-pub data State { app: App, reader: Reader? = none }
+pub type State {
+  pub readonly lesson: Lesson,
+  pub readonly app: App,
+  reader: Reader? = none,
+  notice: Text = "",  // It's shown until the next key.
+}
+
+pub fn State.new(take lesson: Lesson, comfort: Comfort) -> State {
+  State { app: App.new(lesson.library, comfort, lesson.listed()), lesson }
+}
+
+fn State.move_to(edit self, take next: Lesson) {
+  @app.follow(@lesson.library, next.library, next.listed())
+  @lesson = next
+}
+
+fn State.undo(edit self) {
+  (earlier, change) = @lesson.undone() else {
+    @notice = "There's nothing to undo."
+    return
+  }
+
+  @notice = "Undid {describe(@lesson.library, change)}."
+  @move_to(earlier)
+}
+
+fn describe(library: Library, change: Change) -> Text {
+  match change {
+    :list(story) => "adding {title_of(library, story)} to the reading list"
+    :unlist(story) => "removing {title_of(library, story)} from the reading list"
+  }
+}
+
+fn title_of(library: Library, file_name: Str) -> Text {
+  "“{library.books[library.id_of(file_name)].story.title}”"
+}
 
 // This runs again after every key, so it changes the state only inside a handler.
-pub fn show(library: Library, edit state: State) {
+pub fn show(edit state: State) {
+  ui.intercept_keys(_ => {
+    state.notice = ""
+    false
+  })
+
+  // A change moves the books, so it's only made once nothing more is drawn from this library.
+  library = copy state.lesson.library
+  var change: Change? = none
   show_header(library, edit state)
   if edit state.reader is some(reader) {
     reader.show(library)
@@ -31,14 +76,37 @@ pub fn show(library: Library, edit state: State) {
   }
 
   if (state.reader?.book else state.app.selected_book()) is some(id) {
-    help = if state.app.plan.listed.has(id) { "remove from list" } else { "add to list" }
-    if ui.is_pressed(:char(' '), help: help) { state.app.toggle_listed(library, id) }
+    change = story_keys(library, id, edit state)
   }
 
   if ui.is_pressed(:char('-')) { state.app.change_comfort(library, -1) }
   if ui.is_pressed(:char('+')) or ui.is_pressed(:char('=')) { state.app.change_comfort(library, 1) }
+  is_undoing = ui.is_pressed(:char('u'), help: "undo")
   if ui.is_pressed(:char('q'), help: "quit") { ui.quit() }
+  ui.label(" {state.notice}", style: Style { bold: true })
   ui.key_help()
+
+  if is_undoing { state.undo() }
+  if change is some(asked) { state.move_to(state.lesson.after(asked)) }
+}
+
+// Handles the keys for the story that's open or selected.
+fn story_keys(library: Library, id: Size, edit state: State) -> Change? {
+  story = library.books[id].story.file_name
+  if library.is_read(id) {
+    if ui.is_pressed(:char(' ')) { state.notice = "This story has already been read." }
+    return none
+  }
+
+  is_listed = state.app.plan.listed.has(id)
+  if not ui.is_pressed(
+    :char(' '),
+    help: if is_listed { "remove from list" } else { "add to list" },
+  ) {
+    return none
+  }
+
+  if is_listed { :unlist(story) } else { :list(story) }
 }
 
 fn show_header(library: Library, edit state: State) {

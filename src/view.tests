@@ -1,6 +1,7 @@
 // A Session runs the view with no terminal.
 import extra/tui { Frame }
 import ./fixtures
+import ./record
 
 const down = "\x1b[B"
 const right = "\x1b[C"
@@ -8,19 +9,19 @@ const left = "\x1b[D"
 const escape = "\x1b"
 const end = "\x1b[F"
 
-fn frame_of(library: Library, keys: Str, size: (Int, Int) = (80, 24)) -> Frame {
-  var state = State { app: App.new(library, 95) }, session = ui.Session.new(size)
+fn frame_of(lesson: Lesson, keys: Str, size: (Int, Int) = (80, 24)) -> Frame {
+  var state = State.new(lesson, 95), session = ui.Session.new(size)
   session.send_keys(keys, uses_alt: false)
-  session.render((edit provider) => with ui.View = edit provider { show(library, edit state) })
+  session.render((edit provider) => with ui.View = edit provider { show(edit state) })
 }
 
 // Returns the text with one space between its words, and no borders.
 fn squeeze(text: Str) -> Text { text.replace("│", " ").words().list().join(" ") }
 
-fn screen_after(keys: Str) -> Text { squeeze(frame_of(fixtures.sample(), keys).text()) }
+fn screen_after(keys: Str) -> Text { squeeze(frame_of(fixtures.sample_lesson(), keys).text()) }
 
 fn selection_after(keys: Str) -> Text {
-  squeeze(ui.highlighted_text(frame_of(fixtures.sample(), keys)))
+  squeeze(ui.highlighted_text(frame_of(fixtures.sample_lesson(), keys)))
 }
 
 test "the library starts narrowed to what's readable, with the easiest first" {
@@ -46,8 +47,8 @@ test "the selection stays on its story when the library is narrowed" {
 }
 
 test "a library with nothing readable says what to do" {
-  library = fixtures.library_of(["quite hard", ""], "", "")
-  expect frame_of(library, "").text().contains("No story is 95% familiar. Press a")
+  lesson = fixtures.lesson_of(["quite hard", ""], "", "")
+  expect frame_of(lesson, "").text().contains("No story is 95% familiar. Press a")
 }
 
 test "a readable story still warns of its dense patch" {
@@ -73,10 +74,10 @@ test "the arrows step through the unfamiliar words, and explain each" {
 
 test "d scrolls to each dense patch in turn" {
   filler = "so\n".repeat(100)
-  library = fixtures.library_of(["odd {filler}a b c d\n{filler}w x y z"], "", "so")
-  expect frame_of(library, "\rd").text().contains("! a b c d")
-  expect frame_of(library, "\rdd").text().contains("! w x y z")
-  expect frame_of(library, "\rddd").text().contains("! a b c d")
+  lesson = fixtures.lesson_of(["odd {filler}a b c d\n{filler}w x y z"], "", "so")
+  expect frame_of(lesson, "\rd").text().contains("! a b c d")
+  expect frame_of(lesson, "\rdd").text().contains("! w x y z")
+  expect frame_of(lesson, "\rddd").text().contains("! a b c d")
 }
 
 test "selecting a story previews what it would teach and open" {
@@ -139,18 +140,17 @@ test "it says so if there are no key words" {
 test "any keys, clicks and sizes leave the screen in step with the list" (
   steps: List<(u8, (u8, u8)?)>,
 ) {
-  library = fixtures.sample()
-  var state = State { app: App.new(library, 95) }, session = ui.Session.new((80, 24))
-  _ = session.render((edit provider) => with ui.View = edit provider { show(library, edit state) })
+  lesson = fixtures.sample_lesson()
+  var state = State.new(lesson, 95), session = ui.Session.new((80, 24))
+  _ = session.render((edit provider) => with ui.View = edit provider { show(edit state) })
   for (choice, size) in steps.first_items(30) {
     events = session.active_events().filter(event => event is not :key(:char('q'), _))
     session.send_event(events[choice % events.size])
     if size is some((columns, rows)) { session.resize((Int(columns % 100), Int(rows % 40))) }
-    _ = session.render((edit provider) => with ui.View = edit provider {
-      show(library, edit state)
-    })
+    _ = session.render((edit provider) => with ui.View = edit provider { show(edit state) })
 
     app = state.app
+    library = state.lesson.library
     expect app.selected_book() is not none or app.shelf.is_empty()
     expect app.preview == app.selected_book().map(id => app.plan.contribution(library, id))
     if app.tab is :library {
@@ -163,21 +163,21 @@ test "any keys, clicks and sizes leave the screen in step with the list" (
 }
 
 test "a narrow screen keeps the tabs and the comfort level" {
-  header = frame_of(fixtures.sample(), "", (60, 14)).text().lines()[0]
+  header = frame_of(fixtures.sample_lesson(), "", (60, 14)).text().lines()[0]
   expect squeeze(header).starts_with("1 Library 2 Reading list (0) 3 Key words Comfort 95%")
 }
 
 test "a word that two listed stories share is on the study list once" {
-  library = fixtures.library_of(["# A\ncat cat", "# B\ncats cat", "# C\ncat"], "cats,cat", "")
-  screen = squeeze(frame_of(library, "a {down} {down} 2").text())
+  lesson = fixtures.lesson_of(["# A\ncat cat", "# B\ncats cat", "# C\ncat"], "cats,cat", "")
+  screen = squeeze(frame_of(lesson, "a {down} {down} 2").text())
   expect screen.contains("cat ×5 A, B ") and screen.count("cat") == 1
-  expect frame_of(library, "a {down}").text().contains("other listed stories repeat its words")
+  expect frame_of(lesson, "a {down}").text().contains("other listed stories repeat its words")
 }
 
 test "a story's dense patches are warned of wherever it's shown" {
   easy = "so ".repeat(200)
   texts: List<Text> = ["# A\ncat cat", "# B\ncat cat cat cat\n{easy}\ncat cat cat cat"]
-  library = fixtures.library_of(texts, "", "so")
+  lesson = fixtures.lesson_of(texts, "", "so")
   shown_after = [
     ("", "B 208 1 96.1% ! 2"),
     ("", "! 2 dense patches of unfamiliar words"),
@@ -186,24 +186,40 @@ test "a story's dense patches are warned of wherever it's shown" {
     ("++a{down} 2", "B ! 96.1% → 100.0%"),
     ("\r", "! cat×8 cat×8 cat×8 cat×8"),
   ]
-  for (keys, text) in shown_after {
-    expect squeeze(frame_of(library, keys).text()).contains(text)
-  }
+  for (keys, text) in shown_after { expect squeeze(frame_of(lesson, keys).text()).contains(text) }
 }
 
 test "each key word is shown with its uses, and what it opens has the study list too" {
   texts: List<Text> = ["# A\ncat cat", "# B\ncat owl owl", "# C\nelk owl"]
-  screen = squeeze(frame_of(fixtures.library_of(texts, "", ""), "a 3").text())
+  screen = squeeze(frame_of(fixtures.lesson_of(texts, "", ""), "a 3").text())
   expect screen.contains("owl ×3 in 2 of the stories below elk ×1 in 1 of the stories below")
   expect screen.contains("B 3 2 0.0% → 100.0% C 2 2 0.0% → 100.0%")
 }
 
 test "a read story isn't counted or in the narrowed library, and a shows it as read" {
-  library =
-    fixtures.library_of(["# A\nso", "# B\nso"], "", "so").with_read_files(Set.of(["000.txt"]))
-  narrowed = squeeze(frame_of(library, "").text())
+  lesson = fixtures.lesson_of(
+    ["# A\nso", "# B\nso"],
+    "",
+    "so",
+    record: record.parse("{record.heading}\nread 000.txt"),
+  )
+  narrowed = squeeze(frame_of(lesson, "").text())
   expect narrowed.contains("Readable now: 1 of 2 stories · 1 read")
     and narrowed.count("100.0%") == 1
-  expect squeeze(frame_of(library, "a").text()).contains("(read) A 1 0 100.0% B 1 0 100.0%")
-  expect frame_of(library, "a\x1b[A").text().contains("This story has been read.")
+  expect squeeze(frame_of(lesson, "a").text()).contains("(read) A 1 0 100.0% B 1 0 100.0%")
+  expect frame_of(lesson, "a\x1b[A").text().contains("This story has been read.")
+  pressed = frame_of(lesson, "a\x1b[A{each("", "\r")} ").text()
+  expect pressed.contains("This story has already been read.")
+    and pressed.contains("Reading list (0)")
 }
+
+test "u undoes each Space in turn, and says what it undid until the next key" {
+  keys = "{list_boat_and_bread}2 "
+  expect screen_after("{keys}u").contains("Undid removing “The Red Boat” from the reading list.")
+  expect screen_after("{keys}u\x1b[H") == screen_after("{list_boat_and_bread}2")
+  expect screen_after("{keys}uu").contains("Undid adding “Bread for the King” to the reading list.")
+  expect screen_after("{keys}uuuu").contains("There's nothing to undo.")
+  expect screen_after("{keys}uuuu2") == screen_after("2")
+}
+
+test "u leaves the comfort level alone" { expect screen_after(" -u1") == screen_after("-") }
