@@ -1,11 +1,12 @@
-// Reads the tutor's files. Nothing else in the program uses the disk.
+// Reads the tutor's files.
 import file_details
 import io
 import unix { Metadata }
 import ./lesson { Lesson }
 import ./lexicon { BadLine, Lexicon }
 import ./library { Library }
-import ./record { Record }
+import ./record { Damaged, Record }
+import ./record_file { RecordFile }
 import ./story { Story }
 
 pub data Unusable { message: LogLine }
@@ -69,7 +70,37 @@ fn read_stories(folder: Path, other_files: [Path], forms: Lexicon) -> List<Story
   found
 }
 
-pub fn read_lesson(folder: Path, form_table: Path, known_words: Path, names: Path?) -> Lesson {
+fn read_record(path: Path, other_files: [Path]) -> (Record, RecordFile) {
+  if is_one_of(path, other_files) {
+    fail Unusable {
+      message: "{path.display()} is the table or a list, so it can't be the record too",
+    }
+  }
+
+  file = record_file.open(path) catch e { fail Unusable { message: "{e}" } }
+  saved = record.parse(file.contents.value) catch e { fail explain_damage(path, e) }
+  (saved, file)
+}
+
+fn explain_damage(path: Path, line: Damaged) -> Unusable {
+  reason: LogLine = match line.damage {
+    :no_heading => "this isn't a record, which begins with the line {record.heading}"
+    :not_utf8 => "the record isn't in UTF-8"
+    :not_an_entry => "expected listed, read or learned, and then a story's file or a word"
+    :repeated => "the record already has this story or word"
+  }
+
+  Unusable { message: "{path.display()}, line {line.line_number}: {reason}" }
+}
+
+// Returns the lesson, and the file to save its record in if there is one.
+pub fn read_lesson(
+  folder: Path,
+  form_table: Path,
+  known_words: Path,
+  names: Path?,
+  record_path: Path?,
+) -> (Lesson, RecordFile?) {
   var forms = lexicon.parse(read_text(form_table)) catch BadLine(line) {
     fail explain(form_table, line)
   }
@@ -84,6 +115,12 @@ pub fn read_lesson(folder: Path, form_table: Path, known_words: Path, names: Pat
     forms.read_names(read_text(path)) catch BadLine(line) { fail explain(path, line) }
   }
 
+  var saved = Record.new(), file: RecordFile? = none
+  if record_path is some(path) {
+    (saved, file) = read_record(path, other_files)
+    other_files.push(path)
+  }
+
   library = Library.new(read_stories(folder, other_files, forms), known)
-  Lesson.new(library, forms, Record.new())
+  (Lesson.new(library, forms, saved), file)
 }

@@ -13,10 +13,11 @@ import ./view { State }
 
 // Finds the stories that a learner can almost read.
 data Options {
-  stories: cli.File,      // a folder with a .txt file for each story
-  forms: cli.File,        // a table with a form and its dictionary form on each line
-  known: cli.File,        // the words that the learner knows
-  names: cli.File?,       // names to set aside, besides those that are recognized
+  stories: cli.File,  // a folder with a .txt file for each story
+  forms: cli.File,  // a table with a form and its dictionary form on each line
+  known: cli.File,  // the words that the learner knows
+  names: cli.File?,  // names to set aside, besides those that are recognized
+  record: cli.File?,  // where to keep the learner's reading list, read stories and learned words
   comfort: Comfort = 95,  // the percentage of a story's words that have to be familiar
 }
 
@@ -38,23 +39,24 @@ fn run_on_screen(edit state: State) -> ui.Ending {
   ending
 }
 
-fn main() -> u8 {
+pub fn main() -> u8 {
   options = cli.read<Options>("almost-read") catch e { return cli.report(e) }
-  lesson = load.read_lesson(
+  (lesson, file) = load.read_lesson(
     options.stories.path(),
     options.forms.path(),
     options.known.path(),
     options.names?.path(),
+    options.record?.path(),
   ) catch e {
     return io.report(1, "almost-read: {e.message}")
   }
 
-  var state = State.new(lesson, options.comfort)
+  var state = State.new(lesson, options.comfort, file)
   ending = run_on_screen(edit state) catch e {
     return io.report(1, "almost-read: can't use the terminal: {e}")
   }
 
-  // However it ended, the list isn't kept anywhere else.
+  // This is printed however it ended, since there may be no record to keep the list.
   if summary.of_plan(state.lesson.library, state.app.plan) is some(text) { Console.print(text) }
 
   match ending {

@@ -181,3 +181,41 @@ test "a given file isn't a story if it's a link out of the stories' folder" {
   Stdin.after(1s, "q")
   expect main() == 0 and Stdout.out.contains("of 2 stories")
 }
+
+test "a damaged record is reported with its line, and left as it is" {
+  run_as_written()
+  Fs.files["ana"] = copy "almost-read record\nlearned cat\nlearnt dog\n".bytes
+  Env.arguments.append(["--record", "ana"])
+  before = copy Fs.files
+  expect main() == 1 and Fs.files == before
+  expect Log.lines[0].starts_with(`almost-read: "ana", line 3: expected listed, read or learned`)
+}
+
+test "the table or a list can't be the record, even if it's empty or goes by another path" {
+  run_as_written()
+  Env.arguments.append(["--names", "names.txt"])
+  Fs.files["names.txt"] = []
+  Fs.files["known.txt"] = []
+  file_details.make_symlink("known.txt", "link")
+  Env.arguments.append([
+    "--record",
+    each("forms.csv", "known.txt", "names.txt", "stories/../known.txt", "link"),
+  ])
+  expect main() == 1
+    and Log.lines[0].ends_with("is the table or a list, so it can't be the record too")
+}
+
+test "a record that can't be read isn't taken for a fresh one" {
+  run_as_written()
+  Fs.files["ana"] = []
+  Fs.denied = ["ana"]
+  Env.arguments.append(["--record", each("ana", "stories")])
+  expect main() == 1 and Log.lines.size == 1
+}
+
+test "without a record, no file is changed" {
+  run_as_written()
+  before = copy Fs.files
+  Stdin.after(1s, "a q")
+  expect main() == 0 and Stdout.out.contains("Reading list\n") and Fs.files == before
+}

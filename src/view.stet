@@ -5,6 +5,7 @@ import ./app { App, Tab }
 import ./coverage { Comfort }
 import ./lesson { Change, Lesson }
 import ./library { Library }
+import ./record_file { NotSaved, RecordFile }
 import ./screens/best_words
 import ./screens/look
 import ./screens/reader { Reader }
@@ -14,17 +15,33 @@ import ./screens/shelf
 pub type State {
   pub readonly lesson: Lesson,
   pub readonly app: App,
+  file: RecordFile?,
   reader: Reader? = none,
   notice: Text = "",  // It's shown until the next key.
 }
 
-pub fn State.new(take lesson: Lesson, comfort: Comfort) -> State {
-  State { app: App.new(lesson.library, comfort, lesson.listed()), lesson }
+pub fn State.new(take lesson: Lesson, comfort: Comfort, take file: RecordFile? = none) -> State {
+  State { app: App.new(lesson.library, comfort, lesson.listed()), lesson, file }
 }
 
+// Every change comes through here. It's saved before any of it is shown, or else it isn't made.
 fn State.move_to(edit self, take next: Lesson) {
+  if edit @file is some(file) {
+    file.save(next.record) catch e {
+      @notice = explain(e)
+      return
+    }
+  }
+
   @app.follow(@lesson.library, next.library, next.listed())
   @lesson = next
+}
+
+fn explain(problem: NotSaved) -> Text {
+  match problem {
+    :changed => "Not done: the record has changed outside this run. Quit and start again."
+    :failed(error) => "Not done, since the record can't be saved: {error.reason}"
+  }
 }
 
 fn State.undo(edit self) {
