@@ -5,7 +5,7 @@ import ./library { Library }
 import ./record { Record }
 
 // A story is the name of its file.
-pub type Change = list(story: Text) | unlist(story: Text)
+pub type Change = list(story: Text) | unlist(story: Text) | learn(word: Text)
 
 data Step { before: Frozen<Record>, change: Change }
 
@@ -51,6 +51,7 @@ pub fn Lesson.after(self, take change: Change) -> Lesson {
   record = match change {
     :list(story) => @record.with_listed(story)
     :unlist(story) => @record.without_listed(story)
+    :learn(word) => @record.with_learned([word])
   }
 
   @with_record(Frozen.of(record), copy @past + [Frozen.of(Step { before: @record, change })])

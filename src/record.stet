@@ -23,6 +23,10 @@ pub fn Record.without_listed(self, story: Text) -> Record {
   Record { ..self, listed: @listed.filter(other => other != story) }
 }
 
+pub fn Record.with_learned(self, words: [Text]) -> Record {
+  Record { ..self, learned: @learned.union(Set.of(words)) }
+}
+
 // Without this, a story or a list that was given by mistake might pass for a record, and be
 // replaced.
 pub const heading = "almost-read record"

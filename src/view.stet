@@ -8,6 +8,7 @@ import ./library { Library }
 import ./record_file { NotSaved, RecordFile }
 import ./screens/best_words
 import ./screens/look
+import ./screens/questions { Dialog }
 import ./screens/reader { Reader }
 import ./screens/reading_list
 import ./screens/shelf
@@ -17,6 +18,7 @@ pub type State {
   pub readonly app: App,
   file: RecordFile?,
   reader: Reader? = none,
+  dialog: Dialog? = none,
   notice: Text = "",  // It's shown until the next key.
 }
 
@@ -34,6 +36,7 @@ fn State.move_to(edit self, take next: Lesson) {
   }
 
   @app.follow(@lesson.library, next.library, next.listed())
+  if edit @reader is some(reader) { reader.follow(@lesson.library, next.library) }
   @lesson = next
 }
 
@@ -42,6 +45,15 @@ fn explain(problem: NotSaved) -> Text {
     :changed => "Not done: the record has changed outside this run. Quit and start again."
     :failed(error) => "Not done, since the record can't be saved: {error.reason}"
   }
+}
+
+fn State.make(edit self, take change: Change) {
+  @notice = match change {
+    :list(_) | :unlist(_) => ""
+    :learn(word) => "Learned “{word}”."
+  }
+
+  @move_to(@lesson.after(change))
 }
 
 fn State.undo(edit self) {
@@ -58,6 +70,7 @@ fn describe(library: Library, change: Change) -> Text {
   match change {
     :list(story) => "adding {title_of(library, story)} to the reading list"
     :unlist(story) => "removing {title_of(library, story)} from the reading list"
+    :learn(word) => "learning “{word}”"
   }
 }
 
@@ -78,6 +91,8 @@ pub fn show(edit state: State) {
   show_header(library, edit state)
   if edit state.reader is some(reader) {
     reader.show(library)
+    meanings = reader.selected_meanings(library)
+    change = learn_key(meanings, "with Left or Right, or Tab to the new words", edit state)
     if ui.is_pressed(:escape, help: "back") { state.reader = none }
   } else {
     // As a component, each tab starts with the focus on its own first list.
@@ -93,7 +108,7 @@ pub fn show(edit state: State) {
   }
 
   if (state.reader?.book else state.app.selected_book()) is some(id) {
-    change = story_keys(library, id, edit state)
+    change = story_keys(library, id, edit state) else change
   }
 
   if ui.is_pressed(:char('-')) { state.app.change_comfort(library, -1) }
@@ -103,8 +118,25 @@ pub fn show(edit state: State) {
   ui.label(" {state.notice}", style: Style { bold: true })
   ui.key_help()
 
+  if edit state.dialog is some(dialog) and dialog.show() is some(answer) {
+    state.dialog = none
+    if answer is :confirmed(asked) { change = asked }
+  }
+
   if is_undoing { state.undo() }
-  if change is some(asked) { state.move_to(state.lesson.after(asked)) }
+  if change is some(asked) { state.make(asked) }
+}
+
+// Handles k, given the new words that the selection can stand for.
+fn learn_key(meanings: [Text], how_to_select: Str, edit state: State) -> Change? {
+  if not ui.is_pressed(:char('k'), help: "learn") { return none }
+  match meanings {
+    [] => state.notice = "Select a new word first, {how_to_select}."
+    [only] => return :learn(only)
+    else => state.dialog = Dialog { question: :which_meaning(copy meanings) }
+  }
+
+  none
 }
 
 // Handles the keys for the story that's open or selected.
@@ -116,14 +148,17 @@ fn story_keys(library: Library, id: Size, edit state: State) -> Change? {
   }
 
   is_listed = state.app.plan.listed.has(id)
-  if not ui.is_pressed(
-    :char(' '),
-    help: if is_listed { "remove from list" } else { "add to list" },
-  ) {
-    return none
-  }
-
+  has_room = state.reader is none and state.app.tab is not :key_words
+  if not ui.is_pressed(:char(' '), help: space_help(is_listed, has_room)) { return none }
   if is_listed { :unlist(story) } else { :list(story) }
+}
+
+// The help has to fit on one line of 80 columns.
+table space_help(is_listed: Bool, has_room: Bool) -> Str {
+  false | true  => "add to list"
+  false | false => "add"
+  true  | true  => "remove from list"
+  true  | false => "drop"
 }
 
 fn show_header(library: Library, edit state: State) {

@@ -223,3 +223,73 @@ test "u undoes each Space in turn, and says what it undid until the next key" {
 }
 
 test "u leaves the comfort level alone" { expect screen_after(" -u1") == screen_after("-") }
+
+fn owl_lesson() -> Lesson {
+  fixtures.lesson_of(["# A\nso owl elk saw elk ant so", "# B\nso owl"], "saw,see\nsaw,saw", "so")
+}
+
+fn owl_screen(keys: Str) -> Text { squeeze(frame_of(owl_lesson(), keys).text()) }
+
+fn owl_selection(keys: Str) -> Text { squeeze(ui.highlighted_text(frame_of(owl_lesson(), keys))) }
+
+const open_a = "a\x1b[B\r"
+
+test "k learns the word that's selected in the text, and the arrows go on from where it was" {
+  keys = "{open_a}{right}{right}k"
+  screen = owl_screen(keys)
+  expect screen.contains("A · 57.1% familiar") and screen.contains("New words: 4")
+  expect screen.contains("so owl elk saw elk ant so") and screen.contains("Learned “elk”.")
+  expect owl_selection(keys) == "" and owl_selection("{keys}{right}") == "saw"
+  expect owl_selection("{keys}{left}") == "owl" and owl_selection("{keys}u") == "elk×2"
+}
+
+test "k learns nothing without a selection" {
+  screen = owl_screen("{open_a}{each("", "\x1b[Ck")}k")
+  expect screen.contains("Select a new word first")
+}
+
+test "k learns the selected one of the new words while they have the focus" {
+  expect owl_screen("{open_a}{left}\t{down}k").contains("Learned “owl”.")
+  expect owl_screen("{open_a}\tkk").contains("Learned “owl”.")
+  expect owl_screen("{open_a}\t{left}k").contains("Learned “ant”.")
+  expect owl_screen("{open_a}\tkkkkkk").contains("A · 100.0% familiar")
+}
+
+test "k asks which meaning was learned, and Escape cancels" {
+  on_saw = "{open_a}{right.repeat(3)}"
+  expect owl_screen("{on_saw}k").contains("enter learn escape cancel")
+  expect owl_screen("{on_saw}k{down}\r").contains("Learned “saw”.")
+  expect owl_screen("{on_saw}k u{escape}") == owl_screen(on_saw)
+}
+
+test "the selection stays on its story when a learned word changes the order" {
+  keys = "{open_a}\tkkkk"
+  expect owl_screen("{keys}{escape}").contains("B 2 0 100.0% A 7 1 85.7%")
+  keys_without_owl = "{open_a}\tk{down}kkk{escape}"
+  expect owl_screen(keys_without_owl).contains("A 7 1 85.7% B 2 1 50.0%")
+  expect owl_selection(keys_without_owl).starts_with("A 7")
+}
+
+// Returns the numbers in the top rows of a story's text.
+fn top_numbers(frame: Frame, rows: Size) -> List<Int> {
+  texts = frame.text().lines()[2..2 + rows].map(line => line.cut_text("││").0)
+  texts.flat_map(text => text.words().filter_map(word => word.to_int()))
+}
+
+test "an open story keeps its place while its marks come and go" {
+  text = List.filled_by(900, at => "owl {at} elk {at} ant {at}").join(" ")
+  lesson = fixtures.lesson_of([text], "", "")
+  scrolled = "a\r{"\x1b[6~".repeat(each(1, 9))}\t"
+  before = top_numbers(frame_of(lesson, scrolled), 1)
+  expect before[0] > 10
+
+  // The row may have begun with the word before that number, which can end the new top row.
+  after = frame_of(lesson, "{scrolled}{each("k", "kk", "kkk", "kku")}")
+  expect top_numbers(after, 2).has(before[0])
+  expect top_numbers(frame_of(lesson, "{scrolled}kkkuuu"), 1) == before
+}
+
+test "a selected word in the last row stays in view when marks come back above it" {
+  lesson = fixtures.lesson_of(["{"owl ".repeat(500)}elk"], "", "")
+  expect squeeze(ui.highlighted_text(frame_of(lesson, "a\r{right}k{left}u"))) == "elk"
+}

@@ -113,6 +113,25 @@ pub fn Page.row_of(self, word: Size) -> Size {
   @rows.partition_point(row => row.end <= @words[word].start)
 }
 
+// Returns where a row begins in the story's own text, which is the same whatever marks a page has.
+pub fn Page.place_of(self, book: Book, row: Size) -> Size {
+  start = @rows[row].start
+  marked = @words.partition_point(word => word.end <= start)
+  start - @size_of_marks(book, marked)
+}
+
+// Returns the row that has this place in the story's own text.
+pub fn Page.row_at(self, book: Book, place: Size) -> Size {
+  marked = book.unfamiliar.partition_point(word => word.span.end <= place)
+  @rows.partition_point(row => row.end <= place + @size_of_marks(book, marked))
+}
+
+// Returns how much longer the marks on the first few unfamiliar words make the text.
+fn Page.size_of_marks(self, book: Book, word_count: Size) -> Size {
+  if word_count == 0 { return 0 }
+  @words[word_count - 1].end - book.unfamiliar[word_count - 1].span.end
+}
+
 pub fn Page.is_dense(self, row: Size) -> Bool {
   next = @patches.partition_point(patch => patch.end <= @rows[row].start)
   @patches.get(next) is some(patch) and patch.start < @rows[row].end

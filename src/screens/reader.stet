@@ -9,13 +9,68 @@ import ./page { Page }
 pub type Reader {
   pub readonly book: Size,
   new_words: Frozen<List<(Text, Int)>>,  // The commonest is first.
-  selected_word: Size? = none,           // This indexes the book's unfamiliar words.
-  page: Frozen<Page>? = none,            // It's kept until the width changes.
+  selected_new_word: Size = 0,
+  // The position among the story's words that was last selected. That word may since have been
+  // learned.
+  cursor: Size? = none,
+  // It's kept until the width changes, or the story's new words do.
+  page: Frozen<Page>? = none,
+  // The place in the story's text that was last kept in the top row.
+  place: Size = 0,
 }
 
 pub fn Reader.new(library: Library, book: Size) -> Reader {
-  new_words = library.books[book].new_words.map((word, count) => (Text(word), count))
-  Reader { book, new_words: Frozen.of(new_words.sorted_by(((_, count)) => -count)) }
+  Reader { book, new_words: commonest_first(library.books[book]) }
+}
+
+fn commonest_first(book: Book) -> Frozen<List<(Text, Int)>> {
+  new_words = book.new_words.map((word, count) => (Text(word), count))
+  Frozen.of(new_words.sorted_by(((_, count)) => -count))
+}
+
+// Moves from one library to the next after the record has changed. Marks come and go, and so the
+// rows wrap differently, but the top one still has the same place in the story.
+pub fn Reader.follow(edit self, before: Library, library: Library) {
+  old_book = before.books[@book]
+  @book = library.id_of(old_book.story.file_name)
+  book = library.books[@book]
+  if book.new_words == old_book.new_words { return }
+  @new_words = commonest_first(book)
+
+  old_page = @page.take() else return
+  page = Page.new(book, library.known, old_page.columns)
+  (first, end) = ui.visible_items("text")
+
+  // Unless the tutor has scrolled, the place stays, or it would creep back with every word.
+  if old_page.row_at(old_book, @place) != first { @place = old_page.place_of(old_book, first) }
+  var top = page.row_at(book, @place)
+  if @cursor is some(position) {
+    selected = book.story.words[position].span.start
+    if old_page.row_at(old_book, selected) < end {
+      top = max(top, page.row_at(book, selected) + 1 - (end - first))
+    }
+  }
+
+  ui.scroll_to("text", top)
+  @page = Frozen.of(page)
+}
+
+// Returns the selected word's index among the book's unfamiliar words.
+fn Reader.selected_word(self, book: Book) -> Size? {
+  position = try @cursor
+  index = book.unfamiliar.partition_point(word => word.position < position)
+  if book.unfamiliar.get(index)?.position == position { index } else { none }
+}
+
+// Returns the new words that the selection can stand for, in the panel that has the focus.
+pub fn Reader.selected_meanings(self, library: Library) -> List<Text> {
+  if ui.has_focus("new words") and @new_words.value.get(@selected_new_word) is some((word, _)) {
+    return [word]
+  }
+
+  book = library.books[@book]
+  index = @selected_word(book) else return []
+  book.unfamiliar[index].meanings.value.filter(meaning => not library.known.has(meaning))
 }
 
 // The warning in the margin takes two columns, and the scrollbar and a space take two more.
@@ -27,15 +82,20 @@ const longest_row = 80
 pub fn Reader.show(edit self, library: Library) {
   book = library.books[@book]
   ui.row(height: :fill, () => {
-    ui.panel("{book.story.title} · {look.percent(book.coverage)} familiar", width: :fill, () => {
-      ui.with_size((columns, _) => @show_text(library, (columns - margins).clamp(1, longest_row)))
-    })
+    mark = if library.is_read(@book) { "(read) " } else { "" }
+    ui.panel(
+      "{mark}{book.story.title} · {look.percent(book.coverage)} familiar",
+      width: :fill,
+      () => {
+        ui.with_size((columns, _) => @show_text(library, (columns - margins).clamp(1, longest_row)))
+      },
+    )
 
     ui.panel("New words: {@new_words.size}", width: :percent(28), () => @show_new_words())
   })
 
   ui.styled_text(
-    if @selected_word is some(index) {
+    if @selected_word(book) is some(index) {
       explain(library, book, book.unfamiliar[index])
     } else {
       legend()
@@ -44,9 +104,10 @@ pub fn Reader.show(edit self, library: Library) {
   )
 
   if not book.unfamiliar.is_empty() { @step_through_words(book) }
-  if not book.patches.is_empty() and ui.is_pressed(:char('d'), help: "dense patch") {
-    next = book.patches.first_where(patch => patch.first > (@selected_word else -1))
-    @select(next?.first else book.patches[0].first)
+  if not book.patches.is_empty() and ui.is_pressed(:char('d'), help: "dense") {
+    next =
+      book.patches.first_where(patch => book.unfamiliar[patch.first].position > (@cursor else -1))
+    @select(book, next?.first else book.patches[0].first)
   }
 }
 
@@ -56,17 +117,18 @@ fn Reader.show_text(edit self, library: Library, columns: Size) {
   }
 
   page = @page else panic("the page was just laid out")
+  selected = @selected_word(library.books[@book])
   ui.scroll_list("text", page.rows.size, row => {
     margin = Run { text: if page.is_dense(row) { "! " } else { "  " }, style: look.warning }
-    var runs = page.runs(row, @selected_word)
+    var runs = page.runs(row, selected)
     runs.insert(0, margin)
     tui.trim_row_end(edit runs)
     ui.styled_text(runs, wraps: false)
   })
 }
 
-fn Reader.show_new_words(self) {
-  ui.scroll_list("new words", @new_words.size, row => {
+fn Reader.show_new_words(edit self) {
+  @selected_new_word = ui.list("new words", @new_words.size, @selected_new_word, row => {
     (word, count) = @new_words.value[row]
     ui.row(
       padding: (1, 0),
@@ -82,12 +144,20 @@ fn Reader.show_new_words(self) {
 // Both keys wrap round at the ends of the story.
 fn Reader.step_through_words(edit self, book: Book) {
   count = book.unfamiliar.size
-  if ui.is_pressed(:right, help: "next word") { @select(((@selected_word else -1) + 1) % count) }
-  if ui.is_pressed(:left) { @select(((@selected_word else 0) + count - 1) % count) }
+  if ui.is_pressed(:right, help: "next") {
+    passed = book.unfamiliar.partition_point(word => word.position <= (@cursor else -1))
+    @select(book, passed % count)
+  }
+
+  if ui.is_pressed(:left) {
+    earlier = book.unfamiliar.partition_point(word => word.position < (@cursor else 0))
+    @select(book, (earlier + count - 1) % count)
+  }
 }
 
-fn Reader.select(edit self, word: Size) {
-  @selected_word = word
+fn Reader.select(edit self, book: Book, word: Size) {
+  @cursor = book.unfamiliar[word].position
+  ui.focus("text")
   row = (@page else return).row_of(word)
   (first, end) = ui.visible_items("text")
   if not first <= row < end { ui.scroll_to("text", max(row - (end - first) / 3, 0)) }
