@@ -17,6 +17,7 @@ pub type State {
   pub readonly lesson: Lesson,
   pub readonly app: App,
   file: RecordFile?,
+  selected_word: Size = 0,  // This is a row in the tab's list of words.
   reader: Reader? = none,
   dialog: Dialog? = none,
   notice: Text = "",  // It's shown until the next key.
@@ -98,8 +99,16 @@ pub fn show(edit state: State) {
     // As a component, each tab starts with the focus on its own first list.
     ui.component(state.app.tab.name, () => match state.app.tab {
       :library => shelf.show(library, edit state.app)
-      :reading_list => reading_list.show(library, edit state.app)
-      :key_words => best_words.show(library, edit state.app)
+      :reading_list => {
+        reading_list.show(library, edit state.app, edit state.selected_word)
+        meanings = reading_list.selected_meanings(state.app, state.selected_word)
+        change = learn_key(meanings, "with Tab to the study list", edit state)
+      }
+      :key_words => {
+        best_words.show(library, edit state.app, edit state.selected_word)
+        meanings = best_words.selected_meanings(state.app, state.selected_word)
+        change = learn_key(meanings, "with Tab to the key words", edit state)
+      }
     })
 
     if state.app.selected_book() is some(id) and ui.is_pressed(:enter, help: "open") {
@@ -174,6 +183,7 @@ fn show_header(library: Library, edit state: State) {
       ui.label("{key} {title}", style: style)
       if ui.is_pressed(:char(key)) {
         state.app.show_tab(library, tab)
+        state.selected_word = 0
         state.reader = none
       }
     }

@@ -293,3 +293,27 @@ test "a selected word in the last row stays in view when marks come back above i
   lesson = fixtures.lesson_of(["{"owl ".repeat(500)}elk"], "", "")
   expect squeeze(ui.highlighted_text(frame_of(lesson, "a\r{right}k{left}u"))) == "elk"
 }
+
+test "k learns the study list's selected word, which then counts everywhere" {
+  keys = "{down} 2\t{down}k"
+  screen = screen_after(keys)
+  expect screen.contains("Learned “net”.") and screen.contains("Study list: 1 word")
+  expect selection_after(keys).starts_with("harbor ×2")
+  expect screen_after("{keys}k").contains("Study list: 0 words")
+  expect screen_after("{keys}k1").contains("Readable now: 7 of 9 stories")
+  expect screen_after("{keys}kuu\x1b[H") == screen_after("{down} 2\t")
+}
+
+test "k learns the selected key word, and others are chosen" {
+  lesson = fixtures.lesson_of(["# A\nowl", "# B\nowl", "# C\nelk", "# D\nant"], "", "")
+  screen = squeeze(frame_of(lesson, "3{left}\t{down}k").text())
+  expect screen.contains("Learned “elk”.")
+    and screen.contains("owl ×2 in 2 of the stories below ant ×1")
+  expect squeeze(ui.highlighted_text(frame_of(lesson, "3{left}\t{down}k"))).starts_with("ant")
+}
+
+test "the stories have the focus at first, and k then says how to select a word" {
+  keys = each("{down} 2", "3", "2", "{"-".repeat(30)}3\t")
+  expect screen_after("{keys}k").contains("Select a new word first, with Tab")
+  expect selection_after("3").contains("→")
+}

@@ -6,16 +6,17 @@ import ../library { Library }
 import ./books
 import ./look
 
-pub fn show(library: Library, edit app: App) {
+pub fn show(library: Library, edit app: App, edit selected: Size) {
   found = copy app.key_words else panic("the key words are found when their tab is shown")
   beyond = if app.plan.study.is_empty() { "" } else { ", beyond the study list" }
   ui.panel(
     "Key words: up to {app.budget}{beyond}",
     padding: (1, 0),
-    () => show_words(library, app, found),
+    () => show_words(library, app, found, edit selected),
   )
   ui.panel("Then readable: {found.opened.size} more", height: :fill, () => {
     if not app.shelf.is_empty() {
+      ui.autofocus("books")
       books.show_table(library, edit app, app.plan.study.union(Set.of(found.words)))
     }
   })
@@ -24,14 +25,32 @@ pub fn show(library: Library, edit app: App) {
   if ui.is_pressed(:right, help: "more") { app.change_budget(library, 1) }
 }
 
-fn show_words(library: Library, app: App, found: KeyWords) {
-  for word in found.words {
-    uses = found.opened.filter_map(id => library.books[id].new_words.get(word))
-    ui.row(gap: 1, () => {
-      ui.label(word, style: look.new_word, width: :percent(30))
-      ui.label("×{uses.sum()} in {uses.size} of the stories below", style: look.muted)
-    })
+// Returns the selected key word, while they have the focus.
+pub fn selected_meanings(app: App, selected: Size) -> List<Text> {
+  if ui.has_focus("key words") and app.key_words?.words.get(selected) is some(word) {
+    [word]
+  } else {
+    []
   }
+}
+
+fn show_words(library: Library, app: App, found: KeyWords, edit selected: Size) {
+  count = found.words.size
+  selected = ui.list(
+    "key words",
+    count,
+    selected,
+    takes_focus: count > 0,
+    height: :fixed(count),
+    row => {
+      word = found.words[row]
+      uses = found.opened.filter_map(id => library.books[id].new_words.get(word))
+      ui.row(gap: 1, () => {
+        ui.label(word, style: look.new_word, width: :percent(30))
+        ui.label("×{uses.sum()} in {uses.size} of the stories below", style: look.muted)
+      })
+    },
+  )
 
   if not found.is_best {
     ui.text(

@@ -11,9 +11,9 @@ test "the screen says so just when the search stopped early, whether or not it f
     KeyWords { words: [], opened: [], is_best }
   }
 
-  var session = ui.Session.new((80, 24))
+  var session = ui.Session.new((80, 24)), selected: Size = 0
   frame = session.render((edit provider) => with ui.View = edit provider {
-    show_words(library, app, found)
+    show_words(library, app, found, edit selected)
   })
 
   expect frame.text().contains("a better one may exist") == not is_best

@@ -6,7 +6,7 @@ import ../plan { Plan }
 import ./books
 import ./look
 
-pub fn show(library: Library, edit app: App) {
+pub fn show(library: Library, edit app: App, edit selected: Size) {
   ui.panel("Reading list: {look.stories(app.shelf.size)}", height: :weighted(2), () => {
     if app.shelf.is_empty() {
       ui.text("Nothing is listed yet. Press 1, and then Space on a story to add it.")
@@ -16,22 +16,37 @@ pub fn show(library: Library, edit app: App) {
   })
 
   ui.row(height: :weighted(3), () => {
-    show_study_list(library, app.plan)
+    show_study_list(library, app.plan, edit selected)
     show_opened(library, app.plan)
   })
 }
 
-fn show_study_list(library: Library, plan: Plan) {
+// Returns the study list's selected word, while that has the focus.
+pub fn selected_meanings(app: App, selected: Size) -> List<Text> {
+  if ui.has_focus("study list") and app.plan.study_list().get(selected) is some(word) {
+    [word]
+  } else {
+    []
+  }
+}
+
+fn show_study_list(library: Library, plan: Plan, edit selected: Size) {
   words = plan.study_list()
   ui.panel("Study list: {words.size.with_noun("word", "words")}", width: :fill, () => {
-    ui.scroll_list("study list", words.size, takes_focus: not words.is_empty(), row => {
-      word = words[row]
-      sources = plan.sources(library, word).map(id => library.books[id].story.title)
-      ui.row(gap: 1, padding: (1, 0), () => {
-        ui.label("{word} ×{plan.uses(library, word)}", style: look.new_word, width: :percent(50))
-        ui.label(sources.join(", "), style: look.muted, width: :fill)
-      })
-    })
+    selected = ui.list(
+      "study list",
+      words.size,
+      selected,
+      takes_focus: not words.is_empty(),
+      row => {
+        word = words[row]
+        sources = plan.sources(library, word).map(id => library.books[id].story.title)
+        ui.row(gap: 1, padding: (1, 0), () => {
+          ui.label("{word} ×{plan.uses(library, word)}", style: look.new_word, width: :percent(50))
+          ui.label(sources.join(", "), style: look.muted, width: :fill)
+        })
+      },
+    )
   })
 }
 
