@@ -5,7 +5,11 @@ import ./library { Library }
 import ./record { Record }
 
 // A story is the name of its file.
-pub type Change = list(story: Text) | unlist(story: Text) | learn(word: Text)
+pub type Change =
+  | list(story: Text)
+  | unlist(story: Text)
+  | learn(word: Text)
+  | finish(story: Text, words: List<Text>)
 
 data Step { before: Frozen<Record>, change: Change }
 
@@ -52,6 +56,7 @@ pub fn Lesson.after(self, take change: Change) -> Lesson {
     :list(story) => @record.with_listed(story)
     :unlist(story) => @record.without_listed(story)
     :learn(word) => @record.with_learned([word])
+    :finish(story, words) => @record.with_learned(words).with_finished(story)
   }
 
   @with_record(Frozen.of(record), copy @past + [Frozen.of(Step { before: @record, change })])

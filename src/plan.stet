@@ -38,7 +38,7 @@ pub spec fn Plan.is_right(self, library: Library) -> Bool {
     }
 }
 
-fn repeated_words(library: Library, listed: [Size]) -> Set<Text> {
+pub fn repeated_words(library: Library, listed: [Size]) -> Set<Text> {
   claim every meaning: Text {
     result.has(meaning) == listed.any(id => repeats(library, id, meaning))
   }

@@ -23,6 +23,10 @@ pub fn Record.without_listed(self, story: Text) -> Record {
   Record { ..self, listed: @listed.filter(other => other != story) }
 }
 
+pub fn Record.with_finished(self, story: Text) -> Record {
+  Record { ..@without_listed(story), finished: @finished.union(Set.of([story])) }
+}
+
 pub fn Record.with_learned(self, words: [Text]) -> Record {
   Record { ..self, learned: @learned.union(Set.of(words)) }
 }

@@ -52,6 +52,8 @@ fn State.make(edit self, take change: Change) {
   @notice = match change {
     :list(_) | :unlist(_) => ""
     :learn(word) => "Learned “{word}”."
+    :finish(story, words) =>
+      "Finished {title_of(@lesson.library, story)}, and learned {look.words(words.size)}."
   }
 
   @move_to(@lesson.after(change))
@@ -72,6 +74,8 @@ fn describe(library: Library, change: Change) -> Text {
     :list(story) => "adding {title_of(library, story)} to the reading list"
     :unlist(story) => "removing {title_of(library, story)} from the reading list"
     :learn(word) => "learning “{word}”"
+    :finish(story, words) =>
+      "finishing {title_of(library, story)} and learning {look.words(words.size)}"
   }
 }
 
@@ -142,7 +146,7 @@ fn learn_key(meanings: [Text], how_to_select: Str, edit state: State) -> Change?
   match meanings {
     [] => state.notice = "Select a new word first, {how_to_select}."
     [only] => return :learn(only)
-    else => state.dialog = Dialog { question: :which_meaning(copy meanings) }
+    else => state.dialog = questions.which_meaning(meanings)
   }
 
   none
@@ -152,13 +156,18 @@ fn learn_key(meanings: [Text], how_to_select: Str, edit state: State) -> Change?
 fn story_keys(library: Library, id: Size, edit state: State) -> Change? {
   story = library.books[id].story.file_name
   if library.is_read(id) {
-    if ui.is_pressed(:char(' ')) { state.notice = "This story has already been read." }
+    if ui.is_pressed(:char(' ')) or ui.is_pressed(:char('f')) {
+      state.notice = "This story has already been read."
+    }
+
     return none
   }
 
   is_listed = state.app.plan.listed.has(id)
   has_room = state.reader is none and state.app.tab is not :key_words
-  if not ui.is_pressed(:char(' '), help: space_help(is_listed, has_room)) { return none }
+  is_toggled = ui.is_pressed(:char(' '), help: space_help(is_listed, has_room))
+  if ui.is_pressed(:char('f'), help: "finish") { state.dialog = questions.finish(library, id) }
+  if not is_toggled { return none }
   if is_listed { :unlist(story) } else { :list(story) }
 }
 

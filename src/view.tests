@@ -208,7 +208,7 @@ test "a read story isn't counted or in the narrowed library, and a shows it as r
     and narrowed.count("100.0%") == 1
   expect squeeze(frame_of(lesson, "a").text()).contains("(read) A 1 0 100.0% B 1 0 100.0%")
   expect frame_of(lesson, "a\x1b[A").text().contains("This story has been read.")
-  pressed = frame_of(lesson, "a\x1b[A{each("", "\r")} ").text()
+  pressed = frame_of(lesson, "a\x1b[A{each("", "\r")}{each(" ", "f")}").text()
   expect pressed.contains("This story has already been read.")
     and pressed.contains("Reading list (0)")
 }
@@ -316,4 +316,30 @@ test "the stories have the focus at first, and k then says how to select a word"
   keys = each("{down} 2", "3", "2", "{"-".repeat(30)}3\t")
   expect screen_after("{keys}k").contains("Select a new word first, with Tab")
   expect selection_after("3").contains("→")
+}
+
+test "f shows all of a story's repeated words, ticked, and Space unticks or ticks one" {
+  lesson = fixtures.lesson_of(["# A\ncat cat", "# B\ncat cat owl elk elk elk"], "", "")
+  screen = squeeze(frame_of(lesson, "a {down}f").text())
+  expect screen.contains("Finish B")
+    and screen.contains("[✓] cat ×2")
+    and screen.contains("[✓] elk ×3")
+  expect screen.ends_with("space untick enter finish escape cancel") and not screen.contains("owl")
+  expect frame_of(lesson, "a {down}f{down} ").text().contains("[ ] elk ×3")
+  expect squeeze(frame_of(lesson, "a {down}f  ").text()) == screen
+}
+
+test "a story can be finished from any tab or while it's open, which it stays" {
+  expect screen_after("{down}f\r").contains("Finished “The Red Boat”, and learned 2 words.")
+  expect screen_after("{down} 2f\r").contains("Reading list: 0 stories")
+  expect screen_after("3f\r1").contains("· 1 read")
+  expect screen_after("{down}\rf\r").contains("(read) The Red Boat · 100.0% familiar")
+  expect screen_after("{down}\rf\ru")
+    .contains("Undid finishing “The Red Boat” and learning 2 words.")
+}
+
+test "every one of a long list of repeated words can be reached" {
+  lesson = fixtures.lesson_of([List.filled_by(60, at => "w{at / 2}").join(" ")], "", "")
+  expect frame_of(lesson, "af{end} ").text().contains("[ ] w29 ×2")
+  expect frame_of(lesson, "af{end} \r").text().contains("and learned 29 words.")
 }

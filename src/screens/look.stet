@@ -20,4 +20,6 @@ pub fn percent(coverage: Coverage) -> Text {
 
 pub fn stories(number: Int) -> Text { number.with_noun("story", "stories") }
 
+pub fn words(number: Int) -> Text { number.with_noun("word", "words") }
+
 pub fn dense_patches(number: Int) -> Text { number.with_noun("dense patch", "dense patches") }

@@ -1,30 +1,77 @@
 // The dialogs that ask the tutor something before a change is made.
 import extra/term_ui as ui
 import ../lesson { Change }
+import ../library { Library }
+import ../plan
+import ./look
 
-pub type Question = which_meaning(meanings: List<Text>)
+data Tick { word: Text, uses: Int, is_ticked: Bool = true }
+
+type Question = which_meaning(meanings: List<Text>) | finish(story: Text, ticks: List<Tick>)
+
+pub type Dialog { title: Text, question: Question, selected: Size = 0 }
+
 pub type Answer = confirmed(Change) | canceled
 
-pub data Dialog { question: Question, selected: Size = 0 }
+pub fn which_meaning(meanings: [Text]) -> Dialog {
+  Dialog { title: "Which meaning was learned?", question: :which_meaning(copy meanings) }
+}
+
+// This has all of a story's repeated new words, even those that another listed story repeats too.
+pub fn finish(library: Library, id: Size) -> Dialog {
+  book = library.books[id]
+  ticks = plan.repeated_words(library, [id]).map(word => Tick { word, uses: book.new_words[word] })
+  Dialog { title: "Finish {book.story.title}", question: :finish(book.story.file_name, ticks) }
+}
+
+pub fn Dialog.show(edit self) -> Answer? {
+  var answer: Answer? = none
+  ui.dialog("question", @title, () => {
+    change = match edit @question {
+      :which_meaning(meanings) => ask_meaning(meanings, edit @selected)
+      :finish(story, ticks) => ask_ticks(story, edit ticks, edit @selected)
+    }
+
+    if change is some(asked) { answer = :confirmed(asked) }
+    if ui.is_pressed(:escape, help: "cancel") { answer = :canceled }
+  })
+
+  answer
+}
+
+fn ask_meaning(meanings: [Text], edit selected: Size) -> Change? {
+  selected = show_choices(meanings.size, selected, row => meanings[row])
+  if ui.is_pressed(:enter, help: "learn") { :learn(meanings[selected]) } else { none }
+}
+
+fn ask_ticks(story: Text, edit ticks: List<Tick>, edit selected: Size) -> Change? {
+  if ticks.is_empty() {
+    ui.label(" No new word is repeated in this story.", style: look.muted)
+  } else {
+    ui.label(" The ticked words will be learned.", style: look.muted)
+    selected = show_choices(ticks.size, selected, row => {
+      tick = ticks[row]
+      "[{if tick.is_ticked { "✓" } else { " " }}] {tick.word} ×{tick.uses}"
+    })
+
+    if ui.is_pressed(:char(' '), help: if ticks[selected].is_ticked { "untick" } else { "tick" }) {
+      ticks[selected].is_ticked = not ticks[selected].is_ticked
+    }
+  }
+
+  if not ui.is_pressed(:enter, help: "finish") { return none }
+  :finish(story, ticks.filter(tick => tick.is_ticked).map(tick => tick.word))
+}
 
 // A longer list scrolls.
 const most_rows = 14
 
-pub fn Dialog.show(edit self) -> Answer? {
-  var answer: Answer? = none
-  match @question {
-    :which_meaning(meanings) => ui.dialog("meaning", "Which meaning was learned?", () => {
-      @selected = ui.list(
-        "meanings",
-        meanings.size,
-        @selected,
-        height: :fixed(min(meanings.size, most_rows)),
-        row => ui.label(" {meanings[row]}"),
-      )
-      if ui.is_pressed(:enter, help: "learn") { answer = :confirmed(:learn(meanings[@selected])) }
-      if ui.is_pressed(:escape, help: "cancel") { answer = :canceled }
-    })
-  }
-
-  answer
+fn show_choices(count: Size, selected: Size, text_of: fn(Size) -> Text) -> Size {
+  ui.list(
+    "choices",
+    count,
+    selected,
+    height: :fixed(min(count, most_rows)),
+    row => ui.label(" {text_of(row)}"),
+  )
 }
