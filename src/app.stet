@@ -4,7 +4,7 @@ import ./key_words { Budget, KeyWords }
 import ./library { Library }
 import ./plan { Contribution, Plan }
 
-pub type Tab = library | reading_list | key_words
+pub type Tab = library | reading_list | key_words | progress
 
 pub type App {
   pub readonly plan: Plan,
@@ -39,6 +39,7 @@ spec fn App.has_right_shelf(self, library: Library) -> Bool {
     :key_words => @key_words is some(found)
       and found.is_right(library, @plan, @budget)
       and @shelf == found.opened
+    :progress => every id: Size { @shelf.has(id) == library.has_been_read(id) }
   }
 }
 
@@ -141,6 +142,7 @@ fn App.refill_shelf(edit self, library: Library, file_name: Text?) {
       @key_words = found
       found.opened
     }
+    :progress => library.ids_of(library.read_files).reversed()
   }
 
   @selected = @shelf.find_where(id => library.books[id].story.file_name == file_name)

@@ -10,6 +10,8 @@ pub type Change =
   | unlist(story: Text)
   | learn(word: Text)
   | finish(story: Text, words: List<Text>)
+  | take_back_story(story: Text)
+  | take_back_word(word: Text)
 
 data Step { before: Frozen<Record>, change: Change }
 
@@ -48,6 +50,21 @@ fn Lesson.meanings_learned(self, record: Record) -> Set<Text> {
   Set.of(record.learned.filter_map(word => @forms.stands_for(word)))
 }
 
+// Returns the dictionary form that a learned word stands for with today's table, if any.
+pub fn Lesson.meaning_of(self, word: Str) -> Text? { @forms.stands_for(word) }
+
+// Says that a learned word would be known anyway.
+pub fn Lesson.is_in_known_words(self, word: Str) -> Bool {
+  @meaning_of(word) is some(meaning) and @known_words.has(meaning)
+}
+
+// Returns each way that the record has a word. There may be several if the table has changed, and
+// the word is only new again once all of them have gone.
+fn Lesson.learned_as(self, word: Text) -> Set<Text> {
+  meaning = @meaning_of(word) else return Set.of([word])
+  @record.learned.filter(other => @meaning_of(other) == meaning)
+}
+
 // Returns the reading list, without any story whose file is missing.
 pub fn Lesson.listed(self) -> List<Size> { @library.ids_of(@record.listed) }
 
@@ -57,6 +74,8 @@ pub fn Lesson.after(self, take change: Change) -> Lesson {
     :unlist(story) => @record.without_listed(story)
     :learn(word) => @record.with_learned([word])
     :finish(story, words) => @record.with_learned(words).with_finished(story)
+    :take_back_story(story) => @record.without_finished(story)
+    :take_back_word(word) => @record.without_learned(@learned_as(word))
   }
 
   @with_record(Frozen.of(record), copy @past + [Frozen.of(Step { before: @record, change })])

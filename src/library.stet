@@ -18,7 +18,7 @@ pub data Book {
 pub type Library {
   pub readonly known: Set<Text>,
   pub readonly books: List<Frozen<Book>>,
-  pub readonly read_files: Set<Text> = Set(),  // These name the stories that have been read.
+  pub readonly read_files: Set<Text> = Set(),  // The stories that have been read, oldest first.
 }
   claim every book in @books { is_measured(book, @known) }
   claim every later in 0..@books.size {

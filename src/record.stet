@@ -27,8 +27,16 @@ pub fn Record.with_finished(self, story: Text) -> Record {
   Record { ..@without_listed(story), finished: @finished.union(Set.of([story])) }
 }
 
+pub fn Record.without_finished(self, story: Text) -> Record {
+  Record { ..self, finished: @finished.filter(other => other != story) }
+}
+
 pub fn Record.with_learned(self, words: [Text]) -> Record {
   Record { ..self, learned: @learned.union(Set.of(words)) }
+}
+
+pub fn Record.without_learned(self, words: Set<Text>) -> Record {
+  Record { ..self, learned: @learned.filter(word => not words.has(word)) }
 }
 
 // Without this, a story or a list that was given by mistake might pass for a record, and be

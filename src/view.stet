@@ -8,6 +8,7 @@ import ./library { Library }
 import ./record_file { NotSaved, RecordFile }
 import ./screens/best_words
 import ./screens/look
+import ./screens/progress
 import ./screens/questions { Dialog }
 import ./screens/reader { Reader }
 import ./screens/reading_list
@@ -54,6 +55,11 @@ fn State.make(edit self, take change: Change) {
     :learn(word) => "Learned “{word}”."
     :finish(story, words) =>
       "Finished {title_of(@lesson.library, story)}, and learned {look.words(words.size)}."
+    :take_back_story(story) =>
+      "Took back {title_of(@lesson.library, story)}, which is unread again."
+    :take_back_word(word) if @lesson.is_in_known_words(word) =>
+      "Took back “{word}”, but the known words still have it."
+    :take_back_word(word) => "Took back “{word}”."
   }
 
   @move_to(@lesson.after(change))
@@ -76,6 +82,8 @@ fn describe(library: Library, change: Change) -> Text {
     :learn(word) => "learning “{word}”"
     :finish(story, words) =>
       "finishing {title_of(library, story)} and learning {look.words(words.size)}"
+    :take_back_story(story) => "taking back {title_of(library, story)}"
+    :take_back_word(word) => "taking back “{word}”"
   }
 }
 
@@ -113,6 +121,7 @@ pub fn show(edit state: State) {
         meanings = best_words.selected_meanings(state.app, state.selected_word)
         change = learn_key(meanings, "with Tab to the key words", edit state)
       }
+      :progress => change = progress.show(state.lesson, edit state.app, edit state.selected_word)
     })
 
     if state.app.selected_book() is some(id) and ui.is_pressed(:enter, help: "open") {
@@ -179,13 +188,19 @@ table space_help(is_listed: Bool, has_room: Bool) -> Str {
   true  | false => "drop"
 }
 
+// The tabs' whole titles and the comfort level need this many columns.
+const wide_header = 72
+
 fn show_header(library: Library, edit state: State) {
-  ui.row(gap: 2, padding: (1, 0), () => {
+  ui.with_size(height: :fixed(1), (columns, _) => ui.row(gap: 2, padding: (1, 0), () => {
+    is_wide = columns >= wide_header
     for tab in Tab.all {
       (key, title): (Char, Text) = match tab {
         :library => ('1', "Library")
-        :reading_list => ('2', "Reading list ({state.app.plan.listed.size})")
-        :key_words => ('3', "Key words")
+        :reading_list =>
+          ('2', "{if is_wide { "Reading list" } else { "List" }} ({state.app.plan.listed.size})")
+        :key_words => ('3', if is_wide { "Key words" } else { "Words" })
+        :progress => ('4', "Progress")
       }
 
       style = if tab == state.app.tab { Style { bold: true, underline: true } } else { look.muted }
@@ -198,5 +213,5 @@ fn show_header(library: Library, edit state: State) {
     }
 
     ui.label("Comfort {state.app.plan.comfort}% (-/+)", align: :right, width: :fill)
-  })
+  }))
 }

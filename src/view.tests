@@ -164,7 +164,9 @@ test "any keys, clicks and sizes leave the screen in step with the list" (
 
 test "a narrow screen keeps the tabs and the comfort level" {
   header = frame_of(fixtures.sample_lesson(), "", (60, 14)).text().lines()[0]
-  expect squeeze(header).starts_with("1 Library 2 Reading list (0) 3 Key words Comfort 95%")
+  expect squeeze(header).starts_with("1 Library 2 List (0) 3 Words 4 Progress Comfort 95%")
+  expect screen_after("")
+    .starts_with("1 Library 2 Reading list (0) 3 Key words 4 Progress Comfort 95% (-/+)")
 }
 
 test "a word that two listed stories share is on the study list once" {
@@ -342,4 +344,57 @@ test "every one of a long list of repeated words can be reached" {
   lesson = fixtures.lesson_of([List.filled_by(60, at => "w{at / 2}").join(" ")], "", "")
   expect frame_of(lesson, "af{end} ").text().contains("[ ] w29 ×2")
   expect frame_of(lesson, "af{end} \r").text().contains("and learned 29 words.")
+}
+
+fn progress_after(keys: Str) -> Text {
+  entries = "read 001.txt\nread gone.txt\nread 000.txt\nlearned so\nlearned bats\nlearned owls\nlearned elk\nlearned owl"
+  form_table = "owls,owl\nbats,bat (club)\nbats,bat (animal)"
+  saved = record.parse("{record.heading}\n{entries}")
+  lesson = fixtures.lesson_of(["# A\nso bats", "# B\nso owl"], form_table, "so", record: saved)
+  squeeze(frame_of(lesson, "4{keys}").text())
+}
+
+test "Progress has the read stories and the learned words, newest first" {
+  screen = progress_after("")
+  expect screen.contains("Read: 2 stories")
+    and screen.contains("(read) A 2 2 50.0% (read) B 2 0 100.0%")
+  expect screen.contains(
+    "owl elk owls now stands for owl bats is now ambiguous, so it doesn't count so is in the known words too"
+  )
+}
+
+test "x takes back a story, which is unread and unlisted, and its words stay learned" {
+  screen = progress_after("{down}x")
+  expect screen.contains("Read: 1 story") and screen.contains("Learned: 5 words")
+  expect progress_after("{down}x1").contains("Readable now: 1 of 2 stories · 1 read")
+  expect screen_after("{down} f\r4x2").contains("Reading list: 0 stories")
+  expect progress_after("{down}xu").contains("Undid taking back “B”.")
+}
+
+test "x takes back a word in each way that it was learned, unless the known words have it" {
+  screen = progress_after("\t{each(Text(), down.repeat(2))}x")
+  expect screen.contains("Learned: 3 words") and screen.contains("(read) B 2 1 50.0%")
+  expect progress_after("\t{down.repeat(3)}x").contains("owl elk owls now stands for owl so is in")
+  still_known = progress_after("\t{end}x")
+  expect still_known.contains("the known words still have it")
+    and still_known.contains("(read) B 2 0 100.0%")
+}
+
+test "x goes on to the words when the stories have gone, and does nothing once Progress is empty" {
+  expect progress_after("xxx").contains("Took back “owl”.")
+  expect screen_after("{down}f\r4xxxxx") == screen_after("4")
+}
+
+test "each screen's help is one line of 80 columns, with all of its keys" {
+  (keys, help) = each(
+    (" ", "a all enter open space remove from list f finish u undo q quit"),
+    (" 2", "k learn enter open space remove from list f finish u undo q quit"),
+    ("3", "left fewer right more k learn enter open space add f finish u undo q quit"),
+    ("f\r4", "x take back enter open u undo q quit"),
+    (
+      "\x1b[B\x1b[B\x1b[B \r",
+      "right next d dense k learn escape back space drop f finish u undo q quit",
+    ),
+  )
+  expect squeeze(frame_of(fixtures.sample_lesson(), keys).text().lines()[23]) == help
 }

@@ -1,0 +1,51 @@
+// The fourth screen: the stories that have been read and the words that have been learned, with the
+// newest first.
+import extra/term_ui as ui
+import ../app { App }
+import ../lesson { Change, Lesson }
+import ./books
+import ./look
+
+// Returns the change that takes back the selected story or word, if the tutor has asked for it.
+pub fn show(lesson: Lesson, edit app: App, edit selected: Size) -> Change? {
+  ui.panel("Read: {look.stories(app.shelf.size)}", height: :weighted(2), () => {
+    if app.shelf.is_empty() {
+      ui.text("No story has been read yet. Press f on one to finish it.")
+    } else {
+      books.show_table(lesson.library, edit app, Set())
+    }
+  })
+
+  count = lesson.record.learned.size
+  ui.panel("Learned: {look.words(count)}", height: :weighted(3), () => {
+    if count == 0 {
+      ui.text("No word has been learned yet. Press k on a new one to learn it.")
+    } else {
+      selected = ui.list("learned", count, selected, row => show_word(lesson, word_at(lesson, row)))
+    }
+  })
+
+  if (count == 0 and app.shelf.is_empty()) or not ui.is_pressed(:char('x'), help: "take back") {
+    return none
+  }
+
+  if ui.has_focus("learned") { return :take_back_word(word_at(lesson, selected)) }
+  :take_back_story(lesson.library.books[try app.selected_book()].story.file_name)
+}
+
+fn word_at(lesson: Lesson, row: Size) -> Text {
+  lesson.record.learned.key_at(lesson.record.learned.size - 1 - row)
+}
+
+fn show_word(lesson: Lesson, word: Text) {
+  note: Text = match lesson.meaning_of(word) {
+    none => "is now ambiguous, so it doesn't count"
+    some(meaning) if meaning != word => "now stands for {meaning}"
+    some(_) => if lesson.is_in_known_words(word) { "is in the known words too" } else { "" }
+  }
+
+  ui.row(gap: 1, padding: (2, 0), () => {
+    ui.label(word, width: :percent(40))
+    ui.label(note, style: look.muted, width: :fill)
+  })
+}
