@@ -19,6 +19,7 @@ data Step { before: Frozen<Record>, change: Change }
 pub type Lesson {
   forms: Frozen<Lexicon>,
   known_words: Frozen<Set<Text>>,  // These are from the tutor's list.
+  first_record: Frozen<Record>,
   pub readonly record: Frozen<Record>,
   pub readonly library: Frozen<Library>,
   past: List<Frozen<Step>> = [],
@@ -26,14 +27,16 @@ pub type Lesson {
 
 // The library has to have been measured against the known words alone.
 pub fn Lesson.new(take library: Library, take forms: Lexicon, take record: Record) -> Lesson {
+  first_record = Frozen.of(record)
   fresh = Lesson {
+    first_record,
     forms: Frozen.of(forms),
     known_words: Frozen.of(copy library.known),
     record: Frozen.of(Record.new()),
     library: Frozen.of(library.with_read_files(Set())),
   }
 
-  fresh.with_record(Frozen.of(record), [])
+  fresh.with_record(first_record, [])
 }
 
 fn Lesson.with_record(self, take record: Frozen<Record>, take past: List<Frozen<Step>>) -> Lesson {
@@ -85,4 +88,18 @@ pub fn Lesson.after(self, take change: Change) -> Lesson {
 pub fn Lesson.undone(self) -> (Lesson, Change)? {
   last = try @past.last()
   (@with_record(last.before, copy @past[..@past.size - 1]), last.change)
+}
+
+// Returns the books that the record has gained as read since the start, oldest first.
+pub fn Lesson.newly_read(self) -> List<Size> {
+  @library.ids_of(@record.finished.difference(@first_record.finished))
+}
+
+// Returns the words that the record has gained since the start, oldest first. One that it had in
+// another form is no gain.
+pub fn Lesson.newly_learned(self) -> List<Text> {
+  @record.learned
+    .difference(@first_record.learned)
+    .difference(@meanings_learned(@first_record))
+    .keys()
 }

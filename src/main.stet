@@ -57,7 +57,7 @@ pub fn main() -> u8 {
   }
 
   // This is printed however it ended, since there may be no record to keep the list.
-  if summary.of_plan(state.lesson.library, state.app.plan) is some(text) { Console.print(text) }
+  if summary.of_lesson(state.lesson, state.app.plan) is some(text) { Console.print(text) }
 
   match ending {
     :quit => 0

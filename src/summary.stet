@@ -1,5 +1,6 @@
 // What's printed when the program ends, for the tutor to keep.
 import printf
+import ./lesson { Lesson }
 import ./library { Library }
 import ./plan { Plan }
 
@@ -9,8 +10,21 @@ fn section(heading: Str, items: [Text]) -> Text? {
   "{heading}\n{lines.join("\n")}"
 }
 
+// Returns none if there's nothing to say.
+pub fn of_lesson(lesson: Lesson, plan: Plan) -> Text? {
+  sections = [
+    of_plan(lesson.library, plan),
+    section(
+      "Read this lesson",
+      lesson.newly_read().map(id => lesson.library.books[id].story.title),
+    ),
+    section("Learned this lesson", lesson.newly_learned()),
+  ].filter_map(text => text)
+  if sections.is_empty() { none } else { sections.join("\n\n") }
+}
+
 // Returns none if nothing was listed.
-pub fn of_plan(library: Library, plan: Plan) -> Text? {
+fn of_plan(library: Library, plan: Plan) -> Text? {
   if plan.listed.is_empty() { return none }
   sections = [
     section("Reading list", plan.listed.map(id => library.books[id].story.title)),

@@ -1,4 +1,6 @@
 import ./fixtures
+import ./lesson { Change }
+import ./record
 
 fn summary_of(listed: List<Size>) -> Text? {
   texts: List<Text> = [
@@ -20,4 +22,38 @@ test "the summary has the whole list in its order, each word once and all that t
 test "a section with nothing in it is left out" {
   expect summary_of([4]) == "Reading list\n  E"
   expect summary_of([]) is none
+}
+
+fn summary_after(changes: List<Change>) -> Text? {
+  saved = record.parse("{record.heading}\nread 002.txt\nlearned cats\nlearned ant")
+  texts: List<Text> = ["# A\nowl", "# B\nelk", "# C\ncat", "# D\nbee"]
+  var lesson = fixtures.lesson_of(texts, "cats,cat", "", record: saved)
+  for change in changes { lesson = lesson.after(change) }
+  of_lesson(lesson, Plan.new(lesson.library, 95, lesson.listed()))
+}
+
+test "what the record has gained comes last, with the oldest first" {
+  expect summary_after([
+    :list("003.txt"),
+    :finish("001.txt", []),
+    :finish("000.txt", ["owl"]),
+    :learn("elk"),
+  ]) == "Reading list\n  D\n\nRead this lesson\n  B\n  A\n\nLearned this lesson\n  owl\n  elk"
+  expect summary_after([:learn("elk")]) == "Learned this lesson\n  elk"
+  expect summary_after([:finish("001.txt", [])]) == "Read this lesson\n  B"
+}
+
+test "nothing is gained by what was there at the start, or was taken back" {
+  expect summary_after([]) is none
+  expect summary_after([
+    :finish("000.txt", ["owl"]),
+    :take_back_word("owl"),
+    :take_back_story("000.txt"),
+  ]) is none
+  expect summary_after([
+    :take_back_story("002.txt"),
+    :take_back_word("ant"),
+    :finish("002.txt", ["ant"]),
+  ]) is none
+  expect summary_after([:take_back_word("cats"), :learn("cat")]) is none
 }
