@@ -1,6 +1,8 @@
 // Whole lessons, through the real main on a simulated machine, with one run after another.
 import extra/tui
-import server/scenarios { HostProcess, becomes_true, read_file, start_command, write_file }
+import server/scenarios {
+  HostProcess, becomes_true, read_file, remove_file, start_command, write_file,
+}
 import ./main
 
 const forms = "nets,net\nsaw,see\nsaw,saw\n"
@@ -15,6 +17,10 @@ const tutors_files = [
 ]
 
 const down = "\x1b[B"
+const right = "\x1b[C"
+const home = "\x1b[H"
+const end = "\x1b[F"
+const escape = "\x1b"
 
 fn with_tutors_files(scene: fn()) {
   scenarios.run(main.main, autostart: false, () => {
@@ -45,6 +51,17 @@ fn Run.press(self, keys: Str) -> Text {
   @process.type_text(keys)
   scenarios.wait(1s)
   @screen()
+}
+
+// Returns what's printed once the program has given the screen back.
+fn Run.quit(self) -> Text {
+  @process.type_text("q")
+  expect @process.wait_for_exit(1s) == 0
+  after_screen =
+    @process.terminal_output().cut_text("\x1b[?1049l").1 else panic("it kept the screen")
+  var pane = tui.Pane.new(80, 24, 0)
+  _ = pane.push(after_screen.bytes)
+  pane.frame(0).text().words().list().join(" ")
 }
 
 fn Run.kill(self) {
@@ -119,6 +136,146 @@ test "the known words or a story can't be the record, and are left as they were"
   with_tutors_files(() => {
     run = start_command(arguments(each("known.txt", "stories/b.txt")), has_terminal: true)
     expect run.wait_for_exit(1s) == 1
+    for (name, text) in tutors_files { expect read_file(name) == text }
+  })
+}
+
+test "finishing a story opens what the list promised, in this run and the next" with scenarios {
+  with_tutors_files(() => {
+    first = start()
+    _ = first.press(" ")
+    first.kill()
+
+    second = start()
+    expect second.press("2f\r").contains("Reading list: 0 stories")
+    library = second.press("1{home}")
+    expect library.contains("Dense c 5 0 100.0% b 5 1 80.0% ╰")
+    expect second.press("a").contains("(read) a 16 0 100.0%")
+    expect second.quit() == "Read this lesson a Learned this lesson net harbor"
+
+    third = start()
+    expect third.screen() == library and third.quit() == ""
+  })
+}
+
+test "a story is finished with a word unticked, and one u undoes it all" with scenarios {
+  with_tutors_files(() => {
+    run = start()
+    before = run.press(" {end} 2")
+    expect before.contains("✓ a 16 2 75.0% → 100.0% ✓ c 5 1 60.0%")
+    expect run.press("f").contains("[✓] harbor ×2") and run.press(escape) == before
+
+    finished = run.press("f{down} \r")
+    expect finished.contains("Reading list: 1 story") and finished.contains("✓ c")
+    expect finished.contains("Study list: 1 word") and finished.contains("harbor ×2")
+    expect run.press("1").contains("b 5 1 80.0%")
+    expect run.press("u").contains("Undid finishing “a” and learning 1 word.")
+
+    for each_run in [run, start()] {
+      expect each_run.press("2{home}") == before
+      expect before.contains("net ×2 a b 60.0% → 80.0% harbor ×4 a, c")
+      progress = each_run.press("4")
+      expect progress.contains("Read: 0 stories") and progress.contains("Learned: 0 words")
+    }
+  })
+}
+
+test "an ambiguous form is learned and taken back a meaning at a time" with scenarios {
+  with_tutors_files(() => {
+    run = start()
+    expect run.press("a{end}\r{right}k").contains("Which meaning")
+    half = run.press("\r")
+    expect half.contains("d · 50.0%") and half.contains("We saw†×2 the saw†×2.")
+    whole = run.press("{right.repeat(each(0, 1))}k")
+    expect whole.contains("d · 100.0%") and whole.contains("Learned “saw”.")
+
+    expect run.press("4{down}x").contains("Took back “see”.")
+    for screen in [run.press("1\r"), start().press("a{end}\r")] {
+      expect screen.contains("d · 50.0%") and screen.contains("New words: 1")
+      expect screen.contains("We saw†×2 the saw†×2. see ×2")
+    }
+  })
+}
+
+test "read stories aren't opened, and have no part in the key words" with scenarios {
+  with_tutors_files(() => {
+    run = start()
+    expect run.press("a{down}f").contains("Finish b")
+    expect run.press("\r{down}f \r").contains("Finished “c”, and learned 0 words.")
+    expect run.press(home).contains("Learn 2 net ×2, harbor ×2 Opens no more stories")
+
+    key_words = run.press("3")
+    expect key_words.count("of the stories below") == 2
+      and key_words.contains("Dense d 4 2 50.0% → 100.0% ╰")
+    expect key_words.contains("see ×2") and key_words.contains("saw ×2")
+
+    expect run.press("4x").contains("Took back “c”")
+    expect run.press("1").contains("Learn 2 net ×2, harbor ×2 Opens 1 c ")
+  })
+}
+
+test "learning a word doesn't stop it from being a name elsewhere" with scenarios {
+  with_tutors_files(() => {
+    write_file("stories/e.txt", "We like hope.")
+    write_file("stories/g.txt", "We like Hope and owls.")
+    run = start()
+    expect run.press("a{down.repeat(2)}\r{right}k").contains("e · 100.0%")
+    for screen in [run.press(escape), start().screen()] {
+      expect screen.contains("e 3 0 100.0%") and screen.contains("g 4 1 75.0%")
+    }
+  })
+}
+
+test "the record outlasts edits to the stories and the table" with scenarios {
+  with_tutors_files(() => {
+    first = start()
+    _ = first.press(" f\r")
+    _ = first.quit()
+
+    remove_file("stories/a.txt")
+    second = start()
+    expect second.press("{down}\r{right}k").contains("b · 100.0%")
+    expect second.quit() == "Learned this lesson storms"
+
+    write_file("stories/a.txt", "# Nets\n{tutors_files[0].1}")
+    expect start().press("a").contains("(read) Nets")
+    for (more_forms, row) in [
+      ("storms,storm", "b 5 0 100.0%"),
+      ("storms,storm (rain)\nstorms,storm (attack)", "b 5 2 80.0%"),
+      ("", "b 5 0 100.0%"),
+    ] {
+      write_file("forms.csv", "{forms}{more_forms}")
+      run = start()
+      expect run.screen().contains(row)
+      expect run.press(" u").contains("Undid")  // So the record is saved with this table.
+      expect run.quit() == ""
+    }
+  })
+}
+
+test "after a kill or a power cut at any moment, every change that was shown is there"
+    with scenarios {
+  with_tutors_files(() => {
+    run = start()
+    scenarios.set_disk_fault(:slow(20ms))
+    run.process.type_text(" ")
+    scenarios.wait(1s)
+    run.process.type_text("f\r")
+    step = each(0..=8)
+    scenarios.wait(10ms * step)
+    was_shown = run.screen().contains("Finished")
+    if each(true, false) { run.kill() } else { scenarios.power_loss() }
+    scenarios.set_disk_fault(:ok)
+
+    if step == 0 or step == 8 { expect was_shown == (step == 8) }  // So the steps span the save.
+    screen = start().press("4")
+    is_finished = screen.contains("Reading list (0)")
+      and screen.contains("Read: 1 story")
+      and screen.contains("Learned: 2 words")
+    is_listed = screen.contains("Reading list (1)")
+      and screen.contains("Read: 0 stories")
+      and screen.contains("Learned: 0 words")
+    expect is_finished or (is_listed and not was_shown)
     for (name, text) in tutors_files { expect read_file(name) == text }
   })
 }
