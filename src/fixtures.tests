@@ -61,11 +61,19 @@ pub const tiny_forms =
 
 // Each story's title is its position in `stories`. The learner also knows "the".
 pub fn tiny_library(stories: [List<Token>], known: [Headword]) -> Library {
+  tiny_lesson(stories, known).library.value
+}
+
+pub fn tiny_lesson(
+  stories: [List<Token>],
+  known: [Headword],
+  record: Record = Record.new(),
+) -> Lesson {
   var texts = List<Text>()
   for index, tokens in stories {
     text = tokens.map(token => if token is :nora { "Nora" } else { token.name }).join(" ")
     texts.push("# {index}\nThe {text}")
   }
 
-  library_of(texts, tiny_forms, "the, {known.map(word => word.text).join(", ")}")
+  lesson_of(texts, tiny_forms, "the, {known.map(word => word.text).join(", ")}", record: record)
 }

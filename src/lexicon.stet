@@ -28,8 +28,16 @@ pub fn key(spelling: Str) -> Text {
     if not unicode.is_default_ignorable(char) { visible.push_char(plain_mark(char)) }
   }
 
-  // The Turkish İ is lowered to an i with a second dot.
-  unicode.nfc(unicode.lower(visible).replace("i\u{307}", "i"))
+  without_second_dots(unicode.lower(visible))
+}
+
+// The Turkish İ is lowered to an i with a second dot. None may be left, since a learned word is
+// looked up by its key, and so a key has to be its own key.
+fn without_second_dots(take text: Text) -> Text {
+  loop {
+    text = unicode.nfc(text.replace("i\u{307}", "i"))
+    if not text.contains("i\u{307}") { return text }
+  }
 }
 
 // Returns the apostrophe or the hyphen that a keyboard has, in place of another kind.

@@ -94,3 +94,8 @@ test "the three hyphens are the same, in a story, the table and the known words"
   expect known_from("x{first}rays,x{first}ray", "x{second}ray, t{second}shirt")
     == ["x-ray", "t-shirt"]
 }
+
+test "a key is its own key, even with more dots on an i than it needs" {
+  spelling = each("İ\u{307}", "i\u{307}\u{307}", "i\u{345}\u{307}", "ΟΔΟΣ", "ẞ")
+  expect key(key(spelling)) == key(spelling)
+}

@@ -1,6 +1,7 @@
 // A Session runs the view with no terminal.
 import extra/tui { Frame }
 import ./fixtures
+import ./plan { Plan }
 import ./record
 
 const down = "\x1b[B"
@@ -152,10 +153,17 @@ test "any keys, clicks and sizes leave the screen in step with the list" (
     app = state.app
     library = state.lesson.library
     expect app.selected_book() is not none or app.shelf.is_empty()
-    expect app.preview == app.selected_book().map(id => app.plan.contribution(library, id))
+    expect app.plan == Plan.new(library, app.plan.comfort, state.lesson.listed())
+    if app.selected_book() is some(id) and not library.is_read(id) {
+      expect app.preview == app.plan.contribution(library, id)
+    } else {
+      expect app.preview is none
+    }
+
     if app.tab is :library {
       for id in 0..library.books.size {
         is_in_reach = library.coverage_after(id, app.plan.study).is_readable(app.plan.comfort)
+          and not library.is_read(id)
         expect app.shelf.has(id) == (is_in_reach or app.shows_all or app.plan.listed.has(id))
       }
     }
@@ -397,4 +405,44 @@ test "each screen's help is one line of 80 columns, with all of its keys" {
     ),
   )
   expect squeeze(frame_of(fixtures.sample_lesson(), keys).text().lines()[23]) == help
+}
+
+test "whatever keys are pressed, u goes back to the start, and no key changes a story's words" (
+  picks: List<u8>,
+) {
+  keys = [
+    "a",
+    "2",
+    "3",
+    "4",
+    "1",
+    down,
+    right,
+    left,
+    "\t",
+    "\r",
+    "\r",
+    escape,
+    " ",
+    "k",
+    "k",
+    "f",
+    "x",
+    "u",
+  ]
+  pressed = picks.first_items(40).map(pick => "{keys[pick % keys.size]}")
+  lesson = owl_lesson()
+  var state = State.new(lesson, 50), session = ui.Session.new((80, 24))
+  for key in pressed + [Text(escape)] + List.filled(pressed.size, Text("u")) {
+    session.send_keys(key, uses_alt: false)
+    frame = session.render((edit provider) => with ui.View = edit provider { show(edit state) })
+    expect frame.text()
+      .lines()[23]
+      .contains(if state.dialog is none { "u undo  q quit" } else { "cancel" })
+    for book in state.lesson.library.books {
+      expect lesson.library.books.any(other => other.story == book.story)
+    }
+  }
+
+  expect state.lesson.record == lesson.record and state.lesson.library == lesson.library
 }
