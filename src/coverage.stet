@@ -14,7 +14,9 @@ pub fn familiarity(meanings: [Text], known: Set<Text>) -> Familiarity {
 }
 
 pub fn is_familiar(word: Word, known: Set<Text>) -> Bool {
-  familiarity(word.meanings.value, known) is :familiar
+  claim result == (familiarity(word.meanings.value, known) is :familiar)
+
+  word.meanings.value.all(meaning => known.has(meaning))
 }
 
 // The percentage of a story's words that have to be familiar.
@@ -22,14 +24,6 @@ pub type Comfort = Int where 1 <= it <= 100
 
 // Both numbers count occurrences.
 pub data Coverage { familiar: Size, total: Size } where familiar <= total
-
-pub fn Coverage.of_words(words: [Word], known: Set<Text>) -> Coverage {
-  claim result.total == words.size
-  claim result.familiar
-    == words.count(word => word.meanings.value.all(meaning => known.has(meaning)))
-
-  Coverage { familiar: words.count(word => is_familiar(word, known)), total: words.size }
-}
 
 // Returns how many more occurrences would have to be familiar to reach the comfort level.
 pub fn Coverage.shortfall(self, comfort: Comfort) -> Size {
@@ -74,7 +68,11 @@ pub fn count_new_words(words: [Word], known: Set<Text>) -> Map<Text, Int> {
       (counts.get(meaning) else 0) == new_uses(words[..at], known, meaning)
     }
 
-    if is_familiar(word, known) { continue }
+    if word.meanings.value is [only] {
+      if not known.has(only) { counts.increment(only) }
+      continue
+    }
+
     spec before = counts
     meanings = Set.of(word.meanings.value)
     for meaning in meanings {

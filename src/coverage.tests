@@ -1,8 +1,9 @@
 import ./lexicon
+import ./library { Library }
 
 fn coverage_of(text: Str, known: [Text]) -> Coverage {
   forms = lexicon.parse("cats,cat\nsaw,see\nsaw,saw")
-  Coverage.of_words(story.parse("story", text, forms).words, Set.of(known))
+  Library.new([story.parse("story", text, forms)], Set.of(known)).books[0].coverage
 }
 
 test "every occurrence counts, in any of its forms, and names don't" {

@@ -1,6 +1,5 @@
 // The stories, each measured against what the learner knows. When that changes, a new library is
 // made, which shares the books that are just as they were.
-import parallel
 import ./coverage { Comfort, Coverage }
 import ./patches { Patch }
 import ./story { Story, Word }
@@ -44,10 +43,21 @@ fn measure(take story: Frozen<Story>, known: Set<Text>) -> Book {
   claim is_measured(result, known) and identical(result.story, story)
 
   unfamiliar = story.words.filter(word => not coverage.is_familiar(word, known))
+  new_words = coverage.count_new_words(unfamiliar, known)
+  book_of(story, known, unfamiliar, new_words)
+}
+
+fn book_of(
+  take story: Frozen<Story>,
+  known: Set<Text>,
+  take unfamiliar: List<Word>,
+  take new_words: Map<Text, Int>,
+) -> Book {
+  total = story.words.size
   Book {
-    coverage: Coverage.of_words(story.words, known),
+    coverage: Coverage { familiar: total - unfamiliar.size, total },
     patches: patches.in_story(story, known, unfamiliar),
-    new_words: coverage.count_new_words(story.words, known),
+    new_words,
     unfamiliar,
     story,
   }
@@ -81,17 +91,29 @@ pub fn Library.with_known(self, take known: Set<Text>) -> Library {
 
   gained = known.difference(@known)
   lost = @known.difference(known)
-  books = parallel.map(@books, book => {
-    if is_affected(book, gained, lost) { Frozen.of(measure(book.story, known)) } else { book }
+  books = @books.map(book => {
+    if not lost.is_empty() and uses_any(book.story, lost) {
+      Frozen.of(measure(book.story, known))
+    } else if book.new_words.any((meaning, _) => gained.has(meaning)) {
+      Frozen.of(measure_gain(book, known))
+    } else {
+      book
+    }
   })
 
   Library { known, books: easiest_first(books), read_files: @read_files }
 }
 
-fn is_affected(book: Book, gained: Set<Text>, lost: Set<Text>) -> Bool {
-  gained.any(meaning => book.new_words.has(meaning))
-    or (not lost.is_empty()
-      and book.story.words.any(word => word.meanings.value.any(meaning => lost.has(meaning))))
+fn uses_any(story: Story, meanings: Set<Text>) -> Bool {
+  story.words.any(word => word.meanings.value.any(meaning => meanings.has(meaning)))
+}
+
+// Where none of a story's words has been lost, only its unfamiliar ones need another look.
+fn measure_gain(book: Book, known: Set<Text>) -> Book {
+  unfamiliar = book.unfamiliar.filter(word => not coverage.is_familiar(word, known))
+  var new_words = book.new_words
+  new_words.retain((meaning, _) => not known.has(meaning))
+  book_of(book.story, known, unfamiliar, new_words)
 }
 
 pub fn Library.with_read_files(take self, take read_files: Set<Text>) -> Library {

@@ -39,6 +39,16 @@ fn main() {
   program.press("3", "Key words: up to 3")
   program.press("\x1b[C".repeat(7), "Key words: up to 10")
   program.press("", "a better one may exist")
-  program.press("q", "")
+  program.press("\tk", "Learned “")
+  program.press("2f\r", "and learned 12 words")
+  program.press("1\x1b[F\r\x1b[Dk", "Learned “w199999”")
+  program.press("4\tx", "Learned: 13 words")
+  program.press("u", "Learned: 14 words")
+  program.press("q", "Learned this lesson")
   program.finish()
+
+  var next = driver.start()
+  next.press("4", "Learned: 14 words")
+  next.press("q", "")
+  next.finish()
 }

@@ -1,4 +1,4 @@
-// Takes the built program through each screen, with the sample library.
+// Takes the built program through each screen with the sample library, and on to the next lesson.
 import io
 import ./driver
 
@@ -19,4 +19,17 @@ fn main() {
   program.press("3", "The Storm")
   program.press("q", "Then readable at 95%")
   program.finish()
+
+  var second = driver.start()
+  second.press("2", "Study list: 2 words")
+  second.press("f\r", "Finished “The Red Boat”")
+  second.kill()
+
+  var third = driver.start()
+  third.press("", "Readable now: 6 of 9 stories · 1 read")
+  third.press("4\tx", "Took back “net”")
+  io.save("stories/ana.txt", "")
+  third.press("u", "the record has changed")
+  third.press("q", "")
+  third.finish()
 }
