@@ -24,33 +24,64 @@ pub type Lesson {
   pub readonly library: Frozen<Library>,
   past: List<Frozen<Step>> = [],
 }
+  // The library is never behind the record, and nothing else counts as known or read.
+  claim @library.read_files == @record.finished
+  claim @library.known == all_known(@forms, @known_words, @record.learned)
+
+// Returns the known words, and the dictionary forms that the learned words stand for.
+fn all_known(forms: Lexicon, known_words: Set<Text>, learned: Set<Text>) -> Set<Text> {
+  claim every meaning: Text {
+    result.has(meaning)
+      == (known_words.has(meaning) or any word in learned { forms.stands_for(word) == meaning })
+  }
+
+  var known = known_words
+  for word in learned {
+    if forms.stands_for(word) is some(meaning) { known.add(meaning) }
+  }
+
+  known
+}
+
+// Says that two libraries have the same stories, split into the same words and names.
+spec fn have_same_stories(first: Library, second: Library) -> Bool {
+  is_permutation(
+    first.books.map(book => book.story.value),
+    second.books.map(book => book.story.value),
+  )
+}
+
+spec fn Lesson.has_same_start(self, other: Lesson) -> Bool {
+  identical(@forms, other.forms)
+    and identical(@known_words, other.known_words)
+    and identical(@first_record, other.first_record)
+}
 
 // The library has to have been measured against the known words alone.
 pub fn Lesson.new(take library: Library, take forms: Lexicon, take record: Record) -> Lesson {
+  claim identical(result.record.value, record) and result.past.is_empty()
+  claim result.known_words.value == library.known and have_same_stories(result.library, library)
+
+  known = all_known(forms, library.known, record.learned)
   first_record = Frozen.of(record)
-  fresh = Lesson {
-    first_record,
+  Lesson {
     forms: Frozen.of(forms),
     known_words: Frozen.of(copy library.known),
-    record: Frozen.of(Record.new()),
-    library: Frozen.of(library.with_read_files(Set())),
+    first_record,
+    record: first_record,
+    library: Frozen.of(library.with_known(known).with_read_files(first_record.finished)),
   }
-
-  fresh.with_record(first_record, [])
 }
 
 fn Lesson.with_record(self, take record: Frozen<Record>, take past: List<Frozen<Step>>) -> Lesson {
-  if record.learned == @record.learned and record.finished == @record.finished {
-    return Lesson { ..self, record, past }
-  }
+  claim identical(result.record, record)
+    and identical(result.past, past)
+    and result.has_same_start(self)
+  claim have_same_stories(result.library, @library)
 
-  known = @known_words.value.union(@meanings_learned(record))
+  known = all_known(@forms, @known_words, record.learned)
   library = @library.with_known(known).with_read_files(record.finished)
   Lesson { ..self, record, library: Frozen.of(library), past }
-}
-
-fn Lesson.meanings_learned(self, record: Record) -> Set<Text> {
-  Set.of(record.learned.filter_map(word => @forms.stands_for(word)))
 }
 
 // Returns the dictionary form that a learned word stands for with today's table, if any.
@@ -72,6 +103,42 @@ fn Lesson.learned_as(self, word: Text) -> Set<Text> {
 pub fn Lesson.listed(self) -> List<Size> { @library.ids_of(@record.listed) }
 
 pub fn Lesson.after(self, take change: Change) -> Lesson {
+  claim result.has_same_start(self) and have_same_stories(result.library, @library)
+  claim identical(result.past, @past + [Frozen.of(Step { before: @record, change })])
+
+  // Nothing drops out of the record, even if it counts for nothing today, unless it's asked for.
+  claim every story: Text {
+    result.record.listed.has(story) == match change {
+      :list(added) => story == added or @record.listed.has(story)
+      :unlist(removed) | :finish(removed, _) => story != removed and @record.listed.has(story)
+      else => @record.listed.has(story)
+    }
+  }
+
+  claim every story: Text {
+    result.record.finished.has(story) == match change {
+      :finish(added, _) => story == added or @record.finished.has(story)
+      :take_back_story(removed) => story != removed and @record.finished.has(story)
+      else => @record.finished.has(story)
+    }
+  }
+
+  claim every word: Text {
+    result.record.learned.has(word) == match change {
+      :learn(added) => word == added or @record.learned.has(word)
+      :finish(_, added) => added.has(word) or @record.learned.has(word)
+      :take_back_word(removed) => @record.learned.has(word)
+        and word != removed
+        and (@meaning_of(removed) is none or @meaning_of(word) != @meaning_of(removed))
+      else => @record.learned.has(word)
+    }
+  }
+
+  // A word that's taken back is new again, unless the known words have it.
+  claim if change is :take_back_word(word) and @meaning_of(word) is some(meaning) {
+    result.library.known.has(meaning) == @known_words.has(meaning)
+  }
+
   record = match change {
     :list(story) => @record.with_listed(story)
     :unlist(story) => @record.without_listed(story)
@@ -86,8 +153,30 @@ pub fn Lesson.after(self, take change: Change) -> Lesson {
 
 // Returns the lesson as it was before its last change, and that change.
 pub fn Lesson.undone(self) -> (Lesson, Change)? {
+  claim (result is none) == @past.is_empty()
+  claim if result is some((back, _)) and @past.last() is some(step) {
+    identical(back.record, step.before)
+      and identical(back.past, @past[..@past.size - 1])
+      and back.has_same_start(self)
+      and have_same_stories(back.library, @library)
+  }
+
   last = try @past.last()
   (@with_record(last.before, copy @past[..@past.size - 1]), last.change)
+}
+
+// Undoing a change restores the record, with its order, and what there is to undo before that.
+pub proof fn undoing_restores(lesson: Lesson, change: Change) {
+  claim if lesson.after(change) returns changed {
+    if changed.undone() returns undone {
+      undone is some((back, _))
+        and identical(back.record, lesson.record)
+        and identical(back.past, lesson.past)
+        and back.library.known == lesson.library.known
+        and back.library.read_files == lesson.library.read_files
+        and have_same_stories(back.library, lesson.library)
+    }
+  }
 }
 
 // Returns the books that the record has gained as read since the start, oldest first.
@@ -100,6 +189,6 @@ pub fn Lesson.newly_read(self) -> List<Size> {
 pub fn Lesson.newly_learned(self) -> List<Text> {
   @record.learned
     .difference(@first_record.learned)
-    .difference(@meanings_learned(@first_record))
+    .difference(all_known(@forms, Set(), @first_record.learned))
     .keys()
 }

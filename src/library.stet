@@ -1,5 +1,7 @@
 // The stories, each measured against what the learner knows. When that changes, a new library is
 // made, which shares the books that are just as they were.
+part proofs/library
+
 import ./coverage { Comfort, Coverage }
 import ./patches { Patch }
 import ./story { Story, Word }
@@ -44,6 +46,12 @@ fn measure(take story: Frozen<Story>, known: Set<Text>) -> Book {
 
   unfamiliar = story.words.filter(word => not coverage.is_familiar(word, known))
   new_words = coverage.count_new_words(unfamiliar, known)
+  prove every meaning: Text {
+    coverage.new_uses(unfamiliar, known, meaning) == coverage.new_uses(story.words, known, meaning)
+  } by {
+    new_uses_are_unfamiliar(story.words, known, meaning)
+  }
+
   book_of(story, known, unfamiliar, new_words)
 }
 
@@ -53,6 +61,13 @@ fn book_of(
   take unfamiliar: List<Word>,
   take new_words: Map<Text, Int>,
 ) -> Book {
+  proved require unfamiliar == story.words.filter(word => not coverage.is_familiar(word, known))
+  proved require every meaning: Text {
+    (new_words.get(meaning) else 0) == coverage.new_uses(story.words, known, meaning)
+  }
+
+  claim is_measured(result, known) and identical(result.story, story)
+
   total = story.words.size
   Book {
     coverage: Coverage { familiar: total - unfamiliar.size, total },
@@ -89,31 +104,47 @@ pub fn Library.with_known(self, take known: Set<Text>) -> Library {
     @books.map(book => book.story.value),
   )
 
+  if known == @known { return self }
   gained = known.difference(@known)
   lost = @known.difference(known)
-  books = @books.map(book => {
-    if not lost.is_empty() and uses_any(book.story, lost) {
-      Frozen.of(measure(book.story, known))
-    } else if book.new_words.any((meaning, _) => gained.has(meaning)) {
-      Frozen.of(measure_gain(book, known))
-    } else {
-      book
-    }
-  })
-
+  books = @books.map(book => measure_again(book, @known, known, gained, lost))
   Library { known, books: easiest_first(books), read_files: @read_files }
+}
+
+fn measure_again(
+  book: Frozen<Book>,
+  before: Set<Text>,
+  known: Set<Text>,
+  gained: Set<Text>,
+  lost: Set<Text>,
+) -> Frozen<Book> {
+  proved require is_measured(book, before)
+  proved require every meaning: Text {
+    gained.has(meaning) == (known.has(meaning) and not before.has(meaning))
+      and lost.has(meaning) == (before.has(meaning) and not known.has(meaning))
+  }
+
+  claim is_measured(result, known) and identical(result.story, book.story)
+
+  if not lost.is_empty() and uses_any(book.story, lost) {
+    return Frozen.of(measure(book.story, known))
+  }
+
+  // None of its words has been lost, so only the unfamiliar ones need another look.
+  proof familiar_words_stay(book.story.words, before, known)
+  if not book.new_words.any((meaning, _) => gained.has(meaning)) {
+    proof unaffected_book_stays(book, before, known)
+    return book
+  }
+
+  unfamiliar = book.unfamiliar.filter(word => not coverage.is_familiar(word, known))
+  var new_words = book.new_words
+  new_words.retain((meaning, _) => not known.has(meaning))
+  Frozen.of(book_of(book.story, known, unfamiliar, new_words))
 }
 
 fn uses_any(story: Story, meanings: Set<Text>) -> Bool {
   story.words.any(word => word.meanings.value.any(meaning => meanings.has(meaning)))
-}
-
-// Where none of a story's words has been lost, only its unfamiliar ones need another look.
-fn measure_gain(book: Book, known: Set<Text>) -> Book {
-  unfamiliar = book.unfamiliar.filter(word => not coverage.is_familiar(word, known))
-  var new_words = book.new_words
-  new_words.retain((meaning, _) => not known.has(meaning))
-  book_of(book.story, known, unfamiliar, new_words)
 }
 
 pub fn Library.with_read_files(take self, take read_files: Set<Text>) -> Library {
@@ -151,6 +182,10 @@ pub fn Library.is_read(self, id: Size) -> Bool {
 
 // Returns the number of stories that are waiting to be read, and the number that have been.
 pub fn Library.readable_and_read(self, comfort: Comfort) -> (Size, Size) {
+  claim result.0 == @books.count(
+    book => book.coverage.is_readable(comfort) and not @read_files.has(book.story.file_name)
+  )
+
   unread = @books.filter(book => not @read_files.has(book.story.file_name))
   (unread.count(book => book.coverage.is_readable(comfort)), @books.size - unread.size)
 }

@@ -63,7 +63,7 @@ pub fn find(positions: [Size]) -> List<Patch> {
 }
 
 // Says that four or more of the ten words from `start` on are unfamiliar.
-spec fn is_crowded(story: Story, known: Set<Text>, start: Int) -> Bool {
+pub spec fn is_crowded(story: Story, known: Set<Text>, start: Int) -> Bool {
   story.words.count(
     word => start <= word.position < start + 10 and not coverage.is_familiar(word, known)
   ) >= 4

@@ -16,11 +16,20 @@ pub fn Record.new() -> Record { Record {} }
 pub fn Record.with_listed(self, story: Text) -> Record {
   require not @finished.has(story)
 
-  Record { ..self, listed: @listed.union(Set.of([story])) }
+  var record = self
+  record.listed.add(story)
+  record
 }
 
 pub fn Record.without_listed(self, story: Text) -> Record {
   Record { ..self, listed: @listed.filter(other => other != story) }
+}
+
+pub proof fn unlisting_undoes_listing(record: Record, story: Text) {
+  require not record.listed.has(story), not record.finished.has(story)
+
+  claim record.with_listed(story).listed.keys() == record.listed.keys() + [story]
+  claim record.with_listed(story).without_listed(story).listed.keys() == record.listed.keys()
 }
 
 pub fn Record.with_finished(self, story: Text) -> Record {

@@ -22,6 +22,8 @@ const time_for_a_turn = 5s
 // Replaces the file whole, unless something else has changed it. Once this returns, the record will
 // outlast a power cut.
 pub fn RecordFile.save(edit self, record: Record) {
+  claim if succeeds { io.update returned _ }
+
   contents = record.text().into_bytes()
   var was_ours = false
   io.update(@path, wait: time_for_a_turn, found => {

@@ -28,8 +28,14 @@ pub fn State.new(take lesson: Lesson, comfort: Comfort, take file: RecordFile? =
   State { app: App.new(lesson.library, comfort, lesson.listed()), lesson, file }
 }
 
-// Every change comes through here. It's saved before any of it is shown, or else it isn't made.
+// Every change comes through here. It's saved before any of it is shown, or else it isn't made,
+// and the notice says that in place of whatever it said.
 fn State.move_to(edit self, take next: Lesson) {
+  claim before App.follow(_, _, _, _) { old @file is none or RecordFile.save returned _ }
+  claim identical(@lesson, old @lesson)
+    or old @file is none
+    or RecordFile.save(record: @lesson.record.value) returned _
+
   if edit @file is some(file) {
     file.save(next.record) catch e {
       @notice = explain(e)

@@ -294,7 +294,7 @@ test "an open story keeps its place while its marks come and go" {
   expect before[0] > 10
 
   // The row may have begun with the word before that number, which can end the new top row.
-  after = frame_of(lesson, "{scrolled}{each("k", "kk", "kkk", "kku")}")
+  after = frame_of(lesson, "{scrolled}{each("k", "kk", "kkk", "kku", "f\r", "f \r")}")
   expect top_numbers(after, 2).has(before[0])
   expect top_numbers(frame_of(lesson, "{scrolled}kkkuuu"), 1) == before
 }
