@@ -1,6 +1,7 @@
 // almost-read STORIES FORMS KNOWN
 //
-// Loads the tutor's files, and shows the library on the terminal until they quit.
+// Loads the tutor's files and the learner's record, and shows the library on the terminal until
+// they quit.
 import cli
 import io
 import screen_io { ScreenIo }
