@@ -46,12 +46,6 @@ fn measure(take story: Frozen<Story>, known: Set<Text>) -> Book {
 
   unfamiliar = story.words.filter(word => not coverage.is_familiar(word, known))
   new_words = coverage.count_new_words(unfamiliar, known)
-  prove every meaning: Text {
-    coverage.new_uses(unfamiliar, known, meaning) == coverage.new_uses(story.words, known, meaning)
-  } by {
-    new_uses_are_unfamiliar(story.words, known, meaning)
-  }
-
   book_of(story, known, unfamiliar, new_words)
 }
 

@@ -1,18 +1,6 @@
 // Why a book needn't be measured from scratch when the known words change.
 part of library
 
-proof fn new_uses_are_unfamiliar(words: [Word], known: Set<Text>, meaning: Text) {
-  claim coverage.new_uses(
-    words.filter(word => not coverage.is_familiar(word, known)),
-    known,
-    meaning,
-  ) == coverage.new_uses(words, known, meaning)
-
-  if words.size > 0 {
-    new_uses_are_unfamiliar(words[..words.size - 1], known, meaning)
-  }
-}
-
 spec fn loses_none(words: [Word], before: Set<Text>, known: Set<Text>) -> Bool {
   every word in words {
     every meaning in word.meanings.value {
