@@ -1,23 +1,21 @@
 # Notes
 
 ## Open questions
-- **What does taking a word back do if the table has since made two learned words into one?** Here it
-  takes back both, so that the word is new again. With `storms,storm` added, `x` on "storm" takes a
-  learned "storms" with it.
-- **Is another learner's record a story?** Here only the record that's given is passed over, as with
-  the table and the lists. So another one in the stories' folder is a story if its name ends in `.txt`.
+- **Which words does `f` offer, now that repeats are counted over the list?** For a listed story, it
+  offers every word of the study list that the story uses, even once, or else finishing the list would
+  break rule 11. For an unlisted story, it offers those that the story repeats by itself, so it may have
+  fewer than the preview. Either way they have the story's own order and counts, as in "net ×1".
 
 ## Rules that must always hold
 1. A story is offered as readable exactly when it's unread and enough of its words are familiar. Every
    occurrence of a word counts, and names count neither for it nor against it, with or without 's.
 2. An ambiguous form is marked whenever only some of its meanings are known.
 3. No dense patch of unfamiliar words goes without a warning.
-4. The study list names each dictionary form once. It has the repeated new words of the stories on
-   the reading list, and nothing else.
+4. The study list has each new word that the listed stories together use at least twice, once, and
+   nothing else. A story that's unlisted, read or missing adds nothing to the count.
 5. The preview keeps its promise. It names just those other unread stories that aren't readable now,
    and would be once the words were learned.
-6. Removing a story from the reading list undoes exactly its contribution. A word that another
-   listed story repeats stays.
+6. Removing a story leaves the study list as if that story had never been listed.
 7. A name never reaches the study list or the key words, with or without 's.
 8. No word is lost or counted twice when something is split off it, whatever punctuation a listed
    form or name has.
@@ -37,7 +35,6 @@
 
 ## Other rules
 - A half-known ambiguous form counts as unfamiliar until all of its meanings are known.
-- A word is repeated if one story uses it twice.
 - A word that the table leaves out is its own dictionary form, and every dictionary form is a form of
   itself.
 - Forms match whatever their case, but accents matter. Dictionary forms keep their case, so "essen"
@@ -92,6 +89,9 @@
 - A story without a title is called by its file's name. Hidden files and subfolders aren't read, and
   a `.txt` file that can't be read, or is a link out of the folder, stops the program, which names it.
   The table or a list may be such a link, if it's given by the link's own path.
+- A file is a record, and so not a story, if its first line that isn't blank is just `almost-read record`.
+  Spaces around that don't matter, and nor does damage below it. An empty file is a story with no words,
+  unless it's the record that was given.
 - A story's line breaks are kept. In every file, a line may end with LF, CR LF or CR.
 - Percentages are rounded down, so one that shows the comfort level has reached it.
 - A dense patch is a warning, and doesn't keep a story out of the library. Names don't count toward
@@ -101,8 +101,11 @@
 - The library has the easiest story first, and in a tie goes by the files' names. When it's narrowed,
   it also keeps the stories that are on the reading list, and those that the list opens. Its total
   includes the read stories.
-- The study list is in the order that the reading list brings its words up. Its counts cover all of
-  the listed stories.
+- The study list is in the order that the listed stories first use its words. Beside each word are all
+  of the listed stories that use it, even once.
+- The preview has the words that adding the story would put on the study list, or that removing it
+  would take off. They have the order and the counts that they have, or would have, there.
+- The marks in an open story, and its new words, count that story alone.
 - Key words come on top of the study list. There are 3 at most to begin with, which can be set from 1
   to 10, and none that could be left out without losing a story. Allowing more never opens fewer.
 - Key words that are left over go first to the story that needs fewest of its commonest new words, and
@@ -115,6 +118,7 @@
 - Undoing puts back the record and all that follows from it. It leaves the comfort level, the tab and
   the selection as they are.
 - Progress leaves out a story whose file is missing. It has a word that stands for nothing, and says so.
+- Taking a word back takes all of the learned words that the table has merged with it.
 - A learned word that the table no longer has is its own dictionary form, as it would be in a story.
 - A word or a story that's taken back and gained again in one run isn't printed as gained.
 - A record counts as changed if its bytes aren't those that this run last read or saved. Every change
