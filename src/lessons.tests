@@ -29,11 +29,14 @@ fn with_tutors_files(scene: fn()) {
   })
 }
 
-fn arguments(record: Str) -> Text { "stories forms.csv known.txt --comfort 75 --record {record}" }
+fn arguments(record: Str?) -> Text {
+  option = record.map(path => " --record {path}") else ""
+  "stories forms.csv known.txt --comfort 75{option}"
+}
 
 data Run { process: HostProcess }
 
-fn start(record: Str = "ana") -> Run {
+fn start(record: Str? = "ana") -> Run {
   run = Run { process: start_command(arguments(record), has_terminal: true) }
   expect becomes_true(1s, () => run.screen().contains("Readable now"))
   run
@@ -277,5 +280,36 @@ test "after a kill or a power cut at any moment, every change that was shown is 
       and screen.contains("Learned: 0 words")
     expect is_finished or (is_listed and not was_shown)
     for (name, text) in tutors_files { expect read_file(name) == text }
+  })
+}
+
+// These stories share words that few of them repeat.
+const harbor_files = [
+  ("stories/a.txt", "We like the net and the harbor. The harbor is big."),
+  ("stories/b.txt", "We like big nets and the storm."),
+  ("stories/c.txt", "The net is a net."),
+  ("stories/d.txt", "We like the storm."),
+  ("stories/e.txt", "We saw the harbor."),
+  ("stories/g.txt", "The owl sees."),
+  ("stories/h.txt", "We like big Storm."),
+  ("forms.csv", "nets,net\nsaw,see\nsaw,saw\nsees,see\n"),
+  ("known.txt", "we,the,a,like,is,big,and"),
+]
+
+fn with_harbor_files(scene: fn()) {
+  scenarios.run(main.main, autostart: false, () => {
+    for (name, text) in harbor_files { write_file(name, text) }
+    scene()
+  })
+}
+
+test "another learner's record isn't a story, teaches nothing and is left alone" with scenarios {
+  with_harbor_files(() => {
+    bens = "almost-read record\nlearned net\n"
+    write_file("stories/ben.txt", bens)
+    run = start(if each(true, false) { "stories/ana.txt" } else { none })
+    screen = run.press("a ")
+    expect screen.contains("of 7 stories") and screen.contains("c 5 1 60.0%")
+    expect run.quit() == "Reading list h" and read_file("stories/ben.txt") == bens
   })
 }

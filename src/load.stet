@@ -11,11 +11,17 @@ import ./story { Story }
 
 pub data Unusable { message: LogLine }
 
+fn read_bytes(path: Path) -> List<u8> {
+  io.read(path) catch e { fail Unusable { message: "{e}" } }
+}
+
 // Some editors begin a file with a byte-order mark, and some end its lines with CR alone.
-fn read_text(path: Path) -> Text {
-  text = io.read_text(path) catch e { fail Unusable { message: "{e}" } }
+fn decode(path: Path, contents: [u8]) -> Text {
+  text = contents.utf8() else fail Unusable { message: "{io.error(path, :not_utf8)}" }
   text.trim_prefix("\u{feff}").replace("\r\n", "\n").replace("\r", "\n")
 }
+
+fn read_text(path: Path) -> Text { decode(path, read_bytes(path)) }
 
 fn explain(path: Path, line: BadLine) -> Unusable {
   reason: LogLine = match line.problem {
@@ -53,14 +59,16 @@ fn metadata(path: Path, follow: Bool) -> Metadata? {
 }
 
 // Returns the folder's stories, in the order of their files' names. The tutor may keep the other
-// files there too.
+// files there too, and any learner's record.
 fn read_stories(folder: Path, other_files: [Path], forms: Lexicon) -> List<Story> {
   names = io.list_names(folder) catch e { fail Unusable { message: "{e}" } }
   var found = List<Story>()
   for name in names {
     path: Path = "{folder}/{name}"
     if not is_story_file(name) or is_one_of(path, other_files) or is_folder(path) { continue }
-    found.push(story.parse(name, read_text(path), forms))
+    contents = read_bytes(path)
+    if record.begins_with_heading(contents) { continue }
+    found.push(story.parse(name, decode(path, contents), forms))
   }
 
   if found.is_empty() {

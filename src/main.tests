@@ -182,6 +182,32 @@ test "a given file isn't a story if it's a link out of the stories' folder" {
   expect main() == 0 and Stdout.out.contains("of 2 stories")
 }
 
+test "another learner's record isn't a story, however it was edited or damaged" {
+  run_as_written()
+  Fs.files["stories/ben.txt"] = each(
+    concat(["almost-read record"]),
+    concat(["\u{feff}almost-read record\r\nlearned cat\r\n"]),
+    concat(["\r almost-read record \rlearned cat"]),
+    concat(["almost-read record\nlearnt cat"]),
+    concat(["almost-read record\nlearned caf", [0xe9]]),
+  )
+  Stdin.after(1s, "q")
+  expect main() == 0 and Stdout.out.contains("of 2 stories")
+}
+
+test "a file is a story unless it begins with the whole of a record's first line" {
+  run_as_written()
+  text = each(
+    "",
+    "almost-read records are kept here.",
+    "# almost-read record\nThe cat.",
+    "The cat.\nalmost-read record",
+  )
+  Fs.files["stories/ben.txt"] = copy text.bytes
+  Stdin.after(1s, "q")
+  expect main() == 0 and Stdout.out.contains("of 3 stories")
+}
+
 test "a damaged record is reported with its line, and left as it is" {
   run_as_written()
   Fs.files["ana"] = copy "almost-read record\nlearned cat\nlearnt dog\n".bytes
