@@ -120,7 +120,7 @@ test "finishing the whole list, in any order, makes readable just what it promis
     listed = lesson.listed()
     if listed.is_empty() { break }
     id = listed[pick % listed.size]
-    words = plan.repeated_words(lesson.library, [id]).keys()
+    words = Plan.new(lesson.library, comfort, listed).taught_by(lesson.library, id)
     lesson = lesson.after(:finish(lesson.library.books[id].story.file_name, words))
   }
 

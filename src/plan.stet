@@ -123,6 +123,15 @@ pub fn Plan.uses(self, library: Library, meaning: Str) -> Int {
   @listed.sum(id => library.books[id].new_words.get(meaning) else 0)
 }
 
+// Returns the words that are offered when a book is finished, in its own order. A listed book takes
+// its uses off the list with it, so it has to offer every word of the study list that it has.
+pub fn Plan.taught_by(self, library: Library, id: Size) -> List<Text> {
+  is_listed = @listed.has(id)
+  library.books[id].new_words
+    .filter((meaning, uses) => if is_listed { @study.has(meaning) } else { uses >= repeated })
+    .keys()
+}
+
 // Adds a book and removes it again, and says whether the plan is just as it was.
 pub fn removing_undoes_adding(
   library: Library,

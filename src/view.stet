@@ -181,7 +181,10 @@ fn story_keys(library: Library, id: Size, edit state: State) -> Change? {
   is_listed = state.app.plan.listed.has(id)
   has_room = state.reader is none and state.app.tab is not :key_words
   is_toggled = ui.is_pressed(:char(' '), help: space_help(is_listed, has_room))
-  if ui.is_pressed(:char('f'), help: "finish") { state.dialog = questions.finish(library, id) }
+  if ui.is_pressed(:char('f'), help: "finish") {
+    state.dialog = questions.finish(library, state.app.plan, id)
+  }
+
   if not is_toggled { return none }
   if is_listed { :unlist(story) } else { :list(story) }
 }

@@ -339,6 +339,14 @@ test "f shows all of a story's repeated words, ticked, and Space unticks or tick
   expect squeeze(frame_of(lesson, "a {down}f  ").text()) == screen
 }
 
+test "f shows the study list's words that a story uses just once, but only if it's listed" {
+  lesson = fixtures.lesson_of(["# A\ncat cat ant ant", "# B\nelk elk owl cat"], "", "")
+  listed = squeeze(frame_of(lesson, "a {down} f").text())
+  expect listed.contains("[✓] elk ×2 [✓] cat ×1") and listed.count("[✓]") == 2
+  unlisted = squeeze(frame_of(lesson, "a {down}f").text())
+  expect unlisted.contains("[✓] elk ×2") and unlisted.count("[✓]") == 1
+}
+
 test "a story can be finished from any tab or while it's open, which it stays" {
   expect screen_after("{down}f\r").contains("Finished “The Red Boat”, and learned 2 words.")
   expect screen_after("{down} 2f\r").contains("Reading list: 0 stories")

@@ -2,7 +2,7 @@
 import extra/term_ui as ui
 import ../lesson { Change }
 import ../library { Library }
-import ../plan
+import ../plan { Plan }
 import ./look
 
 data Tick { word: Text, uses: Int, is_ticked: Bool = true }
@@ -17,10 +17,10 @@ pub fn which_meaning(meanings: [Text]) -> Dialog {
   Dialog { title: "Which meaning was learned?", question: :which_meaning(copy meanings) }
 }
 
-// This has all of a story's repeated new words, even those that another listed story repeats too.
-pub fn finish(library: Library, id: Size) -> Dialog {
+// The counts are the story's own, so a word that recurs across the reading list may show as ×1.
+pub fn finish(library: Library, plan: Plan, id: Size) -> Dialog {
   book = library.books[id]
-  ticks = plan.repeated_words(library, [id]).map(word => Tick { word, uses: book.new_words[word] })
+  ticks = plan.taught_by(library, id).map(word => Tick { word, uses: book.new_words[word] })
   Dialog { title: "Finish {book.story.title}", question: :finish(book.story.file_name, ticks) }
 }
 
