@@ -36,6 +36,7 @@ pub fn sample_lesson() -> Lesson {
 }
 
 // A tiny language for generated libraries, in which stories often share words.
+// The meanings are in the order of `tiny_forms`.
 pub table Token | meanings: List<Text> {
   the           | ["the"]
   cat           | ["cat"]
@@ -43,7 +44,7 @@ pub table Token | meanings: List<Text> {
   dog           | ["dog"]
   owl           | ["owl"]
   see           | ["see"]
-  saw           | ["saw", "see"]
+  saw           | ["see", "saw"]
   left          | ["left", "leave"]
   leaves        | ["leaf", "leave"]
   nora          | []

@@ -3,22 +3,28 @@
 import ./coverage { Comfort }
 import ./library { Library }
 
-// A word is repeated if one story uses it this often, in any of its forms.
-pub const repeated = 2
+// A word is repeated if the listed stories together use it this often, in any of its forms.
+const repeated = 2
 
 pub type Plan {
   pub readonly comfort: Comfort,
   // The reading list, in the order that its books were added.
   pub readonly listed: List<Size>,
-  // The dictionary forms to learn, in the order that the list brings them up.
+  // The dictionary forms to learn, in the order that the listed books first use them.
   pub readonly study: Set<Text>,
+  // How often the learner would meet each of those in the whole of the reading list.
+  pub readonly uses: Map<Text, Int>,
   // The unread books off the list that aren't readable now, and would be after that study.
   pub readonly opened: List<Size>,
 }
 
-spec fn repeats(library: Library, id: Int, meaning: Text) -> Bool {
-  library.books.get(id) is some(book)
-    and coverage.new_uses(book.story.words, library.known, meaning) >= 2
+spec fn uses_in(library: Library, id: Int, meaning: Text) -> Int {
+  book = library.books.get(id) else return 0
+  coverage.new_uses(book.story.words, library.known, meaning)
+}
+
+spec fn uses_in_all(library: Library, listed: [Size], meaning: Text) -> Int {
+  listed.sum(id => uses_in(library, id, meaning))
 }
 
 // Says that an unread book isn't readable now, and would be once these words were learned.
@@ -31,26 +37,28 @@ pub spec fn opens(library: Library, comfort: Comfort, learned: Set<Text>, id: In
 // Says that the study list and the preview are exactly those that the reading list calls for.
 pub spec fn Plan.is_right(self, library: Library) -> Bool {
   (every meaning: Text {
-    @study.has(meaning) == @listed.any(id => repeats(library, id, meaning))
+    @study.has(meaning) == (uses_in_all(library, @listed, meaning) >= 2)
+      and if @study.has(meaning) { @uses.get(meaning) == uses_in_all(library, @listed, meaning) }
   })
     and every id: Size {
       @opened.has(id) == (not @listed.has(id) and opens(library, @comfort, @study, id))
     }
 }
 
-pub fn repeated_words(library: Library, listed: [Size]) -> Set<Text> {
+// Returns the repeated words with their counts, in the order that these books first use them.
+fn repeated_words(library: Library, listed: [Size]) -> Map<Text, Int> {
   claim every meaning: Text {
-    result.has(meaning) == listed.any(id => repeats(library, id, meaning))
+    result.has(meaning) == (uses_in_all(library, listed, meaning) >= 2)
+      and if result.has(meaning) { result.get(meaning) == uses_in_all(library, listed, meaning) }
   }
 
-  var study = Set<Text>()
+  var totals = Map<Text, Int>()
   for id in listed {
-    for meaning, uses in library.books[id].new_words {
-      if uses >= repeated { study.add(meaning) }
-    }
+    for meaning, uses in library.books[id].new_words { totals.get_or_insert(meaning, 0) += uses }
   }
 
-  study
+  totals.retain((_, uses) => uses >= repeated)
+  totals
 }
 
 // Returns the unread books off the list that would become readable once these words were learned.
@@ -91,8 +99,9 @@ pub fn Plan.new(library: Library, comfort: Comfort, take listed: List<Size>) -> 
   // The learner is never told to study a word that they know.
   claim every meaning in result.study { not library.known.has(meaning) }
 
-  study = repeated_words(library, listed)
-  Plan { comfort, opened: books_opened(library, comfort, listed, study), listed, study }
+  uses = repeated_words(library, listed)
+  study = Set.of(uses.keys())
+  Plan { comfort, opened: books_opened(library, comfort, listed, study), listed, study, uses }
 }
 
 // Returns the plan with this book added to the end of the list, or removed if it's already there.
@@ -113,14 +122,9 @@ pub fn Plan.study_list(self) -> List<Text> {
   @study.keys()
 }
 
-// Returns the listed books that repeat a word.
+// Returns the listed books that use a new word, even once.
 pub fn Plan.sources(self, library: Library, meaning: Str) -> List<Size> {
-  @listed.filter(id => library.books[id].new_words.get(meaning) is some(uses) and uses >= repeated)
-}
-
-// Returns how often the learner would meet a new word in the whole of the reading list.
-pub fn Plan.uses(self, library: Library, meaning: Str) -> Int {
-  @listed.sum(id => library.books[id].new_words.get(meaning) else 0)
+  @listed.filter(id => library.books[id].new_words.has(meaning))
 }
 
 // Returns the words that are offered when a book is finished, in its own order. A listed book takes
@@ -149,12 +153,14 @@ pub fn removing_undoes_adding(
   after == before
 }
 
-// What having one book on the list brings that the rest of the list doesn't.
-pub data Contribution { words: List<Text>, opened: List<Size> }
+// What having one book on the list brings that the rest of the list doesn't. The words have the
+// order and the counts of the study list that has the book.
+pub data Contribution { words: Map<Text, Int>, opened: List<Size> }
 
 spec fn Contribution.is_difference(self, with_book: Plan, without: Plan) -> Bool {
   (every meaning: Text {
     @words.has(meaning) == (with_book.study.has(meaning) and not without.study.has(meaning))
+      and if @words.has(meaning) { @words.get(meaning) == with_book.uses.get(meaning) }
   })
     and every id: Size {
       @opened.has(id) == (with_book.opened.has(id) and not without.opened.has(id))
@@ -179,7 +185,7 @@ fn Plan.beyond(self, smaller: Plan) -> Contribution {
 
   already_opened = Set.of(smaller.opened)
   Contribution {
-    words: @study_list().filter(meaning => not smaller.study.has(meaning)),
+    words: @uses.filter((meaning, _) => not smaller.study.has(meaning)),
     opened: @opened.filter(id => not already_opened.has(id)),
   }
 }

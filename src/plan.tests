@@ -18,9 +18,16 @@ test "a story's repeated words open other stories, and its single ones don't" {
   expect plan.study_list() == ["cat"] and titles(library, plan.opened) == ["B"]
 }
 
-test "a word that two stories use once each isn't repeated" {
-  expect plan_for(fixtures.library_of(["# A\nowl", "# B\nowl"], "", ""), ["A", "B"]).study
-    .is_empty()
+test "a word that two stories use once each is repeated, while both are listed" {
+  library = fixtures.library_of(["# A\nowl", "# B\nowls"], "owls,owl", "")
+  expect plan_for(library, ["A", "B"]).study_list() == ["owl"]
+  expect plan_for(library, [each("A", "B")]).study.is_empty()
+}
+
+test "a word's place on the study list is its first use, and not where it came to be repeated" {
+  library = fixtures.library_of(["# A\nowl cat cat", "# B\nelk elk owl"], "", "")
+  expect plan_for(library, ["A", "B"]).study_list() == ["owl", "cat", "elk"]
+  expect plan_for(library, ["B", "A"]).study_list() == ["elk", "owl", "cat"]
 }
 
 test "two stories can open a third that neither opens alone" {
@@ -34,18 +41,20 @@ test "removing a story keeps the words that another repeats" {
   library = fixtures.library_of(["# A\ncat cat owl owl", "# B\nowl owl"], "", "")
   plan = plan_for(library, ["A", "B"])
   expect plan.study_list() == ["cat", "owl"]
-  expect plan.contribution(library, id_of(library, "A")).words == ["cat"]
+  expect plan.contribution(library, id_of(library, "A")).words.keys() == ["cat"]
   expect plan.toggled(library, id_of(library, "A")).study_list() == ["owl"]
 }
 
 // The model below works on the tokens that the stories were written from, and not on their text.
-fn model_study(stories: [List<Token>], listed: [Size], known: [Text]) -> List<Text> {
-  ["cat", "dog", "leaf", "leave", "left", "owl", "saw", "see"]
-    .filter(word => {
-      not known.has(word)
-        and listed.any(at => stories[at].count(token => token.meanings.has(word)) > 1)
-    })
-    .map(word => Text(word))
+fn model_study(stories: [List<Token>], listed: [Size], known: [Text]) -> List<(Text, Int)> {
+  met = listed.flat_map(at => stories[at].flat_map(token => token.meanings))
+  var study = List<(Text, Int)>()
+  for word in met {
+    uses = met.count(other => other == word)
+    if uses > 1 and not known.has(word) { study.push_unique((word, uses)) }
+  }
+
+  study
 }
 
 fn model_is_readable(tokens: [Token], known: [Text], comfort: Int) -> Bool {
@@ -54,7 +63,7 @@ fn model_is_readable(tokens: [Token], known: [Text], comfort: Int) -> Bool {
 }
 
 fn model_opened(stories: [List<Token>], listed: [Size], known: [Text], comfort: Int) -> List<Text> {
-  afterward = known + model_study(stories, listed, known)
+  afterward = known + model_study(stories, listed, known).map(((word, _)) => word)
   var opened = List<Text>()
   for at, tokens in stories {
     if not listed.has(at)
@@ -80,15 +89,23 @@ test "any adding and removing agrees with a model" (
     at = toggle % stories.size
     without = listed.filter(other => other != at)
     contribution = plan.contribution(library, id_of(library, "{at}"))
-    expect contribution.words.sorted() == model_study(stories, without + [at], known)
-      .filter(word => not model_study(stories, without, known).has(word))
+    with_story = if listed.has(at) { copy listed } else { without + [at] }
+    others = model_study(stories, without, known).map(((word, _)) => word)
+    expect contribution.words.map((word, uses) => (Text(word), uses))
+      == model_study(stories, with_story, known).filter(((word, _)) => not others.has(word))
     expect titles(library, contribution.opened)
       == model_opened(stories, without + [at], known, comfort)
         .filter(title => not model_opened(stories, without, known, comfort).has(title))
 
     listed = if listed.has(at) { without } else { without + [at] }
     plan = plan.toggled(library, id_of(library, "{at}"))
-    expect plan.study_list().sorted() == model_study(stories, listed, known)
+    expect plan.study_list().map(word => (word, plan.uses[word]))
+      == model_study(stories, listed, known)
+    for word in plan.study {
+      users = listed.filter(other => stories[other].any(token => token.meanings.has(word)))
+      expect plan.sources(library, word) == users.map(other => id_of(library, "{other}"))
+    }
+
     expect titles(library, plan.opened) == model_opened(stories, listed, known, comfort)
   }
 }

@@ -28,7 +28,7 @@ fn of_plan(library: Library, plan: Plan) -> Text? {
   if plan.listed.is_empty() { return none }
   sections = [
     section("Reading list", plan.listed.map(id => library.books[id].story.title)),
-    section("Study list", plan.study_list().map(word => "{word} ×{plan.uses(library, word)}")),
+    section("Study list", plan.study_list().map(word => "{word} ×{plan.uses[word]}")),
     section(
       "Then readable at {plan.comfort}%",
       plan.opened.map(id => library.books[id].story.title),

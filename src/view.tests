@@ -180,8 +180,14 @@ test "a narrow screen keeps the tabs and the comfort level" {
 test "a word that two listed stories share is on the study list once" {
   lesson = fixtures.lesson_of(["# A\ncat cat", "# B\ncats cat", "# C\ncat"], "cats,cat", "")
   screen = squeeze(frame_of(lesson, "a {down} {down} 2").text())
-  expect screen.contains("cat ×5 A, B ") and screen.count("cat") == 1
+  expect screen.contains("cat ×5 A, B, C ") and screen.count("cat") == 1
   expect frame_of(lesson, "a {down}").text().contains("other listed stories repeat its words")
+}
+
+test "a preview with nothing to learn says whether the study list already has the story's words" {
+  lesson = fixtures.lesson_of(["# A\ncat cat", "# B\ncat", "# C\nowl"], "", "")
+  expect frame_of(lesson, "a {down}").text().contains("other listed stories repeat its words")
+  expect frame_of(lesson, "a {end}").text().contains("nothing, since no new word is repeated")
 }
 
 test "a story's dense patches are warned of wherever it's shown" {

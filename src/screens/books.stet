@@ -3,7 +3,6 @@ import extra/term_ui as ui
 import extra/tui { Style }
 import ../app { App }
 import ../library { Library }
-import ../plan
 import ./look
 
 // Shows the shelf, with what each story's coverage would be once `learned` had been.
@@ -66,8 +65,8 @@ pub fn show_preview(library: Library, app: App) {
   is_listed = app.plan.listed.has(id)
   title = if is_listed { "On the reading list" } else { "If added to the reading list" }
   ui.panel("{title}: {book.story.title}", height: :fixed(7), padding: (1, 0), () => {
-    words = preview.words.map(word => "{word} ×{book.new_words[word]}")
-    repeats_any = book.new_words.any((_, uses) => uses >= plan.repeated)
+    words = preview.words.map((word, uses) => "{word} ×{uses}")
+    repeats_any = book.new_words.any((word, _) => app.plan.study.has(word))
     field(
       "Learn",
       words,
