@@ -184,6 +184,20 @@ test "a word that two listed stories share is on the study list once" {
   expect frame_of(lesson, "a {down}").text().contains("other listed stories repeat its words")
 }
 
+test "all of a word's stories are beside it, on more rows if they need them" {
+  texts: List<Text> = ["# The Red Boat\nnet", "# The Lighthouse\nnet", "# Market Day\nnet"]
+  screen = squeeze(frame_of(fixtures.lesson_of(texts, "", ""), "a {down} {down} 2").text())
+  expect screen.contains("net ×3 The Red Boat, The Lighthouse, Market Day ╰")
+}
+
+test "a word is in view when it's selected, even if its stories overfill the panel" {
+  texts = List.filled_by(30, at => "# The Long Story {at}\nnet owl elk")
+  listed = List.filled_by(30, at => "listed {at.zero_pad(3)}.txt\n").join("")
+  lesson = fixtures.lesson_of(texts, "", "", record: record.parse("{record.heading}\n{listed}"))
+  (keys, word) = each(("", "net"), ("\x1b[B", "owl"), ("\x1b[F", "elk"), ("\x1b[F\x1b[A", "owl"))
+  expect squeeze(ui.highlighted_text(frame_of(lesson, "2\t{keys}"))).starts_with("{word} ×30")
+}
+
 test "a preview with nothing to learn says whether the study list already has the story's words" {
   lesson = fixtures.lesson_of(["# A\ncat cat", "# B\ncat", "# C\nowl"], "", "")
   expect frame_of(lesson, "a {down}").text().contains("other listed stories repeat its words")

@@ -43,7 +43,7 @@ fn show_study_list(library: Library, plan: Plan, edit selected: Size) {
         sources = plan.sources(library, word).map(id => library.books[id].story.title)
         ui.row(gap: 1, padding: (1, 0), () => {
           ui.label("{word} ×{plan.uses[word]}", style: look.new_word, width: :percent(50))
-          ui.label(sources.join(", "), style: look.muted, width: :fill)
+          ui.text(sources.join(", "), style: look.muted, width: :fill)
         })
       },
     )
