@@ -78,6 +78,7 @@ pub fn App.new(library: Library, comfort: Comfort, take listed: List<Size> = [])
 
   var app = App { plan: Plan.new(library, comfort, listed) }
   app.refresh(library)
+  proof library.no_study_opens_nothing(comfort, app.plan.study)
   app
 }
 

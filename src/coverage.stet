@@ -59,13 +59,14 @@ pub spec fn new_uses(words: [Word], known: Set<Text>, meaning: Text) -> Int {
 // appear. An ambiguous form counts for each of its meanings.
 pub fn count_new_words(words: [Word], known: Set<Text>) -> Map<Text, Int> {
   claim every meaning: Text {
-    (result.get(meaning) else 0) == new_uses(words, known, meaning)
+    (result.get(meaning) else 0) == new_uses(words, known, meaning) and result.get(meaning) != 0
   }
 
   var counts = Map<Text, Int>()
   for at, word in words {
     invariant every meaning: Text {
       (counts.get(meaning) else 0) == new_uses(words[..at], known, meaning)
+        and counts.get(meaning) != 0
     }
 
     if word.meanings.value is [only] {
@@ -78,12 +79,13 @@ pub fn count_new_words(words: [Word], known: Set<Text>) -> Map<Text, Int> {
     for meaning in meanings {
       invariant every other: Text {
         (counts.get(other) else 0)
-          == (before.get(other) else 0)
-            + if meanings.has(other) and not _rest.has(other) and not known.has(other) {
-              1
-            } else {
-              0
-            }
+            == (before.get(other) else 0)
+              + if meanings.has(other) and not _rest.has(other) and not known.has(other) {
+                1
+              } else {
+                0
+              }
+          and counts.get(other) != 0
       }
 
       if not known.has(meaning) { counts.increment(meaning) }

@@ -38,6 +38,7 @@ spec fn is_measured(book: Book, known: Set<Text>) -> Bool {
     and patches.are_dense(book.patches, book.unfamiliar, book.story, known)
     and every meaning: Text {
       (book.new_words.get(meaning) else 0) == coverage.new_uses(book.story.words, known, meaning)
+        and book.new_words.get(meaning) != 0
     }
 }
 
@@ -58,6 +59,7 @@ fn book_of(
   proved require unfamiliar == story.words.filter(word => not coverage.is_familiar(word, known))
   proved require every meaning: Text {
     (new_words.get(meaning) else 0) == coverage.new_uses(story.words, known, meaning)
+      and new_words.get(meaning) != 0
   }
 
   claim is_measured(result, known) and identical(result.story, story)
@@ -207,6 +209,14 @@ pub spec fn Library.is_readable_after(self, id: Int, comfort: Comfort, learned: 
 // Learning more words never puts a story out of reach.
 pub proof fn Library.stays_readable(self, id: Int, comfort: Comfort, learned: Set<Text>) {
   claim if @is_readable_now(id, comfort) { @is_readable_after(id, comfort, learned) }
+}
+
+pub proof fn Library.no_study_opens_nothing(self, comfort: Comfort, learned: Set<Text>) {
+  claim if learned.is_empty() {
+    every id: Size {
+      @is_readable_after(id, comfort, learned) == @is_readable_now(id, comfort)
+    }
+  }
 }
 
 // Returns what a book's coverage would be once these words were learned too.

@@ -17,6 +17,7 @@ pub type Plan {
   // The unread books off the list that aren't readable now, and would be after that study.
   pub readonly opened: List<Size>,
 }
+  claim every meaning: Text { @uses.has(meaning) == @study.has(meaning) }
 
 spec fn uses_in(library: Library, id: Int, meaning: Text) -> Int {
   book = library.books.get(id) else return 0
@@ -53,12 +54,33 @@ fn repeated_words(library: Library, listed: [Size]) -> Map<Text, Int> {
   }
 
   var totals = Map<Text, Int>()
-  for id in listed {
-    for meaning, uses in library.books[id].new_words { totals.get_or_insert(meaning, 0) += uses }
+  for at, id in listed {
+    invariant every meaning: Text {
+      (totals.get(meaning) else 0) == uses_in_all(library, listed[..at], meaning)
+    }
+
+    add_counts(edit totals, library.books[id].new_words)
   }
 
   totals.retain((_, uses) => uses >= repeated)
   totals
+}
+
+fn add_counts(edit totals: Map<Text, Int>, counts: Map<Text, Int>) {
+  claim every meaning: Text {
+    (totals.get(meaning) else 0)
+      == ((old totals).get(meaning) else 0) + (counts.get(meaning) else 0)
+  }
+
+  for meaning, uses in counts {
+    invariant every other: Text {
+      (totals.get(other) else 0)
+        == ((old totals).get(other) else 0)
+          + if _rest.has(other) { 0 } else { counts.get(other) else 0 }
+    }
+
+    totals.get_or_insert(meaning, 0) += uses
+  }
 }
 
 // Returns the unread books off the list that would become readable once these words were learned.
@@ -95,9 +117,13 @@ fn is_opened(library: Library, comfort: Comfort, learned: Set<Text>, id: Size) -
 
 pub fn Plan.new(library: Library, comfort: Comfort, take listed: List<Size>) -> Plan {
   claim result.is_right(library) and result.comfort == comfort and result.listed == listed
+  claim if listed.is_empty() { result.study.is_empty() }
 
   // The learner is never told to study a word that they know.
   claim every meaning in result.study { not library.known.has(meaning) }
+
+  // Nor one that they won't meet in a listed story.
+  claim every meaning in result.study { result.listed.any(id => uses_in(library, id, meaning) > 0) }
 
   uses = repeated_words(library, listed)
   study = Set.of(uses.keys())
@@ -109,6 +135,9 @@ pub fn Plan.toggled(self, library: Library, id: Size) -> Plan {
   claim result.is_right(library) and result.comfort == @comfort
   claim result.listed
     == if @listed.has(id) { @listed.filter(other => other != id) } else { @listed + [id] }
+
+  // A book that's removed leaves no trace, even in the order of the study list.
+  claim identical(result, Plan.new(library, @comfort, result.listed))
 
   listed = if @listed.has(id) { @listed.filter(other => other != id) } else { copy @listed + [id] }
   Plan.new(library, @comfort, listed)
@@ -124,16 +153,29 @@ pub fn Plan.study_list(self) -> List<Text> {
 
 // Returns the listed books that use a new word, even once.
 pub fn Plan.sources(self, library: Library, meaning: Str) -> List<Size> {
+  claim every id: Size {
+    result.has(id) == (@listed.has(id) and uses_in(library, id, meaning) > 0)
+  }
+
   @listed.filter(id => library.books[id].new_words.has(meaning))
 }
 
 // Returns the words that are offered when a book is finished, in its own order. A listed book takes
 // its uses off the list with it, so it has to offer every word of the study list that it has.
 pub fn Plan.taught_by(self, library: Library, id: Size) -> List<Text> {
+  claim every meaning: Text {
+    result.has(meaning)
+      == if @listed.has(id) {
+        @study.has(meaning) and uses_in(library, id, meaning) > 0
+      } else {
+        uses_in(library, id, meaning) >= 2
+      }
+  }
+
   is_listed = @listed.has(id)
-  library.books[id].new_words
-    .filter((meaning, uses) => if is_listed { @study.has(meaning) } else { uses >= repeated })
-    .keys()
+  new_words = library.books[id].new_words
+  new_words.keys()
+    .filter(meaning => if is_listed { @study.has(meaning) } else { new_words[meaning] >= repeated })
 }
 
 // Adds a book and removes it again, and says whether the plan is just as it was.
