@@ -51,4 +51,16 @@ fn main() {
   next.press("4", "Learned: 14 words")
   next.press("q", "")
   next.finish()
+
+  // With every story listed and a second copy of the book, each new word is on the study list.
+  io.copy_file("stories/book.txt", "stories/copy.txt")
+  listed = List.filled_by(2000, number => "listed {number}.txt\n").join("")
+  io.save("stories/ana.txt", "almost-read record\nlisted book.txt\nlisted copy.txt\n{listed}")
+  var longest = driver.start()
+  longest.press("2", "Study list: 198,000 words")
+  longest.press("\t\x1b[F", "w199999 ×2")
+  longest.press("f\r", "and learned 198,000 words")
+  longest.press("u", "Study list: 198,000 words")
+  longest.press("q", "")
+  longest.finish()
 }
