@@ -47,14 +47,15 @@ test "removing a story keeps the words that another repeats" {
 
 // The model below works on the tokens that the stories were written from, and not on their text.
 fn model_study(stories: [List<Token>], listed: [Size], known: [Text]) -> List<(Text, Int)> {
-  met = listed.flat_map(at => stories[at].flat_map(token => token.meanings))
-  var study = List<(Text, Int)>()
-  for word in met {
-    uses = met.count(other => other == word)
-    if uses > 1 and not known.has(word) { study.push_unique((word, uses)) }
+  tokens = listed.flat_map(at => stories[at])
+  var words = List<Text>()
+  for token in Set.of(tokens) {
+    for word in token.meanings { words.push_unique(word) }
   }
 
-  study
+  words
+    .map(word => (word, tokens.count(token => token.meanings.has(word))))
+    .filter(((word, uses)) => uses > 1 and not known.has(word))
 }
 
 fn model_is_readable(tokens: [Token], known: [Text], comfort: Int) -> Bool {
@@ -93,9 +94,10 @@ test "any adding and removing agrees with a model" (
     others = model_study(stories, without, known).map(((word, _)) => word)
     expect contribution.words.map((word, uses) => (Text(word), uses))
       == model_study(stories, with_story, known).filter(((word, _)) => not others.has(word))
+    already_opened = model_opened(stories, without, known, comfort)
     expect titles(library, contribution.opened)
       == model_opened(stories, without + [at], known, comfort)
-        .filter(title => not model_opened(stories, without, known, comfort).has(title))
+        .filter(title => not already_opened.has(title))
 
     listed = if listed.has(at) { without } else { without + [at] }
     plan = plan.toggled(library, id_of(library, "{at}"))
