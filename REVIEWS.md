@@ -68,3 +68,70 @@ I tried each of these. They look deliberate, but could hurt a tutor.
   link, it also prints advice about package.stet, which a tutor can't use.
 - **A tab at either end of a tab-separated line of the table is refused,** with the line's number, though
   a stray tab on a line with a comma is just spacing.
+
+## 2027-01-09, again, at 450f878
+I drove the built program on a terminal, and looked where the first review didn't. I found two more
+bugs. Neither loses data, and I saw no panic. The code is as it was, so the three above are still open.
+
+These went as the spec and the notes say:
+- 120 random lessons of 250 keys. Typed one at a time or all at once, they left the same record and
+  printed the same. With clicks, the wheel and resizes down to 1 by 1 among them, none panicked.
+- 800 random texts with listed forms and names. The study list stayed the same when the story or the lists
+  had curly apostrophes, U+2011 hyphens, separate accents, no-break spaces or CR LF, and when the story
+  or the names had soft hyphens.
+- Other keys while a dialog is open, Ctrl-Z and Ctrl-C, `x` until nothing is left, a linked folder, a table
+  and known words from pipes, and output to a pipe or a file, which is refused.
+- Key words in five libraries of 100 to 1,000 stories, against a separate local search. It never beat a
+  finished search, and beat one that stopped early by one story at most.
+- 5,000 stories all listed, 30,000 learned words, ten novels of 200,000 words, a table of 1.5 million lines
+  and thousands of ambiguous forms. Starting took a second at most, and a key about 0.3 s at most.
+
+### Bugs, worst first
+**1. In Greek, a new word that follows a question is taken for a name, so the story looks easier.**
+Greek's question mark is `;`.
+- Input: an empty table, the known words `θέλεις,ψωμί,νερό,πολύ`, and two stories. a.txt is
+  `Θέλεις ψωμί; Πεινάω πολύ.` ("Do you want bread? I'm very hungry.") and b.txt is
+  `Θέλεις νερό; Πεινάω πολύ.`
+- Right answer: both are at 75.0% and aren't readable, and with both listed the study list is "πεινάω ×2".
+  The word begins a sentence, and by NOTES.md a name has a capital in the middle of one. That's what the
+  program gives with a full stop in place of the `;`. It also gives 75.0% with U+037E, which looks the
+  same, but which Unicode normalizes to `;`.
+- The program, with no warning: both have 3 words, are at 100.0% and are offered as readable. With both
+  listed, the study list is empty. This breaks rules 1 and 4.
+
+**2. A word in double quotes is refused if there's a space beside the quotes.** This one is small, since
+the program gives the line's number.
+- Input: the table is `banks,"bank (river, lake)"`, and the story is `We like banks.` The known words are
+  `we, like, "bank (river, lake)"`, with a space after each comma, as in sample/known.txt.
+- Right answer: it starts, and every word is familiar, as happens without that last space. NOTES.md says
+  that a word with a comma goes in double quotes, and spaces around any other word are ignored.
+- The program doesn't start, and says "line 1: a quotation mark is out of place". It does the same for the
+  table's line with a space after its first comma, or with an unseen one at its end.
+
+### For the owner to decide
+I tried each of these. Most are named in NOTES.md or README.md, but could hurt a tutor.
+- **German nouns that the table leaves out all pass for names.** With just `der,das,im,flickt` known,
+  `Der Fischer flickt das Netz im Hafen.` is at 100.0%, though the learner knows four words of seven. So is
+  Dutch `'t Regent hard.` with `'t,hard` known, since its capital is on the second word. Should a tutor be
+  able to turn guessing off, or see a story's names without reading it through?
+- **A renamed story silently loses its place in the record.** A listed one drops off the list, and a read
+  one is offered again. A new story that's saved under a read one's file name counts as read, and is left
+  out of the narrowed library. No screen says that the record has a story whose file is missing.
+- **A known word with 's is new.** With "wolf" known and no `'s` in the table, "wolf's" counts against the
+  story and reaches the study list. So does "Nora'll", even if "Nora" is a listed name.
+- **A name can reach the study list through the table.** With the line `Tom's,Tom`, the study list has
+  "Tom", even if `--names` lists him. If it doesn't, a plain "Tom" in mid-sentence counts too. Rule 7 says
+  that this never happens, and NOTES.md that listing "Tom's" doesn't stop "Tom" from being a name, but its
+  other rules allow both.
+- **Text from a PDF or another keyboard makes known words new.** "ﬁsh" with a ligature isn't "fish", and
+  "har-" and "bor" across a line break are two words. "don´t" and "don‘t" are "don" and "t", and Ukrainian
+  "мʼяч" with U+02BC isn't "м'яч". All of those reach the study list.
+- **A listed `no.` takes the "no" that ends a sentence.** With `no.,number` in the table and "no" known,
+  `He said no. We say no.` puts "number" on the study list.
+- **Long titles and meanings can look the same where the tutor has to choose.** At 80 columns, chapters 1
+  and 2 of "The Adventures of Sherlock Holmes, Retold" have the same title in the library, the preview and
+  the dialog for `f`. The dialogs for `k` and `f` cut a meaning at about 40 characters.
+- **Resizing the terminal loses the place in an open story.** Going from 80 columns to 140 moved a story of
+  100 paragraphs from its 28th to its 37th.
+
+The first review's bug 1 has one more case. With `p.m.` known, "Nora" is a new word in `At 6 p.m., Nora came.`
