@@ -192,8 +192,7 @@ test "all of a word's stories are beside it, on more rows if they need them" {
 
 test "a word is in view when it's selected, even if its stories overfill the panel" {
   texts = List.filled_by(30, at => "# The Long Story {at}\nnet owl elk")
-  listed = List.filled_by(30, at => "listed {at.zero_pad(3)}.txt\n").join("")
-  lesson = fixtures.lesson_of(texts, "", "", record: record.parse("{record.heading}\n{listed}"))
+  lesson = listed_lesson(texts, "", "")
   (keys, word) = each(("", "net"), ("\x1b[B", "owl"), ("\x1b[F", "elk"), ("\x1b[F\x1b[A", "owl"))
   expect squeeze(ui.highlighted_text(frame_of(lesson, "2\t{keys}"))).starts_with("{word} ×30")
 }
@@ -473,4 +472,50 @@ test "whatever keys are pressed, u goes back to the start, and no key changes a 
   }
 
   expect state.lesson.record == lesson.record and state.lesson.library == lesson.library
+}
+
+// Every story is on the reading list, in this order.
+fn listed_lesson(texts: [Text], form_table: Str, known_words: Str) -> Lesson {
+  listed = List.filled_by(texts.size, at => "listed {at.zero_pad(3)}.txt\n").join("")
+  saved = record.parse("{record.heading}\n{listed}")
+  fixtures.lesson_of(texts, form_table, known_words, record: saved)
+}
+
+fn screen_of(lesson: Lesson, keys: Str) -> Text { squeeze(frame_of(lesson, keys).text()) }
+
+test "a name is noticed after a number, a bracket or a narrow space, and isn't studied" {
+  known = "we,like,met,brother,in,at,moved,came,home,il,voit,M.,p.m."
+  stories: List<(Text, Int)> = [
+    ("In 1990, Nora moved home.", 3),
+    ("At 9:30, Nora came.", 2),
+    ("We like Tom & Nora.", 2),
+    ("We met Tom (Nora's brother).", 3),
+    ("We met _Nora_ at home.", 4),
+    ("At 6 p.m., Nora came.", 3),
+    ("We came; Nora came.", 3),
+    ("Il voit M.\u{202f}Dupont.", 3),
+  ]
+  for (text, words) in stories {
+    expect screen_of(fixtures.lesson_of([text], "", known), "a").contains("000 {words} 0 100.0%")
+  }
+
+  lesson = listed_lesson(stories.map(((text, _)) => text), "", known)
+  expect screen_of(lesson, "2").contains("Study list: 0 words")
+}
+
+test "a word that may begin a sentence isn't a name, and nor is one after a Greek question" {
+  known = "we,came,in,at,sleep,p.m.,θέλεις,ψωμί,νερό,πολύ"
+  greek: List<Text> = ["Θέλεις ψωμί; Πεινάω πολύ.", "Θέλεις νερό; Πεινάω πολύ."]
+  screen = screen_of(listed_lesson(greek, "", known), "2")
+  expect screen.contains("000 4 1 75.0%") and screen.contains("001 4 1 75.0%")
+  expect screen.contains("Study list: 1 word") and screen.contains("πεινάω ×2")
+
+  (text, share) = each(
+    ("We came in 1990. Owls sleep.", "80.0%"),
+    ("We came at 6 p.m. Owls sleep.", "83.3%"),
+    ("We came. (Owls sleep.)", "75.0%"),
+    ("We came\n2 Owls sleep.", "75.0%"),
+  )
+  story = screen_of(fixtures.lesson_of([text], "", known), "a\r")
+  expect story.contains("{share} familiar") and story.contains("owls ×1")
 }
