@@ -44,6 +44,77 @@ test "a capital that may only begin a sentence or a shout isn't a name" {
   expect names_in("Gulls cried, \"Flee\" - Away: Now\nQuickly. Then I said HELP").is_empty()
 }
 
+// What may lie between two words of one sentence.
+table Filler    | text: Text {
+  space         | " "
+  no_break      | "\u{a0}"
+  narrow        | "\u{202f}"
+  thin          | "\u{2009}"
+  wide          | "\u{3000}"
+  zero_width    | "\u{200b}"
+  comma         | ","
+  semicolon     | ";"
+  ampersand     | "&"
+  opening       | "("
+  closing       | ")"
+  underscore    | "_"
+  year          | " 1990"
+  ordinal       | " 3rd"
+  time          | " 9:30"
+  amount        | " 1,000.5"
+  date          | " 1/2/99"
+  fraction      | " 2½"
+  decade        | " '90s"
+  other_decade  | " 90’s"
+  arabic_number | " ١٢"
+}
+
+table Break      | text: Text {
+  stop           | "."
+  exclamation    | "!"
+  question       | "?"
+  greek_question | "\u{37e}"
+  ellipsis       | "…"
+  colon          | ":"
+  quote          | "\""
+  single_quote   | " ' "
+  hyphen         | " -"
+  dash           | "—"
+  slash          | "/"
+  line           | "\n"
+  paragraph      | "\u{2029}"
+  tab            | "\t"
+}
+
+test "a capital shows a name just when all that's before it keeps the sentence going" (
+  fillers: List<Filler>,
+  place: u8,
+  a_break: Break,
+) {
+  forms = lexicon.parse("Mr.,x\np.m.,x\nhey!,x\nC++,x\nC#,x")
+  between = fillers.first_items(6)
+  for is_broken in [false, true] {
+    var gap = between.map(filler => filler.text) + [[" ", "(", "_"][place % 3]]
+    if is_broken { gap.insert(place % gap.size, a_break.text) }
+    for (before, may_end) in [
+      ("came", false),
+      ("Mr.", false),
+      ("C++", false),
+      ("C#", false),
+      ("p.m.", true),
+      ("hey!", true),
+    ] {
+      for (name, is_greek) in [("Nora", false), ("Нора", false), ("Ἄννα", true), ("Νόρα", true)] {
+        goes_on = not is_broken
+          and (not may_end or between.first_where(filler => filler is not :zero_width) == :comma)
+          and not (is_greek and between.has(:semicolon))
+        text = "{before}{gap.join("")}{name}"
+        expect parse("story", text, forms).names.size == if goes_on { 1 } else { 0 }
+      }
+    }
+  }
+}
+
 test "a word isn't taken for a name if the table or the story has it in lower case" {
   expect names_in("der Hund", "Hunde,Hund").is_empty()
   expect names_in("We met Wolf, a wolf.").is_empty()
