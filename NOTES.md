@@ -1,10 +1,7 @@
 # Notes
 
 ## Open questions
-- **Which words does `f` offer, now that repeats are counted over the list?** For a listed story, it
-  offers every word of the study list that the story uses, even once, or else finishing the list would
-  break rule 11. For an unlisted story, it offers those that the story repeats by itself, so it may have
-  fewer than the preview. Either way they have the story's own order and counts, as in "net ×1".
+None.
 
 ## Rules that must always hold
 1. A story is offered as readable exactly when it's unread and enough of its words are familiar. Every
@@ -58,8 +55,12 @@
 - If a word has an apostrophe on each side, the table's form with both comes first, as in "'n'", and
   then the one that ends with it.
 - A name that isn't listed is a word that isn't in the table or the known words, has a capital in the
-  middle of a sentence, and is never in lower case in that story. So "Monday" or a German noun passes
-  for one if the table leaves it out.
+  middle of a sentence, and is never in lower case in that story. So "Monday" passes for one if the
+  table leaves it out.
+- A number that keeps a sentence going may have `.`, `:` or `/` between its digits, or an apostrophe, as
+  "'90s" does. A hyphen is no part of it, so "In 1990-91, Nora" doesn't show a name.
+- The punctuation that ends a listed form, such as "hey!", may end its sentence too, unless a comma
+  directly follows. A sign, as in "C++" or "C#", never does.
 - A table that lists "Tom's" whole doesn't stop "Tom" from being a name.
 - A name with 's is set aside whole, unless the table lists that form, or lists `'s`, which is then
   split off and counted. What the story, the table or `--names` shows about "Tom" or "Tom's" goes for
@@ -105,6 +106,9 @@
   of the listed stories that use it, even once.
 - The preview has the words that adding the story would put on the study list, or that removing it
   would take off. They have the order and the counts that they have, or would have, there.
+- For a listed story, `f` offers every word of the study list that the story uses, even once. For an
+  unlisted story, it offers those that the story repeats by itself, so it may have fewer than the
+  preview. Either way they have the story's own order and counts, as in "net ×1".
 - The marks in an open story, and its new words, count that story alone.
 - Key words come on top of the study list. There are 3 at most to begin with, which can be set from 1
   to 10, and none that could be left out without losing a story. Allowing more never opens fewer.

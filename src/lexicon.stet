@@ -31,6 +31,15 @@ pub fn key(spelling: Str) -> Text {
   without_second_dots(unicode.lower(visible))
 }
 
+pub fn without_invisibles(text: Str) -> Text {
+  var visible = ""
+  for char in text.chars {
+    if not unicode.is_default_ignorable(char) { visible.push_char(char) }
+  }
+
+  visible
+}
+
 // The Turkish İ is lowered to an i with a second dot. None may be left, since a learned word is
 // looked up by its key, and so a key has to be its own key.
 fn without_second_dots(take text: Text) -> Text {

@@ -138,20 +138,52 @@ fn is_name_alone(spelling: Str, forms: Lexicon, likely_names: Set<Text>) -> Bool
 }
 
 // Says whether the text between two words leaves no doubt that they're in one sentence. A quotation
-// mark, a dash or a new line may begin another.
+// mark, a dash or a new line may begin another. README.md gives the rule.
 fn continues_sentence(text: Str, before: Span, after: Span) -> Bool {
-  gap = text[before.end - closing_marks(before.in_text(text)).size..after.start]
-  gap.chars.all(char => char is ' ' | '\u{a0}' | ',' | ';') or lexicon.key(gap) == "-"
+  between = lexicon.without_invisibles(text[before.end..after.start])
+  previous = lexicon.without_invisibles(before.in_text(text))
+  gap = if between.starts_with(",") { between } else { "{closing_marks(previous)}{between}" }
+  if lexicon.key(gap) == "-" { return true }
+
+  // Greek's question mark is a semicolon.
+  is_greek = after.in_text(text).chars.first() is some(first) and unicode.script(first) is :greek
+  chars = gap.char_list()
+  for at, char in chars {
+    goes_on = char is ',' | '&' | '(' | ')' | '_'
+      or (char == ';' and not is_greek)
+      or unicode.category(char) is :space_separator
+      or is_in_number(chars, at)
+    if not goes_on { return false }
+  }
+
+  true
+}
+
+// Says that a character between two words is a part of a number, such as "9:30" or "'90s". Any
+// letter there is, or it would have been in a word.
+fn is_in_number(gap: [Char], at: Size) -> Bool {
+  (previous, next) = (gap.get(at - 1) else ' ', gap.get(at + 1) else ' ')
+  match gap[at] {
+    '.' | ':' | '/' => unicode.is_digit(previous) and unicode.is_digit(next)
+    mark if is_apostrophe(mark) =>
+      unicode.is_digit(next) or (spans.continues_word(previous) and spans.starts_word(next))
+    char => spans.continues_word(char) or unicode.category(char) is :other_number
+  }
 }
 
 // Returns the punctuation at the end of a listed form that may also be the sentence's. The full
-// stop of "p.m." may be, but a form with a capital, such as "Mr.", has its stop to itself.
+// stop of "p.m." may be, but a form with a capital, such as "Mr.", has its stop to itself, as "C++"
+// and "C#" have their signs.
 fn closing_marks(spelling: Str) -> Str {
   if spelling.ends_with(".") and spelling.chars.any(char => unicode.is_upper(char)) { return "" }
   unicode.split_suffix_where(
     spelling,
-    char => not spans.continues_word(char) and not is_apostrophe(char),
+    char => not spans.continues_word(char) and not is_apostrophe(char) and not is_sign(char),
   ).1
+}
+
+fn is_sign(char: Char) -> Bool {
+  char is '#' | '%' or unicode.category(char) is :math_symbol | :currency_symbol | :other_symbol
 }
 
 // Returns the keys of the words that look like names. To set aside a real word would make the story

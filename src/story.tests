@@ -265,11 +265,13 @@ test "a listed name isn't set aside where it's a part of a listed form" {
 }
 
 test "the punctuation that ends a listed form may end its sentence" {
-  mark = each(".", "!", ".,", ")")
-  expect names_in("So hey{mark} Owls sleep.", "hey{mark.trim_suffix(",")},x").is_empty()
+  mark = each(".", "!", ".)")
+  expect names_in("So hey{mark} Owls sleep.", "hey{mark},x").is_empty()
+  expect names_in("So hey{mark}, Nora sleeps.", "hey{mark},x") == ["Nora"]
+  expect names_in("So hey) Nora sleeps.", "hey),x") == ["Nora"]
 }
 
-test "a listed form's full stop ends a sentence just when the form has no capital in the story" {
+test "a listed form's full stop ends a sentence unless the form has a capital, or a comma follows" {
   (spelling, has_capital) = each(
     ("Mr.", true),
     ("MR.", true),
@@ -282,7 +284,7 @@ test "a listed form's full stop ends a sentence just when the form has no capita
   form_table = "{each(spelling, unicode.lower(spelling), unicode.upper(spelling))},x\ndogs,dog"
   rest =
     each(" ", ", ", "\n", ". ", " \"") + each("Darcy ran.", "Dog ran.", "Wolf, a wolf.", "RUN!")
-  stand_in = if has_capital { "so" } else { "so." }
+  stand_in = if has_capital or rest.starts_with(",") { "so" } else { "so." }
   expect names_in("So {spelling}{rest}", form_table) == names_in("So {stand_in}{rest}", form_table)
 }
 
