@@ -4,6 +4,7 @@ import server/scenarios {
   HostProcess, becomes_true, read_file, remove_file, start_command, write_file,
 }
 import ./main
+import ./record
 
 const forms = "nets,net\nsaw,see\nsaw,saw\n"
 
@@ -445,5 +446,47 @@ test "finishing the list teaches the words that recur across it, and opens what 
     _ = run.press("{each(home, end)}f\rf\r")
     expect run.press("1a").contains("Dense c 5 0 100.0% h 3 0 100.0% d 4 1 75.0% e 4 2 75.0% ╰")
     expect run.quit().ends_with("Learned this lesson net harbor")
+  })
+}
+
+// The table's first line ends with a left-to-right mark, as pasted text may.
+fn with_pasted_table(known: Str, stories: [Str], scene: fn()) {
+  scenarios.run(main.main, autostart: false, () => {
+    write_file("forms.csv", "nets,net\u{200e}\nnetted,net\n")
+    write_file("known.txt", known)
+    for at, text in stories { write_file("stories/{["a", "b"][at]}.txt", text) }
+    scene()
+  })
+}
+
+test "an invisible character in the table doesn't make a known word new" with scenarios {
+  stories = ["We like nets and nets.", "The net is big."]
+  with_pasted_table("we,the,a,like,is,big,and,net", stories, () => {
+    expect start().screen().contains("a 5 0 100.0% b 4 0 100.0%")
+  })
+}
+
+test "an invisible character in the table doesn't put a word on the study list twice"
+    with scenarios {
+  stories = ["We like nets and nets. The net is a net."]
+  with_pasted_table("we,the,a,like,is,big,and", stories, () => {
+    run = start()
+    expect has_rows(run.press("a 2"), "net ×4 a")
+    expect run.quit() == "Reading list a Study list net ×4"
+  })
+}
+
+test "a record that has a word with an invisible character opens, and has it as one word"
+    with scenarios {
+  with_pasted_table("we,like", ["We like nets.", "We netted."], () => {
+    write_file("ana", "almost-read record\nlearned \"net\\u200e\"\n{each("learned net\n", "")}")
+    saved = record.parse(read_file("ana") else panic("it was just written"))
+    run = start()
+    expect run.press("a").contains("a 3 0 100.0% b 2 0 100.0%")
+    progress = run.press("4")
+    expect progress.contains("Learned: 1 word") and has_rows(progress, "net")
+    expect run.press("x1").contains("a 3 1 66.6% b 2 1 50.0%")
+    expect run.press("u").contains("a 3 0 100.0% b 2 0 100.0%")
+    expect run.quit() == "" and read_file("ana") == saved.text()
   })
 }
