@@ -29,6 +29,7 @@ None.
 15. A read story isn't listed, isn't counted as readable or opened, and has no part in choosing key
     words.
 16. A story whose file is missing stays in the record, and so does a word that stands for nothing.
+17. Characters that can't be seen never put a word on the study list twice, or make a known word new.
 
 ## Other rules
 - A half-known ambiguous form counts as unfamiliar until all of its meanings are known.
@@ -37,6 +38,11 @@ None.
 - Forms match whatever their case, but accents matter. Dictionary forms keep their case, so "essen"
   and "Essen" are two. Case follows Unicode's general rules, so Turkish "Işık" doesn't match "ışık",
   nor "STRASSE" "Straße", unless the table lists that spelling.
+- A word's first spelling is the table's, or else the known words', or else the record's. A new word
+  that only a story has is shown in lower case, without its invisible characters.
+- A mark that changes the direction of text, such as U+200E, is neither drawn nor printed in a word.
+- A line or an entry that has only invisible characters is blank.
+- A record keeps each spelling that it has of a word. Progress has the word once, and `x` takes them all.
 - In the lists, a tab separates words as a comma does. A word that has a comma goes in double quotes.
 - An inflected form among the known words stands for its dictionary form. If it could stand for
   several, the file is refused, with the line's number.
@@ -83,7 +89,8 @@ None.
 - A word that's all capitals may be a shout, so neither "NASA" nor "NASA's" shows that it's a name.
 - An ending doesn't make a name, so "I'm" is a word, and so is "Dad'll" if the table has "dad". A name
   of that shape, such as "T'challa", has to be listed.
-- A language that's written without spaces needs them, or zero-width ones, between its words.
+- A language that's written without spaces needs them, or zero-width ones, between its words. So in a
+  story, U+200B is a space, though it can't be seen.
 - Titles and numbers aren't counted. "3rd", "'90s" and "&" aren't words, even if they're listed. A
   listed number with other punctuation is, such as "5-year-old", "24/7" or "90's".
 - A story with no words is never readable.

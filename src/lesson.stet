@@ -1,6 +1,6 @@
 // One run's changes to a learner's record, and the library that follows from it. The library is
 // always brought into line with the whole record, so a change that's undone leaves no trace.
-import ./lexicon { Lexicon }
+import ./lexicon { Lexicon, as_seen }
 import ./library { Library }
 import ./record { Record }
 
@@ -21,6 +21,8 @@ pub type Lesson {
   known_words: Frozen<Set<Text>>,  // These are from the tutor's list.
   first_record: Frozen<Record>,
   pub readonly record: Frozen<Record>,
+  // The record's words, oldest first. One that it spells in several ways is here once.
+  pub readonly learned: Frozen<List<Text>>,
   pub readonly library: Frozen<Library>,
   past: List<Frozen<Step>> = [],
 }
@@ -41,6 +43,15 @@ fn all_known(forms: Lexicon, known_words: Set<Text>, learned: Set<Text>) -> Set<
   }
 
   known
+}
+
+fn each_once(words: Set<Text>) -> Frozen<List<Text>> {
+  var seen = Set<Text>(), firsts = List<Text>()
+  for word in words {
+    if seen.add(as_seen(word)) { firsts.push(word) }
+  }
+
+  Frozen.of(firsts)
 }
 
 // Says that two libraries have the same stories, split into the same words and names.
@@ -69,6 +80,7 @@ pub fn Lesson.new(take library: Library, take forms: Lexicon, take record: Recor
     known_words: Frozen.of(copy library.known),
     first_record,
     record: first_record,
+    learned: each_once(first_record.learned),
     library: Frozen.of(library.with_known(known).with_read_files(first_record.finished)),
   }
 }
@@ -81,22 +93,26 @@ fn Lesson.with_record(self, take record: Frozen<Record>, take past: List<Frozen<
 
   known = all_known(@forms, @known_words, record.learned)
   library = @library.with_known(known).with_read_files(record.finished)
-  Lesson { ..self, record, library: Frozen.of(library), past }
+  Lesson { ..self, record, learned: each_once(record.learned), library: Frozen.of(library), past }
 }
 
 // Returns the dictionary form that a learned word stands for with today's table, if any.
 pub fn Lesson.meaning_of(self, word: Str) -> Text? { @forms.stands_for(word) }
+
+pub fn Lesson.first_spelling(self, word: Str) -> Text { @forms.first_spelling(word) }
 
 // Says that a learned word would be known anyway.
 pub fn Lesson.is_in_known_words(self, word: Str) -> Bool {
   @meaning_of(word) is some(meaning) and @known_words.has(meaning)
 }
 
-// Returns each way that the record has a word. There may be several if the table has changed, and
-// the word is only new again once all of them have gone.
+// Returns each way that the record has a word. There may be several if the table has changed or
+// they differ invisibly, and the word is only new again once all of them have gone.
 fn Lesson.learned_as(self, word: Text) -> Set<Text> {
-  meaning = @meaning_of(word) else return Set.of([word])
-  @record.learned.filter(other => @meaning_of(other) == meaning)
+  (seen, meaning) = (as_seen(word), @meaning_of(word))
+  @record.learned.filter(
+    other => as_seen(other) == seen or (meaning is not none and @meaning_of(other) == meaning)
+  )
 }
 
 // Returns the reading list, without any story whose file is missing.
@@ -128,7 +144,7 @@ pub fn Lesson.after(self, take change: Change) -> Lesson {
       :learn(added) => word == added or @record.learned.has(word)
       :finish(_, added) => added.has(word) or @record.learned.has(word)
       :take_back_word(removed) => @record.learned.has(word)
-        and word != removed
+        and as_seen(word) != as_seen(removed)
         and (@meaning_of(removed) is none or @meaning_of(word) != @meaning_of(removed))
       else => @record.learned.has(word)
     }

@@ -1,3 +1,4 @@
+import unicode
 import ./coverage { Comfort }
 import ./fixtures { Headword, Token }
 import ./plan { Plan }
@@ -179,17 +180,17 @@ fn sprinkle(text: Str, marks: [Invisible?]) -> Text {
   marked.trim_suffix("\n")
 }
 
-fn as_seen(word: Str) -> Text {
+fn unsprinkled(word: Str) -> Text {
   var seen = Text(word)
   for mark in Invisible.all { seen = seen.replace("{mark.char}", "") }
-  seen
+  unicode.nfc(seen)  // A mark may have come between a letter and its accent.
 }
 
 // Returns the story's coverage, and the study list as the tutor sees it.
 fn Lesson.outcome(self) -> (Int, Int, List<Text>) {
   plan = Plan.new(@library, 95, [0])
   measured = @library.books[0].coverage
-  (measured.familiar, measured.total, plan.uses.map((word, uses) => "{as_seen(word)} ×{uses}"))
+  (measured.familiar, measured.total, plan.uses.map((word, uses) => "{unsprinkled(word)} ×{uses}"))
 }
 
 test "invisible characters anywhere in the files change neither what's known nor what's studied" (

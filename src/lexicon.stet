@@ -32,6 +32,7 @@ pub fn key(spelling: Str) -> Text {
 }
 
 pub fn without_invisibles(text: Str) -> Text {
+  if text.is_ascii() { return text }
   var visible = ""
   for char in text.chars {
     if not unicode.is_default_ignorable(char) { visible.push_char(char) }
@@ -39,6 +40,21 @@ pub fn without_invisibles(text: Str) -> Text {
 
   visible
 }
+
+fn is_blank(char: Char) -> Bool { char.is_space() or unicode.is_default_ignorable(char) }
+
+// Takes off the spaces at each end, and the invisible characters among them. One that touches the
+// word stays, since it may be a part of the spelling.
+fn trim(text: Str) -> Str {
+  (before, rest) = unicode.split_prefix_where(text, is_blank)
+  after = unicode.split_suffix_where(rest, is_blank).1
+  start = unicode.split_suffix_where(before, unicode.is_default_ignorable).0.size
+  end = text.size - unicode.split_prefix_where(after, unicode.is_default_ignorable).1.size
+  if rest.is_empty() { "" } else { text[start..end] }
+}
+
+// Two dictionary forms are one word if this is the same for both. Unlike a key, it keeps the case.
+pub fn as_seen(word: Str) -> Text { unicode.nfc(trim(without_invisibles(word))) }
 
 // The Turkish İ is lowered to an i with a second dot. None may be left, since a learned word is
 // looked up by its key, and so a key has to be its own key.
@@ -112,13 +128,13 @@ pub fn without_possessive(spelling: Str) -> Str {
 // Returns a line's cells, which tabs or else commas separate. A tab beside a comma or at an end of
 // the line is just spacing. A comment has no cells.
 fn cells(line: Str, number: Int) -> List<Text> {
-  if line.trim().starts_with("#") { return [] }
-  uses_tabs = line.split(',').any(piece => piece.trim().has('\t'))
+  if unicode.trim_where(line, is_blank).starts_with("#") { return [] }
+  uses_tabs = line.split(',').any(piece => trim(piece).has('\t'))
   rows = csv.rows(line, if uses_tabs { '\t' } else { ',' }) catch _ {
     fail BadLine { number, problem: :bad_quotes }
   }
 
-  rows.flat_map(row => row.map(cell => unicode.nfc(with_plain_marks(unicode.trim(cell)))))
+  rows.flat_map(row => row.map(cell => unicode.nfc(with_plain_marks(trim(cell)))))
 }
 
 // Returns what one line of a list has between its commas and its tabs.
@@ -133,8 +149,9 @@ pub fn parse(form_table: Str) -> Lexicon {
     match cells(line, index + 1) {
       row if row.all(cell => cell.is_empty()) => {}
       [form, meaning] if not form.is_empty() and not meaning.is_empty() => {
-        lexicon.add(form, meaning)
-        lexicon.add(meaning, meaning)
+        word = lexicon.first_spelling(meaning)
+        lexicon.add(form, word)
+        lexicon.add(word, word)
       }
       else => fail BadLine { number: index + 1, problem: :not_a_pair }
     }
@@ -146,7 +163,20 @@ pub fn parse(form_table: Str) -> Lexicon {
 fn Lexicon.add(edit self, form: Str, meaning: Str) {
   edit meanings = @meanings_by_key.get_or_insert_by(key(form), () => Frozen.of(List<Text>()))
   meanings.edit_value(list => { _ = list.push_unique(meaning) })
-  if spans.is_punctuated(form) { @punctuated_forms.add(form) }
+  visible = without_invisibles(form)
+  if spans.is_punctuated(visible) { @punctuated_forms.add(visible) }
+}
+
+// Returns a dictionary form as the table or the known words first spell it, if they have it.
+pub fn Lexicon.first_spelling(self, word: Str) -> Text {
+  meanings = @meanings_by_key.get(key(trim(word))) else return word
+  find_word(meanings.value, word) else word
+}
+
+fn find_word(meanings: [Text], word: Str) -> Text? {
+  if meanings.has(word) { return Text(word) }
+  seen = as_seen(word)
+  meanings.first_where(meaning => as_seen(meaning) == seen)
 }
 
 pub fn Lexicon.has(self, spelling: Str) -> Bool { @meanings_by_key.has(key(spelling)) }
@@ -166,10 +196,9 @@ pub fn Lexicon.meanings(self, spelling: Str) -> Meanings {
 // has several stands for none: to guess would credit the learner with a word that they may not
 // know.
 pub fn Lexicon.stands_for(self, word: Str) -> Text? {
-  match @meanings(word).value {
-    meanings if meanings.has(word) => Text(word)
+  match @meanings(trim(word)).value {
     [only] => only
-    else => none
+    meanings => find_word(meanings, word)
   }
 }
 

@@ -31,8 +31,16 @@ test "dictionary forms that differ in case are different words" {
   expect known_from("isst,essen\nEssens,Essen", "Essen") == ["Essen"]
 }
 
+test "a dictionary form is spelled as it first is, whatever invisible characters it has later" {
+  (joined, apart) = ("میوهها", "میوه\u{200c}ها")
+  (first, second) = each((joined, apart), (apart, joined))
+  expect meanings_in("a,{first}\nb,{second}", each("a", "b", joined, apart)) == [first]
+  expect known_from("a,{first}", second) == [first]
+  expect known_from("", "{first},{second}") == [first]
+}
+
 test "a line that isn't a pair is refused" {
-  line = each("went", "went,", ",go", "went,go,verb")
+  line = each("went", "went,", "went,\u{200e}", ",go", "went,go,verb")
   expect parse("ran,run\n{line}") fails BadLine { number: 2, problem: :not_a_pair }
   expect parse("\"ran,run") fails BadLine { number: 1, problem: :bad_quotes }
 }

@@ -260,7 +260,7 @@ pub fn around(wholes: [Span], at: Size) -> Span? {
 }
 
 fn ends_with_digit(text: Str) -> Bool {
-  var rest = text
+  var rest = unicode.trim_where(text, unicode.is_default_ignorable)
   rest.next_back() is some(last) and unicode.is_digit(last)
 }
 

@@ -34,7 +34,8 @@ pub fn parse(file_name: Str, contents: Str, lexicon: Lexicon) -> Story {
 
   claim result.file_name == file_name
 
-  lines = unicode.trim(contents).lines()
+  joined = with_apostrophes_joined(contents)
+  lines = unicode.trim(joined).lines()
   untitled = file_name.cut_last('.').0
   if lines.first()?.strip_prefix("# ") is some(heading) {
     title = unicode.trim(heading)
@@ -48,6 +49,23 @@ pub fn parse(file_name: Str, contents: Str, lexicon: Lexicon) -> Story {
   }
 
   analyze(file_name, untitled, lines.join("\n"), lexicon)
+}
+
+// Drops the invisible characters that follow an apostrophe, which would split a word such as
+// "don't".
+fn with_apostrophes_joined(text: Str) -> Text {
+  if text.is_ascii() { return text }
+  var joined = "", follows_apostrophe = false
+  for char in text.chars {
+    if follows_apostrophe and unicode.is_default_ignorable(char) and not spans.is_space(char) {
+      continue
+    }
+
+    follows_apostrophe = is_apostrophe(char)
+    joined.push_char(char)
+  }
+
+  joined
 }
 
 fn analyze(file_name: Str, title: Str, text: Str, forms: Lexicon) -> Story {

@@ -1,5 +1,6 @@
 // What's printed when the program ends, for the tutor to keep.
 import printf
+import unicode
 import ./lesson { Lesson }
 import ./library { Library }
 import ./plan { Plan }
@@ -10,6 +11,16 @@ fn section(heading: Str, items: [Text]) -> Text? {
   "{heading}\n{lines.join("\n")}"
 }
 
+// A word may be spelled with a mark that changes the direction of text. That isn't safe to print,
+// and is left out as it is on the screen.
+fn printable(word: Str) -> Text {
+  pieces = unicode.split_where(
+    word,
+    char => char.is_unsafe_to_print() and unicode.is_default_ignorable(char),
+  )
+  pieces.join("")
+}
+
 // Returns none if there's nothing to say.
 pub fn of_lesson(lesson: Lesson, plan: Plan) -> Text? {
   sections = [
@@ -18,7 +29,7 @@ pub fn of_lesson(lesson: Lesson, plan: Plan) -> Text? {
       "Read this lesson",
       lesson.newly_read().map(id => lesson.library.books[id].story.title),
     ),
-    section("Learned this lesson", lesson.newly_learned()),
+    section("Learned this lesson", lesson.newly_learned().map(word => printable(word))),
   ].filter_map(text => text)
   if sections.is_empty() { none } else { sections.join("\n\n") }
 }
@@ -28,7 +39,7 @@ fn of_plan(library: Library, plan: Plan) -> Text? {
   if plan.listed.is_empty() { return none }
   sections = [
     section("Reading list", plan.listed.map(id => library.books[id].story.title)),
-    section("Study list", plan.study_list().map(word => "{word} ×{plan.uses[word]}")),
+    section("Study list", plan.study_list().map(word => "{printable(word)} ×{plan.uses[word]}")),
     section(
       "Then readable at {plan.comfort}%",
       plan.opened.map(id => library.books[id].story.title),

@@ -57,3 +57,10 @@ test "nothing is gained by what was there at the start, or was taken back" {
   ]) is none
   expect summary_after([:take_back_word("cats"), :learn("cat")]) is none
 }
+
+test "a word is printed with its joiners, and without a mark that changes the text's direction" {
+  lesson = fixtures.lesson_of(["a a b"], "a,x\u{200c}y\u{202e}\nb,\u{200f}z\u{200c}w", "")
+  after = lesson.after(:learn("\u{200f}z\u{200c}w"))
+  expect of_lesson(after, Plan.new(after.library, 95, [0]))
+    == "Reading list\n  000\n\nStudy list\n  x\u{200c}y ×2\n\nLearned this lesson\n  z\u{200c}w"
+}

@@ -519,3 +519,16 @@ test "a word that may begin a sentence isn't a name, and nor is one after a Gree
   story = screen_of(fixtures.lesson_of([text], "", known), "a\r")
   expect story.contains("{share} familiar") and story.contains("owls ×1")
 }
+
+test "Progress has a word once, as it's first spelled, and x takes all of its spellings" {
+  (form_table, first, shown) = each(
+    ("", "a\u{200c}b", "a\u{200c}b ╰"),
+    ("x,a\u{200c}b", "a\u{ad}b", "a\u{200c}b ╰"),
+    ("ab,x\nab,y", "a\u{200c}b", "a\u{200c}b is now ambiguous"),
+  )
+  saved = record.parse("{record.heading}\nlearned {first}\nlearned ab")
+  lesson = fixtures.lesson_of(["so"], form_table, "", record: saved)
+  screen = screen_of(lesson, "4")
+  expect screen.contains("Learned: 1 word") and screen.contains("╮ {shown}")
+  expect screen_of(lesson, "4x").contains("Learned: 0 words")
+}

@@ -3,6 +3,7 @@
 import extra/term_ui as ui
 import ../app { App }
 import ../lesson { Change, Lesson }
+import ../lexicon { as_seen }
 import ./books
 import ./look
 
@@ -16,7 +17,7 @@ pub fn show(lesson: Lesson, edit app: App, edit selected: Size) -> Change? {
     }
   })
 
-  count = lesson.record.learned.size
+  count = lesson.learned.size
   ui.panel("Learned: {look.words(count)}", height: :weighted(3), () => {
     if count == 0 {
       ui.text("No word has been learned yet. Press k on a new one to learn it.")
@@ -34,13 +35,13 @@ pub fn show(lesson: Lesson, edit app: App, edit selected: Size) -> Change? {
 }
 
 fn word_at(lesson: Lesson, row: Size) -> Text {
-  lesson.record.learned.key_at(lesson.record.learned.size - 1 - row)
+  lesson.first_spelling(lesson.learned.value[lesson.learned.size - 1 - row])
 }
 
 fn show_word(lesson: Lesson, word: Text) {
   note: Text = match lesson.meaning_of(word) {
     none => "is now ambiguous, so it doesn't count"
-    some(meaning) if meaning != word => "now stands for {meaning}"
+    some(meaning) if as_seen(meaning) != as_seen(word) => "now stands for {meaning}"
     some(_) => if lesson.is_in_known_words(word) { "is in the known words too" } else { "" }
   }
 
