@@ -3,6 +3,7 @@ import file_details
 import sockets { FakeSignals }
 import system { FakeDisk, FakeEnv, FakeLog, FakeStdin, FakeStdout }
 import unix { FakeTerminal }
+import extra/tui
 
 fn tutors_disk() -> FakeDisk {
   var disk = FakeDisk.new()
@@ -244,4 +245,22 @@ test "without a record, no file is changed" {
   before = copy Fs.files
   Stdin.after(1s, "a q")
   expect main() == 0 and Stdout.out.contains("Reading list\n") and Fs.files == before
+}
+
+test "spaces beside quotes are ignored in the table and both lists, and other text isn't" {
+  run_as_written()
+  Env.arguments.append(["--names", "names.txt"])
+  Fs.files["stories/cats.txt"] = copy "Nora, we like banks.".bytes
+  Fs.files["forms.csv"] = copy `banks, "bank (river, lake)" `.bytes
+  Fs.files["known.txt"] = copy `we, like, "bank (river, lake)"`.bytes
+  Fs.files["names.txt"] = copy `Tom, "Lee, Jr." , Nora`.bytes
+  Stdin.after(1s, "q")
+  expect main() == 0
+  var pane = tui.Pane.new(80, 24, 0)
+  _ = pane.push(Stdout.out.cut_bytes("\x1b[?1049l").0)
+  expect pane.frame(0).text().words().list().join(" ").contains("cats 3 0 100.0%")
+
+  Fs.files["known.txt"] = copy `we, "bank" x`.bytes
+  expect main() == 1
+  expect Log.lines == [`almost-read: "known.txt", line 1: a quotation mark is out of place`]
 }
