@@ -84,6 +84,50 @@ test "a dictionary form may have a comma, after a tab or in quotes" {
   expect known_from(form_table, "cat\t\"bank (river, lake)\"") == ["cat", "bank (river, lake)"]
 }
 
+table Spacing | text: Text {
+  space       | " "
+  no_break    | "\u{a0}"
+  narrow      | "\u{202f}"
+  invisible   | "\u{200e}"
+}
+
+table Entry | word: Text           | written: Text {
+  plain     | "Cat"                | "Cat"
+  quoted    | "Dog"                | `"Dog"`
+  comma     | "Bank (river, lake)" | `"Bank (river, lake)"`
+  quotes    | `Say "a" , "b"`      | `"Say ""a"" , ""b"""`
+}
+
+data Cell { before: List<Spacing>, entry: Entry, after: List<Spacing> }
+
+fn Cell.text(self) -> Text {
+  (before, after) = (@before.map(space => space.text), @after.map(space => space.text))
+  "{before.join("")}{@entry.written}{after.join("")}"
+}
+
+test "any spacing around any word makes no difference, and other text beside quotes is refused" (
+  first: Cell,
+  second: Cell,
+) {
+  separator = each(",", "\t", ",\t", "\t,")
+  line = "{first.text()}{separator}{second.text()}"
+  words = [first.entry.word, second.entry.word]
+  expect meanings_in(line, words[0]).map(word => without_invisibles(word)) == [words[1]]
+  expect known_from("", line).map(word => without_invisibles(word)) == Set.of(words).keys()
+  var lexicon = parse("")
+  lexicon.read_names(line)
+  expect words.all(word => lexicon.lists_name_alone(word))
+
+  if second.entry is :plain { return }
+  for stray in ["x", " x ", ` "x" `] {
+    for bad in ["\n{line}{stray}", "\n{first.text()}{separator}{stray}{second.text()}"] {
+      expect parse(bad) fails BadLine { number: 2, problem: :bad_quotes }
+      expect known_from("", bad) fails BadLine { number: 2, problem: :bad_quotes }
+      expect lexicon.read_names(bad) fails BadLine { number: 2, problem: :bad_quotes }
+    }
+  }
+}
+
 test "a Turkish word is the same with its dotted capital" {
   expect meanings_in("iyiyim,iyi", each("İyiyim", "İYİYİM", "I\u{307}yiyim")) == ["iyi"]
 }
