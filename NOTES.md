@@ -43,7 +43,9 @@ None.
 - A mark that changes the direction of text, such as U+200E, is neither drawn nor printed in a word.
 - A line or an entry that has only invisible characters is blank.
 - A record keeps each spelling that it has of a word. Progress has the word once, and `x` takes them all.
-- In the lists, a tab separates words as a comma does. A word that has a comma goes in double quotes.
+- In the lists, a tab separates words as a comma does.
+- A word that has a comma goes in double quotes. Spaces and invisible characters beside those are
+  ignored, in the table and both lists. Other text there is refused, with the line's number.
 - An inflected form among the known words stands for its dictionary form. If it could stand for
   several, the file is refused, with the line's number.
 - Punctuation splits a word unless it's in a listed form. An apostrophe splits one only if the table

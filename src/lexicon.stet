@@ -130,11 +130,33 @@ pub fn without_possessive(spelling: Str) -> Str {
 fn cells(line: Str, number: Int) -> List<Text> {
   if unicode.trim_where(line, is_blank).starts_with("#") { return [] }
   uses_tabs = line.split(',').any(piece => trim(piece).has('\t'))
-  rows = csv.rows(line, if uses_tabs { '\t' } else { ',' }) catch _ {
+  separator: csv.Separator = if uses_tabs { '\t' } else { ',' }
+  rows = csv.rows(with_cells_trimmed(line, separator), separator) catch _ {
     fail BadLine { number, problem: :bad_quotes }
   }
 
   rows.flat_map(row => row.map(cell => unicode.nfc(with_plain_marks(trim(cell)))))
+}
+
+// The csv module allows nothing beside a cell's quotes. Its own option for that takes off only
+// ASCII spaces, and not a no-break one or an invisible character.
+fn with_cells_trimmed(line: Str, separator: csv.Separator) -> Text {
+  if not line.has('"') { return line }
+  var trimmed = "", start = 0, is_quoted = false
+  for at, byte in line.bytes {
+    if byte == '"' { is_quoted = not is_quoted }
+    if byte == separator and not is_quoted {
+      trimmed.add(trim_cell(line[start..at]))
+      trimmed.push(separator)
+      start = at + 1
+    }
+  }
+
+  trimmed + trim_cell(line[start..])
+}
+
+fn trim_cell(cell: Str) -> Str {
+  if cell.has('"') { unicode.trim_where(cell, is_blank) } else { cell }
 }
 
 // Returns what one line of a list has between its commas and its tabs.
