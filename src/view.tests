@@ -4,6 +4,7 @@ import ./fixtures
 import ./plan { Plan }
 import ./record
 
+const up = "\x1b[A"
 const down = "\x1b[B"
 const right = "\x1b[C"
 const left = "\x1b[D"
@@ -531,4 +532,26 @@ test "Progress has a word once, as it's first spelled, and x takes all of its sp
   screen = screen_of(lesson, "4")
   expect screen.contains("Learned: 1 word") and screen.contains("╮ {shown}")
   expect screen_of(lesson, "4x").contains("Learned: 0 words")
+}
+
+// Returns the word that's selected in a story's text, and what's in the top row.
+fn reading(lesson: Lesson, keys: Str) -> (Text, Text) {
+  frame = frame_of(lesson, "a\r{keys}")
+  (squeeze(ui.highlighted_text(frame)), squeeze(frame.text().lines()[2]))
+}
+
+test "Right and Left begin from what's on the screen" {
+  animals = Map.of_pairs([(1, " owl"), (50, " elk"), (52, " yak"), (100, " emu")])
+  lines = List.filled_by(100, at => "{at + 1} We go{animals.get(at + 1) else ""}.")
+  lesson = fixtures.lesson_of([lines.join("\n")], "", "we,go")
+  at_45 = down.repeat(44)
+  (word, top_row) = reading(lesson, "{at_45}{right}")
+  expect word == "elk" and top_row.starts_with("45 We go.")
+  expect reading(lesson, "{at_45}{right.repeat(2)}").0 == "yak"
+  on_emu = "{at_45}{right.repeat(3)}"
+  expect reading(lesson, on_emu).0 == "emu"
+  expect reading(lesson, "{on_emu}{up.repeat(37)}").1.starts_with("45 We go.")
+  expect reading(lesson, "{on_emu}{up.repeat(37)}{left}").0 == "yak"
+  expect reading(lesson, "{down.repeat(19)}{right}").0 == "elk"
+  expect reading(lesson, "{down.repeat(19)}{left}").0 == "owl"
 }
