@@ -555,3 +555,58 @@ test "Right and Left begin from what's on the screen" {
   expect reading(lesson, "{down.repeat(19)}{right}").0 == "elk"
   expect reading(lesson, "{down.repeat(19)}{left}").0 == "owl"
 }
+
+type Line = Int where 1 <= it <= 70
+
+table Stroke | keys: Text {
+  next       | right
+  previous   | left
+  learn      | "k"
+  line_up    | up
+  line_down  | down
+  page_up    | "\x1b[5~"
+  page_down  | "\x1b[6~"
+  to_start   | "\x1b[H"
+  to_end     | end
+}
+
+// A line may have two unfamiliar words.
+fn word_at(place: (Line, Bool)) -> Text { "{if place.1 { "yak" } else { "elk" }}{place.0}" }
+
+// Each line begins with its number, so the model can read from the screen which of them it shows.
+test "after any scrolling, Right and Left select a model's word, and scroll only to reach it" (
+  places: List<(Line, Bool)>,
+  strokes: List<Stroke>,
+) {
+  var unfamiliar = Set.of(places).keys().sorted(), last: (Line, Bool)? = none
+  lines = List.filled_by(70, at => {
+    words = unfamiliar.filter(place => place.0 == at + 1).map(place => word_at(place))
+    "{at + 1} so {words.join(" ")}"
+  })
+
+  var state = State.new(fixtures.lesson_of([lines.join("\n")], "", "so"), 95)
+  var session = ui.Session.new((80, 24))
+  session.send_keys("a\r")
+  var frame = session.render((edit provider) => with ui.View = edit provider { show(edit state) })
+  for stroke in strokes.first_items(30) {
+    shown = top_numbers(frame, 18)
+    (top, bottom) = (shown[0], shown[17])
+    session.send_keys(stroke.keys)
+    frame = session.render((edit provider) => with ui.View = edit provider { show(edit state) })
+    if stroke is :learn { unfamiliar.retain(place => place != last) }
+    if stroke is not :next | :previous or unfamiliar.is_empty() { continue }
+
+    from = if last is some(place) and top <= place.0 <= bottom { last } else { none }
+    expected = if stroke is :next {
+      unfamiliar.first_where(place => from.map(other => place > other) else (place.0 >= top))
+        else unfamiliar[0]
+    } else {
+      unfamiliar.last_where(place => from.map(other => place < other) else (place.0 <= bottom))
+        else unfamiliar[unfamiliar.size - 1]
+    }
+
+    expect squeeze(ui.highlighted_text(frame)) == word_at(expected)
+    if top <= expected.0 <= bottom { expect top_numbers(frame, 18) == shown }
+    last = expected
+  }
+}
