@@ -126,7 +126,9 @@ None.
 - `k` and `x` act on the selection in the panel that has the focus. If that has no selected word, `k`
   says how to select one.
 - Once the word that's selected in a story's text is familiar, nothing is selected there, and Left and
-  Right go on from where it was.
+  Right go on from where it was, if that's on the screen.
+- A selected word that's split between rows is on the screen while any of it is. From the screen's
+  edges, Left and Right go by the row where a word begins.
 - A story that's finished while it's open stays open.
 - Undoing puts back the record and all that follows from it. It leaves the comfort level, the tab and
   the selection as they are.

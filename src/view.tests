@@ -550,8 +550,8 @@ test "Right and Left begin from what's on the screen" {
   expect reading(lesson, "{at_45}{right.repeat(2)}").0 == "yak"
   on_emu = "{at_45}{right.repeat(3)}"
   expect reading(lesson, on_emu).0 == "emu"
-  expect reading(lesson, "{on_emu}{up.repeat(37)}").1.starts_with("45 We go.")
-  expect reading(lesson, "{on_emu}{up.repeat(37)}{left}").0 == "yak"
+  expect reading(lesson, "{on_emu}{up.repeat(38)}").1.starts_with("45 We go.")
+  expect reading(lesson, "{on_emu}{up.repeat(38)}{left}").0 == "yak"
   expect reading(lesson, "{down.repeat(19)}{right}").0 == "elk"
   expect reading(lesson, "{down.repeat(19)}{left}").0 == "owl"
 }
@@ -609,4 +609,20 @@ test "after any scrolling, Right and Left select a model's word, and scroll only
     if top <= expected.0 <= bottom { expect top_numbers(frame, 18) == shown }
     last = expected
   }
+}
+
+test "a selected word that's split between rows is on the screen while any of it is" {
+  text = "ant {"x".repeat(120)} elk\nyak\n{"so\n".repeat(40)}"
+  lesson = fixtures.lesson_of([text], "", "so")
+  scrolled = "{right.repeat(2)}{down.repeat(each(1, 2))}"
+  expect reading(lesson, scrolled).1.contains("xx")
+  expect reading(lesson, "{scrolled}{left}").0 == "ant"
+}
+
+test "Right steps through the words even if the window has no room for the text" {
+  keys = "{open_a}{right.repeat(2)}k"
+  var state = State.new(owl_lesson(), 95), session = ui.Session.new((each(4, 80), each(3..8)))
+  session.send_keys(keys)
+  _ = session.render((edit provider) => with ui.View = edit provider { show(edit state) })
+  expect state.lesson.record.learned.keys() == ["elk"]
 }

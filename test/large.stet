@@ -34,14 +34,14 @@ fn main() {
   program.press("", "Readable now: 0 of 2,001 stories")
   program.press("a ", "the reading list opens")
   program.press("\x1b[F\r", "The Book · 1.0% familiar")
-  program.press("\x1b[D", "w199999: w199999 (new, 1 time)")
+  program.press("\x1b[F\x1b[D", "w199999: w199999 (new, 1 time)")
   program.press("2", "Study list: 12 words")
   program.press("3", "Key words: up to 3")
   program.press("\x1b[C".repeat(7), "Key words: up to 10")
   program.press("", "a better one may exist")
   program.press("\tk", "Learned “")
   program.press("2f\r", "and learned 12 words")
-  program.press("1\x1b[F\r\x1b[Dk", "Learned “w199999”")
+  program.press("1\x1b[F\r\x1b[F\x1b[Dk", "Learned “w199999”")
   program.press("4\tx", "Learned: 13 words")
   program.press("u", "Learned: 14 words")
   program.press("q", "Learned this lesson")

@@ -113,6 +113,12 @@ pub fn Page.row_of(self, word: Size) -> Size {
   @rows.partition_point(row => row.end <= @words[word].start)
 }
 
+// Returns how many of the book's unfamiliar words begin above a row, which may be past the last.
+pub fn Page.words_above(self, row: Size) -> Size {
+  start = @rows.get(row)?.start else @text.size
+  @words.partition_point(word => word.start < start)
+}
+
 // Returns where a row begins in the story's own text, which is the same whatever marks a page has.
 pub fn Page.place_of(self, book: Book, row: Size) -> Size {
   start = @rows[row].start

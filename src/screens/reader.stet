@@ -144,15 +144,35 @@ fn Reader.show_new_words(edit self) {
 // Both keys wrap round at the ends of the story.
 fn Reader.step_through_words(edit self, book: Book) {
   count = book.unfamiliar.size
-  if ui.is_pressed(:right, help: "next") {
-    passed = book.unfamiliar.partition_point(word => word.position <= (@cursor else -1))
-    @select(book, passed % count)
+  if ui.is_pressed(:right, help: "next") { @select(book, @stepping_from(book).passed % count) }
+  if ui.is_pressed(:left) {
+    @select(book, (@stepping_from(book).earlier + count - 1) % count)
+  }
+}
+
+// Left takes the last of so many `earlier` unfamiliar words, and Right the first after those that
+// it has `passed`.
+data Origin { earlier: Size, passed: Size }
+
+// The keys step from the last word that was selected if it's on the screen, and otherwise from the
+// screen's edges.
+fn Reader.stepping_from(self, book: Book) -> Origin {
+  page = @page else return Origin { earlier: 0, passed: 0 }
+  (first, end) = ui.visible_items("text")
+  if @cursor is some(position) {
+    span = book.story.words[position].span
+    is_shown = page.row_at(book, span.start) < end and page.row_at(book, span.end - 1) >= first
+
+    // A window that has no room for the text has no edges to begin from.
+    if is_shown or first == end {
+      return Origin {
+        earlier: book.unfamiliar.partition_point(word => word.position < position),
+        passed: book.unfamiliar.partition_point(word => word.position <= position),
+      }
+    }
   }
 
-  if ui.is_pressed(:left) {
-    earlier = book.unfamiliar.partition_point(word => word.position < (@cursor else 0))
-    @select(book, (earlier + count - 1) % count)
-  }
+  Origin { earlier: page.words_above(end), passed: page.words_above(first) }
 }
 
 fn Reader.select(edit self, book: Book, word: Size) {
