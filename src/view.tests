@@ -626,3 +626,30 @@ test "Right steps through the words even if the window has no room for the text"
   _ = session.render((edit provider) => with ui.View = edit provider { show(edit state) })
   expect state.lesson.record.learned.keys() == ["elk"]
 }
+
+// Returns what the screen has in these columns, as if it were one row.
+fn strip_of(lesson: Lesson, keys: Str, first: Size, past: Size) -> Text {
+  rows = frame_of(lesson, keys).text().lines().map(line => line.pad_end(80).char_list())
+  squeeze(rows.map(row => row[first..past].map(char => "{char}").join("")).join(" "))
+}
+
+test "long words can be read whole, with their counts, wherever they're chosen" {
+  (river, road) = (
+    "bank (the sloping ground at the side of a river)",
+    "bank (the sloping ground at the side of a road)",
+  )
+  lesson = fixtures.lesson_of(
+    ["We like the Geschwindigkeit and the Geschwindigkeit, banks and banks."],
+    "Geschwindigkeit,Geschwindigkeit\nbanks,{river}\nbanks,{road}",
+    "we,the,like,and",
+  )
+  for (keys, first, past) in [("3", 0, 80), ("a\r", 58, 80), ("af", 15, 65), ("a 2", 0, 40)] {
+    shown = strip_of(lesson, keys, first, past)
+    for word in ["Geschwindigkeit", river, road] { expect shown.contains("{word} ×2") }
+  }
+
+  for (keys, first, past) in [("a\r{right.repeat(3)}k", 15, 65), ("af\r4", 0, 80)] {
+    shown = strip_of(lesson, keys, first, past)
+    expect shown.contains(river) and shown.contains(road)
+  }
+}
