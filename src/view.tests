@@ -653,3 +653,72 @@ test "long words can be read whole, with their counts, wherever they're chosen" 
     expect shown.contains(river) and shown.contains(road)
   }
 }
+
+table Syllable | text: Text {
+  short        | "ab"
+  spaced       | " (of a river)"
+  unbroken     | "Geschwindigkeit"
+  hyphenated   | "-là"
+  wide         | "猫猫猫"
+  joined       | "ه\u{200c}ها"
+}
+
+// With the most, a word is too tall for any panel.
+table Repeats | times: Int {
+  once        | 1
+  several     | 4
+  most        | 60
+}
+
+type WordCount = Int where 1 <= it <= 10
+
+fn without_spaces(text: Str) -> Text { text.words().list().join("").replace("┃", "") }
+
+// Returns what `part` shows of the screen after these keys, and of any further pages that it
+// offers.
+fn read_all(lesson: Lesson, keys: Str, part: fn(Frame) -> Text) -> Text {
+  var state = State.new(lesson, 100), session = ui.Session.new((80, 24)), pages = List<Text>()
+  session.send_keys(keys)
+  loop {
+    page =
+      part(session.render((edit provider) => with ui.View = edit provider { show(edit state) }))
+    if pages.first() == page { break }
+    pages.push(page)
+    if not page.contains("m: more") { break }
+    session.send_keys("m")
+  }
+
+  rows = pages.flat_map(page => page.lines().map(row => Text(row)))
+  without_spaces(rows.filter(row => not row.contains("m: more")).join(""))
+}
+
+test "any word can be read whole at 80 by 24, while it's selected for k, f or x" (
+  syllables: [Syllable; 3],
+  repeats: Repeats,
+  count: WordCount,
+  pick: u8,
+) {
+  stem = syllables[..1 + pick % 3].map(syllable => syllable.text).join("").repeat(repeats.times)
+  words = List.filled_by(count, at => "w{stem}{at}")
+  form_table = words.map(word => "x,{word}\n").join("") + "y,{words[0]}"
+  lesson = fixtures.lesson_of(["y x x"], form_table, "")
+  at = pick % count
+  (word, uses) = (words[at], if at == 0 { " ×3" } else { " ×2" })
+  to_word = down.repeat(at)
+  var places: List<(Text, Text)> = [
+    ("3{right.repeat(7)}\t{to_word}", word + uses),
+    ("a\r\t{to_word}", word + uses),
+    ("af{to_word}", word + uses),
+    ("a 2\t{to_word}", word + uses),
+    ("af\r4\t{down.repeat(count - 1 - at)}", word),
+  ]
+  if count > 1 { places.push(("a\r{right}{right}k{to_word}", word)) }
+  for (keys, expected) in places {
+    shown = read_all(lesson, keys, frame => ui.highlighted_text(frame))
+    expect shown.contains(without_spaces(expected))
+  }
+
+  // In a story's text, k learns the meaning that's given below the panels.
+  below = read_all(lesson, "a\r{right}", frame => frame.text().cut_text("╯\n").1 else "")
+  expect below.contains(without_spaces(words[0]))
+}
