@@ -30,6 +30,7 @@ None.
     words.
 16. A story whose file is missing stays in the record, and so does a word that stands for nothing.
 17. Characters that can't be seen never put a word on the study list twice, or make a known word new.
+18. At 80 by 24, all of any word can be read before it's learned or taken back.
 
 ## Other rules
 - A half-known ambiguous form counts as unfamiliar until all of its meanings are known.
@@ -129,6 +130,9 @@ None.
   Right go on from where it was, if that's on the screen.
 - A selected word that's split between rows is on the screen while any of it is. From the screen's
   edges, Left and Right go by the row where a word begins.
+- The meanings of the word that's selected in a story's text take up to five rows below it. The text
+  scrolls only if they would hide that word.
+- The key words take ten rows at most, and then scroll.
 - A story that's finished while it's open stays open.
 - Undoing puts back the record and all that follows from it. It leaves the comfort level, the tab and
   the selection as they are.

@@ -722,3 +722,14 @@ test "any word can be read whole at 80 by 24, while it's selected for k, f or x"
   below = read_all(lesson, "a\r{right}", frame => frame.text().cut_text("╯\n").1 else "")
   expect below.contains(without_spaces(words[0]))
 }
+
+test "a selected word stays in view when its meaning takes rows from the text" {
+  (above, below) = (each(0, 15, 17, 18, 40), each(0, 1, 30))
+  text = "{"so\n".repeat(above)}elk\n{"so\n".repeat(below)}"
+  lesson = fixtures.lesson_of([text], "elk,elk{" (a deer)".repeat(each(1, 10, 100))}", "so")
+  for keys in [Text(right), Text(left), "{end}{left}", "{right}ku"] {
+    expect reading(lesson, keys).0 == "elk"
+  }
+
+  if above <= 13 { expect reading(lesson, right).1 == reading(lesson, "").1 }
+}

@@ -1,10 +1,12 @@
 // The third screen: the few words that would open the most stories, and those stories.
 import extra/term_ui as ui
+import extra/tui { Run }
 import ../app { App }
 import ../key_words { KeyWords }
 import ../library { Library }
 import ./books
 import ./look
+import ./word_rows
 
 pub fn show(library: Library, edit app: App, edit selected: Size) {
   found = copy app.key_words else panic("the key words are found when their tab is shown")
@@ -34,21 +36,27 @@ pub fn selected_meanings(app: App, selected: Size) -> List<Text> {
   }
 }
 
+// A taller list scrolls, to leave room for the stories.
+const most_rows = 10
+
 fn show_words(library: Library, app: App, found: KeyWords, edit selected: Size) {
   count = found.words.size
-  selected = ui.list(
+  selected = word_rows.show_list(
     "key words",
     count,
     selected,
     takes_focus: count > 0,
-    height: :fixed(count),
-    row => {
-      word = found.words[row]
+    most_rows: most_rows,
+    padding: 0,
+    (at, columns) => {
+      word = found.words[at]
       uses = found.opened.filter_map(id => library.books[id].new_words.get(word))
-      ui.row(gap: 1, () => {
-        ui.label(word, style: look.new_word, width: :percent(30))
-        ui.label("×{uses.sum()} in {uses.size} of the stories below", style: look.muted)
-      })
+      word_rows.with_note(
+        Run { text: word, style: look.new_word },
+        Run { text: "×{uses.sum()} in {uses.size} of the stories below", style: look.muted },
+        columns * 30 / 100 + 1,
+        columns,
+      )
     },
   )
 

@@ -1,11 +1,13 @@
 // The fourth screen: the stories that have been read and the words that have been learned, with the
 // newest first.
 import extra/term_ui as ui
+import extra/tui { Run }
 import ../app { App }
 import ../lesson { Change, Lesson }
 import ../lexicon { as_seen }
 import ./books
 import ./look
+import ./word_rows { Rows }
 
 // Returns the change that takes back the selected story or word, if the tutor has asked for it.
 pub fn show(lesson: Lesson, edit app: App, edit selected: Size) -> Change? {
@@ -22,7 +24,13 @@ pub fn show(lesson: Lesson, edit app: App, edit selected: Size) -> Change? {
     if count == 0 {
       ui.text("No word has been learned yet. Press k on a new one to learn it.")
     } else {
-      selected = ui.list("learned", count, selected, row => show_word(lesson, word_at(lesson, row)))
+      selected = word_rows.show_list(
+        "learned",
+        count,
+        selected,
+        padding: 2,
+        (at, columns) => rows_of(lesson, word_at(lesson, at), columns),
+      )
     }
   })
 
@@ -38,15 +46,17 @@ fn word_at(lesson: Lesson, row: Size) -> Text {
   lesson.first_spelling(lesson.learned.value[lesson.learned.size - 1 - row])
 }
 
-fn show_word(lesson: Lesson, word: Text) {
+fn rows_of(lesson: Lesson, word: Text, columns: Size) -> Rows {
   note: Text = match lesson.meaning_of(word) {
     none => "is now ambiguous, so it doesn't count"
     some(meaning) if as_seen(meaning) != as_seen(word) => "now stands for {meaning}"
     some(_) => if lesson.is_in_known_words(word) { "is in the known words too" } else { "" }
   }
 
-  ui.row(gap: 1, padding: (2, 0), () => {
-    ui.label(word, width: :percent(40))
-    ui.label(note, style: look.muted, width: :fill)
-  })
+  word_rows.with_note(
+    Run { text: word },
+    Run { text: note, style: look.muted },
+    columns * 40 / 100 + 1,
+    columns,
+  )
 }

@@ -1,9 +1,11 @@
 // The dialogs that ask the tutor something before a change is made.
 import extra/term_ui as ui
+import extra/tui { Run }
 import ../lesson { Change }
 import ../library { Library }
 import ../plan { Plan }
 import ./look
+import ./word_rows
 
 data Tick { word: Text, uses: Int, is_ticked: Bool = true }
 
@@ -67,11 +69,11 @@ fn ask_ticks(story: Text, edit ticks: List<Tick>, edit selected: Size) -> Change
 const most_rows = 14
 
 fn show_choices(count: Size, selected: Size, text_of: fn(Size) -> Text) -> Size {
-  ui.list(
+  word_rows.show_list(
     "choices",
     count,
     selected,
-    height: :fixed(min(count, most_rows)),
-    row => ui.label(" {text_of(row)}"),
+    most_rows: most_rows,
+    (at, columns) => word_rows.wrapped([Run { text: text_of(at) }], columns),
   )
 }

@@ -5,6 +5,7 @@ import ../library { Book, Library }
 import ../story { Word }
 import ./look
 import ./page { Page }
+import ./word_rows
 
 pub type Reader {
   pub readonly book: Size,
@@ -17,6 +18,8 @@ pub type Reader {
   page: Frozen<Page>? = none,
   // The place in the story's text that was last kept in the top row.
   place: Size = 0,
+  // How many rows the text had room for when it was last drawn.
+  height: Size = 0,
 }
 
 pub fn Reader.new(library: Library, book: Size) -> Reader {
@@ -79,6 +82,9 @@ const margins = 4
 // A long line is hard to read, even if there's room for it.
 const longest_row = 80
 
+// A word's meanings take their rows from the story's text.
+const most_explaining_rows = 5
+
 pub fn Reader.show(edit self, library: Library) {
   book = library.books[@book]
   ui.row(height: :fill, () => {
@@ -87,21 +93,24 @@ pub fn Reader.show(edit self, library: Library) {
       "{mark}{book.story.title} · {look.percent(book.coverage)} familiar",
       width: :fill,
       () => {
-        ui.with_size((columns, _) => @show_text(library, (columns - margins).clamp(1, longest_row)))
+        ui.with_size((columns, rows) => {
+          @show_text(library, (columns - margins).clamp(1, longest_row))
+          @keep_selection_shown(book, rows)
+        })
       },
     )
 
     ui.panel("New words: {@new_words.size}", width: :percent(28), () => @show_new_words())
   })
 
-  ui.styled_text(
-    if @selected_word(book) is some(index) {
-      explain(library, book, book.unfamiliar[index])
-    } else {
-      legend()
-    },
-    wraps: false,
-  )
+  if @selected_word(book) is some(index) {
+    ui.with_size(height: :fit, (columns, _) => {
+      rows = word_rows.wrapped(explain(library, book, book.unfamiliar[index]), columns)
+      word_rows.show_paged(rows, most_explaining_rows, takes_key: true)
+    })
+  } else {
+    ui.styled_text(legend(), wraps: false)
+  }
 
   if not book.unfamiliar.is_empty() { @step_through_words(book) }
   if not book.patches.is_empty() and ui.is_pressed(:char('d'), help: "dense") {
@@ -127,18 +136,31 @@ fn Reader.show_text(edit self, library: Library, columns: Size) {
   })
 }
 
+// The rows that explain the selected word mustn't push it off the screen.
+fn Reader.keep_selection_shown(edit self, book: Book, height: Size) {
+  before = replace(edit @height, height)
+  row = (@page else return).row_of(@selected_word(book) else return)
+  first = ui.visible_items("text").0
+  if first + height <= row < first + before { ui.scroll_to("text", row + 1 - height) }
+}
+
 fn Reader.show_new_words(edit self) {
-  @selected_new_word = ui.list("new words", @new_words.size, @selected_new_word, row => {
-    (word, count) = @new_words.value[row]
-    ui.row(
-      padding: (1, 0),
-      style: if count > 1 { Style { bold: true } } else { look.muted },
-      () => {
-        ui.label(word, width: :fill)
-        ui.label("×{count}")
-      },
-    )
-  })
+  @selected_new_word = word_rows.show_list(
+    "new words",
+    @new_words.size,
+    @selected_new_word,
+    (at, columns) => {
+      (word, count) = @new_words.value[at]
+      style = if count > 1 { Style { bold: true } } else { look.muted }
+      uses = Run { text: "×{count}", style }
+      word_rows.with_note(
+        Run { text: word, style },
+        uses,
+        columns - tui.display_width(uses.text),
+        columns,
+      )
+    },
+  )
 }
 
 // Both keys wrap round at the ends of the story.

@@ -1,10 +1,12 @@
 // The second screen: the reading list, its words to study and the stories that they open.
 import extra/term_ui as ui
+import extra/tui { Run }
 import ../app { App }
 import ../library { Library }
 import ../plan { Plan }
 import ./books
 import ./look
+import ./word_rows
 
 pub fn show(library: Library, edit app: App, edit selected: Size) {
   ui.panel("Reading list: {look.stories(app.shelf.size)}", height: :weighted(2), () => {
@@ -33,18 +35,20 @@ pub fn selected_meanings(app: App, selected: Size) -> List<Text> {
 fn show_study_list(library: Library, plan: Plan, edit selected: Size) {
   words = plan.study_list()
   ui.panel("Study list: {words.size.with_noun("word", "words")}", width: :fill, () => {
-    selected = ui.list(
+    selected = word_rows.show_list(
       "study list",
       words.size,
       selected,
       takes_focus: not words.is_empty(),
-      row => {
-        word = words[row]
+      (at, columns) => {
+        word = words[at]
         sources = plan.sources(library, word).map(id => library.books[id].story.title)
-        ui.row(gap: 1, padding: (1, 0), () => {
-          ui.label("{word} ×{plan.uses[word]}", style: look.new_word, width: :percent(50))
-          ui.text(sources.join(", "), style: look.muted, width: :fill)
-        })
+        word_rows.with_note(
+          Run { text: "{word} ×{plan.uses[word]}", style: look.new_word },
+          Run { text: sources.join(", "), style: look.muted },
+          columns / 2 + 1,
+          columns,
+        )
       },
     )
   })
