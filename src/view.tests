@@ -733,3 +733,13 @@ test "a selected word stays in view when its meaning takes rows from the text" {
 
   if above <= 13 { expect reading(lesson, right).1 == reading(lesson, "").1 }
 }
+
+test "a word's stories leave room for the other words, and all of them can be seen" {
+  titles = List.filled_by(12, at => "The Adventure of the Boat {at + 1}")
+  texts =
+    List.filled_by(12, at => "# {titles[at]}\nWe like net{if at == 0 { " owl owl" } else { "" }}.")
+  lesson = listed_lesson(texts, "", "we,like")
+  expect strip_of(lesson, "2", 0, 40).contains("net ×12 {titles[0]} +11 more owl ×2 {titles[0]} ╰")
+  expect screen_of(lesson, "2\t").contains("s stories")
+  expect strip_of(lesson, "2\ts", 15, 65).contains("╮ {titles.join(" ")} ╰")
+}
