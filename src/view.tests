@@ -743,3 +743,30 @@ test "a word's stories leave room for the other words, and all of them can be se
   expect screen_of(lesson, "2\t").contains("s stories")
   expect strip_of(lesson, "2\ts", 15, 65).contains("╮ {titles.join(" ")} ╰")
 }
+
+type TitleLength = Int where 0 <= it <= 12
+
+test "a word's stories take two rows at most, each is named or counted, and s has them all" (
+  first: TitleLength,
+  others: List<TitleLength>,
+  syllable: Syllable,
+  pick: u8,
+) {
+  lengths = [first] + copy others.first_items(20)
+  titles = List.filled_by(lengths.size, at => "T{at}{syllable.text.repeat(lengths[at])}.")
+  word = "w".repeat(1 + pick % 28)
+  lesson = listed_lesson(titles.map(title => "# {title}\n{word} {word}"), "", "")
+  shown = ui.highlighted_text(frame_of(lesson, "2\t"))
+  (entry, stories) = ("{word} ×{2 * titles.size}", shown.lines())
+  expect stories.size <= if stories[0].trim() == entry { 3 } else { 2 }
+
+  named = shown.count("T")
+  rest = if named < titles.size { "+{titles.size - named} more" } else { "" }
+  expect without_spaces(shown) == without_spaces("{entry}{titles[..named].join(",")}{rest}")
+  expect shown.contains(rest)
+  if tui.display_width(titles.join(", ")) <= 17 { expect named == titles.size }
+
+  at = pick % titles.size
+  expect read_all(lesson, "2\ts{down.repeat(at)}", frame => ui.highlighted_text(frame))
+    == without_spaces(titles[at])
+}
