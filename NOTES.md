@@ -112,8 +112,10 @@ None.
 - The library has the easiest story first, and in a tie goes by the files' names. When it's narrowed,
   it also keeps the stories that are on the reading list, and those that the list opens. Its total
   includes the read stories.
-- The study list is in the order that the listed stories first use its words. Beside each word are all
-  of the listed stories that use it, even once.
+- The study list is in the order that the listed stories first use its words. A word's stories are all
+  of the listed ones that use it, even once. As many of the first as fit whole in two rows are named
+  beside it, or below a long word, and the rest are counted.
+- `s` acts on the study list's selected word, whichever panel has the focus.
 - The preview has the words that adding the story would put on the study list, or that removing it
   would take off. They have the order and the counts that they have, or would have, there.
 - For a listed story, `f` offers every word of the study list that the story uses, even once. For an

@@ -121,6 +121,9 @@ pub fn show(edit state: State) {
         reading_list.show(library, edit state.app, edit state.selected_word)
         meanings = reading_list.selected_meanings(state.app, state.selected_word)
         change = learn_key(meanings, "with Tab to the study list", edit state)
+        if reading_list.stories_key(library, state.app.plan, state.selected_word) is some(dialog) {
+          state.dialog = dialog
+        }
       }
       :key_words => {
         best_words.show(library, edit state.app, edit state.selected_word)

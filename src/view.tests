@@ -185,13 +185,13 @@ test "a word that two listed stories share is on the study list once" {
   expect frame_of(lesson, "a {down}").text().contains("other listed stories repeat its words")
 }
 
-test "all of a word's stories are beside it, on more rows if they need them" {
+test "a word's stories are beside it, on a second row if they need one" {
   texts: List<Text> = ["# The Red Boat\nnet", "# The Lighthouse\nnet", "# Market Day\nnet"]
   screen = squeeze(frame_of(fixtures.lesson_of(texts, "", ""), "a {down} {down} 2").text())
   expect screen.contains("net ×3 The Red Boat, The Lighthouse, Market Day ╰")
 }
 
-test "a word is in view when it's selected, even if its stories overfill the panel" {
+test "a word is in view when it's selected, however many stories use it" {
   texts = List.filled_by(30, at => "# The Long Story {at}\nnet owl elk")
   lesson = listed_lesson(texts, "", "")
   (keys, word) = each(("", "net"), ("\x1b[B", "owl"), ("\x1b[F", "elk"), ("\x1b[F\x1b[A", "owl"))
@@ -425,6 +425,7 @@ test "each screen's help is one line of 80 columns, with all of its keys" {
   (keys, help) = each(
     (" ", "a all enter open space remove from list f finish u undo q quit"),
     (" 2", "k learn enter open space remove from list f finish u undo q quit"),
+    ("\x1b[B 2", "k learn s stories enter open space remove from list f finish u undo q quit"),
     ("3", "left fewer right more k learn enter open space add f finish u undo q quit"),
     ("f\r4", "x take back enter open u undo q quit"),
     (
@@ -769,4 +770,12 @@ test "a word's stories take two rows at most, each is named or counted, and s ha
   at = pick % titles.size
   expect read_all(lesson, "2\ts{down.repeat(at)}", frame => ui.highlighted_text(frame))
     == without_spaces(titles[at])
+}
+
+test "s shows the stories of the study list's selected word, and Escape goes back" {
+  keys = "{list_boat_and_bread}2\t{down}"
+  expect screen_after("{keys}s").contains("1 story with “net”")
+  expect screen_after("{keys}s \rk{escape}") == screen_after(keys)
+  expect screen_after("{list_boat_and_bread}2s").contains("1 story with “harbor”")
+  expect screen_after("2s") == screen_after("2")
 }

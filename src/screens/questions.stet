@@ -1,4 +1,4 @@
-// The dialogs that ask the tutor something before a change is made.
+// The dialogs that ask the tutor something before a change is made, or show a word's stories.
 import extra/term_ui as ui
 import extra/tui { Run }
 import ../lesson { Change }
@@ -9,7 +9,10 @@ import ./word_rows
 
 data Tick { word: Text, uses: Int, is_ticked: Bool = true }
 
-type Question = which_meaning(meanings: List<Text>) | finish(story: Text, ticks: List<Tick>)
+type Question =
+  | which_meaning(meanings: List<Text>)
+  | finish(story: Text, ticks: List<Tick>)
+  | stories(titles: List<Text>)
 
 pub type Dialog { title: Text, question: Question, selected: Size = 0 }
 
@@ -26,16 +29,25 @@ pub fn finish(library: Library, plan: Plan, id: Size) -> Dialog {
   Dialog { title: "Finish {book.story.title}", question: :finish(book.story.file_name, ticks) }
 }
 
+pub fn stories_of(word: Str, take titles: List<Text>) -> Dialog {
+  Dialog { title: "{look.stories(titles.size)} with “{word}”", question: :stories(titles) }
+}
+
 pub fn Dialog.show(edit self) -> Answer? {
   var answer: Answer? = none
   ui.dialog("question", @title, () => {
     change = match edit @question {
       :which_meaning(meanings) => ask_meaning(meanings, edit @selected)
       :finish(story, ticks) => ask_ticks(story, edit ticks, edit @selected)
+      :stories(titles) => {
+        @selected = show_choices(titles.size, @selected, row => titles[row])
+        none
+      }
     }
 
     if change is some(asked) { answer = :confirmed(asked) }
-    if ui.is_pressed(:escape, help: "cancel") { answer = :canceled }
+    help = if @question is :stories(_) { "back" } else { "cancel" }
+    if ui.is_pressed(:escape, help: help) { answer = :canceled }
   })
 
   answer

@@ -6,7 +6,8 @@ import ../library { Library }
 import ../plan { Plan }
 import ./books
 import ./look
-import ./word_rows
+import ./questions { Dialog }
+import ./word_rows { Rows }
 
 pub fn show(library: Library, edit app: App, edit selected: Size) {
   ui.panel("Reading list: {look.stories(app.shelf.size)}", height: :weighted(2), () => {
@@ -32,6 +33,13 @@ pub fn selected_meanings(app: App, selected: Size) -> List<Text> {
   }
 }
 
+// Handles s. It changes nothing, so unlike k it doesn't need the study list to have the focus.
+pub fn stories_key(library: Library, plan: Plan, selected: Size) -> Dialog? {
+  if plan.study.is_empty() or not ui.is_pressed(:char('s'), help: "stories") { return none }
+  word = plan.study.key_at(selected)
+  questions.stories_of(word, titles_using(library, plan, word))
+}
+
 fn show_study_list(library: Library, plan: Plan, edit selected: Size) {
   words = plan.study_list()
   ui.panel("Study list: {words.size.with_noun("word", "words")}", width: :fill, () => {
@@ -42,16 +50,62 @@ fn show_study_list(library: Library, plan: Plan, edit selected: Size) {
       takes_focus: not words.is_empty(),
       (at, columns) => {
         word = words[at]
-        sources = plan.sources(library, word).map(id => library.books[id].story.title)
-        word_rows.with_note(
-          Run { text: "{word} ×{plan.uses[word]}", style: look.new_word },
-          Run { text: sources.join(", "), style: look.muted },
-          columns / 2 + 1,
-          columns,
-        )
+        entry = Run { text: "{word} ×{plan.uses[word]}", style: look.new_word }
+        with_stories(entry, titles_using(library, plan, word), columns)
       },
     )
   })
+}
+
+fn titles_using(library: Library, plan: Plan, word: Text) -> List<Text> {
+  plan.sources(library, word).map(id => library.books[id].story.title)
+}
+
+// The stories begin halfway across if all of them fit there, and otherwise straight after the word.
+// They go below a word that's longer than that.
+fn with_stories(entry: Run, titles: [Text], columns: Size) -> Rows {
+  (width, halfway) = (tui.display_width(entry.text), columns / 2 + 1)
+  if width >= halfway {
+    below = name_stories(titles, columns - word_rows.indent).rows
+    return word_rows.wrapped([entry], columns) + below.map(row => [muted(row, word_rows.indent)])
+  }
+
+  var start = halfway, named = name_stories(titles, columns - start)
+  if not named.has_all {
+    start = width + 1
+    named = name_stories(titles, columns - start)
+  }
+
+  [[entry, muted(named.rows[0], start - width)]] + named.rows[1..].map(row => [muted(row, start)])
+}
+
+fn muted(text: Str, gap: Size) -> Run { Run { text: "{" ".repeat(gap)}{text}", style: look.muted } }
+
+const most_story_rows = 2
+
+data Named { rows: List<Text>, has_all: Bool }
+
+// Names as many of the first stories as fit whole, and counts the rest.
+fn name_stories(titles: [Text], columns: Int) -> Named {
+  var best = Named { rows: ["+{titles.size} more"], has_all: false }
+  for count in 1..=titles.size {
+    var rows = tui.wrap([Run { text: titles[..count].join(", ") }], max(columns, 1))
+      .map(row => row.map(run => run.text).join(""))
+    if rows.size > most_story_rows { break }
+    if count == titles.size { return Named { rows, has_all: true } }
+
+    more = "+{titles.size - count} more"
+    shared = "{rows[rows.size - 1]} {more}"
+    if tui.display_width(shared) <= columns {
+      rows[rows.size - 1] = shared
+    } else {
+      rows.push(more)
+    }
+
+    if rows.size <= most_story_rows { best = Named { rows, has_all: false } }
+  }
+
+  best
 }
 
 fn show_opened(library: Library, plan: Plan) {
