@@ -42,6 +42,7 @@ None.
 - A word's first spelling is the table's, or else the known words', or else the record's. A new word
   that only a story has is shown in lower case, without its invisible characters.
 - A mark that changes the direction of text, such as U+200E, is neither drawn nor printed in a word.
+  A soft hyphen is printed, but isn't drawn where words are chosen.
 - A line or an entry that has only invisible characters is blank.
 - A record keeps each spelling that it has of a word. Progress has the word once, and `x` takes them all.
 - In the lists, a tab separates words as a comma does.

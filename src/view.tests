@@ -1,4 +1,5 @@
 // A Session runs the view with no terminal.
+import unicode
 import extra/tui { Frame }
 import ./fixtures
 import ./plan { Plan }
@@ -662,6 +663,8 @@ table Syllable | text: Text {
   hyphenated   | "-là"
   wide         | "猫猫猫"
   joined       | "ه\u{200c}ها"
+  soft         | "be\u{ad}gren\u{ad}zung"
+  wide_space   | "猫a\u{3000}"
 }
 
 // With the most, a word is too tall for any panel.
@@ -673,7 +676,10 @@ table Repeats | times: Int {
 
 type WordCount = Int where 1 <= it <= 10
 
-fn without_spaces(text: Str) -> Text { text.words().list().join("").replace("┃", "") }
+// Returns what can be read in a text, without the scrollbar.
+fn without_spaces(text: Str) -> Text {
+  unicode.split_where(text, char => char.is_space() or char is '\u{ad}' | '┃').join("")
+}
 
 // Returns what `part` shows of the screen after these keys, and of any further pages that it
 // offers.
@@ -715,12 +721,17 @@ test "any word can be read whole at 80 by 24, while it's selected for k, f or x"
   ]
   if count > 1 { places.push(("a\r{right}{right}k{to_word}", word)) }
   for (keys, expected) in places {
-    shown = read_all(lesson, keys, frame => ui.highlighted_text(frame))
+    // Behind the dialog for k, the story's own selection is highlighted too.
+    shown = read_all(lesson, keys, frame => ui.highlighted_text(frame).trim_prefix("x×3\n"))
     expect shown.contains(without_spaces(expected))
   }
 
   // In a story's text, k learns the meaning that's given below the panels.
-  below = read_all(lesson, "a\r{right}", frame => frame.text().cut_text("╯\n").1 else "")
+  below = read_all(
+    lesson,
+    "a\r{right}",
+    frame => frame.text().lines()[..23].join("\n").cut_text("╯\n").1 else "",
+  )
   expect below.contains(without_spaces(words[0]))
 }
 

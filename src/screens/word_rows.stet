@@ -1,6 +1,7 @@
 // Shows words whole, on as many rows as they need. Every list that a word is chosen from is drawn
 // here, so that none is cut off.
 import bytes
+import unicode
 import extra/term_ui as ui
 import extra/tui { Run }
 import ./look
@@ -74,10 +75,16 @@ pub fn show_paged(rows: Rows, room: Size, takes_key: Bool) {
   })
 }
 
+// Wrapping leaves no room for a soft hyphen, or for spaces at a row's end. Both take columns if
+// they're drawn, and the row's last letters would then be cut off.
 fn show_rows(rows: [List<Run>]) {
   for row in rows {
-    var runs = copy row
-    tui.trim_row_end(edit runs)
+    var runs = row.map(run => Run { ..run, text: run.text.replace("\u{ad}", "") })
+    for edit run in reverse runs {
+      run.text = unicode.split_suffix_where(run.text, char => char.is_space()).0
+      if not run.text.is_empty() { break }
+    }
+
     ui.styled_text(runs, wraps: false)
   }
 }
