@@ -109,10 +109,9 @@ pub fn Lesson.is_in_known_words(self, word: Str) -> Bool {
 // Returns each way that the record has a word. There may be several if the table has changed or
 // they differ invisibly, and the word is only new again once all of them have gone.
 fn Lesson.learned_as(self, word: Text) -> Set<Text> {
-  (seen, meaning) = (as_seen(word), @meaning_of(word))
-  @record.learned.filter(
-    other => as_seen(other) == seen or (meaning is not none and @meaning_of(other) == meaning)
-  )
+  meaning =
+    @meaning_of(word) else return @record.learned.filter(other => as_seen(other) == as_seen(word))
+  @record.learned.filter(other => @meaning_of(other) == meaning)
 }
 
 // Returns the reading list, without any story whose file is missing.
@@ -144,8 +143,9 @@ pub fn Lesson.after(self, take change: Change) -> Lesson {
       :learn(added) => word == added or @record.learned.has(word)
       :finish(_, added) => added.has(word) or @record.learned.has(word)
       :take_back_word(removed) => @record.learned.has(word)
-        and as_seen(word) != as_seen(removed)
+        and word != removed
         and (@meaning_of(removed) is none or @meaning_of(word) != @meaning_of(removed))
+        and (@meaning_of(removed) is not none or as_seen(word) != as_seen(removed))
       else => @record.learned.has(word)
     }
   }
