@@ -58,9 +58,13 @@ fn main() {
   io.save("stories/ana.txt", "almost-read record\nlisted book.txt\nlisted copy.txt\n{listed}")
   var longest = driver.start()
   longest.press("2", "Study list: 198,000 words")
+  longest.press("s", "escape back")
+  longest.press("", "70 stories with “w2000”")
+  longest.press("\x1b", "s stories")
   longest.press("\t\x1b[F", "w199999 ×2")
   longest.press("f\r", "and learned 198,000 words")
-  longest.press("u", "Study list: 198,000 words")
+  longest.press("4\tx", "Learned: 197,999 words")
+  longest.press("uu2", "Study list: 198,000 words")
   longest.press("q", "")
   longest.finish()
 }
