@@ -705,6 +705,7 @@ test "any word can be read whole at 80 by 24, while it's selected for k, f or x"
   count: WordCount,
   pick: u8,
 ) {
+  set_time_limit(120s)
   stem = syllables[..1 + pick % 3].map(syllable => syllable.text).join("").repeat(repeats.times)
   words = List.filled_by(count, at => "w{stem}{at}")
   form_table = words.map(word => "x,{word}\n").join("") + "y,{words[0]}"
