@@ -3,6 +3,7 @@ import extra/tui
 import server/scenarios {
   HostProcess, becomes_true, read_file, remove_file, start_command, write_file,
 }
+import /test/keyboard { down, end, escape, home, right }
 import ./main
 import ./record
 
@@ -16,12 +17,6 @@ const tutors_files = [
   ("forms.csv", forms),
   ("known.txt", "we,the,a,like,is,big,and"),
 ]
-
-const down = "\x1b[B"
-const right = "\x1b[C"
-const home = "\x1b[H"
-const end = "\x1b[F"
-const escape = "\x1b"
 
 fn with_tutors_files(scene: fn()) {
   scenarios.run(main.main, autostart: false, () => {

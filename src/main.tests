@@ -4,6 +4,7 @@ import sockets { FakeSignals }
 import system { FakeDisk, FakeEnv, FakeLog, FakeStdin, FakeStdout }
 import unix { FakeTerminal }
 import extra/tui
+import /test/keyboard { ctrl_c, down }
 
 fn tutors_disk() -> FakeDisk {
   var disk = FakeDisk.new()
@@ -35,7 +36,7 @@ test "q quits, and the terminal is put back" {
 
 test "Ctrl-C isn't a success" {
   run_as_written()
-  Stdin.after(1s, "\x03")
+  Stdin.after(1s, ctrl_c)
   expect main() == 130
 }
 
@@ -82,8 +83,8 @@ test "a known word that could be several is reported with its meanings" {
 test "the reading list is printed at the end, even after Ctrl-C" {
   run_as_written()
   Fs.files["stories/cats.txt"] = copy "# Two\x07Cats\nThe cat saw the cats.".bytes
-  Stdin.after(1s, "a\x1b[B ")
-  Stdin.after(2s, each("q", "\x03"))
+  Stdin.after(1s, "a{down} ")
+  Stdin.after(2s, each("q", ctrl_c))
   _ = main()
   expect Stdout.out.ends_with(
     "Reading list\n  Two\u{fffd}Cats\n\nStudy list\n  cat ×2\n\nThen readable at 95%\n  dogs\n"

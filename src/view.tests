@@ -1,16 +1,10 @@
 // A Session runs the view with no terminal.
 import unicode
 import extra/tui { Frame }
+import /test/keyboard { down, end, escape, home, left, page_down, page_up, right, up }
 import ./fixtures
 import ./plan { Plan }
 import ./record
-
-const up = "\x1b[A"
-const down = "\x1b[B"
-const right = "\x1b[C"
-const left = "\x1b[D"
-const escape = "\x1b"
-const end = "\x1b[F"
 
 fn frame_of(lesson: Lesson, keys: Str, size: (Int, Int) = (80, 24)) -> Frame {
   var state = State.new(lesson, 95), session = ui.Session.new(size)
@@ -60,7 +54,7 @@ test "a readable story still warns of its dense patch" {
   expect screen_after(down.repeat(3)).contains("! 1 dense patch of unfamiliar words")
 }
 
-const open_the_letter = "\x1b[B\x1b[B\x1b[B\r"
+const open_the_letter = "{down.repeat(3)}\r"
 
 test "Enter opens a story, and Escape goes back to where it was" {
   screen = screen_after("{down}\r")
@@ -104,7 +98,7 @@ test "the preview follows the comfort level" {
   expect screen_after("{down} ++").contains("Opens 1 The Fish Who Talked")
 }
 
-const list_boat_and_bread = "\x1b[B \x1b[B "
+const list_boat_and_bread = "{down} {down} "
 
 test "the reading list shows its stories, its words and what they open" {
   screen = screen_after("{list_boat_and_bread}2")
@@ -195,7 +189,7 @@ test "a word's stories are beside it, on a second row if they need one" {
 test "a word is in view when it's selected, however many stories use it" {
   texts = List.filled_by(30, at => "# The Long Story {at}\nnet owl elk")
   lesson = listed_lesson(texts, "", "")
-  (keys, word) = each(("", "net"), ("\x1b[B", "owl"), ("\x1b[F", "elk"), ("\x1b[F\x1b[A", "owl"))
+  (keys, word) = each(("", "net"), (down, "owl"), (end, "elk"), ("{end}{up}", "owl"))
   expect squeeze(ui.highlighted_text(frame_of(lesson, "2\t{keys}"))).starts_with("{word} ×30")
 }
 
@@ -238,8 +232,8 @@ test "a read story isn't counted or in the narrowed library, and a shows it as r
   expect narrowed.contains("Readable now: 1 of 2 stories · 1 read")
     and narrowed.count("100.0%") == 1
   expect squeeze(frame_of(lesson, "a").text()).contains("(read) A 1 0 100.0% B 1 0 100.0%")
-  expect frame_of(lesson, "a\x1b[A").text().contains("This story has been read.")
-  pressed = frame_of(lesson, "a\x1b[A{each("", "\r")}{each(" ", "f")}").text()
+  expect frame_of(lesson, "a{up}").text().contains("This story has been read.")
+  pressed = frame_of(lesson, "a{up}{each("", "\r")}{each(" ", "f")}").text()
   expect pressed.contains("This story has already been read.")
     and pressed.contains("Reading list (0)")
 }
@@ -247,7 +241,7 @@ test "a read story isn't counted or in the narrowed library, and a shows it as r
 test "u undoes each Space in turn, and says what it undid until the next key" {
   keys = "{list_boat_and_bread}2 "
   expect screen_after("{keys}u").contains("Undid removing “The Red Boat” from the reading list.")
-  expect screen_after("{keys}u\x1b[H") == screen_after("{list_boat_and_bread}2")
+  expect screen_after("{keys}u{home}") == screen_after("{list_boat_and_bread}2")
   expect screen_after("{keys}uu").contains("Undid adding “Bread for the King” to the reading list.")
   expect screen_after("{keys}uuuu").contains("There's nothing to undo.")
   expect screen_after("{keys}uuuu2") == screen_after("2")
@@ -263,7 +257,7 @@ fn owl_screen(keys: Str) -> Text { squeeze(frame_of(owl_lesson(), keys).text()) 
 
 fn owl_selection(keys: Str) -> Text { squeeze(ui.highlighted_text(frame_of(owl_lesson(), keys))) }
 
-const open_a = "a\x1b[B\r"
+const open_a = "a{down}\r"
 
 test "k learns the word that's selected in the text, and the arrows go on from where it was" {
   keys = "{open_a}{right}{right}k"
@@ -275,7 +269,7 @@ test "k learns the word that's selected in the text, and the arrows go on from w
 }
 
 test "k learns nothing without a selection" {
-  screen = owl_screen("{open_a}{each("", "\x1b[Ck")}k")
+  screen = owl_screen("{open_a}{each("", "{right}k")}k")
   expect screen.contains("Select a new word first")
 }
 
@@ -310,7 +304,7 @@ fn top_numbers(frame: Frame, rows: Size) -> List<Int> {
 test "an open story keeps its place while its marks come and go" {
   text = List.filled_by(900, at => "owl {at} elk {at} ant {at}").join(" ")
   lesson = fixtures.lesson_of([text], "", "")
-  scrolled = "a\r{"\x1b[6~".repeat(each(1, 9))}\t"
+  scrolled = "a\r{page_down.repeat(each(1, 9))}\t"
   before = top_numbers(frame_of(lesson, scrolled), 1)
   expect before[0] > 10
 
@@ -332,7 +326,7 @@ test "k learns the study list's selected word, which then counts everywhere" {
   expect selection_after(keys).starts_with("harbor ×2")
   expect screen_after("{keys}k").contains("Study list: 0 words")
   expect screen_after("{keys}k1").contains("Readable now: 7 of 9 stories")
-  expect screen_after("{keys}kuu\x1b[H") == screen_after("{down} 2\t")
+  expect screen_after("{keys}kuu{home}") == screen_after("{down} 2\t")
 }
 
 test "k learns the selected key word, and others are chosen" {
@@ -426,11 +420,11 @@ test "each screen's help is one line of 80 columns, with all of its keys" {
   (keys, help) = each(
     (" ", "a all enter open space remove from list f finish u undo q quit"),
     (" 2", "k learn enter open space remove from list f finish u undo q quit"),
-    ("\x1b[B 2", "k learn s stories enter open space remove from list f finish u undo q quit"),
+    ("{down} 2", "k learn s stories enter open space remove from list f finish u undo q quit"),
     ("3", "left fewer right more k learn enter open space add f finish u undo q quit"),
     ("f\r4", "x take back enter open u undo q quit"),
     (
-      "\x1b[B\x1b[B\x1b[B \r",
+      "{down.repeat(3)} \r",
       "right next d dense k learn escape back space drop f finish u undo q quit",
     ),
   )
@@ -566,9 +560,9 @@ table Stroke | keys: Text {
   learn      | "k"
   line_up    | up
   line_down  | down
-  page_up    | "\x1b[5~"
-  page_down  | "\x1b[6~"
-  to_start   | "\x1b[H"
+  page_up    | page_up
+  page_down  | page_down
+  to_start   | home
   to_end     | end
 }
 

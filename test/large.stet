@@ -3,6 +3,7 @@
 import io
 import random
 import ./driver
+import ./keyboard { end, escape, left, right }
 
 const known_count = 2000
 const word_count = 200_000
@@ -33,15 +34,15 @@ fn main() {
   var program = driver.start()
   program.press("", "Readable now: 0 of 2,001 stories")
   program.press("a ", "the reading list opens")
-  program.press("\x1b[F\r", "The Book · 1.0% familiar")
-  program.press("\x1b[F\x1b[D", "w199999: w199999 (new, 1 time)")
+  program.press("{end}\r", "The Book · 1.0% familiar")
+  program.press("{end}{left}", "w199999: w199999 (new, 1 time)")
   program.press("2", "Study list: 12 words")
   program.press("3", "Key words: up to 3")
-  program.press("\x1b[C".repeat(7), "Key words: up to 10")
+  program.press(right.repeat(7), "Key words: up to 10")
   program.press("", "a better one may exist")
   program.press("\tk", "Learned “")
   program.press("2f\r", "and learned 12 words")
-  program.press("1\x1b[F\r\x1b[F\x1b[Dk", "Learned “w199999”")
+  program.press("1{end}\r{end}{left}k", "Learned “w199999”")
   program.press("4\tx", "Learned: 13 words")
   program.press("u", "Learned: 14 words")
   program.press("q", "Learned this lesson")
@@ -60,8 +61,8 @@ fn main() {
   longest.press("2", "Study list: 198,000 words")
   longest.press("s", "escape back")
   longest.press("", "70 stories with “w2000”")
-  longest.press("\x1b", "s stories")
-  longest.press("\t\x1b[F", "w199999 ×2")
+  longest.press(escape, "s stories")
+  longest.press("\t{end}", "w199999 ×2")
   longest.press("f\r", "and learned 198,000 words")
   longest.press("4\tx", "Learned: 197,999 words")
   longest.press("uu2", "Study list: 198,000 words")

@@ -1,6 +1,7 @@
 // Takes the built program through each screen with the sample library, and on to the next lesson.
 import io
 import ./driver
+import ./keyboard { down }
 
 const stories = embed "../sample/stories/"
 const forms: [u8] = embed "../sample/forms.csv"
@@ -14,7 +15,7 @@ fn main() {
 
   var program = driver.start()
   program.press("", "Readable now: 5 of 9 stories")
-  program.press("\x1b[B\r", "down to the harbor×2")
+  program.press("{down}\r", "down to the harbor×2")
   program.press(" 2", "Study list: 2 words")
   program.press("3", "The Storm")
   program.press("q", "Then readable at 95%")
