@@ -6,6 +6,7 @@ import server/scenarios {
 import /test/keyboard { down, end, escape, home, right }
 import ./main
 import ./record
+import ./viewing { squeeze }
 
 const forms = "nets,net\nsaw,see\nsaw,saw\n"
 
@@ -38,11 +39,10 @@ fn start(record: Str? = "ana") -> Run {
   run
 }
 
-// Returns the text with one space between its words, and no borders.
 fn Run.screen(self) -> Text {
   var pane = tui.Pane.new(80, 24, 0)
   _ = pane.push(@process.terminal_output().bytes)
-  pane.frame(0).text().replace("│", " ").words().list().join(" ")
+  squeeze(pane.frame(0).text())
 }
 
 // Types the keys, and returns the screen once the program has dealt with them.

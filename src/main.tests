@@ -5,6 +5,7 @@ import system { FakeDisk, FakeEnv, FakeLog, FakeStdin, FakeStdout }
 import unix { FakeTerminal }
 import extra/tui
 import /test/keyboard { ctrl_c, down }
+import ./viewing { squeeze }
 
 fn tutors_disk() -> FakeDisk {
   var disk = FakeDisk.new()
@@ -259,7 +260,7 @@ test "spaces beside quotes are ignored in the table and both lists, and other te
   expect main() == 0
   var pane = tui.Pane.new(80, 24, 0)
   _ = pane.push(Stdout.out.cut_bytes("\x1b[?1049l").0)
-  expect pane.frame(0).text().words().list().join(" ").contains("cats 3 0 100.0%")
+  expect squeeze(pane.frame(0).text()).contains("cats 3 0 100.0%")
 
   Fs.files["known.txt"] = copy `we, "bank" x`.bytes
   expect main() == 1

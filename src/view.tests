@@ -1,46 +1,35 @@
-// A Session runs the view with no terminal.
 import unicode
 import extra/tui { Frame }
 import /test/keyboard { down, end, escape, home, left, page_down, page_up, right, up }
 import ./fixtures
 import ./plan { Plan }
 import ./record
-
-fn frame_of(lesson: Lesson, keys: Str, size: (Int, Int) = (80, 24)) -> Frame {
-  var state = State.new(lesson, 95), session = ui.Session.new(size)
-  session.send_keys(keys, uses_alt: false)
-  session.render((edit provider) => with ui.View = edit provider { show(edit state) })
-}
-
-// Returns the text with one space between its words, and no borders.
-fn squeeze(text: Str) -> Text { text.replace("│", " ").words().list().join(" ") }
-
-fn screen_after(keys: Str) -> Text { squeeze(frame_of(fixtures.sample_lesson(), keys).text()) }
-
-fn selection_after(keys: Str) -> Text {
-  squeeze(ui.highlighted_text(frame_of(fixtures.sample_lesson(), keys)))
-}
+import ./viewing { Viewer, frame_of, screen_of, selection_in, selection_of, squeeze }
 
 test "the library starts narrowed to what's readable, with the easiest first" {
-  screen = screen_after("")
+  lesson = fixtures.sample_lesson()
+  screen = screen_of(lesson, "")
   expect screen.contains("Readable now: 5 of 9 stories") and not screen.contains("The Storm")
-  expect selection_after("").starts_with("The Cat Who Waited")
+  expect selection_of(lesson, "").starts_with("The Cat Who Waited")
 }
 
 test "a shows every story, and then narrows them again" {
-  expect selection_after("a{end}").starts_with("The Clockmaker")
-  expect screen_after("aa") == screen_after("")
+  lesson = fixtures.sample_lesson()
+  expect selection_of(lesson, "a{end}").starts_with("The Clockmaker")
+  expect screen_of(lesson, "aa") == screen_of(lesson, "")
 }
 
 test "the comfort level narrows the library, and stays between 1 and 100" {
-  expect screen_after("--").contains("The Storm")
-  expect screen_after("+".repeat(9)).contains("Comfort 100%")
-  expect screen_after("+++++").contains("Readable now: 1 of 9 stories")
-  expect screen_after("-".repeat(120)).contains("Comfort 1%")
+  lesson = fixtures.sample_lesson()
+  expect screen_of(lesson, "--").contains("The Storm")
+  expect screen_of(lesson, "+".repeat(9)).contains("Comfort 100%")
+  expect screen_of(lesson, "+++++").contains("Readable now: 1 of 9 stories")
+  expect screen_of(lesson, "-".repeat(120)).contains("Comfort 1%")
 }
 
 test "the selection stays on its story when the library is narrowed" {
-  expect selection_after("{down}a-") == selection_after(down)
+  lesson = fixtures.sample_lesson()
+  expect selection_of(lesson, "{down}a-") == selection_of(lesson, down)
 }
 
 test "a library with nothing readable says what to do" {
@@ -49,24 +38,28 @@ test "a library with nothing readable says what to do" {
 }
 
 test "a readable story still warns of its dense patch" {
-  screen = screen_after("")
+  lesson = fixtures.sample_lesson()
+  screen = screen_of(lesson, "")
   expect screen.contains("The Letter 141 6 95.7% ! 1") and screen.count("!") == 1
-  expect screen_after(down.repeat(3)).contains("! 1 dense patch of unfamiliar words")
+  expect screen_of(lesson, down.repeat(3)).contains("! 1 dense patch of unfamiliar words")
 }
 
 const open_the_letter = "{down.repeat(3)}\r"
 
 test "Enter opens a story, and Escape goes back to where it was" {
-  screen = screen_after("{down}\r")
+  lesson = fixtures.sample_lesson()
+  screen = screen_of(lesson, "{down}\r")
   expect screen.contains("The Red Boat · 96.7% familiar") and screen.contains("harbor×2")
   expect screen.contains("net ×2")
-  expect screen_after("{down}\r{escape}") == screen_after(down)
+  expect screen_of(lesson, "{down}\r{escape}") == screen_of(lesson, down)
 }
 
 test "the arrows step through the unfamiliar words, and explain each" {
-  expect selection_after("{open_the_letter}{right}{right}") == "rusty"
-  expect selection_after("{open_the_letter}{left}") == "saw†"
-  expect screen_after("{open_the_letter}{left}").contains("saw: saw (new, 1 time) or see (known)")
+  lesson = fixtures.sample_lesson()
+  expect selection_of(lesson, "{open_the_letter}{right}{right}") == "rusty"
+  expect selection_of(lesson, "{open_the_letter}{left}") == "saw†"
+  expect screen_of(lesson, "{open_the_letter}{left}")
+    .contains("saw: saw (new, 1 time) or see (known)")
 }
 
 test "d scrolls to each dense patch in turn" {
@@ -78,78 +71,82 @@ test "d scrolls to each dense patch in turn" {
 }
 
 test "selecting a story previews what it would teach and open" {
-  screen = screen_after(down)
+  screen = screen_of(fixtures.sample_lesson(), down)
   expect screen.contains("If added to the reading list: The Red Boat")
   expect screen.contains("Learn 2 harbor ×2, net ×2 Opens 2 The Fish Who Talked, The Lighthouse")
 }
 
 test "Space lists a story, which brings those that it opens into the library" {
-  screen = screen_after("{down} ")
+  lesson = fixtures.sample_lesson()
+  screen = screen_of(lesson, "{down} ")
   expect screen.contains("✓ The Red Boat") and screen.contains("the reading list opens 2 more")
   expect screen.contains("The Lighthouse 120 5 93.3% → 96.6%")
-  expect screen_after("{down}\r {escape}") == screen
+  expect screen_of(lesson, "{down}\r {escape}") == screen
 }
 
 test "Space again puts the screen back as it was" {
-  expect screen_after("{down}  ") == screen_after(down)
+  lesson = fixtures.sample_lesson()
+  expect screen_of(lesson, "{down}  ") == screen_of(lesson, down)
 }
 
 test "the preview follows the comfort level" {
-  expect screen_after("{down} ++").contains("Opens 1 The Fish Who Talked")
+  expect screen_of(fixtures.sample_lesson(), "{down} ++").contains("Opens 1 The Fish Who Talked")
 }
 
 const list_boat_and_bread = "{down} {down} "
 
 test "the reading list shows its stories, its words and what they open" {
-  screen = screen_after("{list_boat_and_bread}2")
+  screen = screen_of(fixtures.sample_lesson(), "{list_boat_and_bread}2")
   expect screen.contains("Reading list: 2 stories") and screen.contains("Study list: 4 words")
   expect screen.contains("net ×2 The Red Boat") and screen.contains("The Lighthouse 93.3% → 96.6%")
 }
 
 test "a story can be removed on the reading list's own screen" {
-  screen = screen_after("{list_boat_and_bread}2 ")
-  expect screen == screen_after("{down}{down} 2") and not screen.contains("harbor")
-  expect screen_after("{list_boat_and_bread}2   \r") == screen_after("2")
+  lesson = fixtures.sample_lesson()
+  screen = screen_of(lesson, "{list_boat_and_bread}2 ")
+  expect screen == screen_of(lesson, "{down}{down} 2") and not screen.contains("harbor")
+  expect screen_of(lesson, "{list_boat_and_bread}2   \r") == screen_of(lesson, "2")
 }
 
 test "a tab remembers its selection" {
-  expect selection_after("{list_boat_and_bread}2{down}1").contains("Bread for the King")
-  expect selection_after("{list_boat_and_bread}{down}2{down}1").contains("The Letter")
+  lesson = fixtures.sample_lesson()
+  expect selection_of(lesson, "{list_boat_and_bread}2{down}1").contains("Bread for the King")
+  expect selection_of(lesson, "{list_boat_and_bread}{down}2{down}1").contains("The Letter")
 }
 
 test "the key words open more stories as their number grows" {
-  expect screen_after("3{left}{left}{left}").contains("Key words: up to 1")
-  expect screen_after("3{left}{left}").contains("Then readable: 2 more")
-  expect screen_after("3{left}").contains("Then readable: 3 more")
+  lesson = fixtures.sample_lesson()
+  expect screen_of(lesson, "3{left}{left}{left}").contains("Key words: up to 1")
+  expect screen_of(lesson, "3{left}{left}").contains("Then readable: 2 more")
+  expect screen_of(lesson, "3{left}").contains("Then readable: 3 more")
 }
 
 test "the key words take the study list as learned" {
-  screen = screen_after("{down} 3")
+  screen = screen_of(fixtures.sample_lesson(), "{down} 3")
   expect screen.contains("beyond the study list") and screen.contains("Then readable: 1 more")
   expect screen.contains("The Storm") and not screen.contains("The Lighthouse")
 }
 
 test "it says so if there are no key words" {
-  expect screen_after("{"-".repeat(30)}3")
+  expect screen_of(fixtures.sample_lesson(), "{"-".repeat(30)}3")
     .contains("No other story can be opened with just 3 words")
 }
 
 test "any keys, clicks and sizes leave the screen in step with the list" (
   steps: List<(u8, (u8, u8)?)>,
 ) {
-  lesson = fixtures.sample_lesson()
-  var state = State.new(lesson, 95), session = ui.Session.new((80, 24))
-  _ = session.render((edit provider) => with ui.View = edit provider { show(edit state) })
+  var viewer = Viewer.new(fixtures.sample_lesson())
+  _ = viewer.render()
   for (choice, size) in steps.first_items(30) {
-    events = session.active_events().filter(event => event is not :key(:char('q'), _))
-    session.send_event(events[choice % events.size])
-    if size is some((columns, rows)) { session.resize((Int(columns % 100), Int(rows % 40))) }
-    _ = session.render((edit provider) => with ui.View = edit provider { show(edit state) })
+    events = viewer.session.active_events().filter(event => event is not :key(:char('q'), _))
+    viewer.session.send_event(events[choice % events.size])
+    if size is some((columns, rows)) { viewer.session.resize((Int(columns % 100), Int(rows % 40))) }
+    _ = viewer.render()
 
-    app = state.app
-    library = state.lesson.library
+    (app, lesson) = (viewer.state.app, viewer.state.lesson)
+    library = lesson.library
     expect app.selected_book() is not none or app.shelf.is_empty()
-    expect app.plan == Plan.new(library, app.plan.comfort, state.lesson.listed())
+    expect app.plan == Plan.new(library, app.plan.comfort, lesson.listed())
     if app.selected_book() is some(id) and not library.is_read(id) {
       expect app.preview == app.plan.contribution(library, id)
     } else {
@@ -169,20 +166,20 @@ test "any keys, clicks and sizes leave the screen in step with the list" (
 test "a narrow screen keeps the tabs and the comfort level" {
   header = frame_of(fixtures.sample_lesson(), "", (60, 14)).text().lines()[0]
   expect squeeze(header).starts_with("1 Library 2 List (0) 3 Words 4 Progress Comfort 95%")
-  expect screen_after("")
+  expect screen_of(fixtures.sample_lesson(), "")
     .starts_with("1 Library 2 Reading list (0) 3 Key words 4 Progress Comfort 95% (-/+)")
 }
 
 test "a word that two listed stories share is on the study list once" {
   lesson = fixtures.lesson_of(["# A\ncat cat", "# B\ncats cat", "# C\ncat"], "cats,cat", "")
-  screen = squeeze(frame_of(lesson, "a {down} {down} 2").text())
+  screen = screen_of(lesson, "a {down} {down} 2")
   expect screen.contains("cat ×5 A, B, C ") and screen.count("cat") == 1
   expect frame_of(lesson, "a {down}").text().contains("other listed stories repeat its words")
 }
 
 test "a word's stories are beside it, on a second row if they need one" {
   texts: List<Text> = ["# The Red Boat\nnet", "# The Lighthouse\nnet", "# Market Day\nnet"]
-  screen = squeeze(frame_of(fixtures.lesson_of(texts, "", ""), "a {down} {down} 2").text())
+  screen = screen_of(fixtures.lesson_of(texts, "", ""), "a {down} {down} 2")
   expect screen.contains("net ×3 The Red Boat, The Lighthouse, Market Day ╰")
 }
 
@@ -190,7 +187,7 @@ test "a word is in view when it's selected, however many stories use it" {
   texts = List.filled_by(30, at => "# The Long Story {at}\nnet owl elk")
   lesson = listed_lesson(texts, "", "")
   (keys, word) = each(("", "net"), (down, "owl"), (end, "elk"), ("{end}{up}", "owl"))
-  expect squeeze(ui.highlighted_text(frame_of(lesson, "2\t{keys}"))).starts_with("{word} ×30")
+  expect selection_of(lesson, "2\t{keys}").starts_with("{word} ×30")
 }
 
 test "a preview with nothing to learn says whether the study list already has the story's words" {
@@ -211,12 +208,12 @@ test "a story's dense patches are warned of wherever it's shown" {
     ("++a{down} 2", "B ! 96.1% → 100.0%"),
     ("\r", "! cat×8 cat×8 cat×8 cat×8"),
   ]
-  for (keys, text) in shown_after { expect squeeze(frame_of(lesson, keys).text()).contains(text) }
+  for (keys, text) in shown_after { expect screen_of(lesson, keys).contains(text) }
 }
 
 test "each key word is shown with its uses, and what it opens has the study list too" {
   texts: List<Text> = ["# A\ncat cat", "# B\ncat owl owl", "# C\nelk owl"]
-  screen = squeeze(frame_of(fixtures.lesson_of(texts, "", ""), "a 3").text())
+  screen = screen_of(fixtures.lesson_of(texts, "", ""), "a 3")
   expect screen.contains("owl ×3 in 2 of the stories below elk ×1 in 1 of the stories below")
   expect screen.contains("B 3 2 0.0% → 100.0% C 2 2 0.0% → 100.0%")
 }
@@ -228,10 +225,10 @@ test "a read story isn't counted or in the narrowed library, and a shows it as r
     "so",
     record: record.parse("{record.heading}\nread 000.txt"),
   )
-  narrowed = squeeze(frame_of(lesson, "").text())
+  narrowed = screen_of(lesson, "")
   expect narrowed.contains("Readable now: 1 of 2 stories · 1 read")
     and narrowed.count("100.0%") == 1
-  expect squeeze(frame_of(lesson, "a").text()).contains("(read) A 1 0 100.0% B 1 0 100.0%")
+  expect screen_of(lesson, "a").contains("(read) A 1 0 100.0% B 1 0 100.0%")
   expect frame_of(lesson, "a{up}").text().contains("This story has been read.")
   pressed = frame_of(lesson, "a{up}{each("", "\r")}{each(" ", "f")}").text()
   expect pressed.contains("This story has already been read.")
@@ -239,60 +236,67 @@ test "a read story isn't counted or in the narrowed library, and a shows it as r
 }
 
 test "u undoes each Space in turn, and says what it undid until the next key" {
+  lesson = fixtures.sample_lesson()
   keys = "{list_boat_and_bread}2 "
-  expect screen_after("{keys}u").contains("Undid removing “The Red Boat” from the reading list.")
-  expect screen_after("{keys}u{home}") == screen_after("{list_boat_and_bread}2")
-  expect screen_after("{keys}uu").contains("Undid adding “Bread for the King” to the reading list.")
-  expect screen_after("{keys}uuuu").contains("There's nothing to undo.")
-  expect screen_after("{keys}uuuu2") == screen_after("2")
+  expect screen_of(lesson, "{keys}u")
+    .contains("Undid removing “The Red Boat” from the reading list.")
+  expect screen_of(lesson, "{keys}u{home}") == screen_of(lesson, "{list_boat_and_bread}2")
+  expect screen_of(lesson, "{keys}uu")
+    .contains("Undid adding “Bread for the King” to the reading list.")
+  expect screen_of(lesson, "{keys}uuuu").contains("There's nothing to undo.")
+  expect screen_of(lesson, "{keys}uuuu2") == screen_of(lesson, "2")
 }
 
-test "u leaves the comfort level alone" { expect screen_after(" -u1") == screen_after("-") }
+test "u leaves the comfort level alone" {
+  lesson = fixtures.sample_lesson()
+  expect screen_of(lesson, " -u1") == screen_of(lesson, "-")
+}
 
 fn owl_lesson() -> Lesson {
   fixtures.lesson_of(["# A\nso owl elk saw elk ant so", "# B\nso owl"], "saw,see\nsaw,saw", "so")
 }
 
-fn owl_screen(keys: Str) -> Text { squeeze(frame_of(owl_lesson(), keys).text()) }
-
-fn owl_selection(keys: Str) -> Text { squeeze(ui.highlighted_text(frame_of(owl_lesson(), keys))) }
-
 const open_a = "a{down}\r"
 
 test "k learns the word that's selected in the text, and the arrows go on from where it was" {
+  lesson = owl_lesson()
   keys = "{open_a}{right}{right}k"
-  screen = owl_screen(keys)
+  screen = screen_of(lesson, keys)
   expect screen.contains("A · 57.1% familiar") and screen.contains("New words: 4")
   expect screen.contains("so owl elk saw elk ant so") and screen.contains("Learned “elk”.")
-  expect owl_selection(keys) == "" and owl_selection("{keys}{right}") == "saw"
-  expect owl_selection("{keys}{left}") == "owl" and owl_selection("{keys}u") == "elk×2"
+  expect selection_of(lesson, keys) == "" and selection_of(lesson, "{keys}{right}") == "saw"
+  expect selection_of(lesson, "{keys}{left}") == "owl"
+    and selection_of(lesson, "{keys}u") == "elk×2"
 }
 
 test "k learns nothing without a selection" {
-  screen = owl_screen("{open_a}{each("", "{right}k")}k")
+  screen = screen_of(owl_lesson(), "{open_a}{each("", "{right}k")}k")
   expect screen.contains("Select a new word first")
 }
 
 test "k learns the selected one of the new words while they have the focus" {
-  expect owl_screen("{open_a}{left}\t{down}k").contains("Learned “owl”.")
-  expect owl_screen("{open_a}\tkk").contains("Learned “owl”.")
-  expect owl_screen("{open_a}\t{left}k").contains("Learned “ant”.")
-  expect owl_screen("{open_a}\tkkkkkk").contains("A · 100.0% familiar")
+  lesson = owl_lesson()
+  expect screen_of(lesson, "{open_a}{left}\t{down}k").contains("Learned “owl”.")
+  expect screen_of(lesson, "{open_a}\tkk").contains("Learned “owl”.")
+  expect screen_of(lesson, "{open_a}\t{left}k").contains("Learned “ant”.")
+  expect screen_of(lesson, "{open_a}\tkkkkkk").contains("A · 100.0% familiar")
 }
 
 test "k asks which meaning was learned, and Escape cancels" {
+  lesson = owl_lesson()
   on_saw = "{open_a}{right.repeat(3)}"
-  expect owl_screen("{on_saw}k").contains("enter learn escape cancel")
-  expect owl_screen("{on_saw}k{down}\r").contains("Learned “saw”.")
-  expect owl_screen("{on_saw}k u{escape}") == owl_screen(on_saw)
+  expect screen_of(lesson, "{on_saw}k").contains("enter learn escape cancel")
+  expect screen_of(lesson, "{on_saw}k{down}\r").contains("Learned “saw”.")
+  expect screen_of(lesson, "{on_saw}k u{escape}") == screen_of(lesson, on_saw)
 }
 
 test "the selection stays on its story when a learned word changes the order" {
+  lesson = owl_lesson()
   keys = "{open_a}\tkkkk"
-  expect owl_screen("{keys}{escape}").contains("B 2 0 100.0% A 7 1 85.7%")
+  expect screen_of(lesson, "{keys}{escape}").contains("B 2 0 100.0% A 7 1 85.7%")
   keys_without_owl = "{open_a}\tk{down}kkk{escape}"
-  expect owl_screen(keys_without_owl).contains("A 7 1 85.7% B 2 1 50.0%")
-  expect owl_selection(keys_without_owl).starts_with("A 7")
+  expect screen_of(lesson, keys_without_owl).contains("A 7 1 85.7% B 2 1 50.0%")
+  expect selection_of(lesson, keys_without_owl).starts_with("A 7")
 }
 
 // Returns the numbers in the top rows of a story's text.
@@ -316,58 +320,61 @@ test "an open story keeps its place while its marks come and go" {
 
 test "a selected word in the last row stays in view when marks come back above it" {
   lesson = fixtures.lesson_of(["{"owl ".repeat(500)}elk"], "", "")
-  expect squeeze(ui.highlighted_text(frame_of(lesson, "a\r{right}k{left}u"))) == "elk"
+  expect selection_of(lesson, "a\r{right}k{left}u") == "elk"
 }
 
 test "k learns the study list's selected word, which then counts everywhere" {
+  lesson = fixtures.sample_lesson()
   keys = "{down} 2\t{down}k"
-  screen = screen_after(keys)
+  screen = screen_of(lesson, keys)
   expect screen.contains("Learned “net”.") and screen.contains("Study list: 1 word")
-  expect selection_after(keys).starts_with("harbor ×2")
-  expect screen_after("{keys}k").contains("Study list: 0 words")
-  expect screen_after("{keys}k1").contains("Readable now: 7 of 9 stories")
-  expect screen_after("{keys}kuu{home}") == screen_after("{down} 2\t")
+  expect selection_of(lesson, keys).starts_with("harbor ×2")
+  expect screen_of(lesson, "{keys}k").contains("Study list: 0 words")
+  expect screen_of(lesson, "{keys}k1").contains("Readable now: 7 of 9 stories")
+  expect screen_of(lesson, "{keys}kuu{home}") == screen_of(lesson, "{down} 2\t")
 }
 
 test "k learns the selected key word, and others are chosen" {
   lesson = fixtures.lesson_of(["# A\nowl", "# B\nowl", "# C\nelk", "# D\nant"], "", "")
-  screen = squeeze(frame_of(lesson, "3{left}\t{down}k").text())
+  screen = screen_of(lesson, "3{left}\t{down}k")
   expect screen.contains("Learned “elk”.")
     and screen.contains("owl ×2 in 2 of the stories below ant ×1")
-  expect squeeze(ui.highlighted_text(frame_of(lesson, "3{left}\t{down}k"))).starts_with("ant")
+  expect selection_of(lesson, "3{left}\t{down}k").starts_with("ant")
 }
 
 test "the stories have the focus at first, and k then says how to select a word" {
+  lesson = fixtures.sample_lesson()
   keys = each("{down} 2", "3", "2", "{"-".repeat(30)}3\t")
-  expect screen_after("{keys}k").contains("Select a new word first, with Tab")
-  expect selection_after("3").contains("→")
+  expect screen_of(lesson, "{keys}k").contains("Select a new word first, with Tab")
+  expect selection_of(lesson, "3").contains("→")
 }
 
 test "f shows all of a story's repeated words, ticked, and Space unticks or ticks one" {
   lesson = fixtures.lesson_of(["# A\ncat cat", "# B\ncat cat owl elk elk elk"], "", "")
-  screen = squeeze(frame_of(lesson, "a {down}f").text())
+  screen = screen_of(lesson, "a {down}f")
   expect screen.contains("Finish B")
     and screen.contains("[✓] cat ×2")
     and screen.contains("[✓] elk ×3")
   expect screen.ends_with("space untick enter finish escape cancel") and not screen.contains("owl")
   expect frame_of(lesson, "a {down}f{down} ").text().contains("[ ] elk ×3")
-  expect squeeze(frame_of(lesson, "a {down}f  ").text()) == screen
+  expect screen_of(lesson, "a {down}f  ") == screen
 }
 
 test "f shows the study list's words that a story uses just once, but only if it's listed" {
   lesson = fixtures.lesson_of(["# A\ncat cat ant ant", "# B\nelk elk owl cat"], "", "")
-  listed = squeeze(frame_of(lesson, "a {down} f").text())
+  listed = screen_of(lesson, "a {down} f")
   expect listed.contains("[✓] elk ×2 [✓] cat ×1") and listed.count("[✓]") == 2
-  unlisted = squeeze(frame_of(lesson, "a {down}f").text())
+  unlisted = screen_of(lesson, "a {down}f")
   expect unlisted.contains("[✓] elk ×2") and unlisted.count("[✓]") == 1
 }
 
 test "a story can be finished from any tab or while it's open, which it stays" {
-  expect screen_after("{down}f\r").contains("Finished “The Red Boat”, and learned 2 words.")
-  expect screen_after("{down} 2f\r").contains("Reading list: 0 stories")
-  expect screen_after("3f\r1").contains("· 1 read")
-  expect screen_after("{down}\rf\r").contains("(read) The Red Boat · 100.0% familiar")
-  expect screen_after("{down}\rf\ru")
+  lesson = fixtures.sample_lesson()
+  expect screen_of(lesson, "{down}f\r").contains("Finished “The Red Boat”, and learned 2 words.")
+  expect screen_of(lesson, "{down} 2f\r").contains("Reading list: 0 stories")
+  expect screen_of(lesson, "3f\r1").contains("· 1 read")
+  expect screen_of(lesson, "{down}\rf\r").contains("(read) The Red Boat · 100.0% familiar")
+  expect screen_of(lesson, "{down}\rf\ru")
     .contains("Undid finishing “The Red Boat” and learning 2 words.")
 }
 
@@ -382,7 +389,7 @@ fn progress_after(keys: Str) -> Text {
   form_table = "owls,owl\nbats,bat (club)\nbats,bat (animal)"
   saved = record.parse("{record.heading}\n{entries}")
   lesson = fixtures.lesson_of(["# A\nso bats", "# B\nso owl"], form_table, "so", record: saved)
-  squeeze(frame_of(lesson, "4{keys}").text())
+  screen_of(lesson, "4{keys}")
 }
 
 test "Progress has the read stories and the learned words, newest first" {
@@ -398,7 +405,7 @@ test "x takes back a story, which is unread and unlisted, and its words stay lea
   screen = progress_after("{down}x")
   expect screen.contains("Read: 1 story") and screen.contains("Learned: 5 words")
   expect progress_after("{down}x1").contains("Readable now: 1 of 2 stories · 1 read")
-  expect screen_after("{down} f\r4x2").contains("Reading list: 0 stories")
+  expect screen_of(fixtures.sample_lesson(), "{down} f\r4x2").contains("Reading list: 0 stories")
   expect progress_after("{down}xu").contains("Undid taking back “B”.")
 }
 
@@ -412,8 +419,9 @@ test "x takes back a word in each way that it was learned, unless the known word
 }
 
 test "x goes on to the words when the stories have gone, and does nothing once Progress is empty" {
+  lesson = fixtures.sample_lesson()
   expect progress_after("xxx").contains("Took back “owl”.")
-  expect screen_after("{down}f\r4xxxxx") == screen_after("4")
+  expect screen_of(lesson, "{down}f\r4xxxxx") == screen_of(lesson, "4")
 }
 
 test "each screen's help is one line of 80 columns, with all of its keys" {
@@ -456,19 +464,17 @@ test "whatever keys are pressed, u goes back to the start, and no key changes a 
   ]
   pressed = picks.first_items(40).map(pick => "{keys[pick % keys.size]}")
   lesson = owl_lesson()
-  var state = State.new(lesson, 50), session = ui.Session.new((80, 24))
+  var viewer = Viewer.new(lesson, comfort: 50)
   for key in pressed + [Text(escape)] + List.filled(pressed.size, Text("u")) {
-    session.send_keys(key, uses_alt: false)
-    frame = session.render((edit provider) => with ui.View = edit provider { show(edit state) })
-    expect frame.text()
-      .lines()[23]
-      .contains(if state.dialog is none { "u undo  q quit" } else { "cancel" })
-    for book in state.lesson.library.books {
+    help = Text(viewer.press(key).text().lines()[23])
+    expect help.contains(if viewer.state.dialog is none { "u undo  q quit" } else { "cancel" })
+    for book in viewer.state.lesson.library.books {
       expect lesson.library.books.any(other => other.story == book.story)
     }
   }
 
-  expect state.lesson.record == lesson.record and state.lesson.library == lesson.library
+  expect viewer.state.lesson.record == lesson.record
+    and viewer.state.lesson.library == lesson.library
 }
 
 // Every story is on the reading list, in this order.
@@ -477,8 +483,6 @@ fn listed_lesson(texts: [Text], form_table: Str, known_words: Str) -> Lesson {
   saved = record.parse("{record.heading}\n{listed}")
   fixtures.lesson_of(texts, form_table, known_words, record: saved)
 }
-
-fn screen_of(lesson: Lesson, keys: Str) -> Text { squeeze(frame_of(lesson, keys).text()) }
 
 test "a name is noticed after a number, a bracket or a narrow space, and isn't studied" {
   known = "we,like,met,brother,in,at,moved,came,home,il,voit,M.,p.m."
@@ -533,7 +537,7 @@ test "Progress has a word once, as it's first spelled, and x takes all of its sp
 // Returns the word that's selected in a story's text, and what's in the top row.
 fn reading(lesson: Lesson, keys: Str) -> (Text, Text) {
   frame = frame_of(lesson, "a\r{keys}")
-  (squeeze(ui.highlighted_text(frame)), squeeze(frame.text().lines()[2]))
+  (selection_in(frame), squeeze(frame.text().lines()[2]))
 }
 
 test "Right and Left begin from what's on the screen" {
@@ -580,15 +584,12 @@ test "after any scrolling, Right and Left select a model's word, and scroll only
     "{at + 1} so {words.join(" ")}"
   })
 
-  var state = State.new(fixtures.lesson_of([lines.join("\n")], "", "so"), 95)
-  var session = ui.Session.new((80, 24))
-  session.send_keys("a\r")
-  var frame = session.render((edit provider) => with ui.View = edit provider { show(edit state) })
+  var viewer = Viewer.new(fixtures.lesson_of([lines.join("\n")], "", "so"))
+  var frame = viewer.press("a\r")
   for stroke in strokes.first_items(30) {
     shown = top_numbers(frame, 18)
     (top, bottom) = (shown[0], shown[17])
-    session.send_keys(stroke.keys)
-    frame = session.render((edit provider) => with ui.View = edit provider { show(edit state) })
+    frame = viewer.press(stroke.keys)
     if stroke is :learn { unfamiliar.retain(place => place != last) }
     if stroke is not :next | :previous or unfamiliar.is_empty() { continue }
 
@@ -601,7 +602,7 @@ test "after any scrolling, Right and Left select a model's word, and scroll only
         else unfamiliar[unfamiliar.size - 1]
     }
 
-    expect squeeze(ui.highlighted_text(frame)) == word_at(expected)
+    expect selection_in(frame) == word_at(expected)
     if top <= expected.0 <= bottom { expect top_numbers(frame, 18) == shown }
     last = expected
   }
@@ -616,11 +617,9 @@ test "a selected word that's split between rows is on the screen while any of it
 }
 
 test "Right steps through the words even if the window has no room for the text" {
-  keys = "{open_a}{right.repeat(2)}k"
-  var state = State.new(owl_lesson(), 95), session = ui.Session.new((each(4, 80), each(3..8)))
-  session.send_keys(keys)
-  _ = session.render((edit provider) => with ui.View = edit provider { show(edit state) })
-  expect state.lesson.record.learned.keys() == ["elk"]
+  var viewer = Viewer.new(owl_lesson(), size: (each(4, 80), each(3..8)))
+  _ = viewer.press("{open_a}{right.repeat(2)}k")
+  expect viewer.state.lesson.record.learned.keys() == ["elk"]
 }
 
 // Returns what the screen has in these columns, as if it were one row.
@@ -678,15 +677,12 @@ fn without_spaces(text: Str) -> Text {
 // Returns what `part` shows of the screen after these keys, and of any further pages that it
 // offers.
 fn read_all(lesson: Lesson, keys: Str, part: fn(Frame) -> Text) -> Text {
-  var state = State.new(lesson, 100), session = ui.Session.new((80, 24)), pages = List<Text>()
-  session.send_keys(keys)
+  var viewer = Viewer.new(lesson, comfort: 100), pages = List<Text>()
   loop {
-    page =
-      part(session.render((edit provider) => with ui.View = edit provider { show(edit state) }))
+    page = part(viewer.press(if pages.is_empty() { keys } else { "m" }))
     if pages.first() == page { break }
     pages.push(page)
     if not page.contains("m: more") { break }
-    session.send_keys("m")
   }
 
   rows = pages.flat_map(page => page.lines().map(row => Text(row)))
@@ -779,9 +775,10 @@ test "a word's stories take two rows at most, each is named or counted, and s ha
 }
 
 test "s shows the stories of the study list's selected word, and Escape goes back" {
+  lesson = fixtures.sample_lesson()
   keys = "{list_boat_and_bread}2\t{down}"
-  expect screen_after("{keys}s").contains("1 story with “net”")
-  expect screen_after("{keys}s \rk{escape}") == screen_after(keys)
-  expect screen_after("{list_boat_and_bread}2s").contains("1 story with “harbor”")
-  expect screen_after("2s") == screen_after("2")
+  expect screen_of(lesson, "{keys}s").contains("1 story with “net”")
+  expect screen_of(lesson, "{keys}s \rk{escape}") == screen_of(lesson, keys)
+  expect screen_of(lesson, "{list_boat_and_bread}2s").contains("1 story with “harbor”")
+  expect screen_of(lesson, "2s") == screen_of(lesson, "2")
 }
