@@ -1,4 +1,5 @@
 // Libraries for the other tests.
+import /test/keyboard { down }
 import ./lesson { Lesson }
 import ./lexicon
 import ./library { Library }
@@ -28,12 +29,29 @@ pub fn library_of(texts: [Text], form_table: Str, known_words: Str, names: Str =
   lesson_of(texts, form_table, known_words, names).library.value
 }
 
+// Every story is on the reading list, in this order.
+pub fn listed_lesson(texts: [Text], form_table: Str, known_words: Str) -> Lesson {
+  listed = List.filled_by(texts.size, at => "listed {at.zero_pad(3)}.txt\n").join("")
+  saved = record.parse("{record.heading}\n{listed}")
+  lesson_of(texts, form_table, known_words, record: saved)
+}
+
 pub fn sample() -> Library { sample_lesson().library.value }
 
 pub fn sample_lesson() -> Lesson {
   texts = sample_stories.map(((_, bytes)) => bytes.utf8_lossy())
   lesson_of(texts, sample_forms.utf8_lossy(), sample_known.utf8_lossy())
 }
+
+// These keys list two of the sample's stories, The Red Boat and then Bread for the King.
+pub const list_boat_and_bread = "{down} {down} "
+
+pub fn owl_lesson() -> Lesson {
+  lesson_of(["# A\nso owl elk saw elk ant so", "# B\nso owl"], "saw,see\nsaw,saw", "so")
+}
+
+// These keys open story A of that lesson.
+pub const open_a = "a{down}\r"
 
 // A tiny language for generated libraries, in which stories often share words.
 // The meanings are in the order of `tiny_forms`.

@@ -1,48 +1,9 @@
 import unicode
 import extra/tui { Frame }
 import /test/keyboard { down, end, escape, home, left, page_down, page_up, right, up }
-import ./fixtures
+import ./fixtures { list_boat_and_bread, open_a }
 import ./plan { Plan }
-import ./record
 import ./viewing { Viewer, frame_of, screen_of, selection_in, selection_of, squeeze }
-
-test "the library starts narrowed to what's readable, with the easiest first" {
-  lesson = fixtures.sample_lesson()
-  screen = screen_of(lesson, "")
-  expect screen.contains("Readable now: 5 of 9 stories") and not screen.contains("The Storm")
-  expect selection_of(lesson, "").starts_with("The Cat Who Waited")
-}
-
-test "a shows every story, and then narrows them again" {
-  lesson = fixtures.sample_lesson()
-  expect selection_of(lesson, "a{end}").starts_with("The Clockmaker")
-  expect screen_of(lesson, "aa") == screen_of(lesson, "")
-}
-
-test "the comfort level narrows the library, and stays between 1 and 100" {
-  lesson = fixtures.sample_lesson()
-  expect screen_of(lesson, "--").contains("The Storm")
-  expect screen_of(lesson, "+".repeat(9)).contains("Comfort 100%")
-  expect screen_of(lesson, "+++++").contains("Readable now: 1 of 9 stories")
-  expect screen_of(lesson, "-".repeat(120)).contains("Comfort 1%")
-}
-
-test "the selection stays on its story when the library is narrowed" {
-  lesson = fixtures.sample_lesson()
-  expect selection_of(lesson, "{down}a-") == selection_of(lesson, down)
-}
-
-test "a library with nothing readable says what to do" {
-  lesson = fixtures.lesson_of(["quite hard", ""], "", "")
-  expect frame_of(lesson, "").text().contains("No story is 95% familiar. Press a")
-}
-
-test "a readable story still warns of its dense patch" {
-  lesson = fixtures.sample_lesson()
-  screen = screen_of(lesson, "")
-  expect screen.contains("The Letter 141 6 95.7% ! 1") and screen.count("!") == 1
-  expect screen_of(lesson, down.repeat(3)).contains("! 1 dense patch of unfamiliar words")
-}
 
 const open_the_letter = "{down.repeat(3)}\r"
 
@@ -70,31 +31,6 @@ test "d scrolls to each dense patch in turn" {
   expect frame_of(lesson, "\rddd").text().contains("! a b c d")
 }
 
-test "selecting a story previews what it would teach and open" {
-  screen = screen_of(fixtures.sample_lesson(), down)
-  expect screen.contains("If added to the reading list: The Red Boat")
-  expect screen.contains("Learn 2 harbor ×2, net ×2 Opens 2 The Fish Who Talked, The Lighthouse")
-}
-
-test "Space lists a story, which brings those that it opens into the library" {
-  lesson = fixtures.sample_lesson()
-  screen = screen_of(lesson, "{down} ")
-  expect screen.contains("✓ The Red Boat") and screen.contains("the reading list opens 2 more")
-  expect screen.contains("The Lighthouse 120 5 93.3% → 96.6%")
-  expect screen_of(lesson, "{down}\r {escape}") == screen
-}
-
-test "Space again puts the screen back as it was" {
-  lesson = fixtures.sample_lesson()
-  expect screen_of(lesson, "{down}  ") == screen_of(lesson, down)
-}
-
-test "the preview follows the comfort level" {
-  expect screen_of(fixtures.sample_lesson(), "{down} ++").contains("Opens 1 The Fish Who Talked")
-}
-
-const list_boat_and_bread = "{down} {down} "
-
 test "the reading list shows its stories, its words and what they open" {
   screen = screen_of(fixtures.sample_lesson(), "{list_boat_and_bread}2")
   expect screen.contains("Reading list: 2 stories") and screen.contains("Study list: 4 words")
@@ -112,24 +48,6 @@ test "a tab remembers its selection" {
   lesson = fixtures.sample_lesson()
   expect selection_of(lesson, "{list_boat_and_bread}2{down}1").contains("Bread for the King")
   expect selection_of(lesson, "{list_boat_and_bread}{down}2{down}1").contains("The Letter")
-}
-
-test "the key words open more stories as their number grows" {
-  lesson = fixtures.sample_lesson()
-  expect screen_of(lesson, "3{left}{left}{left}").contains("Key words: up to 1")
-  expect screen_of(lesson, "3{left}{left}").contains("Then readable: 2 more")
-  expect screen_of(lesson, "3{left}").contains("Then readable: 3 more")
-}
-
-test "the key words take the study list as learned" {
-  screen = screen_of(fixtures.sample_lesson(), "{down} 3")
-  expect screen.contains("beyond the study list") and screen.contains("Then readable: 1 more")
-  expect screen.contains("The Storm") and not screen.contains("The Lighthouse")
-}
-
-test "it says so if there are no key words" {
-  expect screen_of(fixtures.sample_lesson(), "{"-".repeat(30)}3")
-    .contains("No other story can be opened with just 3 words")
 }
 
 test "any keys, clicks and sizes leave the screen in step with the list" (
@@ -185,54 +103,9 @@ test "a word's stories are beside it, on a second row if they need one" {
 
 test "a word is in view when it's selected, however many stories use it" {
   texts = List.filled_by(30, at => "# The Long Story {at}\nnet owl elk")
-  lesson = listed_lesson(texts, "", "")
+  lesson = fixtures.listed_lesson(texts, "", "")
   (keys, word) = each(("", "net"), (down, "owl"), (end, "elk"), ("{end}{up}", "owl"))
   expect selection_of(lesson, "2\t{keys}").starts_with("{word} ×30")
-}
-
-test "a preview with nothing to learn says whether the study list already has the story's words" {
-  lesson = fixtures.lesson_of(["# A\ncat cat", "# B\ncat", "# C\nowl"], "", "")
-  expect frame_of(lesson, "a {down}").text().contains("other listed stories repeat its words")
-  expect frame_of(lesson, "a {end}").text().contains("nothing, since no new word is repeated")
-}
-
-test "a story's dense patches are warned of wherever it's shown" {
-  easy = "so ".repeat(200)
-  texts: List<Text> = ["# A\ncat cat", "# B\ncat cat cat cat\n{easy}\ncat cat cat cat"]
-  lesson = fixtures.lesson_of(texts, "", "so")
-  shown_after = [
-    ("", "B 208 1 96.1% ! 2"),
-    ("", "! 2 dense patches of unfamiliar words"),
-    (" 2", "✓ B 208 1 96.1% → 100.0% ! 2"),
-    ("++3", "B 208 1 96.1% → 100.0% ! 2"),
-    ("++a{down} 2", "B ! 96.1% → 100.0%"),
-    ("\r", "! cat×8 cat×8 cat×8 cat×8"),
-  ]
-  for (keys, text) in shown_after { expect screen_of(lesson, keys).contains(text) }
-}
-
-test "each key word is shown with its uses, and what it opens has the study list too" {
-  texts: List<Text> = ["# A\ncat cat", "# B\ncat owl owl", "# C\nelk owl"]
-  screen = screen_of(fixtures.lesson_of(texts, "", ""), "a 3")
-  expect screen.contains("owl ×3 in 2 of the stories below elk ×1 in 1 of the stories below")
-  expect screen.contains("B 3 2 0.0% → 100.0% C 2 2 0.0% → 100.0%")
-}
-
-test "a read story isn't counted or in the narrowed library, and a shows it as read" {
-  lesson = fixtures.lesson_of(
-    ["# A\nso", "# B\nso"],
-    "",
-    "so",
-    record: record.parse("{record.heading}\nread 000.txt"),
-  )
-  narrowed = screen_of(lesson, "")
-  expect narrowed.contains("Readable now: 1 of 2 stories · 1 read")
-    and narrowed.count("100.0%") == 1
-  expect screen_of(lesson, "a").contains("(read) A 1 0 100.0% B 1 0 100.0%")
-  expect frame_of(lesson, "a{up}").text().contains("This story has been read.")
-  pressed = frame_of(lesson, "a{up}{each("", "\r")}{each(" ", "f")}").text()
-  expect pressed.contains("This story has already been read.")
-    and pressed.contains("Reading list (0)")
 }
 
 test "u undoes each Space in turn, and says what it undid until the next key" {
@@ -252,14 +125,8 @@ test "u leaves the comfort level alone" {
   expect screen_of(lesson, " -u1") == screen_of(lesson, "-")
 }
 
-fn owl_lesson() -> Lesson {
-  fixtures.lesson_of(["# A\nso owl elk saw elk ant so", "# B\nso owl"], "saw,see\nsaw,saw", "so")
-}
-
-const open_a = "a{down}\r"
-
 test "k learns the word that's selected in the text, and the arrows go on from where it was" {
-  lesson = owl_lesson()
+  lesson = fixtures.owl_lesson()
   keys = "{open_a}{right}{right}k"
   screen = screen_of(lesson, keys)
   expect screen.contains("A · 57.1% familiar") and screen.contains("New words: 4")
@@ -270,33 +137,16 @@ test "k learns the word that's selected in the text, and the arrows go on from w
 }
 
 test "k learns nothing without a selection" {
-  screen = screen_of(owl_lesson(), "{open_a}{each("", "{right}k")}k")
+  screen = screen_of(fixtures.owl_lesson(), "{open_a}{each("", "{right}k")}k")
   expect screen.contains("Select a new word first")
 }
 
 test "k learns the selected one of the new words while they have the focus" {
-  lesson = owl_lesson()
+  lesson = fixtures.owl_lesson()
   expect screen_of(lesson, "{open_a}{left}\t{down}k").contains("Learned “owl”.")
   expect screen_of(lesson, "{open_a}\tkk").contains("Learned “owl”.")
   expect screen_of(lesson, "{open_a}\t{left}k").contains("Learned “ant”.")
   expect screen_of(lesson, "{open_a}\tkkkkkk").contains("A · 100.0% familiar")
-}
-
-test "k asks which meaning was learned, and Escape cancels" {
-  lesson = owl_lesson()
-  on_saw = "{open_a}{right.repeat(3)}"
-  expect screen_of(lesson, "{on_saw}k").contains("enter learn escape cancel")
-  expect screen_of(lesson, "{on_saw}k{down}\r").contains("Learned “saw”.")
-  expect screen_of(lesson, "{on_saw}k u{escape}") == screen_of(lesson, on_saw)
-}
-
-test "the selection stays on its story when a learned word changes the order" {
-  lesson = owl_lesson()
-  keys = "{open_a}\tkkkk"
-  expect screen_of(lesson, "{keys}{escape}").contains("B 2 0 100.0% A 7 1 85.7%")
-  keys_without_owl = "{open_a}\tk{down}kkk{escape}"
-  expect screen_of(lesson, keys_without_owl).contains("A 7 1 85.7% B 2 1 50.0%")
-  expect selection_of(lesson, keys_without_owl).starts_with("A 7")
 }
 
 // Returns the numbers in the top rows of a story's text.
@@ -334,38 +184,11 @@ test "k learns the study list's selected word, which then counts everywhere" {
   expect screen_of(lesson, "{keys}kuu{home}") == screen_of(lesson, "{down} 2\t")
 }
 
-test "k learns the selected key word, and others are chosen" {
-  lesson = fixtures.lesson_of(["# A\nowl", "# B\nowl", "# C\nelk", "# D\nant"], "", "")
-  screen = screen_of(lesson, "3{left}\t{down}k")
-  expect screen.contains("Learned “elk”.")
-    and screen.contains("owl ×2 in 2 of the stories below ant ×1")
-  expect selection_of(lesson, "3{left}\t{down}k").starts_with("ant")
-}
-
 test "the stories have the focus at first, and k then says how to select a word" {
   lesson = fixtures.sample_lesson()
   keys = each("{down} 2", "3", "2", "{"-".repeat(30)}3\t")
   expect screen_of(lesson, "{keys}k").contains("Select a new word first, with Tab")
   expect selection_of(lesson, "3").contains("→")
-}
-
-test "f shows all of a story's repeated words, ticked, and Space unticks or ticks one" {
-  lesson = fixtures.lesson_of(["# A\ncat cat", "# B\ncat cat owl elk elk elk"], "", "")
-  screen = screen_of(lesson, "a {down}f")
-  expect screen.contains("Finish B")
-    and screen.contains("[✓] cat ×2")
-    and screen.contains("[✓] elk ×3")
-  expect screen.ends_with("space untick enter finish escape cancel") and not screen.contains("owl")
-  expect frame_of(lesson, "a {down}f{down} ").text().contains("[ ] elk ×3")
-  expect screen_of(lesson, "a {down}f  ") == screen
-}
-
-test "f shows the study list's words that a story uses just once, but only if it's listed" {
-  lesson = fixtures.lesson_of(["# A\ncat cat ant ant", "# B\nelk elk owl cat"], "", "")
-  listed = screen_of(lesson, "a {down} f")
-  expect listed.contains("[✓] elk ×2 [✓] cat ×1") and listed.count("[✓]") == 2
-  unlisted = screen_of(lesson, "a {down}f")
-  expect unlisted.contains("[✓] elk ×2") and unlisted.count("[✓]") == 1
 }
 
 test "a story can be finished from any tab or while it's open, which it stays" {
@@ -376,52 +199,6 @@ test "a story can be finished from any tab or while it's open, which it stays" {
   expect screen_of(lesson, "{down}\rf\r").contains("(read) The Red Boat · 100.0% familiar")
   expect screen_of(lesson, "{down}\rf\ru")
     .contains("Undid finishing “The Red Boat” and learning 2 words.")
-}
-
-test "every one of a long list of repeated words can be reached" {
-  lesson = fixtures.lesson_of([List.filled_by(60, at => "w{at / 2}").join(" ")], "", "")
-  expect frame_of(lesson, "af{end} ").text().contains("[ ] w29 ×2")
-  expect frame_of(lesson, "af{end} \r").text().contains("and learned 29 words.")
-}
-
-fn progress_after(keys: Str) -> Text {
-  entries = "read 001.txt\nread gone.txt\nread 000.txt\nlearned so\nlearned bats\nlearned owls\nlearned elk\nlearned owl"
-  form_table = "owls,owl\nbats,bat (club)\nbats,bat (animal)"
-  saved = record.parse("{record.heading}\n{entries}")
-  lesson = fixtures.lesson_of(["# A\nso bats", "# B\nso owl"], form_table, "so", record: saved)
-  screen_of(lesson, "4{keys}")
-}
-
-test "Progress has the read stories and the learned words, newest first" {
-  screen = progress_after("")
-  expect screen.contains("Read: 2 stories")
-    and screen.contains("(read) A 2 2 50.0% (read) B 2 0 100.0%")
-  expect screen.contains(
-    "owl elk owls now stands for owl bats is now ambiguous, so it doesn't count so is in the known words too"
-  )
-}
-
-test "x takes back a story, which is unread and unlisted, and its words stay learned" {
-  screen = progress_after("{down}x")
-  expect screen.contains("Read: 1 story") and screen.contains("Learned: 5 words")
-  expect progress_after("{down}x1").contains("Readable now: 1 of 2 stories · 1 read")
-  expect screen_of(fixtures.sample_lesson(), "{down} f\r4x2").contains("Reading list: 0 stories")
-  expect progress_after("{down}xu").contains("Undid taking back “B”.")
-}
-
-test "x takes back a word in each way that it was learned, unless the known words have it" {
-  screen = progress_after("\t{each(Text(), down.repeat(2))}x")
-  expect screen.contains("Learned: 3 words") and screen.contains("(read) B 2 1 50.0%")
-  expect progress_after("\t{down.repeat(3)}x").contains("owl elk owls now stands for owl so is in")
-  still_known = progress_after("\t{end}x")
-  expect still_known.contains("the known words still have it")
-    and still_known.contains("(read) B 2 0 100.0%")
-}
-
-test "x goes on to the words when the stories have gone, and does nothing once Progress is empty" {
-  lesson = fixtures.sample_lesson()
-  expect progress_after("xxx").contains("Took back “owl”.")
-  expect screen_of(lesson, "{down}f\r4xxxxx") == screen_of(lesson, "4")
 }
 
 test "each screen's help is one line of 80 columns, with all of its keys" {
@@ -463,7 +240,7 @@ test "whatever keys are pressed, u goes back to the start, and no key changes a 
     "u",
   ]
   pressed = picks.first_items(40).map(pick => "{keys[pick % keys.size]}")
-  lesson = owl_lesson()
+  lesson = fixtures.owl_lesson()
   var viewer = Viewer.new(lesson, comfort: 50)
   for key in pressed + [Text(escape)] + List.filled(pressed.size, Text("u")) {
     help = Text(viewer.press(key).text().lines()[23])
@@ -475,13 +252,6 @@ test "whatever keys are pressed, u goes back to the start, and no key changes a 
 
   expect viewer.state.lesson.record == lesson.record
     and viewer.state.lesson.library == lesson.library
-}
-
-// Every story is on the reading list, in this order.
-fn listed_lesson(texts: [Text], form_table: Str, known_words: Str) -> Lesson {
-  listed = List.filled_by(texts.size, at => "listed {at.zero_pad(3)}.txt\n").join("")
-  saved = record.parse("{record.heading}\n{listed}")
-  fixtures.lesson_of(texts, form_table, known_words, record: saved)
 }
 
 test "a name is noticed after a number, a bracket or a narrow space, and isn't studied" {
@@ -500,14 +270,14 @@ test "a name is noticed after a number, a bracket or a narrow space, and isn't s
     expect screen_of(fixtures.lesson_of([text], "", known), "a").contains("000 {words} 0 100.0%")
   }
 
-  lesson = listed_lesson(stories.map(((text, _)) => text), "", known)
+  lesson = fixtures.listed_lesson(stories.map(((text, _)) => text), "", known)
   expect screen_of(lesson, "2").contains("Study list: 0 words")
 }
 
 test "a word that may begin a sentence isn't a name, and nor is one after a Greek question" {
   known = "we,came,in,at,sleep,p.m.,θέλεις,ψωμί,νερό,πολύ"
   greek: List<Text> = ["Θέλεις ψωμί; Πεινάω πολύ.", "Θέλεις νερό; Πεινάω πολύ."]
-  screen = screen_of(listed_lesson(greek, "", known), "2")
+  screen = screen_of(fixtures.listed_lesson(greek, "", known), "2")
   expect screen.contains("000 4 1 75.0%") and screen.contains("001 4 1 75.0%")
   expect screen.contains("Study list: 1 word") and screen.contains("πεινάω ×2")
 
@@ -519,19 +289,6 @@ test "a word that may begin a sentence isn't a name, and nor is one after a Gree
   )
   story = screen_of(fixtures.lesson_of([text], "", known), "a\r")
   expect story.contains("{share} familiar") and story.contains("owls ×1")
-}
-
-test "Progress has a word once, as it's first spelled, and x takes all of its spellings" {
-  (form_table, first, shown) = each(
-    ("", "a\u{200c}b", "a\u{200c}b ╰"),
-    ("x,a\u{200c}b", "a\u{ad}b", "a\u{200c}b ╰"),
-    ("ab,x\nab,y", "a\u{200c}b", "a\u{200c}b is now ambiguous"),
-  )
-  saved = record.parse("{record.heading}\nlearned {first}\nlearned ab")
-  lesson = fixtures.lesson_of(["so"], form_table, "", record: saved)
-  screen = screen_of(lesson, "4")
-  expect screen.contains("Learned: 1 word") and screen.contains("╮ {shown}")
-  expect screen_of(lesson, "4x").contains("Learned: 0 words")
 }
 
 // Returns the word that's selected in a story's text, and what's in the top row.
@@ -617,7 +374,7 @@ test "a selected word that's split between rows is on the screen while any of it
 }
 
 test "Right steps through the words even if the window has no room for the text" {
-  var viewer = Viewer.new(owl_lesson(), size: (each(4, 80), each(3..8)))
+  var viewer = Viewer.new(fixtures.owl_lesson(), size: (each(4, 80), each(3..8)))
   _ = viewer.press("{open_a}{right.repeat(2)}k")
   expect viewer.state.lesson.record.learned.keys() == ["elk"]
 }
@@ -741,7 +498,7 @@ test "a word's stories leave room for the other words, and all of them can be se
   titles = List.filled_by(12, at => "The Adventure of the Boat {at + 1}")
   texts =
     List.filled_by(12, at => "# {titles[at]}\nWe like net{if at == 0 { " owl owl" } else { "" }}.")
-  lesson = listed_lesson(texts, "", "we,like")
+  lesson = fixtures.listed_lesson(texts, "", "we,like")
   expect strip_of(lesson, "2", 0, 40).contains("net ×12 {titles[0]} +11 more owl ×2 {titles[0]} ╰")
   expect screen_of(lesson, "2\t").contains("s stories")
   expect strip_of(lesson, "2\ts", 15, 65).contains("╮ {titles.join(" ")} ╰")
@@ -758,7 +515,7 @@ test "a word's stories take two rows at most, each is named or counted, and s ha
   lengths = [first] + copy others.first_items(20)
   titles = List.filled_by(lengths.size, at => "T{at}{syllable.text.repeat(lengths[at])}.")
   word = "w".repeat(1 + pick % 28)
-  lesson = listed_lesson(titles.map(title => "# {title}\n{word} {word}"), "", "")
+  lesson = fixtures.listed_lesson(titles.map(title => "# {title}\n{word} {word}"), "", "")
   shown = ui.highlighted_text(frame_of(lesson, "2\t"))
   (entry, stories) = ("{word} ×{2 * titles.size}", shown.lines())
   expect stories.size <= if stories[0].trim() == entry { 3 } else { 2 }
