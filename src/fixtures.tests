@@ -96,3 +96,15 @@ pub fn tiny_lesson(
 
   lesson_of(texts, tiny_forms, "the, {known.map(word => word.text).join(", ")}", record: record)
 }
+
+// Pieces for generated words and titles that are hard to fit in a row.
+pub table Syllable | text: Text {
+  short            | "ab"
+  spaced           | " (of a river)"
+  unbroken         | "Geschwindigkeit"
+  hyphenated       | "-là"
+  wide             | "猫猫猫"
+  joined           | "ه\u{200c}ها"
+  soft             | "be\u{ad}gren\u{ad}zung"
+  wide_space       | "猫a\u{3000}"
+}

@@ -1,3 +1,6 @@
+import ./fixtures
+import ./viewing { screen_of }
+
 fn names_in(text: Str, form_table: Str = "", name_list: Str = "") -> List<Text> {
   var forms = lexicon.parse(form_table)
   forms.read_names(name_list)
@@ -42,6 +45,43 @@ test "any kind of hyphen keeps a sentence going" {
 
 test "a capital that may only begin a sentence or a shout isn't a name" {
   expect names_in("Gulls cried, \"Flee\" - Away: Now\nQuickly. Then I said HELP").is_empty()
+}
+
+test "a name is noticed after a number, a bracket or a narrow space, and isn't studied" {
+  known = "we,like,met,brother,in,at,moved,came,home,il,voit,M.,p.m."
+  stories: List<(Text, Int)> = [
+    ("In 1990, Nora moved home.", 3),
+    ("At 9:30, Nora came.", 2),
+    ("We like Tom & Nora.", 2),
+    ("We met Tom (Nora's brother).", 3),
+    ("We met _Nora_ at home.", 4),
+    ("At 6 p.m., Nora came.", 3),
+    ("We came; Nora came.", 3),
+    ("Il voit M.\u{202f}Dupont.", 3),
+  ]
+  for (text, words) in stories {
+    expect screen_of(fixtures.lesson_of([text], "", known), "a").contains("000 {words} 0 100.0%")
+  }
+
+  lesson = fixtures.listed_lesson(stories.map(((text, _)) => text), "", known)
+  expect screen_of(lesson, "2").contains("Study list: 0 words")
+}
+
+test "a word that may begin a sentence isn't a name, and nor is one after a Greek question" {
+  known = "we,came,in,at,sleep,p.m.,θέλεις,ψωμί,νερό,πολύ"
+  greek: List<Text> = ["Θέλεις ψωμί; Πεινάω πολύ.", "Θέλεις νερό; Πεινάω πολύ."]
+  screen = screen_of(fixtures.listed_lesson(greek, "", known), "2")
+  expect screen.contains("000 4 1 75.0%") and screen.contains("001 4 1 75.0%")
+  expect screen.contains("Study list: 1 word") and screen.contains("πεινάω ×2")
+
+  (text, share) = each(
+    ("We came in 1990. Owls sleep.", "80.0%"),
+    ("We came at 6 p.m. Owls sleep.", "83.3%"),
+    ("We came. (Owls sleep.)", "75.0%"),
+    ("We came\n2 Owls sleep.", "75.0%"),
+  )
+  story = screen_of(fixtures.lesson_of([text], "", known), "a\r")
+  expect story.contains("{share} familiar") and story.contains("owls ×1")
 }
 
 // What may lie between two words of one sentence.
