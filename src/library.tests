@@ -65,7 +65,7 @@ test "a name's possessive isn't split by a form that ends with an apostrophe" {
   expect counts(text, known, "lil',little\n's,'s") == (6, 833, "'s ×1")
 }
 
-test "the easiest story is first, ties keep their order, and a story given twice is there twice" {
+test "the easiest story is first, ties go by the files' names, and one given twice is there twice" {
   texts: List<Text> = ["# A\n1 2 3", "# B\nowl", "# C\nso owl", "# D\nso", "# B\nowl", "# E\nelk"]
   expect fixtures.library_of(texts, "", "so").books.map(book => book.story.title)
     == ["D", "C", "B", "B", "E", "A"]

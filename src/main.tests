@@ -92,6 +92,29 @@ test "the reading list is printed at the end, even after Ctrl-C" {
   )
 }
 
+// Returns what was last drawn, before the program gave the screen back.
+fn last_screen(output: [u8]) -> Text {
+  var pane = tui.Pane.new(80, 24, 0)
+  _ = pane.push(output.cut_bytes("\x1b[?1049l").0)
+  squeeze(pane.frame(0).text())
+}
+
+test "a soft hyphen is never drawn on the study list, and is printed only if the table has it" {
+  run_as_written()
+  (form_table, printed) = each(("", "harbor"), ("harbors,har\u{ad}bor", "har\u{ad}bor"))
+  Fs.files["one/a.txt"] = copy "We like har\u{ad}bor and harbor.".bytes
+  Fs.files["forms.csv"] = copy form_table.bytes
+  Fs.files["known.txt"] = copy "we,like,and".bytes
+  Fs.files["ana"] = copy "almost-read record\nlisted a.txt".bytes
+  Env.arguments = ["one", "forms.csv", "known.txt", "--record", "ana"]
+  Stdin.after(1s, "2")
+  Stdin.after(2s, "q")
+  expect main() == 0
+  screen = last_screen(Stdout.out)
+  expect screen.contains("╮ harbor ×2 a ╰") and not screen.contains("\u{ad}")
+  expect Stdout.out.ends_with("Reading list\n  a\n\nStudy list\n  {printed} ×2\n")
+}
+
 test "the options set the comfort level and list more names" {
   run_as_written()
   Fs.files["stories/dogs.TXT"] = copy "Cat saw the dog.".bytes
@@ -100,6 +123,12 @@ test "the options set the comfort level and list more names" {
   Stdin.after(1s, "q")
   expect main() == 0 and Stdout.out.contains("Readable now: 2 of 2")
   expect Stdout.out.contains("100.0%")
+}
+
+test "a comfort level outside 1 to 100 is refused" {
+  run_as_written()
+  Env.arguments.append(["--comfort", each("0", "101")])
+  expect main() == 2 and Log.lines[0].contains("must be 1 to 100") and Stdout.out.is_empty()
 }
 
 test "the files mean the same with any kind of line ending" {
@@ -220,6 +249,25 @@ test "a damaged record is reported with its line, and left as it is" {
   expect Log.lines[0].starts_with(`almost-read: "ana", line 3: expected listed, read or learned`)
 }
 
+test "each other kind of damage to a record is explained, and the file is left as it is" {
+  run_as_written()
+  heading = "almost-read record\n"
+  (contents, reason) = each(
+    (concat(["learned net"]), "line 1: this isn't a record"),
+    (
+      concat([heading, "learned net\nlearned net"]),
+      "line 3: the record already has this story or word",
+    ),
+    (concat([heading, "learned caf", [0xe9]]), "line 2: the record isn't in UTF-8"),
+    (concat([heading, "learned net\u{200e}"]), "line 2: expected listed, read or learned"),
+  )
+  Fs.files["ana"] = contents
+  Env.arguments.append(["--record", "ana"])
+  before = copy Fs.files
+  expect main() == 1 and Fs.files == before
+  expect Log.lines[0].starts_with("almost-read: \"ana\", {reason}")
+}
+
 test "the table or a list can't be the record, even if it's empty or goes by another path" {
   run_as_written()
   Env.arguments.append(["--names", "names.txt"])
@@ -257,10 +305,7 @@ test "spaces beside quotes are ignored in the table and both lists, and other te
   Fs.files["known.txt"] = copy `we, like, "bank (river, lake)"`.bytes
   Fs.files["names.txt"] = copy `Tom, "Lee, Jr." , Nora`.bytes
   Stdin.after(1s, "q")
-  expect main() == 0
-  var pane = tui.Pane.new(80, 24, 0)
-  _ = pane.push(Stdout.out.cut_bytes("\x1b[?1049l").0)
-  expect squeeze(pane.frame(0).text()).contains("cats 3 0 100.0%")
+  expect main() == 0 and last_screen(Stdout.out).contains("cats 3 0 100.0%")
 
   Fs.files["known.txt"] = copy `we, "bank" x`.bytes
   expect main() == 1

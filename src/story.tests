@@ -84,6 +84,18 @@ test "a word that may begin a sentence isn't a name, and nor is one after a Gree
   expect story.contains("{share} familiar") and story.contains("owls ×1")
 }
 
+test "a hyphen between numbers may end a sentence, and a slash doesn't" {
+  (text, row) =
+    each(("In 1990-91, Nora came.", "000 3 1 66.6%"), ("In 1990/91, Nora came.", "000 2 0 100.0%"))
+  expect screen_of(fixtures.lesson_of([text], "", "in,came,der,das,im,flickt"), "a").contains(row)
+}
+
+test "German nouns that the table leaves out pass for names" {
+  text = "Der Fischer flickt das Netz im Hafen."
+  lesson = fixtures.lesson_of([text], "", "in,came,der,das,im,flickt")
+  expect screen_of(lesson, "a").contains("000 4 0 100.0%")
+}
+
 // What may lie between two words of one sentence.
 table Filler    | text: Text {
   space         | " "
@@ -163,6 +175,12 @@ test "a word isn't taken for a name if the table or the story has it in lower ca
 test "a listed name is one wherever it has a capital" {
   expect names_in("Rose picked a rose. Mary-Ann Lee left.", "rose,rise", "Rose\nMary-Ann Lee")
     == ["Rose", "Mary", "Ann", "Lee"]
+}
+
+test "a listed name's other form counts, unless it's listed too" {
+  (name_list, row) = each(("Nora", "000 3 1 66.6%"), ("Nora,Nora'll", "000 2 0 100.0%"))
+  lesson = fixtures.lesson_of(["Nora'll go. Nora came."], "", "go,came", name_list)
+  expect screen_of(lesson, "a").contains(row)
 }
 
 test "the table's word isn't taken for a name when it has 's" {

@@ -33,6 +33,12 @@ test "a tab remembers its selection" {
   expect selection_of(lesson, "{list_boat_and_bread}{down}2{down}1").contains("The Letter")
 }
 
+test "= raises the comfort level, as + does" {
+  lesson = fixtures.lesson_of(["We go."], "", "we,go")
+  screen = screen_of(lesson, "f\r=")
+  expect screen.contains("Comfort 96%") and screen == screen_of(lesson, "f\r+")
+}
+
 test "the stories have the focus at first, and k then says how to select a word" {
   lesson = fixtures.sample_lesson()
   keys = each("{down} 2", "3", "2", "{"-".repeat(30)}3\t")

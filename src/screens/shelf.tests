@@ -1,4 +1,4 @@
-import /test/keyboard { down, end, escape, up }
+import /test/keyboard { down, end, escape, right, up }
 import ../fixtures { open_a }
 import ../record
 import ../viewing { frame_of, screen_of, selection_of }
@@ -38,9 +38,29 @@ test "the selection stays on its story when a learned word changes the order" {
   expect selection_of(lesson, keys_without_owl).starts_with("A 7")
 }
 
+test "stories that tie go by their files' names, whatever was learned and taken back" {
+  lesson = fixtures.lesson_of(["# Zebra\nWe like owls.", "# Ant\nWe like elks."], "", "we,like")
+  tied = "Zebra 3 1 66.6% Ant 3 1 66.6%"
+  expect screen_of(lesson, "a").contains(tied)
+
+  learned = "a{down}\r{right}k{escape}"
+  expect screen_of(lesson, learned).contains("Ant 3 0 100.0% Zebra 3 1 66.6%")
+  taken_back = "{learned}4x1"
+  expect screen_of(lesson, taken_back).contains(tied)
+  expect screen_of(lesson, "{taken_back}u").contains("Undid taking back “elks”.")
+  undone = screen_of(lesson, "{taken_back}uu")
+  expect undone.contains("Undid learning “elks”.") and undone.contains(tied)
+}
+
 test "a library with nothing readable says what to do" {
   lesson = fixtures.lesson_of(["quite hard", ""], "", "")
   expect frame_of(lesson, "").text().contains("No story is 95% familiar. Press a")
+}
+
+test "a library whose readable stories have all been read says that no unread one is" {
+  screen = screen_of(fixtures.lesson_of(["We go."], "", "we,go"), "f\r")
+  expect screen.contains("Readable now: 0 of 1 story · 1 read")
+  expect screen.contains("No unread story is 95% familiar.")
 }
 
 test "Space lists a story, which brings those that it opens into the library" {
