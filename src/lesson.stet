@@ -1,8 +1,9 @@
 // One run's changes to a learner's record, and the library that follows from it. The library is
 // always brought into line with the whole record, so a change that's undone leaves no trace.
-import ./lexicon { Lexicon, as_seen }
+import ./lexicon { Lexicon }
 import ./library { Library }
 import ./record { Record }
+import ./spellings { as_seen }
 
 // A story is the name of its file.
 pub type Change =

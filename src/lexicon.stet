@@ -1,8 +1,11 @@
 // The table of word forms, which says what dictionary forms a word in a story can stand for.
 import csv
 import unicode
+import ./characters { continues_word, is_apostrophe }
+import ./invisibles { trim_blanks, trim_spacing, without_invisibles }
 import ./phrases { Phrases }
 import ./spans { Span }
+import ./spellings { as_seen, key, with_plain_marks }
 
 // The dictionary forms that one spelling can stand for. Every occurrence shares the list.
 pub type Meanings = Frozen<List<Text>>
@@ -18,80 +21,6 @@ pub type Lexicon {
 
 pub type Problem = bad_quotes | not_a_pair | ambiguous(word: Text, meanings: List<Text>)
 pub data BadLine { number: Int, problem: Problem }
-
-// Spellings match whatever their case, their kind of apostrophe or hyphen, or the way that an
-// accent was typed. Invisible characters, such as soft hyphens, are dropped.
-pub fn key(spelling: Str) -> Text {
-  if spelling.is_ascii() { return spelling.lower_ascii() }
-  var visible = ""
-  for char in spelling.chars {
-    if not unicode.is_default_ignorable(char) { visible.push_char(plain_mark(char)) }
-  }
-
-  without_second_dots(unicode.lower(visible))
-}
-
-pub fn without_invisibles(text: Str) -> Text {
-  if text.is_ascii() { return text }
-  var visible = ""
-  for char in text.chars {
-    if not unicode.is_default_ignorable(char) { visible.push_char(char) }
-  }
-
-  visible
-}
-
-fn is_blank(char: Char) -> Bool { char.is_space() or unicode.is_default_ignorable(char) }
-
-// Takes off the spaces at each end, and the invisible characters among them. One that touches the
-// word stays, since it may be a part of the spelling.
-fn trim(text: Str) -> Str {
-  (before, rest) = unicode.split_prefix_where(text, is_blank)
-  after = unicode.split_suffix_where(rest, is_blank).1
-  start = unicode.split_suffix_where(before, unicode.is_default_ignorable).0.size
-  end = text.size - unicode.split_prefix_where(after, unicode.is_default_ignorable).1.size
-  if rest.is_empty() { "" } else { text[start..end] }
-}
-
-// Two dictionary forms are one word if this is the same for both. Unlike a key, it keeps the case.
-pub fn as_seen(word: Str) -> Text { unicode.nfc(trim(without_invisibles(word))) }
-
-// The Turkish İ is lowered to an i with a second dot. None may be left, since a learned word is
-// looked up by its key, and so a key has to be its own key.
-fn without_second_dots(take text: Text) -> Text {
-  loop {
-    text = unicode.nfc(text.replace("i\u{307}", "i"))
-    if not text.contains("i\u{307}") { return text }
-  }
-}
-
-// Returns the apostrophe or the hyphen that a keyboard has, in place of another kind.
-table plain_mark(char: Char) -> Char {
-  '’'                      => '\''
-  '\u{2010}' or '\u{2011}' => '-'
-  else                     => char
-}
-
-fn with_plain_marks(text: Str) -> Text {
-  var plain = ""
-  for char in text.chars { plain.push_char(plain_mark(char)) }
-  plain
-}
-
-pub fn is_apostrophe(char: Char) -> Bool { char is '\'' | '’' }
-
-pub fn is_capitalized(spelling: Str) -> Bool {
-  spelling.chars.first() is some(first) and unicode.is_upper(first)
-}
-
-// Says that a word could have had a capital, and has none. Many scripts have no capitals, and
-// Georgian doesn't begin words with them, so a letter counts only if it has a title case.
-pub fn is_in_lower_case(spelling: Str) -> Bool {
-  claim if is_capitalized(spelling) { not result }
-
-  not spelling.chars.any(char => unicode.is_upper(char))
-    and spelling.chars.any(char => unicode.title_char(char) != char)
-}
 
 // Says that a spelling is this name with 's, in either kind of apostrophe.
 spec fn is_possessive_of(spelling: [u8], name: [u8]) -> Bool {
@@ -128,14 +57,14 @@ pub fn without_possessive(spelling: Str) -> Str {
 // Returns a line's cells, which tabs or else commas separate. A tab beside a comma or at an end of
 // the line is just spacing. A comment has no cells.
 fn cells(line: Str, number: Int) -> List<Text> {
-  if unicode.trim_where(line, is_blank).starts_with("#") { return [] }
-  uses_tabs = line.split(',').any(piece => trim(piece).has('\t'))
+  if trim_blanks(line).starts_with("#") { return [] }
+  uses_tabs = line.split(',').any(piece => trim_spacing(piece).has('\t'))
   separator: csv.Separator = if uses_tabs { '\t' } else { ',' }
   rows = csv.rows(with_cells_trimmed(line, separator), separator) catch _ {
     fail BadLine { number, problem: :bad_quotes }
   }
 
-  rows.flat_map(row => row.map(cell => unicode.nfc(with_plain_marks(trim(cell)))))
+  rows.flat_map(row => row.map(cell => unicode.nfc(with_plain_marks(trim_spacing(cell)))))
 }
 
 // The csv module allows nothing beside a cell's quotes. Its own option for that takes off only
@@ -156,7 +85,7 @@ fn with_cells_trimmed(line: Str, separator: csv.Separator) -> Text {
 }
 
 fn trim_cell(cell: Str) -> Str {
-  if cell.has('"') { unicode.trim_where(cell, is_blank) } else { cell }
+  if cell.has('"') { trim_blanks(cell) } else { cell }
 }
 
 // Returns what one line of a list has between its commas and its tabs.
@@ -191,7 +120,7 @@ fn Lexicon.add(edit self, form: Str, meaning: Str) {
 
 // Returns a dictionary form as the table or the known words first spell it, if they have it.
 pub fn Lexicon.first_spelling(self, word: Str) -> Text {
-  meanings = @meanings_by_key.get(key(trim(word))) else return word
+  meanings = @meanings_by_key.get(key(trim_spacing(word))) else return word
   find_word(meanings.value, word) else word
 }
 
@@ -218,7 +147,7 @@ pub fn Lexicon.meanings(self, spelling: Str) -> Meanings {
 // has several stands for none: to guess would credit the learner with a word that they may not
 // know.
 pub fn Lexicon.stands_for(self, word: Str) -> Text? {
-  match @meanings(trim(word)).value {
+  match @meanings(trim_spacing(word)).value {
     [only] => only
     meanings => find_word(meanings, word)
   }
@@ -263,12 +192,12 @@ pub fn Lexicon.read_names(edit self, name_list: Str) {
 }
 
 fn without_outer_marks(name: Str) -> Str {
-  unicode.trim_where(name, char => not spans.continues_word(char))
+  unicode.trim_where(name, char => not continues_word(char))
 }
 
 fn Lexicon.add_name(edit self, name: Str) {
   @name_keys.add(key(name))
-  if not name.chars.all(spans.continues_word) { @long_names.add(name) }
+  if not name.chars.all(continues_word) { @long_names.add(name) }
 }
 
 // Returns each place where a text spells a listed name of several parts. They may overlap.

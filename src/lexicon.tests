@@ -132,22 +132,9 @@ test "a Turkish word is the same with its dotted capital" {
   expect meanings_in("iyiyim,iyi", each("İyiyim", "İYİYİM", "I\u{307}yiyim")) == ["iyi"]
 }
 
-test "every letter that has a small form matches that" {
-  for code in 0..0x20000 {
-    letter = Char.of(u32(code)) else continue
-    small = unicode.lower_char(letter)
-    if small != letter { expect key("{letter}a") == key("{small}a") }
-  }
-}
-
 test "the three hyphens are the same, in a story, the table and the known words" {
   (first, second) = (each("-", "\u{2010}", "\u{2011}"), each("-", "\u{2010}", "\u{2011}"))
   expect meanings_in("x{first}rays,x{first}ray", "X{second}rays") == ["x-ray"]
   expect known_from("x{first}rays,x{first}ray", "x{second}ray, t{second}shirt")
     == ["x-ray", "t-shirt"]
-}
-
-test "a key is its own key, even with more dots on an i than it needs" {
-  spelling = each("İ\u{307}", "i\u{307}\u{307}", "i\u{345}\u{307}", "ΟΔΟΣ", "ẞ")
-  expect key(key(spelling)) == key(spelling)
 }

@@ -1,8 +1,9 @@
 // Finds listed phrases in a text, such as "p.m." or "van Gogh". Spellings match as words do. Where
 // spaces are allowed they make no difference, except to keep two runs of letters apart.
 import unicode
-import ./lexicon
-import ./spans { Span, continues_word, starts_word }
+import ./characters { continues_word, is_space, starts_word }
+import ./spans { Span }
+import ./spellings
 
 // A tree of the phrases' pieces, whose root is node 0.
 pub type Phrases { next_node: Map<(Size, Text), Size> = Map(), last_nodes: Set<Size> = Set() }
@@ -16,7 +17,7 @@ fn kind_of(char: Char) -> Kind {
     return if unicode.is_digit(char) { :digit } else { :letter }
   }
 
-  if spans.is_space(char) { return :space }
+  if is_space(char) { return :space }
   if continues_word(char) { :accent_or_invisible } else { :mark }
 }
 
@@ -47,7 +48,7 @@ pub fn Phrases.add(edit self, phrase: Str) {
   var node: Size = 0
   for piece in pieces(phrase) {
     unused = @next_node.size + 1
-    node = @next_node.get_or_insert((node, lexicon.key(piece.in_text(phrase))), unused)
+    node = @next_node.get_or_insert((node, spellings.key(piece.in_text(phrase))), unused)
   }
 
   @last_nodes.add(node)
@@ -79,5 +80,5 @@ pub fn Phrases.find_all(self, text: Str, may_have_spaces: Bool) -> List<Span> {
 }
 
 fn Phrases.follow(self, node: Size, piece: Str) -> Size? {
-  @next_node.get((node, lexicon.key(piece)))
+  @next_node.get((node, spellings.key(piece)))
 }

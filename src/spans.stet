@@ -3,7 +3,10 @@
 part proofs/spans
 
 import unicode
-import ./lexicon { Lexicon, is_apostrophe, is_capitalized, is_in_lower_case, without_possessive }
+import ./characters { continues_word, is_apostrophe, is_space, starts_word }
+import ./invisibles
+import ./lexicon { Lexicon, without_possessive }
+import ./spellings { is_capitalized, is_in_lower_case }
 
 // A range of bytes in a text.
 pub data Span { start: Size, end: Size }
@@ -40,18 +43,6 @@ spec fn is_unbroken(text: [u8], start: Int, end: Int) -> Bool {
 // Says that a digit comes before this place, or is at it, with no space or hyphen in between.
 spec fn is_in_number(text: [u8], at: Int) -> Bool {
   any start in 0..=at { is_digit_at(text, start) and is_unbroken(text, start, at) }
-}
-
-const zero_width_space = '\u{200b}'
-
-pub fn is_space(char: Char) -> Bool { char.is_space() or char == zero_width_space }
-
-pub fn starts_word(char: Char) -> Bool { unicode.is_letter(char) or unicode.is_digit(char) }
-
-pub fn continues_word(char: Char) -> Bool {
-  starts_word(char)
-    or unicode.category(char) is :nonspacing_mark | :spacing_mark
-    or (unicode.is_default_ignorable(char) and char != zero_width_space)
 }
 
 // Returns the runs of letters and digits, which single apostrophes may join.
@@ -260,8 +251,7 @@ pub fn around(wholes: [Span], at: Size) -> Span? {
 }
 
 fn ends_with_digit(text: Str) -> Bool {
-  var rest = unicode.trim_where(text, unicode.is_default_ignorable)
-  rest.next_back() is some(last) and unicode.is_digit(last)
+  invisibles.last_visible(text) is some(last) and unicode.is_digit(last)
 }
 
 // Returns the listed forms that aren't plain words. Where they overlap, the first is taken, and of

@@ -1,7 +1,10 @@
 // A story, split into the words that a learner has to know and the names that they don't.
 import unicode
-import ./lexicon { Lexicon, Meanings, is_apostrophe, is_capitalized, is_in_lower_case }
+import ./characters { continues_word, is_apostrophe, starts_word }
+import ./invisibles { with_apostrophes_joined, without_invisibles }
+import ./lexicon { Lexicon, Meanings }
 import ./spans { Span }
+import ./spellings { is_capitalized, is_in_lower_case }
 import ./whole_names
 
 // One occurrence of a word.
@@ -49,23 +52,6 @@ pub fn parse(file_name: Str, contents: Str, lexicon: Lexicon) -> Story {
   }
 
   analyze(file_name, untitled, lines.join("\n"), lexicon)
-}
-
-// Drops the invisible characters that follow an apostrophe, which would split a word such as
-// "don't".
-fn with_apostrophes_joined(text: Str) -> Text {
-  if text.is_ascii() { return text }
-  var joined = "", follows_apostrophe = false
-  for char in text.chars {
-    if follows_apostrophe and unicode.is_default_ignorable(char) and not spans.is_space(char) {
-      continue
-    }
-
-    follows_apostrophe = is_apostrophe(char)
-    joined.push_char(char)
-  }
-
-  joined
 }
 
 fn analyze(file_name: Str, title: Str, text: Str, forms: Lexicon) -> Story {
@@ -146,22 +132,22 @@ fn analyze(file_name: Str, title: Str, text: Str, forms: Lexicon) -> Story {
 fn is_name_alone(spelling: Str, forms: Lexicon, likely_names: Set<Text>) -> Bool {
   // What the story shows about a name goes for each of its occurrences that has a capital.
   claim if is_capitalized(forms.name_part(spelling))
-      and likely_names.has(lexicon.key(forms.name_part(spelling))) {
+      and likely_names.has(spellings.key(forms.name_part(spelling))) {
     result
   }
 
   name = forms.name_part(spelling)
   if is_in_lower_case(name) { return false }
-  forms.lists_name(name) or (is_capitalized(name) and likely_names.has(lexicon.key(name)))
+  forms.lists_name(name) or (is_capitalized(name) and likely_names.has(spellings.key(name)))
 }
 
 // Says whether the text between two words leaves no doubt that they're in one sentence. A quotation
 // mark, a dash or a new line may begin another. README.md gives the rule.
 fn continues_sentence(text: Str, before: Span, after: Span) -> Bool {
-  between = lexicon.without_invisibles(text[before.end..after.start])
-  previous = lexicon.without_invisibles(before.in_text(text))
+  between = without_invisibles(text[before.end..after.start])
+  previous = without_invisibles(before.in_text(text))
   gap = if between.starts_with(",") { between } else { "{closing_marks(previous)}{between}" }
-  if lexicon.key(gap) == "-" { return true }
+  if spellings.key(gap) == "-" { return true }
 
   // Greek's question mark is a semicolon.
   is_greek = after.in_text(text).chars.first() is some(first) and unicode.script(first) is :greek
@@ -184,8 +170,8 @@ fn is_in_number(gap: [Char], at: Size) -> Bool {
   match gap[at] {
     '.' | ':' | '/' => unicode.is_digit(previous) and unicode.is_digit(next)
     mark if is_apostrophe(mark) =>
-      unicode.is_digit(next) or (spans.continues_word(previous) and spans.starts_word(next))
-    char => spans.continues_word(char) or unicode.category(char) is :other_number
+      unicode.is_digit(next) or (continues_word(previous) and starts_word(next))
+    char => continues_word(char) or unicode.category(char) is :other_number
   }
 }
 
@@ -196,7 +182,7 @@ fn closing_marks(spelling: Str) -> Str {
   if spelling.ends_with(".") and spelling.chars.any(char => unicode.is_upper(char)) { return "" }
   unicode.split_suffix_where(
     spelling,
-    char => not spans.continues_word(char) and not is_apostrophe(char) and not is_sign(char),
+    char => not continues_word(char) and not is_apostrophe(char) and not is_sign(char),
   ).1
 }
 
@@ -214,7 +200,7 @@ fn guess_names(text: Str, found: [Span], forms: Lexicon) -> Set<Text> {
 
   claim every span in found {
     name = forms.name_part(span.in_text(text))
-    if result.has(lexicon.key(name)) { is_capitalized(name) and not forms.has(name) }
+    if result.has(spellings.key(name)) { is_capitalized(name) and not forms.has(name) }
   }
 
   claim every at in 1..found.size {
@@ -253,7 +239,7 @@ fn name_shown(text: Str, found: [Span], at: Int, forms: Lexicon) -> Text? {
     and continues_sentence(text, found[at - 1], found[at])
     and not forms.has(spelling)
     and not forms.has(stem)
-  if looks_like_name { lexicon.key(spelling) } else { none }
+  if looks_like_name { spellings.key(spelling) } else { none }
 }
 
 // Returns "I" for "I'd've". What follows an apostrophe is an ending unless it has a capital, as in
@@ -271,5 +257,5 @@ fn without_endings(spelling: Str) -> Str {
 // Returns a word's key if it has no capital here.
 fn name_ruled_out(text: Str, span: Span, forms: Lexicon) -> Text? {
   spelling = forms.name_part(span.in_text(text))
-  if is_capitalized(spelling) { none } else { lexicon.key(spelling) }
+  if is_capitalized(spelling) { none } else { spellings.key(spelling) }
 }

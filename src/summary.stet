@@ -1,6 +1,6 @@
 // What's printed when the program ends, for the tutor to keep.
 import printf
-import unicode
+import ./invisibles { printable }
 import ./lesson { Lesson }
 import ./library { Library }
 import ./plan { Plan }
@@ -9,16 +9,6 @@ fn section(heading: Str, items: [Text]) -> Text? {
   if items.is_empty() { return none }
   lines = items.map(item => "  {printf.replace_control_chars(item)}")
   "{heading}\n{lines.join("\n")}"
-}
-
-// A word may be spelled with a mark that changes the direction of text. That isn't safe to print,
-// and is left out as it is on the screen.
-fn printable(word: Str) -> Text {
-  pieces = unicode.split_where(
-    word,
-    char => char.is_unsafe_to_print() and unicode.is_default_ignorable(char),
-  )
-  pieces.join("")
 }
 
 // Returns none if there's nothing to say.

@@ -1,6 +1,8 @@
 // Finds the words of the listed names that stand whole in a text, such as all of "van Gogh".
-import ./lexicon { Lexicon, is_in_lower_case, without_possessive }
+import ./characters { starts_word }
+import ./lexicon { Lexicon, without_possessive }
 import ./spans { Span }
+import ./spellings { is_in_lower_case }
 
 // Returns those of the text's words that are in such a name. Two names may share a word.
 pub fn words_in(text: Str, words: [Span], forms: Lexicon) -> Set<Span> {
@@ -30,6 +32,5 @@ pub fn words_in(text: Str, words: [Span], forms: Lexicon) -> Set<Span> {
 // An apostrophe that joins it to more letters is more than that, so "Madame d'Arc" doesn't have
 // the name "Madame D".
 fn is_just_punctuation(excess: Str, edge: Size, wholes: [Span]) -> Bool {
-  excess.is_empty()
-    or (not excess.chars.any(spans.starts_word) and spans.around(wholes, edge) is none)
+  excess.is_empty() or (not excess.chars.any(starts_word) and spans.around(wholes, edge) is none)
 }

@@ -4,7 +4,7 @@ import extra/term_ui as ui
 import extra/tui { Run }
 import ../app { App }
 import ../lesson { Change, Lesson }
-import ../lexicon { as_seen }
+import ../spellings { as_seen }
 import ./books
 import ./look
 import ./word_rows { Rows }
