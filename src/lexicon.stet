@@ -1,11 +1,11 @@
 // The table of word forms, which says what dictionary forms a word in a story can stand for.
-import csv
 import unicode
+import ./cells { BadLine }
 import ./characters { continues_word, is_apostrophe }
-import ./invisibles { trim_blanks, trim_spacing, without_invisibles }
+import ./invisibles { trim_spacing, without_invisibles }
 import ./phrases { Phrases }
 import ./spans { Span }
-import ./spellings { as_seen, key, with_plain_marks }
+import ./spellings { as_seen, key }
 
 // The dictionary forms that one spelling can stand for. Every occurrence shares the list.
 pub type Meanings = Frozen<List<Text>>
@@ -18,9 +18,6 @@ pub type Lexicon {
   long_names: Phrases = Phrases.new(),
   name_part_keys: Set<Text> = Set(),
 }
-
-pub type Problem = bad_quotes | not_a_pair | ambiguous(word: Text, meanings: List<Text>)
-pub data BadLine { number: Int, problem: Problem }
 
 // Says that a spelling is this name with 's, in either kind of apostrophe.
 spec fn is_possessive_of(spelling: [u8], name: [u8]) -> Bool {
@@ -54,50 +51,11 @@ pub fn without_possessive(spelling: Str) -> Str {
   spelling
 }
 
-// Returns a line's cells, which tabs or else commas separate. A tab beside a comma or at an end of
-// the line is just spacing. A comment has no cells.
-fn cells(line: Str, number: Int) -> List<Text> {
-  if trim_blanks(line).starts_with("#") { return [] }
-  uses_tabs = line.split(',').any(piece => trim_spacing(piece).has('\t'))
-  separator: csv.Separator = if uses_tabs { '\t' } else { ',' }
-  rows = csv.rows(with_cells_trimmed(line, separator), separator) catch _ {
-    fail BadLine { number, problem: :bad_quotes }
-  }
-
-  rows.flat_map(row => row.map(cell => unicode.nfc(with_plain_marks(trim_spacing(cell)))))
-}
-
-// The csv module allows nothing beside a cell's quotes. Its own option for that takes off only
-// ASCII spaces, and not a no-break one or an invisible character.
-fn with_cells_trimmed(line: Str, separator: csv.Separator) -> Text {
-  if not line.has('"') { return line }
-  var trimmed = "", start = 0, is_quoted = false
-  for at, byte in line.bytes {
-    if byte == '"' { is_quoted = not is_quoted }
-    if byte == separator and not is_quoted {
-      trimmed.add(trim_cell(line[start..at]))
-      trimmed.push(separator)
-      start = at + 1
-    }
-  }
-
-  trimmed + trim_cell(line[start..])
-}
-
-fn trim_cell(cell: Str) -> Str {
-  if cell.has('"') { trim_blanks(cell) } else { cell }
-}
-
-// Returns what one line of a list has between its commas and its tabs.
-fn entries(line: Str, number: Int) -> List<Text> {
-  cells(line.trim().replace("\t", ","), number).filter(cell => not cell.is_empty())
-}
-
 // Each line of the table has a form and then its dictionary form, as in "went,go".
 pub fn parse(form_table: Str) -> Lexicon {
   var lexicon = Lexicon { meanings_by_key: Map() }
   for index, line in form_table.lines() {
-    match cells(line, index + 1) {
+    match cells.of_row(line, index + 1) {
       row if row.all(cell => cell.is_empty()) => {}
       [form, meaning] if not form.is_empty() and not meaning.is_empty() => {
         word = lexicon.first_spelling(meaning)
@@ -158,7 +116,7 @@ pub fn Lexicon.stands_for(self, word: Str) -> Text? {
 pub fn Lexicon.read_known(edit self, word_list: Str) -> Set<Text> {
   var known = Set<Text>()
   for index, line in word_list.lines() {
-    for word in entries(line, index + 1) {
+    for word in cells.of_list(line, index + 1) {
       if not @has(word) { @add(word, word) }
       meaning = @stands_for(word)
         else fail BadLine { number: index + 1, problem: :ambiguous(word, @meanings(word).value) }
@@ -174,7 +132,7 @@ pub fn Lexicon.read_known(edit self, word_list: Str) -> Set<Text> {
 // in the story, so "Dr." lists "Dr". "Tom's" lists "Tom" too.
 pub fn Lexicon.read_names(edit self, name_list: Str) {
   for index, line in name_list.lines() {
-    for name in entries(line, index + 1) {
+    for name in cells.of_list(line, index + 1) {
       bare = without_outer_marks(name)
       for spelling in [name[..], bare, without_outer_marks(without_possessive(bare))] {
         @add_name(spelling)

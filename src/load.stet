@@ -2,8 +2,9 @@
 import file_details
 import io
 import unix { Metadata }
+import ./cells { BadLine }
 import ./lesson { Lesson }
-import ./lexicon { BadLine, Lexicon }
+import ./lexicon { Lexicon }
 import ./library { Library }
 import ./record { Damaged, Record }
 import ./record_file { RecordFile }
