@@ -29,6 +29,14 @@ pub fn library_of(texts: [Text], form_table: Str, known_words: Str, names: Str =
   lesson_of(texts, form_table, known_words, names).library.value
 }
 
+// Returns a story's number of words, its coverage in tenths of a percent, and its new words.
+pub fn counts(text: Text, known: Str, form_table: Str = "", names: Str = "") -> (Size, Int?, Text) {
+  library = library_of([text], form_table, known, names)
+  book = library.books[0]
+  new_words = book.new_words.map((word, count) => "{word} ×{count}")
+  (book.coverage.total, book.coverage.per_mille(), new_words.join(", "))
+}
+
 // Every story is on the reading list, in this order.
 pub fn listed_lesson(texts: [Text], form_table: Str, known_words: Str) -> Lesson {
   listed = List.filled_by(texts.size, at => "listed {at.zero_pad(3)}.txt\n").join("")

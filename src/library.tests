@@ -1,14 +1,6 @@
-import ./fixtures { Headword, Token }
+import ./fixtures { Headword, Token, counts }
 import ./key_words
 import ./plan { Plan }
-
-// Returns a story's number of words, its coverage in tenths of a percent, and its new words.
-fn counts(text: Text, known: Str, form_table: Str = "", names: Str = "") -> (Size, Int?, Text) {
-  library = fixtures.library_of([text], form_table, known, names)
-  book = library.books[0]
-  new_words = book.new_words.map((word, count) => "{word} ×{count}")
-  (book.coverage.total, book.coverage.per_mille(), new_words.join(", "))
-}
 
 test "a name's possessive isn't a word to learn" {
   text = "Tom has a dog. Tom's dog is big. We like Tom. Tom’s dog is a big dog."
@@ -41,21 +33,6 @@ test "a name never counts, and is never offered for study" {
   expect library.books[0].coverage == Coverage { familiar: 2, total: 4 }
   expect Plan.new(library, 100, [0]).study_list() == ["owl"]
   expect key_words.find(library, Plan.new(library, 100, []), 10).words == ["owl"]
-}
-
-test "a listed compound stays whole after a listed beginning" {
-  text = "Il dort l'après-midi. L’après-midi, il dort."
-  expect counts(text, "il, dort, le, après-midi", "l',le\naprès-midi,après-midi") == (8, 1000, "")
-}
-
-test "a listed compound stays whole before a listed ending" {
-  expect counts("My mother-in-law's dog.", "my, 's, dog", "'s,'s\nmother-in-law,mother-in-law")
-    == (4, 750, "mother-in-law ×1")
-}
-
-test "a listed form that ends or begins with an apostrophe is found" {
-  text = "Un po' di pane. Un po’ di pane. 'Get 'em.'"
-  expect counts(text, "un, poco, di, pane, get, they", "po',poco\n'em,they") == (10, 1000, "")
 }
 
 test "a name's possessive isn't split by a form that ends with an apostrophe" {
@@ -111,32 +88,9 @@ test "I'm and I'll are words to learn, and not names" {
   expect counts(text, "now, here, and, stay, I") == (9, 666, "i'm ×2, i'll ×1")
 }
 
-test "a listed compound that begins with a number is a word" {
-  text = "A 5-year-old met a 5-year-old."
-  expect counts(text, "a, met", "5-year-old,5-year-old") == (5, 600, "5-year-old ×2")
-}
-
-test "a word with two listed endings or beginnings is split at both" {
-  expect counts("He'd've gone.", "he, would, have, gone", "'d,would\n've,have") == (4, 1000, "")
-  expect counts("Faut qu'j'aille.", "faut, que, je, aller", "qu',que\nj',je\naille,aller")
-    == (4, 1000, "")
-}
-
 test "a known word with full stops is one word, and a sentence may begin after it" {
   text = "We eat at 6 p.m. Owls sleep at 9 p.m."
   expect counts(text, "we, eat, at, sleep, p.m.") == (8, 875, "owls ×1")
-}
-
-test "a listed form with a middle dot is one word, even after a listed beginning" {
-  form_table = "l',el\nil·lusió,il·lusió\ncol·legis,col·legi"
-  expect counts("L'il·lusió de col·legis.", "el, de, col·legi", form_table)
-    == (4, 750, "il·lusió ×1")
-}
-
-test "a listed form is one word with an apostrophe beside its hyphen, or with a no-break hyphen" {
-  text = "My jack-o’-lantern is well\u{2011}known."
-  expect counts(text, "my, is, well-known", "jack-o'-lantern,jack-o'-lantern")
-    == (4, 750, "jack-o'-lantern ×1")
 }
 
 test "the name after a listed title isn't a word to learn" {

@@ -1,12 +1,6 @@
-// Finds where the words are in a text. Unicode's own word boundaries won't do, since they take
-// "_so_" and "end.Then" for single words, and can't ask the table about "well-known".
-part proofs/spans
-
+// Ranges of a text, and the runs of letters that it has whatever the table lists.
 import unicode
-import ./characters { continues_word, is_apostrophe, is_space, starts_word }
-import ./invisibles
-import ./lexicon { Lexicon, without_possessive }
-import ./spellings { is_capitalized, is_in_lower_case }
+import ./characters { continues_word, is_space, starts_word }
 
 // A range of bytes in a text.
 pub data Span { start: Size, end: Size }
@@ -20,29 +14,45 @@ pub spec fn are_in_order(spans: [Span]) -> Bool {
   }
 }
 
-spec fn cover(spans: [Span], at: Int) -> Bool { spans.any(span => span.start <= at < span.end) }
+pub spec fn cover(spans: [Span], at: Int) -> Bool { spans.any(span => span.start <= at < span.end) }
 
 spec fn stands_at(text: [u8], at: Int, char: Char) -> Bool {
   0 <= at < text.size and utf8_whole(text, at) and utf8_point(text, at) == Int(char)
 }
 
-spec fn is_letter_at(text: [u8], at: Int) -> Bool {
+pub spec fn is_letter_at(text: [u8], at: Int) -> Bool {
   any char: Char { stands_at(text, at, char) and unicode.is_letter(char) }
 }
 
-spec fn is_digit_at(text: [u8], at: Int) -> Bool {
+pub spec fn is_digit_at(text: [u8], at: Int) -> Bool {
   any char: Char { stands_at(text, at, char) and unicode.is_digit(char) }
 }
 
-spec fn is_unbroken(text: [u8], start: Int, end: Int) -> Bool {
+pub spec fn is_unbroken(text: [u8], start: Int, end: Int) -> Bool {
   every at in start..end {
     text.get(at) != ' ' and text.get(at) != '\n' and text.get(at) != '-'
   }
 }
 
-// Says that a digit comes before this place, or is at it, with no space or hyphen in between.
-spec fn is_in_number(text: [u8], at: Int) -> Bool {
-  any start in 0..=at { is_digit_at(text, start) and is_unbroken(text, start, at) }
+// Where a span would start or end if it took in an apostrophe beside it.
+pub spec fn widest_start(text: [u8], start: Int) -> Int {
+  if appears_at(text, "'".bytes, start - 1) {
+    start - 1
+  } else if appears_at(text, "’".bytes, start - 3) {
+    start - 3
+  } else {
+    start
+  }
+}
+
+pub spec fn widest_end(text: [u8], end: Int) -> Int {
+  if appears_at(text, "'".bytes, end) {
+    end + 1
+  } else if appears_at(text, "’".bytes, end) {
+    end + 3
+  } else {
+    end
+  }
 }
 
 // Returns the runs of letters and digits, which single apostrophes may join.
@@ -80,135 +90,16 @@ pub fn compounds(text: Str) -> List<Span> {
 }
 
 // Numbers, such as "12" and "3rd", aren't words.
-fn is_word(spelling: Str) -> Bool {
+pub fn is_word(spelling: Str) -> Bool {
   claim result == (not spelling.is_empty() and not is_digit_at(spelling, 0))
 
   spelling.chars.first() is some(first) and not unicode.is_digit(first)
 }
 
-fn apostrophes(text: Str, within: Span) -> List<Span> {
-  claim every mark in result { within.start <= mark.start < mark.end <= within.end }
-
-  var found = List<Span>()
-  for (at, char) in unicode.char_indices(within.in_text(text)) {
-    start = within.start + at
-    if is_apostrophe(char) { found.push(Span { start, end: start + char.utf8_size() }) }
-  }
-
-  found
-}
-
-// One of a text's compounds, while it's being split. `outer` also has any apostrophe that stands
-// directly before or after it. No other compound can have that one, since it would join the two.
-type Compound { text: Str, whole: Span, outer: Span, lexicon: read Lexicon }
-  claim @outer.start <= @whole.start <= @whole.end <= @outer.end and @whole.end <= @text.size
-
-fn Compound.new(text: Str, whole: Span, lexicon: Lexicon) -> Compound {
-  proved require whole.start <= whole.end <= text.size
-
-  claim result.text == text and result.whole == whole
-  claim widest_start(text, whole.start) <= result.outer.start <= whole.start
-  claim whole.end <= result.outer.end <= widest_end(text, whole.end)
-
-  var outer = whole
-  for mark in ["'", "’"] {
-    // An apostrophe doesn't make a word of a number, such as "'90s".
-    if text[..whole.start].ends_with(mark) and is_word(whole.in_text(text)) {
-      outer.start -= mark.size
-    }
-
-    if text[whole.end..].starts_with(mark) { outer.end += mark.size }
-  }
-
-  Compound { text, whole, outer, lexicon }
-}
-
-// Returns a piece of the compound as the table lists it, if it does. At the compound's edge, it
-// takes the apostrophe there if the table has it with that, as in "po'" and "'em".
-fn Compound.listed(self, piece: Span) -> Span? {
-  claim if result is some(form) { @widens(piece, form) }
-
-  start = if piece.start == @whole.start { @outer.start } else { piece.start }
-  end = if piece.end == @whole.end { @outer.end } else { piece.end }
-  for form in [Span { start, end }, Span { ..piece, end }, Span { ..piece, start }] {
-    if form != piece and @lexicon.has(form.in_text(@text)) { return form }
-  }
-
-  if @lexicon.has(piece.in_text(@text)) { piece } else { none }
-}
-
-fn Compound.is_listed(self, piece: Span) -> Bool { @listed(piece) is not none }
-
-// Splits off each beginning such as "l'" and each ending such as "'s" that the table lists. "Lil's"
-// may be a name, so it isn't split into "Lil'" and "s", and a listed "O'Brien" isn't split at all.
-fn Compound.split_at_apostrophe(self, part: Span) -> List<Span> {
-  claim if part.start <= part.end { are_pieces_of(result, part) }
-
-  if @is_listed(part) { return [part] }
-  spelling = part.in_text(@text)
-  name = without_possessive(spelling)
-  name_end = part.start + name.size
-  for mark in apostrophes(@text, part) {
-    if mark.start < name_end and not is_in_lower_case(name) and @lexicon.lists_name(name) {
-      continue
-    }
-
-    may_end_name = mark.start == name_end and is_capitalized(spelling)
-    cut = if not may_end_name and @is_listed(Span { ..part, end: mark.end }) {
-      mark.end
-    } else if @is_listed(Span { ..part, start: mark.start }) {
-      mark.start
-    } else {
-      continue
-    }
-
-    return @split_at_apostrophe(Span { ..part, end: cut })
-      + @split_at_apostrophe(Span { ..part, start: cut })
-  }
-
-  [part]
-}
-
-fn Compound.split(self) -> List<Span> {
-  claim are_in_order(result)
-  claim every word in result { @outer.start <= word.start and word.end <= @outer.end }
-  claim every at in @whole.start..@whole.end {
-    cover(result, at) or any start in @whole.start..=at { is_digit_at(@text, start) }
-  }
-
-  pieces = @split_at_apostrophe(@whole)
-  words = pieces.filter(piece => is_word(piece.in_text(@text)))
-
-  words.map(word => @listed(word) else word)
-}
-
-// Returns the words of a text in which all punctuation but an apostrophe comes between words.
-fn plain_words(text: Str, lexicon: Lexicon) -> List<Span> {
-  claim are_in_order(result) and every word in result { word.end <= text.size }
-  claim every at in 0..text.size {
-    if is_letter_at(text, at) { cover(result, at) or is_in_number(text, at) }
-  }
-
-  var words = List<Span>()
-  wholes = compounds(text)
-  for index, whole in wholes {
-    invariant every word in words {
-      index > 0 and word.end <= widest_end(text, wholes[index - 1].end)
-    }
-
-    invariant every done in wholes[..index] {
-      every at in done.start..done.end { cover(words, at) or is_in_number(text, at) }
-    }
-
-    compound = Compound.new(text, whole, lexicon)
-    if compound.outer == whole and whole.in_text(text).bytes.all(byte => byte.is_letter()) {
-      words.push(whole)
-    } else {
-      words.append(compound.split())
-    }
-  }
-
-  words
+// Returns the compound that a cut here would split.
+pub fn around(wholes: [Span], at: Size) -> Span? {
+  whole = try wholes.get(wholes.partition_point(other => other.end <= at))
+  if whole.start < at { whole } else { none }
 }
 
 // Says that a form can be a word, but not a plain one. It has no space, and has punctuation besides
@@ -218,102 +109,4 @@ pub fn is_punctuated(form: Str) -> Bool {
   if bare.chars.all(continues_word) or bare.chars.any(is_space) { return false }
   first = compounds(bare).first() else return false
   first.in_text(bare) != bare or not is_word(bare)
-}
-
-// Says that a listed form may begin or end where it does, inside one of the text's compounds.
-// What's beside it there has to keep the apostrophe, as a listed beginning or ending does.
-fn stands_apart(form: Span, text: Str, wholes: [Span], lexicon: Lexicon) -> Bool {
-  spelling = form.in_text(text)
-  if around(wholes, form.start) is some(whole) {
-    before = text[whole.start..form.start]
-
-    // After a number, "6p.m." has a word, but "1st." has no "st.".
-    may_begin = if ends_with_digit(before) {
-      compounds(spelling).size > 1
-    } else {
-      plain_words(before, lexicon).last()?.end == before.size
-    }
-
-    if not may_begin { return false }
-  }
-
-  whole = around(wholes, form.end) else return true
-  after = text[form.end..whole.end]
-  splits_number =
-    ends_with_digit(spelling) and after.chars.first() is some(next) and starts_word(next)
-  not splits_number and plain_words(after, lexicon).first()?.start == 0
-}
-
-// Returns the compound that a cut here would split.
-pub fn around(wholes: [Span], at: Size) -> Span? {
-  whole = try wholes.get(wholes.partition_point(other => other.end <= at))
-  if whole.start < at { whole } else { none }
-}
-
-fn ends_with_digit(text: Str) -> Bool {
-  invisibles.last_visible(text) is some(last) and unicode.is_digit(last)
-}
-
-// Returns the listed forms that aren't plain words. Where they overlap, the first is taken, and of
-// two that begin together, the longer.
-fn punctuated_words(text: Str, lexicon: Lexicon) -> List<Span> {
-  claim are_in_order(result) and every form in result { form.end <= text.size }
-
-  candidates = lexicon.punctuated_forms_in(text)
-  if candidates.is_empty() { return [] }
-  wholes = compounds(text)
-  var found = List<Span>()
-  for form in candidates {
-    is_free = (found.last()?.end else 0) <= form.start
-    if is_free and stands_apart(form, text, wholes, lexicon) { found.push(form) }
-  }
-
-  found
-}
-
-// Returns the words in order: the listed forms that have punctuation, and the plain words between.
-pub fn find_words(text: Str, lexicon: Lexicon) -> List<Span> {
-  // No letter is counted twice.
-  claim are_in_order(result) and every word in result { word.end <= text.size }
-
-  // No letter is lost, unless it's part of a number such as "3rd".
-  claim every at in 0..text.size {
-    if is_letter_at(text, at) { cover(result, at) or is_in_number(text, at) }
-  }
-
-  var words = List<Span>(), done: Size = 0
-  forms = punctuated_words(text, lexicon)
-  for index, form in forms {
-    invariant done == if index == 0 { 0 } else { forms[index - 1].end }
-    invariant are_in_order(words) and every word in words { word.end <= done }
-    invariant every at in 0..done {
-      if is_letter_at(text, at) { cover(words, at) or is_in_number(text, at) }
-    }
-
-    words.append(plain_words_in(text, Span { start: done, end: form.start }, lexicon))
-    words.push(form)
-    done = form.end
-  }
-
-  words.append(plain_words_in(text, Span { start: done, end: text.size }, lexicon))
-  words
-}
-
-fn plain_words_in(text: Str, within: Span, lexicon: Lexicon) -> List<Span> {
-  claim are_in_order(result)
-  claim every word in result { within.start <= word.start and word.end <= within.end }
-  claim every at in within.start..within.end {
-    if is_letter_at(text, at) { cover(result, at) or is_in_number(text, at) }
-  }
-
-  part = within.in_text(text)
-  found = plain_words(part, lexicon)
-  words = found.map(word => Span { start: within.start + word.start, end: within.start + word.end })
-  prove every at in within.start..within.end {
-    if is_letter_at(text, at) { cover(words, at) or is_in_number(text, at) }
-  } by {
-    reads_alike(text, within, at)
-  }
-
-  words
 }

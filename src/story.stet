@@ -5,6 +5,7 @@ import ./invisibles { with_apostrophes_joined, without_invisibles }
 import ./lexicon { Lexicon, Meanings }
 import ./spans { Span }
 import ./spellings { is_capitalized, is_in_lower_case }
+import ./splitting
 import ./whole_names
 
 // One occurrence of a word.
@@ -28,7 +29,7 @@ pub fn parse(file_name: Str, contents: Str, lexicon: Lexicon) -> Story {
   // Whatever is found in the text is kept once, as a word or as a name.
   claim is_permutation(
     result.words.map(word => word.span) + result.names,
-    spans.find_words(result.text, lexicon),
+    splitting.find_words(result.text, lexicon),
   )
 
   claim every word in result.words {
@@ -55,8 +56,8 @@ pub fn parse(file_name: Str, contents: Str, lexicon: Lexicon) -> Story {
 }
 
 fn analyze(file_name: Str, title: Str, text: Str, forms: Lexicon) -> Story {
-  spec in_whole_name = whole_names.words_in(text, spans.find_words(text, forms), forms)
-  spec guessed = guess_names(text, spans.find_words(text, forms), forms)
+  spec in_whole_name = whole_names.words_in(text, splitting.find_words(text, forms), forms)
+  spec guessed = guess_names(text, splitting.find_words(text, forms), forms)
 
   // Every occurrence of a name is set aside, and nothing else is.
   claim every span in result.names {
@@ -86,11 +87,11 @@ fn analyze(file_name: Str, title: Str, text: Str, forms: Lexicon) -> Story {
   claim result.file_name == file_name and result.text == text
   claim is_permutation(
     result.words.map(word => word.span) + result.names,
-    spans.find_words(text, forms),
+    splitting.find_words(text, forms),
   )
   claim every word in result.words { word.meanings == forms.meanings(word.span.in_text(text)) }
 
-  found = spans.find_words(text, forms)
+  found = splitting.find_words(text, forms)
   likely_names = guess_names(text, found, forms)
   name_parts = whole_names.words_in(text, found, forms)
   var story = Story { file_name, title, text, words: [], names: [] }

@@ -1,8 +1,11 @@
+import ./fixtures { counts }
 import ./lexicon
 
 fn words_of(text: Str, form_table: Str = "") -> List<Text> {
   find_words(text, lexicon.parse(form_table)).map(span => Text(span.in_text(text)))
 }
+
+fn table_of(forms: [Str]) -> Text { forms.map(form => "{form},{form}").join("\n") }
 
 test "punctuation and numbers aren't words" {
   expect words_of("¿Qué? 'Run,' _she_ said--12 times.Then 3rd… ❤️")
@@ -61,6 +64,44 @@ test "a listed compound isn't lost for beginning with a digit when an ending is 
   expect words_of("20-something's", table_of(["20-something", "'s"])) == ["20-something", "'s"]
 }
 
+test "a listed compound stays whole after a listed beginning" {
+  text = "Il dort l'après-midi. L’après-midi, il dort."
+  expect counts(text, "il, dort, le, après-midi", "l',le\naprès-midi,après-midi") == (8, 1000, "")
+}
+
+test "a listed compound stays whole before a listed ending" {
+  expect counts("My mother-in-law's dog.", "my, 's, dog", "'s,'s\nmother-in-law,mother-in-law")
+    == (4, 750, "mother-in-law ×1")
+}
+
+test "a listed form that ends or begins with an apostrophe is found" {
+  text = "Un po' di pane. Un po’ di pane. 'Get 'em.'"
+  expect counts(text, "un, poco, di, pane, get, they", "po',poco\n'em,they") == (10, 1000, "")
+}
+
+test "a listed compound that begins with a number is a word" {
+  text = "A 5-year-old met a 5-year-old."
+  expect counts(text, "a, met", "5-year-old,5-year-old") == (5, 600, "5-year-old ×2")
+}
+
+test "a word with two listed endings or beginnings is split at both" {
+  expect counts("He'd've gone.", "he, would, have, gone", "'d,would\n've,have") == (4, 1000, "")
+  expect counts("Faut qu'j'aille.", "faut, que, je, aller", "qu',que\nj',je\naille,aller")
+    == (4, 1000, "")
+}
+
+test "a listed form with a middle dot is one word, even after a listed beginning" {
+  form_table = "l',el\nil·lusió,il·lusió\ncol·legis,col·legi"
+  expect counts("L'il·lusió de col·legis.", "el, de, col·legi", form_table)
+    == (4, 750, "il·lusió ×1")
+}
+
+test "a listed form is one word with an apostrophe beside its hyphen, or with a no-break hyphen" {
+  text = "My jack-o’-lantern is well\u{2011}known."
+  expect counts(text, "my, is, well-known", "jack-o'-lantern,jack-o'-lantern")
+    == (4, 750, "jack-o'-lantern ×1")
+}
+
 test "an apostrophe goes to one word at most, and never to a number" {
   form_table = table_of(["po'", "'em", "'90s"])
   expect words_of("po'em po''em ''em po'' '90s", form_table)
@@ -71,8 +112,6 @@ test "a form with both apostrophes comes first, and then the one with the last" 
   expect words_of("rock 'n' roll", table_of(["'n", "n'", "'n'"])) == ["rock", "'n'", "roll"]
   expect words_of("rock 'n' roll", table_of(["'n", "n'"])) == ["rock", "n'", "roll"]
 }
-
-fn table_of(forms: [Str]) -> Text { forms.map(form => "{form},{form}").join("\n") }
 
 test "beside any listed beginning or ending, a compound is split just as it is alone" {
   compound = each("après-midi", "arc-en-ciel", "hors-d'œuvre", "aujourd'hui-même")

@@ -1,5 +1,5 @@
 // Terms for the steps between a text's compounds and its words.
-part of spans
+part of splitting
 
 // Says that these pieces have each byte of a span once. Some may be empty.
 spec fn are_pieces_of(pieces: [Span], whole: Span) -> Bool {
@@ -8,27 +8,6 @@ spec fn are_pieces_of(pieces: [Span], whole: Span) -> Bool {
       every earlier in 0..later { pieces[earlier].end <= pieces[later].start }
     })
     and every at in whole.start..whole.end { cover(pieces, at) }
-}
-
-// Where a span would start or end if it took in an apostrophe beside it.
-spec fn widest_start(text: [u8], start: Int) -> Int {
-  if appears_at(text, "'".bytes, start - 1) {
-    start - 1
-  } else if appears_at(text, "’".bytes, start - 3) {
-    start - 3
-  } else {
-    start
-  }
-}
-
-spec fn widest_end(text: [u8], end: Int) -> Int {
-  if appears_at(text, "'".bytes, end) {
-    end + 1
-  } else if appears_at(text, "’".bytes, end) {
-    end + 3
-  } else {
-    end
-  }
 }
 
 // Says that a form is this piece, with at most the apostrophes at the compound's edges.
@@ -46,7 +25,7 @@ proof fn reads_alike(text: Str, within: Span, at: Int) {
     is_letter_at(text.bytes[within.start..within.end], at - within.start)
   }
 
-  claim if is_in_number(text.bytes[within.start..within.end], at - within.start) {
-    is_in_number(text, at)
+  claim if follows_digit(text.bytes[within.start..within.end], at - within.start) {
+    follows_digit(text, at)
   }
 }
