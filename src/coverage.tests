@@ -1,9 +1,9 @@
-import ./lexicon
+import ./lexicon { Lexicon }
 import ./library { Library }
 
 fn coverage_of(text: Str, known: [Text]) -> Coverage {
-  forms = lexicon.parse("cats,cat\nsaw,see\nsaw,saw")
-  Library.new([story.parse("story", text, forms)], Set.of(known)).books[0].coverage
+  lexicon = Lexicon.parse("cats,cat\nsaw,see\nsaw,saw")
+  Library.new([story.parse("story", text, lexicon)], Set.of(known)).books[0].coverage
 }
 
 test "every occurrence counts, in any of its forms, and names don't" {
@@ -29,8 +29,8 @@ test "a story with no words is never readable" {
 }
 
 test "new words are counted by dictionary form" {
-  forms = lexicon.parse("cats,cat\nsaw,see\nsaw,saw\nleaves,leaf\nleaves,leave")
-  words = story.parse("story", "A cat saw cats leave leaves.", forms).words
+  lexicon = Lexicon.parse("cats,cat\nsaw,see\nsaw,saw\nleaves,leaf\nleaves,leave")
+  words = story.parse("story", "A cat saw cats leave leaves.", lexicon).words
   expect count_new_words(words, Set.of(["a", "see"]))
     == Map.of_pairs([("cat", 2), ("saw", 1), ("leave", 2), ("leaf", 1)])
 }

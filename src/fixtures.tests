@@ -1,7 +1,7 @@
 // Libraries for the other tests.
 import /test/keyboard { down }
 import ./lesson { Lesson }
-import ./lexicon
+import ./lexicon { Lexicon }
 import ./library { Library }
 import ./record { Record }
 import ./story
@@ -18,11 +18,12 @@ pub fn lesson_of(
   names: Str = "",
   record: Record = Record.new(),
 ) -> Lesson {
-  var forms = lexicon.parse(form_table)
-  known = forms.read_known(known_words)
-  forms.read_names(names)
-  stories = List.filled_by(texts.size, at => story.parse("{at.zero_pad(3)}.txt", texts[at], forms))
-  Lesson.new(Library.new(stories, known), forms, record)
+  var lexicon = Lexicon.parse(form_table)
+  known = lexicon.read_known(known_words)
+  lexicon.read_names(names)
+  stories =
+    List.filled_by(texts.size, at => story.parse("{at.zero_pad(3)}.txt", texts[at], lexicon))
+  Lesson.new(Library.new(stories, known), lexicon, record)
 }
 
 pub fn library_of(texts: [Text], form_table: Str, known_words: Str, names: Str = "") -> Library {

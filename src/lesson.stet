@@ -18,7 +18,7 @@ data Step { before: Frozen<Record>, change: Change }
 
 // The state is copied at every key, so all that's large here is shared.
 pub type Lesson {
-  forms: Frozen<Lexicon>,
+  lexicon: Frozen<Lexicon>,
   known_words: Frozen<Set<Text>>,  // These are from the tutor's list.
   first_record: Frozen<Record>,
   pub readonly record: Frozen<Record>,
@@ -29,18 +29,18 @@ pub type Lesson {
 }
   // The library is never behind the record, and nothing else counts as known or read.
   claim @library.read_files == @record.finished
-  claim @library.known == all_known(@forms, @known_words, @record.learned)
+  claim @library.known == all_known(@lexicon, @known_words, @record.learned)
 
 // Returns the known words, and the dictionary forms that the learned words stand for.
-fn all_known(forms: Lexicon, known_words: Set<Text>, learned: Set<Text>) -> Set<Text> {
+fn all_known(lexicon: Lexicon, known_words: Set<Text>, learned: Set<Text>) -> Set<Text> {
   claim every meaning: Text {
     result.has(meaning)
-      == (known_words.has(meaning) or any word in learned { forms.stands_for(word) == meaning })
+      == (known_words.has(meaning) or any word in learned { lexicon.stands_for(word) == meaning })
   }
 
   var known = known_words
   for word in learned {
-    if forms.stands_for(word) is some(meaning) { known.add(meaning) }
+    if lexicon.stands_for(word) is some(meaning) { known.add(meaning) }
   }
 
   known
@@ -64,20 +64,20 @@ spec fn have_same_stories(first: Library, second: Library) -> Bool {
 }
 
 spec fn Lesson.has_same_start(self, other: Lesson) -> Bool {
-  identical(@forms, other.forms)
+  identical(@lexicon, other.lexicon)
     and identical(@known_words, other.known_words)
     and identical(@first_record, other.first_record)
 }
 
 // The library has to have been measured against the known words alone.
-pub fn Lesson.new(take library: Library, take forms: Lexicon, take record: Record) -> Lesson {
+pub fn Lesson.new(take library: Library, take lexicon: Lexicon, take record: Record) -> Lesson {
   claim identical(result.record.value, record) and result.past.is_empty()
   claim result.known_words.value == library.known and have_same_stories(result.library, library)
 
-  known = all_known(forms, library.known, record.learned)
+  known = all_known(lexicon, library.known, record.learned)
   first_record = Frozen.of(record)
   Lesson {
-    forms: Frozen.of(forms),
+    lexicon: Frozen.of(lexicon),
     known_words: Frozen.of(copy library.known),
     first_record,
     record: first_record,
@@ -92,15 +92,15 @@ fn Lesson.with_record(self, take record: Frozen<Record>, take past: List<Frozen<
     and result.has_same_start(self)
   claim have_same_stories(result.library, @library)
 
-  known = all_known(@forms, @known_words, record.learned)
+  known = all_known(@lexicon, @known_words, record.learned)
   library = @library.with_known(known).with_read_files(record.finished)
   Lesson { ..self, record, learned: each_once(record.learned), library: Frozen.of(library), past }
 }
 
 // Returns the dictionary form that a learned word stands for with today's table, if any.
-pub fn Lesson.meaning_of(self, word: Str) -> Text? { @forms.stands_for(word) }
+pub fn Lesson.meaning_of(self, word: Str) -> Text? { @lexicon.stands_for(word) }
 
-pub fn Lesson.first_spelling(self, word: Str) -> Text { @forms.first_spelling(word) }
+pub fn Lesson.first_spelling(self, word: Str) -> Text { @lexicon.first_spelling(word) }
 
 // Says that a learned word would be known anyway.
 pub fn Lesson.is_in_known_words(self, word: Str) -> Bool {
@@ -206,6 +206,6 @@ pub fn Lesson.newly_read(self) -> List<Size> {
 pub fn Lesson.newly_learned(self) -> List<Text> {
   @record.learned
     .difference(@first_record.learned)
-    .difference(all_known(@forms, Set(), @first_record.learned))
+    .difference(all_known(@lexicon, Set(), @first_record.learned))
     .keys()
 }

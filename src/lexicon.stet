@@ -52,7 +52,7 @@ pub fn without_possessive(spelling: Str) -> Str {
 }
 
 // Each line of the table has a form and then its dictionary form, as in "went,go".
-pub fn parse(form_table: Str) -> Lexicon {
+pub fn Lexicon.parse(form_table: Str) -> Lexicon {
   var lexicon = Lexicon { meanings_by_key: Map() }
   for index, line in form_table.lines() {
     match cells.of_row(line, index + 1) {

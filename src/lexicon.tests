@@ -1,14 +1,14 @@
 pub fn meanings_in(form_table: Str, spelling: Str) -> List<Text> {
-  parse(form_table).meanings(spelling).value
+  Lexicon.parse(form_table).meanings(spelling).value
 }
 
 pub fn known_from(form_table: Str, word_list: Str) -> List<Text> {
-  var lexicon = parse(form_table)
+  var lexicon = Lexicon.parse(form_table)
   lexicon.read_known(word_list).keys()
 }
 
 pub fn name_keys_from(name_list: Str) -> Set<Text> {
-  var lexicon = parse("")
+  var lexicon = Lexicon.parse("")
   lexicon.read_names(name_list)
   lexicon.name_keys
 }
@@ -47,8 +47,8 @@ test "a dictionary form is spelled as it first is, whatever invisible characters
 
 test "a line that isn't a pair is refused" {
   line = each("went", "went,", "went,\u{200e}", ",go", "went,go,verb")
-  expect parse("ran,run\n{line}") fails BadLine { number: 2, problem: :not_a_pair }
-  expect parse("\"ran,run") fails BadLine { number: 1, problem: :bad_quotes }
+  expect Lexicon.parse("ran,run\n{line}") fails BadLine { number: 2, problem: :not_a_pair }
+  expect Lexicon.parse("\"ran,run") fails BadLine { number: 1, problem: :bad_quotes }
 }
 
 test "known words are turned into dictionary forms" {

@@ -61,7 +61,7 @@ fn metadata(path: Path, follow: Bool) -> Metadata? {
 
 // Returns the folder's stories, in the order of their files' names. The tutor may keep the other
 // files there too, and any learner's record.
-fn read_stories(folder: Path, other_files: [Path], forms: Lexicon) -> List<Story> {
+fn read_stories(folder: Path, other_files: [Path], lexicon: Lexicon) -> List<Story> {
   names = io.list_names(folder) catch e { fail Unusable { message: "{e}" } }
   var found = List<Story>()
   for name in names {
@@ -69,7 +69,7 @@ fn read_stories(folder: Path, other_files: [Path], forms: Lexicon) -> List<Story
     if not is_story_file(name) or is_one_of(path, other_files) or is_folder(path) { continue }
     contents = read_bytes(path)
     if record.begins_with_heading(contents) { continue }
-    found.push(story.parse(name, decode(path, contents), forms))
+    found.push(story.parse(name, decode(path, contents), lexicon))
   }
 
   if found.is_empty() {
@@ -110,18 +110,18 @@ pub fn read_lesson(
   names: Path?,
   record_path: Path?,
 ) -> (Lesson, RecordFile?) {
-  var forms = lexicon.parse(read_text(form_table)) catch BadLine(line) {
+  var lexicon = Lexicon.parse(read_text(form_table)) catch BadLine(line) {
     fail explain(form_table, line)
   }
 
-  known = forms.read_known(read_text(known_words)) catch BadLine(line) {
+  known = lexicon.read_known(read_text(known_words)) catch BadLine(line) {
     fail explain(known_words, line)
   }
 
   var other_files: List<Path> = [form_table, known_words]
   if names is some(path) {
     other_files.push(path)
-    forms.read_names(read_text(path)) catch BadLine(line) { fail explain(path, line) }
+    lexicon.read_names(read_text(path)) catch BadLine(line) { fail explain(path, line) }
   }
 
   var saved = Record.new(), file: RecordFile? = none
@@ -130,6 +130,6 @@ pub fn read_lesson(
     other_files.push(path)
   }
 
-  library = Library.new(read_stories(folder, other_files, forms), known)
-  (Lesson.new(library, forms, saved), file)
+  library = Library.new(read_stories(folder, other_files, lexicon), known)
+  (Lesson.new(library, lexicon, saved), file)
 }

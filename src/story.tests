@@ -2,34 +2,34 @@ import ./fixtures
 import ./viewing { screen_of }
 
 fn names_in(text: Str, form_table: Str = "", name_list: Str = "") -> List<Text> {
-  var forms = lexicon.parse(form_table)
-  forms.read_names(name_list)
-  story = parse("story", text, forms)
+  var lexicon = Lexicon.parse(form_table)
+  lexicon.read_names(name_list)
+  story = parse("story", text, lexicon)
   story.names.map(span => Text(span.in_text(story.text)))
 }
 
 test "a story keeps its file's whole name, and without a title is called by the rest of it" {
-  story = parse("no. 1.TXT", "It rained.", lexicon.parse(""))
+  story = parse("no. 1.TXT", "It rained.", Lexicon.parse(""))
   expect story.file_name == "no. 1.TXT" and story.title == "no. 1"
 }
 
 test "a heading is the title, and isn't part of the text" {
-  story = parse("storm", "\n# The Storm \r\n\r\nIt rained.\r\nWe ran.\r\n", lexicon.parse(""))
+  story = parse("storm", "\n# The Storm \r\n\r\nIt rained.\r\nWe ran.\r\n", Lexicon.parse(""))
   expect story.title == "The Storm" and story.text == "It rained.\nWe ran."
 }
 
 test "a story with no heading keeps its first line" {
-  story = parse("storm", "It rained.\n# Later", lexicon.parse(""))
+  story = parse("storm", "It rained.\n# Later", Lexicon.parse(""))
   expect story.title == "storm" and story.text == "It rained.\n# Later"
 }
 
 test "a story whose heading is blank is called by its file's name" {
-  story = parse("storm", "#{each(" ", " \t", " \u{a0}")}\nIt rained.", lexicon.parse(""))
+  story = parse("storm", "#{each(" ", " \t", " \u{a0}")}\nIt rained.", Lexicon.parse(""))
   expect story.title == "storm" and story.text == "It rained."
 }
 
 test "every occurrence but a name's is a word" {
-  story = parse("story", "Cats saw Nora, saw 2 cats.", lexicon.parse("cats,cat\nsaw,see\nsaw,saw"))
+  story = parse("story", "Cats saw Nora, saw 2 cats.", Lexicon.parse("cats,cat\nsaw,see\nsaw,saw"))
   expect story.words.map(word => word.meanings.value.join("/"))
     == ["cat", "see/saw", "see/saw", "cat"]
 }
@@ -143,7 +143,7 @@ test "a capital shows a name just when all that's before it keeps the sentence g
   place: u8,
   a_break: Break,
 ) {
-  forms = lexicon.parse("Mr.,x\np.m.,x\nhey!,x\nC++,x\nC#,x")
+  lexicon = Lexicon.parse("Mr.,x\np.m.,x\nhey!,x\nC++,x\nC#,x")
   between = fillers.first_items(6)
   for is_broken in [false, true] {
     var gap = between.map(filler => filler.text) + [[" ", "(", "_"][place % 3]]
@@ -161,7 +161,7 @@ test "a capital shows a name just when all that's before it keeps the sentence g
           and (not may_end or between.first_where(filler => filler is not :zero_width) == :comma)
           and not (is_greek and between.has(:semicolon))
         text = "{before}{gap.join("")}{name}"
-        expect parse("story", text, forms).names.size == if goes_on { 1 } else { 0 }
+        expect parse("story", text, lexicon).names.size == if goes_on { 1 } else { 0 }
       }
     }
   }
@@ -301,9 +301,9 @@ test "whatever is around or between its parts, a name that's written as it's lis
     "' ",
   ]
   name = parts.map(((noun, mark)) => noun.text + marks[mark % marks.size]).join("")
-  var forms = lexicon.parse("")
-  forms.read_names(name)
-  expect parse("story", name, forms).words.is_empty()
+  var lexicon = Lexicon.parse("")
+  lexicon.read_names(name)
+  expect parse("story", name, lexicon).words.is_empty()
 }
 
 test "an ending after an apostrophe never makes a name of a word that isn't one" {
@@ -421,12 +421,12 @@ test "whatever the table lists, nothing of a name counts where it's whole, and n
   form_table = ["van", "lee", each("lee", "lee.", "lee'", "lee's", "van-lee")].map(
     form => Text(form)
   ) + cut_forms.filter(form => not form.is_blank())
-  var forms = lexicon.parse(form_table.map(form => "{form},x").join("\n"))
-  forms.read_names(name.join(""))
+  var lexicon = Lexicon.parse(form_table.map(form => "{form},x").join("\n"))
+  lexicon.read_names(name.join(""))
 
   text = "Van, {name.join("")}{each("", ".", "'", "'s")}, Lee"
-  counted = parse("story", text, forms).words.map(word => word.span.in_text(text))
-  has_ending = text.ends_with("'s, Lee") and forms.has("'s")
+  counted = parse("story", text, lexicon).words.map(word => word.span.in_text(text))
+  has_ending = text.ends_with("'s, Lee") and lexicon.has("'s")
   expect counted.filter(word => not has_ending or word != "'s") == ["Van", "Lee"]
 }
 

@@ -5,9 +5,9 @@ import ./spans { Span }
 import ./spellings { is_in_lower_case }
 
 // Returns those of the text's words that are in such a name. Two names may share a word.
-pub fn words_in(text: Str, words: [Span], forms: Lexicon) -> Set<Span> {
+pub fn words_in(text: Str, words: [Span], lexicon: Lexicon) -> Set<Span> {
   var found = Set<Span>()
-  names = forms.names_in(text)
+  names = lexicon.names_in(text)
   if names.is_empty() { return found }
   wholes = spans.compounds(text)
   for name in names {
@@ -18,7 +18,7 @@ pub fn words_in(text: Str, words: [Span], forms: Lexicon) -> Set<Span> {
 
     // The first and the last word may reach beyond the name.
     (start, end) = (min(first.start, name.start), max(last.end, name.end))
-    is_possessive = forms.name_part(text[name.start..end]) == name.in_text(text)
+    is_possessive = lexicon.name_part(text[name.start..end]) == name.in_text(text)
     if is_just_punctuation(text[start..name.start], name.start, wholes)
         and (is_possessive or is_just_punctuation(text[name.end..end], name.end, wholes)) {
       found.extend(parts)
