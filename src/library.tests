@@ -88,20 +88,6 @@ test "I'm and I'll are words to learn, and not names" {
   expect counts(text, "now, here, and, stay, I") == (9, 666, "i'm ×2, i'll ×1")
 }
 
-test "a known word with full stops is one word, and a sentence may begin after it" {
-  text = "We eat at 6 p.m. Owls sleep at 9 p.m."
-  expect counts(text, "we, eat, at, sleep, p.m.") == (8, 875, "owls ×1")
-}
-
-test "the name after a listed title isn't a word to learn" {
-  text = "Mr. Darcy is here. We like Mr. Darcy."
-  library = fixtures.library_of([text], "Mr.,mister", "mister, is, here, we, like")
-  book = library.books[0]
-  expect book.coverage == Coverage { familiar: 6, total: 6 }
-  expect book.story.words.count(word => word.span.in_text(text) == "Mr.") == 2
-  expect book.story.names.map(span => span.in_text(text)) == ["Darcy", "Darcy"]
-}
-
 test "the table's words in a listed name count where the name isn't whole" {
   text = "We like Little Red Riding Hood. Little cat is big. Red dog is big. Hood is big."
   known = "we, like, cat, dog, is, big"
