@@ -1,5 +1,6 @@
 import ./invisibles { without_invisibles }
-import ./lexicon { Lexicon, known_from, meanings_in, name_keys_from }
+import ./lexicon { Lexicon, known_from, meanings_in }
+import ./names { NameList, name_keys_from }
 
 test "a stray tab doesn't hide a line's commas" {
   expect known_from("", "cat, dog,\t\n\towl, elk") == ["cat", "dog", "owl", "elk"]
@@ -52,16 +53,15 @@ test "any spacing around any word makes no difference, and other text beside quo
   words = [first.entry.word, second.entry.word]
   expect meanings_in(line, words[0]).map(word => without_invisibles(word)) == [words[1]]
   expect known_from("", line).map(word => without_invisibles(word)) == Set.of(words).keys()
-  var lexicon = Lexicon.parse("")
-  lexicon.read_names(line)
-  expect words.all(word => lexicon.lists_name_alone(word))
+  lexicon = Lexicon.parse("")
+  expect words.all(word => NameList.parse(line, lexicon).has_alone(word))
 
   if second.entry is :plain { return }
   for stray in ["x", " x ", ` "x" `] {
     for bad in ["\n{line}{stray}", "\n{first.text()}{separator}{stray}{second.text()}"] {
       expect Lexicon.parse(bad) fails BadLine { number: 2, problem: :bad_quotes }
       expect known_from("", bad) fails BadLine { number: 2, problem: :bad_quotes }
-      expect lexicon.read_names(bad) fails BadLine { number: 2, problem: :bad_quotes }
+      expect NameList.parse(bad, lexicon) fails BadLine { number: 2, problem: :bad_quotes }
     }
   }
 }

@@ -1,9 +1,13 @@
 import ./lexicon { Lexicon }
 import ./library { Library }
+import ./names { NameList }
 
 fn coverage_of(text: Str, known: [Text]) -> Coverage {
   lexicon = Lexicon.parse("cats,cat\nsaw,see\nsaw,saw")
-  Library.new([story.parse("story", text, lexicon)], Set.of(known)).books[0].coverage
+  Library.new(
+    [story.parse("story", text, lexicon, NameList.new())],
+    Set.of(known),
+  ).books[0].coverage
 }
 
 test "every occurrence counts, in any of its forms, and names don't" {
@@ -30,7 +34,7 @@ test "a story with no words is never readable" {
 
 test "new words are counted by dictionary form" {
   lexicon = Lexicon.parse("cats,cat\nsaw,see\nsaw,saw\nleaves,leaf\nleaves,leave")
-  words = story.parse("story", "A cat saw cats leave leaves.", lexicon).words
+  words = story.parse("story", "A cat saw cats leave leaves.", lexicon, NameList.new()).words
   expect count_new_words(words, Set.of(["a", "see"]))
     == Map.of_pairs([("cat", 2), ("saw", 1), ("leave", 2), ("leaf", 1)])
 }

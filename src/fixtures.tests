@@ -3,6 +3,7 @@ import /test/keyboard { down }
 import ./lesson { Lesson }
 import ./lexicon { Lexicon }
 import ./library { Library }
+import ./names { NameList }
 import ./record { Record }
 import ./story
 
@@ -20,9 +21,11 @@ pub fn lesson_of(
 ) -> Lesson {
   var lexicon = Lexicon.parse(form_table)
   known = lexicon.read_known(known_words)
-  lexicon.read_names(names)
-  stories =
-    List.filled_by(texts.size, at => story.parse("{at.zero_pad(3)}.txt", texts[at], lexicon))
+  name_list = NameList.parse(names, lexicon)
+  stories = List.filled_by(
+    texts.size,
+    at => story.parse("{at.zero_pad(3)}.txt", texts[at], lexicon, name_list),
+  )
   Lesson.new(Library.new(stories, known), lexicon, record)
 }
 

@@ -7,12 +7,6 @@ pub fn known_from(form_table: Str, word_list: Str) -> List<Text> {
   lexicon.read_known(word_list).keys()
 }
 
-pub fn name_keys_from(name_list: Str) -> Set<Text> {
-  var lexicon = Lexicon.parse("")
-  lexicon.read_names(name_list)
-  lexicon.name_keys
-}
-
 test "a form has each of its meanings once" {
   form_table = "# form, \"word\n\nleaves,leaf\r\n leaves \t leave\n,\n\"leaves\",\"leaf\""
   expect meanings_in(form_table, "leaves") == ["leaf", "leave"]

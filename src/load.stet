@@ -6,6 +6,7 @@ import ./cells { BadLine }
 import ./lesson { Lesson }
 import ./lexicon { Lexicon }
 import ./library { Library }
+import ./names { NameList }
 import ./record { Damaged, Record }
 import ./record_file { RecordFile }
 import ./story { Story }
@@ -61,15 +62,20 @@ fn metadata(path: Path, follow: Bool) -> Metadata? {
 
 // Returns the folder's stories, in the order of their files' names. The tutor may keep the other
 // files there too, and any learner's record.
-fn read_stories(folder: Path, other_files: [Path], lexicon: Lexicon) -> List<Story> {
-  names = io.list_names(folder) catch e { fail Unusable { message: "{e}" } }
+fn read_stories(
+  folder: Path,
+  other_files: [Path],
+  lexicon: Lexicon,
+  name_list: NameList,
+) -> List<Story> {
+  file_names = io.list_names(folder) catch e { fail Unusable { message: "{e}" } }
   var found = List<Story>()
-  for name in names {
+  for name in file_names {
     path: Path = "{folder}/{name}"
     if not is_story_file(name) or is_one_of(path, other_files) or is_folder(path) { continue }
     contents = read_bytes(path)
     if record.begins_with_heading(contents) { continue }
-    found.push(story.parse(name, decode(path, contents), lexicon))
+    found.push(story.parse(name, decode(path, contents), lexicon, name_list))
   }
 
   if found.is_empty() {
@@ -107,7 +113,7 @@ pub fn read_lesson(
   folder: Path,
   form_table: Path,
   known_words: Path,
-  names: Path?,
+  names_path: Path?,
   record_path: Path?,
 ) -> (Lesson, RecordFile?) {
   var lexicon = Lexicon.parse(read_text(form_table)) catch BadLine(line) {
@@ -118,10 +124,12 @@ pub fn read_lesson(
     fail explain(known_words, line)
   }
 
-  var other_files: List<Path> = [form_table, known_words]
-  if names is some(path) {
+  var other_files: List<Path> = [form_table, known_words], name_list = NameList.new()
+  if names_path is some(path) {
     other_files.push(path)
-    lexicon.read_names(read_text(path)) catch BadLine(line) { fail explain(path, line) }
+    name_list = NameList.parse(read_text(path), lexicon) catch BadLine(line) {
+      fail explain(path, line)
+    }
   }
 
   var saved = Record.new(), file: RecordFile? = none
@@ -130,6 +138,6 @@ pub fn read_lesson(
     other_files.push(path)
   }
 
-  library = Library.new(read_stories(folder, other_files, lexicon), known)
+  library = Library.new(read_stories(folder, other_files, lexicon, name_list), known)
   (Lesson.new(library, lexicon, saved), file)
 }

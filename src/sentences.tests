@@ -2,6 +2,7 @@
 import ./coverage { Coverage }
 import ./fixtures { counts }
 import ./lexicon { Lexicon }
+import ./names { NameList }
 import ./story { names_in }
 import ./viewing { screen_of }
 
@@ -163,7 +164,8 @@ test "a capital shows a name just when all that's before it keeps the sentence g
           and (not may_end or between.first_where(filler => filler is not :zero_width) == :comma)
           and not (is_greek and between.has(:semicolon))
         text = "{before}{gap.join("")}{name}"
-        expect story.parse("story", text, lexicon).names.size == if goes_on { 1 } else { 0 }
+        expect story.parse("story", text, lexicon, NameList.new()).names.size
+          == if goes_on { 1 } else { 0 }
       }
     }
   }

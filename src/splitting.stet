@@ -5,7 +5,8 @@ part proofs/splitting
 import unicode
 import ./characters { is_apostrophe, starts_word }
 import ./invisibles
-import ./lexicon { Lexicon, without_possessive }
+import ./lexicon { Lexicon }
+import ./names { NameList, without_possessive }
 import ./spans {
   Span, are_in_order, around, compounds, cover, is_digit_at, is_letter_at, is_unbroken, is_word,
   widest_end, widest_start,
@@ -31,10 +32,16 @@ fn apostrophes(text: Str, within: Span) -> List<Span> {
 
 // One of a text's compounds, while it's being split. `outer` also has any apostrophe that stands
 // directly before or after it. No other compound can have that one, since it would join the two.
-type Compound { text: Str, whole: Span, outer: Span, lexicon: read Lexicon }
+type Compound {
+  text: Str,
+  whole: Span,
+  outer: Span,
+  lexicon: read Lexicon,
+  name_list: read NameList,
+}
   claim @outer.start <= @whole.start <= @whole.end <= @outer.end and @whole.end <= @text.size
 
-fn Compound.new(text: Str, whole: Span, lexicon: Lexicon) -> Compound {
+fn Compound.new(text: Str, whole: Span, lexicon: Lexicon, name_list: NameList) -> Compound {
   proved require whole.start <= whole.end <= text.size
 
   claim result.text == text and result.whole == whole
@@ -51,7 +58,7 @@ fn Compound.new(text: Str, whole: Span, lexicon: Lexicon) -> Compound {
     if text[whole.end..].starts_with(mark) { outer.end += mark.size }
   }
 
-  Compound { text, whole, outer, lexicon }
+  Compound { text, whole, outer, lexicon, name_list }
 }
 
 // Returns a piece of the compound as the table lists it, if it does. At the compound's edge, it
@@ -80,7 +87,9 @@ fn Compound.split_at_apostrophe(self, part: Span) -> List<Span> {
   name = without_possessive(spelling)
   name_end = part.start + name.size
   for mark in apostrophes(@text, part) {
-    if mark.start < name_end and not is_in_lower_case(name) and @lexicon.lists_name(name) {
+    if mark.start < name_end
+        and not is_in_lower_case(name)
+        and @name_list.makes_name(name, @lexicon) {
       continue
     }
 
@@ -114,7 +123,7 @@ fn Compound.split(self) -> List<Span> {
 }
 
 // Returns the words of a text in which all punctuation but an apostrophe comes between words.
-fn plain_words(text: Str, lexicon: Lexicon) -> List<Span> {
+fn plain_words(text: Str, lexicon: Lexicon, name_list: NameList) -> List<Span> {
   claim are_in_order(result) and every word in result { word.end <= text.size }
   claim every at in 0..text.size {
     if is_letter_at(text, at) { cover(result, at) or follows_digit(text, at) }
@@ -131,7 +140,7 @@ fn plain_words(text: Str, lexicon: Lexicon) -> List<Span> {
       every at in done.start..done.end { cover(words, at) or follows_digit(text, at) }
     }
 
-    compound = Compound.new(text, whole, lexicon)
+    compound = Compound.new(text, whole, lexicon, name_list)
     if compound.outer == whole and whole.in_text(text).bytes.all(byte => byte.is_letter()) {
       words.push(whole)
     } else {
@@ -144,7 +153,13 @@ fn plain_words(text: Str, lexicon: Lexicon) -> List<Span> {
 
 // Says that a listed form may begin or end where it does, inside one of the text's compounds.
 // What's beside it there has to keep the apostrophe, as a listed beginning or ending does.
-fn stands_apart(form: Span, text: Str, wholes: [Span], lexicon: Lexicon) -> Bool {
+fn stands_apart(
+  form: Span,
+  text: Str,
+  wholes: [Span],
+  lexicon: Lexicon,
+  name_list: NameList,
+) -> Bool {
   spelling = form.in_text(text)
   if around(wholes, form.start) is some(whole) {
     before = text[whole.start..form.start]
@@ -153,7 +168,7 @@ fn stands_apart(form: Span, text: Str, wholes: [Span], lexicon: Lexicon) -> Bool
     may_begin = if ends_with_digit(before) {
       compounds(spelling).size > 1
     } else {
-      plain_words(before, lexicon).last()?.end == before.size
+      plain_words(before, lexicon, name_list).last()?.end == before.size
     }
 
     if not may_begin { return false }
@@ -163,7 +178,7 @@ fn stands_apart(form: Span, text: Str, wholes: [Span], lexicon: Lexicon) -> Bool
   after = text[form.end..whole.end]
   splits_number =
     ends_with_digit(spelling) and after.chars.first() is some(next) and starts_word(next)
-  not splits_number and plain_words(after, lexicon).first()?.start == 0
+  not splits_number and plain_words(after, lexicon, name_list).first()?.start == 0
 }
 
 fn ends_with_digit(text: Str) -> Bool {
@@ -172,7 +187,7 @@ fn ends_with_digit(text: Str) -> Bool {
 
 // Returns the listed forms that aren't plain words. Where they overlap, the first is taken, and of
 // two that begin together, the longer.
-fn punctuated_words(text: Str, lexicon: Lexicon) -> List<Span> {
+fn punctuated_words(text: Str, lexicon: Lexicon, name_list: NameList) -> List<Span> {
   claim are_in_order(result) and every form in result { form.end <= text.size }
 
   candidates = lexicon.punctuated_forms_in(text)
@@ -181,14 +196,14 @@ fn punctuated_words(text: Str, lexicon: Lexicon) -> List<Span> {
   var found = List<Span>()
   for form in candidates {
     is_free = (found.last()?.end else 0) <= form.start
-    if is_free and stands_apart(form, text, wholes, lexicon) { found.push(form) }
+    if is_free and stands_apart(form, text, wholes, lexicon, name_list) { found.push(form) }
   }
 
   found
 }
 
 // Returns the words in order: the listed forms that have punctuation, and the plain words between.
-pub fn find_words(text: Str, lexicon: Lexicon) -> List<Span> {
+pub fn find_words(text: Str, lexicon: Lexicon, name_list: NameList) -> List<Span> {
   // No letter is counted twice.
   claim are_in_order(result) and every word in result { word.end <= text.size }
 
@@ -198,7 +213,7 @@ pub fn find_words(text: Str, lexicon: Lexicon) -> List<Span> {
   }
 
   var words = List<Span>(), done: Size = 0
-  punctuated = punctuated_words(text, lexicon)
+  punctuated = punctuated_words(text, lexicon, name_list)
   for index, form in punctuated {
     invariant done == if index == 0 { 0 } else { punctuated[index - 1].end }
     invariant are_in_order(words) and every word in words { word.end <= done }
@@ -206,16 +221,16 @@ pub fn find_words(text: Str, lexicon: Lexicon) -> List<Span> {
       if is_letter_at(text, at) { cover(words, at) or follows_digit(text, at) }
     }
 
-    words.append(plain_words_in(text, Span { start: done, end: form.start }, lexicon))
+    words.append(plain_words_in(text, Span { start: done, end: form.start }, lexicon, name_list))
     words.push(form)
     done = form.end
   }
 
-  words.append(plain_words_in(text, Span { start: done, end: text.size }, lexicon))
+  words.append(plain_words_in(text, Span { start: done, end: text.size }, lexicon, name_list))
   words
 }
 
-fn plain_words_in(text: Str, within: Span, lexicon: Lexicon) -> List<Span> {
+fn plain_words_in(text: Str, within: Span, lexicon: Lexicon, name_list: NameList) -> List<Span> {
   claim are_in_order(result)
   claim every word in result { within.start <= word.start and word.end <= within.end }
   claim every at in within.start..within.end {
@@ -223,7 +238,7 @@ fn plain_words_in(text: Str, within: Span, lexicon: Lexicon) -> List<Span> {
   }
 
   part = within.in_text(text)
-  found = plain_words(part, lexicon)
+  found = plain_words(part, lexicon, name_list)
   words = found.map(word => Span { start: within.start + word.start, end: within.start + word.end })
   prove every at in within.start..within.end {
     if is_letter_at(text, at) { cover(words, at) or follows_digit(text, at) }

@@ -1,8 +1,7 @@
 import ./fixtures { counts }
-import ./lexicon { Lexicon }
 
 fn words_of(text: Str, form_table: Str = "") -> List<Text> {
-  find_words(text, Lexicon.parse(form_table)).map(span => Text(span.in_text(text)))
+  find_words(text, Lexicon.parse(form_table), NameList.new()).map(span => Text(span.in_text(text)))
 }
 
 fn table_of(forms: [Str]) -> Text { forms.map(form => "{form},{form}").join("\n") }
@@ -32,7 +31,7 @@ test "the words of any text are in order, and don't overlap" (text: Str, pieces:
   tricky = ["l", "s", "'", "’", "-", " ", "é", "1", "\u{301}"]
   whole = pieces.map(piece => tricky[piece % tricky.size]).join("") + text
   var done = 0
-  for word in find_words(whole, Lexicon.parse("l',le\n's,be")) {
+  for word in find_words(whole, Lexicon.parse("l',le\n's,be"), NameList.new()) {
     expect done <= word.start and not word.in_text(whole).is_empty()
     done = word.end
   }
@@ -149,7 +148,7 @@ test "whatever the table lists, each letter is in exactly one word, and words do
   forms = more_forms.map(form => text_of(form)).filter(form => not form.is_blank())
   form_table = "l',le\n's,be\né-l,x\n" + forms.map(form => "{form},x").join("\n")
   expect letters_in(words_of(text, form_table).join("")) == letters_in(text)
-  found = find_words(text, Lexicon.parse(form_table))
+  found = find_words(text, Lexicon.parse(form_table), NameList.new())
   for at in 1..found.size { expect found[at - 1].end <= found[at].start }
 }
 
@@ -205,7 +204,7 @@ test "whatever punctuation a listed form has, it's one word, wherever it stands"
       marked = "{before}{spelling}{after}"
       text = marked.replace("|", "")
       expected = marked.split('|').map(word => if word.contains("so") { "so" } else { word })
-      expect find_words(text, lexicon).map(span => span.in_text(text))
+      expect find_words(text, lexicon, NameList.new()).map(span => span.in_text(text))
         == expected.filter(word => not word.has('"'))
     }
   }

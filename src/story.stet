@@ -1,13 +1,11 @@
 // A story, split into the words that a learner has to know and the names that they don't.
 import unicode
-import ./characters { is_apostrophe }
 import ./invisibles { with_apostrophes_joined }
 import ./lexicon { Lexicon, Meanings }
-import ./sentences { continues_sentence }
+import ./names { NameList, is_name_alone }
 import ./spans { Span }
 import ./spellings { is_capitalized, is_in_lower_case }
 import ./splitting
-import ./whole_names
 
 // One occurrence of a word.
 pub data Word { position: Size, span: Span, meanings: Meanings }
@@ -26,11 +24,11 @@ pub type Story {
 
 // A first line such as "# The Storm" is the title, and isn't part of the text. A story that has no
 // title is called by its file's name, without the extension.
-pub fn parse(file_name: Str, contents: Str, lexicon: Lexicon) -> Story {
+pub fn parse(file_name: Str, contents: Str, lexicon: Lexicon, name_list: NameList) -> Story {
   // Whatever is found in the text is kept once, as a word or as a name.
   claim is_permutation(
     result.words.map(word => word.span) + result.names,
-    splitting.find_words(result.text, lexicon),
+    splitting.find_words(result.text, lexicon, name_list),
   )
 
   claim every word in result.words {
@@ -50,52 +48,54 @@ pub fn parse(file_name: Str, contents: Str, lexicon: Lexicon) -> Story {
       if title.is_empty() { untitled } else { title },
       unicode.trim(text),
       lexicon,
+      name_list,
     )
   }
 
-  analyze(file_name, untitled, lines.join("\n"), lexicon)
+  analyze(file_name, untitled, lines.join("\n"), lexicon, name_list)
 }
 
-fn analyze(file_name: Str, title: Str, text: Str, lexicon: Lexicon) -> Story {
-  spec in_whole_name = whole_names.words_in(text, splitting.find_words(text, lexicon), lexicon)
-  spec guessed = guess_names(text, splitting.find_words(text, lexicon), lexicon)
+fn analyze(file_name: Str, title: Str, text: Str, lexicon: Lexicon, name_list: NameList) -> Story {
+  spec in_whole_name =
+    names.in_whole_names(text, splitting.find_words(text, lexicon, name_list), lexicon, name_list)
+  spec guessed = names.guess(text, splitting.find_words(text, lexicon, name_list), lexicon)
 
   // Every occurrence of a name is set aside, and nothing else is.
   claim every span in result.names {
-    in_whole_name.has(span) or is_name_alone(span.in_text(text), lexicon, guessed)
+    in_whole_name.has(span) or is_name_alone(span.in_text(text), lexicon, name_list, guessed)
   }
 
   claim every word in result.words {
     not in_whole_name.has(word.span)
-      and not is_name_alone(word.span.in_text(text), lexicon, guessed)
+      and not is_name_alone(word.span.in_text(text), lexicon, name_list, guessed)
   }
 
   // A name that the tutor has listed never counts, unless it's written in lower case.
   claim every word in result.words {
-    name = lexicon.name_part(word.span.in_text(text))
-    if lexicon.lists_name(name) { is_in_lower_case(name) }
+    name = names.judged_form(word.span.in_text(text), lexicon)
+    if name_list.makes_name(name, lexicon) { is_in_lower_case(name) }
   }
 
   // Outside a whole name, no story is made to look easier by setting aside a word in lower case, or
   // one from the table that the tutor hasn't listed as a name by itself.
   claim every span in result.names {
-    name = lexicon.name_part(span.in_text(text))
+    name = names.judged_form(span.in_text(text), lexicon)
     in_whole_name.has(span)
       or (not is_in_lower_case(name)
-        and (lexicon.lists_name(name) or is_capitalized(name))
-        and (lexicon.lists_name_alone(name) or not lexicon.has(name)))
+        and (name_list.makes_name(name, lexicon) or is_capitalized(name))
+        and (name_list.has_alone(name) or not lexicon.has(name)))
   }
 
   claim result.file_name == file_name and result.text == text
   claim is_permutation(
     result.words.map(word => word.span) + result.names,
-    splitting.find_words(text, lexicon),
+    splitting.find_words(text, lexicon, name_list),
   )
   claim every word in result.words { word.meanings == lexicon.meanings(word.span.in_text(text)) }
 
-  found = splitting.find_words(text, lexicon)
-  likely_names = guess_names(text, found, lexicon)
-  name_parts = whole_names.words_in(text, found, lexicon)
+  found = splitting.find_words(text, lexicon, name_list)
+  likely_names = names.guess(text, found, lexicon)
+  whole_name_words = names.in_whole_names(text, found, lexicon, name_list)
   var story = Story { file_name, title, text, words: [], names: [] }
   for at, span in found {
     invariant is_permutation(story.words.map(word => word.span) + story.names, found[..at])
@@ -108,17 +108,18 @@ fn analyze(file_name: Str, title: Str, text: Str, lexicon: Lexicon) -> Story {
 
     // Each span so far has gone to the right list. The proof is much slower without these.
     invariant every name in story.names {
-      name_parts.has(name) or is_name_alone(name.in_text(text), lexicon, likely_names)
+      whole_name_words.has(name)
+        or is_name_alone(name.in_text(text), lexicon, name_list, likely_names)
     }
 
     invariant every word in story.words {
-      not name_parts.has(word.span)
-        and not is_name_alone(word.span.in_text(text), lexicon, likely_names)
+      not whole_name_words.has(word.span)
+        and not is_name_alone(word.span.in_text(text), lexicon, name_list, likely_names)
         and word.meanings == lexicon.meanings(word.span.in_text(text))
     }
 
     spelling = span.in_text(text)
-    if name_parts.has(span) or is_name_alone(spelling, lexicon, likely_names) {
+    if whole_name_words.has(span) or is_name_alone(spelling, lexicon, name_list, likely_names) {
       story.names.push(span)
     } else {
       story.words.push(Word {
@@ -130,86 +131,4 @@ fn analyze(file_name: Str, title: Str, text: Str, lexicon: Lexicon) -> Story {
   }
 
   story
-}
-
-fn is_name_alone(spelling: Str, lexicon: Lexicon, likely_names: Set<Text>) -> Bool {
-  // What the story shows about a name goes for each of its occurrences that has a capital.
-  claim if is_capitalized(lexicon.name_part(spelling))
-      and likely_names.has(spellings.key(lexicon.name_part(spelling))) {
-    result
-  }
-
-  name = lexicon.name_part(spelling)
-  if is_in_lower_case(name) { return false }
-  lexicon.lists_name(name) or (is_capitalized(name) and likely_names.has(spellings.key(name)))
-}
-
-// Returns the keys of the words that look like names. To set aside a real word would make the story
-// look easier than it is, so a name has to be missing from the table, have a capital in the middle
-// of a sentence, and never be in lower case.
-fn guess_names(text: Str, found: [Span], lexicon: Lexicon) -> Set<Text> {
-  claim every key in result {
-    any at in 1..found.size { name_shown(text, found, at, lexicon) == key }
-  }
-
-  claim every span in found {
-    name = lexicon.name_part(span.in_text(text))
-    if result.has(spellings.key(name)) { is_capitalized(name) and not lexicon.has(name) }
-  }
-
-  claim every at in 1..found.size {
-    if name_shown(text, found, at, lexicon) is some(key) {
-      result.has(key) or any span in found { name_ruled_out(text, span, lexicon) == key }
-    }
-  }
-
-  var names = Set<Text>()
-  for at in 1..found.size {
-    invariant every earlier in 1..at {
-      if name_shown(text, found, earlier, lexicon) is some(key) { names.has(key) }
-    }
-
-    if name_shown(text, found, at, lexicon) is some(key) { names.add(key) }
-  }
-
-  spec shown = names
-  for span in found {
-    invariant every key in shown {
-      names.has(key) or any other in found { name_ruled_out(text, other, lexicon) == key }
-    }
-
-    if name_ruled_out(text, span, lexicon) is some(key) { _ = names.swap_remove(key) }
-  }
-
-  names
-}
-
-// Returns a word's key if it looks like a name here. One that's all capitals may just be a shout.
-fn name_shown(text: Str, found: [Span], at: Int, lexicon: Lexicon) -> Text? {
-  spelling = lexicon.name_part(found[at].in_text(text))
-  if not is_capitalized(spelling) { return none }
-  stem = without_endings(spelling)
-  looks_like_name = stem.chars.any(char => unicode.is_lower(char))
-    and continues_sentence(text, found[at - 1], found[at])
-    and not lexicon.has(spelling)
-    and not lexicon.has(stem)
-  if looks_like_name { spellings.key(spelling) } else { none }
-}
-
-// Returns "I" for "I'd've". What follows an apostrophe is an ending unless it has a capital, as in
-// "O'Day".
-fn without_endings(spelling: Str) -> Str {
-  for (at, char) in unicode.char_indices(spelling) {
-    if is_apostrophe(char) and not is_capitalized(spelling[at + char.utf8_size()..]) {
-      return spelling[..at]
-    }
-  }
-
-  spelling
-}
-
-// Returns a word's key if it has no capital here.
-fn name_ruled_out(text: Str, span: Span, lexicon: Lexicon) -> Text? {
-  spelling = lexicon.name_part(span.in_text(text))
-  if is_capitalized(spelling) { none } else { spellings.key(spelling) }
 }

@@ -1,35 +1,44 @@
 import ./fixtures
 import ./viewing { screen_of }
 
+pub fn story_of(text: Str, form_table: Str = "", name_list: Str = "") -> Story {
+  lexicon = Lexicon.parse(form_table)
+  parse("story", text, lexicon, NameList.parse(name_list, lexicon))
+}
+
 pub fn names_in(text: Str, form_table: Str = "", name_list: Str = "") -> List<Text> {
-  var lexicon = Lexicon.parse(form_table)
-  lexicon.read_names(name_list)
-  story = parse("story", text, lexicon)
+  story = story_of(text, form_table, name_list)
   story.names.map(span => Text(span.in_text(story.text)))
 }
 
 test "a story keeps its file's whole name, and without a title is called by the rest of it" {
-  story = parse("no. 1.TXT", "It rained.", Lexicon.parse(""))
+  story = parse("no. 1.TXT", "It rained.", Lexicon.parse(""), NameList.new())
   expect story.file_name == "no. 1.TXT" and story.title == "no. 1"
 }
 
 test "a heading is the title, and isn't part of the text" {
-  story = parse("storm", "\n# The Storm \r\n\r\nIt rained.\r\nWe ran.\r\n", Lexicon.parse(""))
+  story = parse(
+    "storm",
+    "\n# The Storm \r\n\r\nIt rained.\r\nWe ran.\r\n",
+    Lexicon.parse(""),
+    NameList.new(),
+  )
   expect story.title == "The Storm" and story.text == "It rained.\nWe ran."
 }
 
 test "a story with no heading keeps its first line" {
-  story = parse("storm", "It rained.\n# Later", Lexicon.parse(""))
+  story = parse("storm", "It rained.\n# Later", Lexicon.parse(""), NameList.new())
   expect story.title == "storm" and story.text == "It rained.\n# Later"
 }
 
 test "a story whose heading is blank is called by its file's name" {
-  story = parse("storm", "#{each(" ", " \t", " \u{a0}")}\nIt rained.", Lexicon.parse(""))
+  story =
+    parse("storm", "#{each(" ", " \t", " \u{a0}")}\nIt rained.", Lexicon.parse(""), NameList.new())
   expect story.title == "storm" and story.text == "It rained."
 }
 
 test "every occurrence but a name's is a word" {
-  story = parse("story", "Cats saw Nora, saw 2 cats.", Lexicon.parse("cats,cat\nsaw,see\nsaw,saw"))
+  story = story_of("Cats saw Nora, saw 2 cats.", "cats,cat\nsaw,see\nsaw,saw")
   expect story.words.map(word => word.meanings.value.join("/"))
     == ["cat", "see/saw", "see/saw", "cat"]
 }
@@ -179,9 +188,7 @@ test "whatever is around or between its parts, a name that's written as it's lis
     "' ",
   ]
   name = parts.map(((noun, mark)) => noun.text + marks[mark % marks.size]).join("")
-  var lexicon = Lexicon.parse("")
-  lexicon.read_names(name)
-  expect parse("story", name, lexicon).words.is_empty()
+  expect story_of(name, "", name).words.is_empty()
 }
 
 test "an ending after an apostrophe never makes a name of a word that isn't one" {
@@ -271,11 +278,11 @@ test "whatever the table lists, nothing of a name counts where it's whole, and n
   form_table = ["van", "lee", each("lee", "lee.", "lee'", "lee's", "van-lee")].map(
     form => Text(form)
   ) + cut_forms.filter(form => not form.is_blank())
-  var lexicon = Lexicon.parse(form_table.map(form => "{form},x").join("\n"))
-  lexicon.read_names(name.join(""))
+  lexicon = Lexicon.parse(form_table.map(form => "{form},x").join("\n"))
+  name_list = NameList.parse(name.join(""), lexicon)
 
   text = "Van, {name.join("")}{each("", ".", "'", "'s")}, Lee"
-  counted = parse("story", text, lexicon).words.map(word => word.span.in_text(text))
+  counted = parse("story", text, lexicon, name_list).words.map(word => word.span.in_text(text))
   has_ending = text.ends_with("'s, Lee") and lexicon.has("'s")
   expect counted.filter(word => not has_ending or word != "'s") == ["Van", "Lee"]
 }
