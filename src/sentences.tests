@@ -2,8 +2,8 @@
 import ./coverage { Coverage }
 import ./fixtures { counts }
 import ./lexicon { Lexicon }
-import ./names { NameList }
-import ./story { names_in }
+import ./names { NameList, names_in }
+import ./story
 import ./viewing { screen_of }
 
 test "a capital that may only begin a sentence or a shout isn't a name" {
