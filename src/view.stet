@@ -6,7 +6,7 @@ import ./coverage { Comfort }
 import ./lesson { Change, Lesson }
 import ./library { Library }
 import ./record_file { NotSaved, RecordFile }
-import ./screens/best_words
+import ./screens/key_word_list
 import ./screens/look
 import ./screens/progress
 import ./screens/questions { Dialog }
@@ -126,8 +126,8 @@ pub fn show(edit state: State) {
         }
       }
       :key_words => {
-        best_words.show(library, edit state.app, edit state.selected_word)
-        meanings = best_words.selected_meanings(state.app, state.selected_word)
+        key_word_list.show(library, edit state.app, edit state.selected_word)
+        meanings = key_word_list.selected_meanings(state.app, state.selected_word)
         change = learn_key(meanings, "with Tab to the key words", edit state)
       }
       :progress => change = progress.show(state.lesson, edit state.app, edit state.selected_word)

@@ -46,6 +46,9 @@ fn word_at(lesson: Lesson, row: Size) -> Text {
   lesson.first_spelling(lesson.learned.value[lesson.learned.size - 1 - row])
 }
 
+// A word's share of its row. At 80 columns, the rest has room for the note on an ambiguous one.
+const word_percent = 40
+
 fn rows_of(lesson: Lesson, word: Text, columns: Size) -> Rows {
   note: Text = match lesson.meaning_of(word) {
     none => "is now ambiguous, so it doesn't count"
@@ -56,7 +59,7 @@ fn rows_of(lesson: Lesson, word: Text, columns: Size) -> Rows {
   word_rows.with_note(
     Run { text: word },
     Run { text: note, style: look.muted },
-    columns * 40 / 100 + 1,
+    word_rows.column_after(word_percent, columns),
     columns,
   )
 }

@@ -42,7 +42,7 @@ pub fn stories_key(library: Library, plan: Plan, selected: Size) -> Dialog? {
 
 fn show_study_list(library: Library, plan: Plan, edit selected: Size) {
   words = plan.study_list()
-  ui.panel("Study list: {words.size.with_noun("word", "words")}", width: :fill, () => {
+  ui.panel("Study list: {look.words(words.size)}", width: :fill, () => {
     selected = word_rows.show_list(
       "study list",
       words.size,
@@ -64,7 +64,7 @@ fn titles_using(library: Library, plan: Plan, word: Text) -> List<Text> {
 // The stories begin halfway across if all of them fit there, and otherwise straight after the word.
 // They go below a word that's longer than that.
 fn with_stories(entry: Run, titles: [Text], columns: Size) -> Rows {
-  (width, halfway) = (tui.display_width(entry.text), columns / 2 + 1)
+  (width, halfway) = (tui.display_width(entry.text), word_rows.column_after(50, columns))
   if width >= halfway {
     below = name_stories(titles, columns - word_rows.indent).rows
     return word_rows.wrapped([entry], columns) + below.map(row => [muted(row, word_rows.indent)])

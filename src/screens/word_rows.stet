@@ -18,6 +18,10 @@ pub fn wrapped(runs: [Run], columns: Size) -> Rows {
   rows + rest.map(row => [Run { text: " ".repeat(indent) }] + row)
 }
 
+// Returns the column where a list's notes line up, if its words get this share of a row and then a
+// space.
+pub fn column_after(percent: Int, columns: Size) -> Int { columns * percent / 100 + 1 }
+
 // The note begins at its column, or else after the word.
 pub fn with_note(word: Run, note: Run, note_column: Int, columns: Size) -> Rows {
   gap = max(note_column - tui.display_width(word.text), 1)

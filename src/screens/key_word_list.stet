@@ -39,6 +39,9 @@ pub fn selected_meanings(app: App, selected: Size) -> List<Text> {
 // A taller list scrolls, to leave room for the stories.
 const most_rows = 10
 
+// A word's share of its row. Every key word has a long note, which gets the rest.
+const word_percent = 30
+
 fn show_words(library: Library, app: App, found: KeyWords, edit selected: Size) {
   count = found.words.size
   selected = word_rows.show_list(
@@ -54,7 +57,7 @@ fn show_words(library: Library, app: App, found: KeyWords, edit selected: Size) 
       word_rows.with_note(
         Run { text: word, style: look.new_word },
         Run { text: "×{uses.sum()} in {uses.size} of the stories below", style: look.muted },
-        columns * 30 / 100 + 1,
+        word_rows.column_after(word_percent, columns),
         columns,
       )
     },
@@ -66,6 +69,6 @@ fn show_words(library: Library, app: App, found: KeyWords, edit selected: Size) 
       style: look.muted,
     )
   } else if found.words.is_empty() {
-    ui.text("No other story can be opened with just {app.budget.with_noun("word", "words")}.")
+    ui.text("No other story can be opened with just {look.words(app.budget)}.")
   }
 }
