@@ -18,7 +18,7 @@ pub type State {
   pub readonly lesson: Lesson,
   pub readonly app: App,
   file: RecordFile?,
-  selected_word: Size = 0,  // This is a row in the tab's list of words.
+  word_row: Size = 0,  // The selected row in the tab's list of words.
   reader: Reader? = none,
   dialog: Dialog? = none,
   notice: Text = "",  // It's shown until the next key.
@@ -118,19 +118,17 @@ pub fn show(edit state: State) {
     ui.component(state.app.tab.name, () => match state.app.tab {
       :library => shelf.show(library, edit state.app)
       :reading_list => {
-        reading_list.show(library, edit state.app, edit state.selected_word)
-        meanings = reading_list.selected_meanings(state.app, state.selected_word)
-        change = learn_key(meanings, "with Tab to the study list", edit state)
-        if reading_list.stories_key(library, state.app.plan, state.selected_word) is some(dialog) {
+        word = reading_list.show(library, edit state.app, edit state.word_row)
+        change = learn_key_in_list(word, "the study list", edit state)
+        if reading_list.stories_key(library, state.app.plan, state.word_row) is some(dialog) {
           state.dialog = dialog
         }
       }
       :key_words => {
-        key_word_list.show(library, edit state.app, edit state.selected_word)
-        meanings = key_word_list.selected_meanings(state.app, state.selected_word)
-        change = learn_key(meanings, "with Tab to the key words", edit state)
+        word = key_word_list.show(library, edit state.app, edit state.word_row)
+        change = learn_key_in_list(word, "the key words", edit state)
       }
-      :progress => change = progress.show(state.lesson, edit state.app, edit state.selected_word)
+      :progress => change = progress.show(state.lesson, edit state.app, edit state.word_row)
     })
 
     if state.app.selected_book() is some(id) and ui.is_pressed(:enter, help: "open") {
@@ -168,6 +166,12 @@ fn learn_key(meanings: [Text], how_to_select: Str, edit state: State) -> Change?
   }
 
   none
+}
+
+// A list has dictionary forms, so there's never a meaning to choose.
+fn learn_key_in_list(selected: Text?, list: Str, edit state: State) -> Change? {
+  meanings: List<Text> = if selected is some(word) { [word] } else { [] }
+  learn_key(meanings, "with Tab to {list}", edit state)
 }
 
 // Handles the keys for the story that's open or selected.
@@ -219,7 +223,7 @@ fn show_header(library: Library, edit state: State) {
       ui.label("{key} {title}", style: style)
       if ui.is_pressed(:char(key)) {
         state.app.show_tab(library, tab)
-        state.selected_word = 0
+        state.word_row = 0
         state.reader = none
       }
     }

@@ -8,7 +8,8 @@ import ./books
 import ./look
 import ./word_rows
 
-pub fn show(library: Library, edit app: App, edit selected: Size) {
+// Returns the selected key word, while they have the focus.
+pub fn show(library: Library, edit app: App, edit selected: Size) -> Text? {
   found = copy app.key_words else panic("the key words are found when their tab is shown")
   beyond = if app.plan.study.is_empty() { "" } else { ", beyond the study list" }
   ui.panel(
@@ -25,15 +26,7 @@ pub fn show(library: Library, edit app: App, edit selected: Size) {
 
   if ui.is_pressed(:left, help: "fewer") { app.change_budget(library, -1) }
   if ui.is_pressed(:right, help: "more") { app.change_budget(library, 1) }
-}
-
-// Returns the selected key word, while they have the focus.
-pub fn selected_meanings(app: App, selected: Size) -> List<Text> {
-  if ui.has_focus("key words") and app.key_words?.words.get(selected) is some(word) {
-    [word]
-  } else {
-    []
-  }
+  word_rows.focused_word("key words", found.words, selected)
 }
 
 // A taller list scrolls, to leave room for the stories.

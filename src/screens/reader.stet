@@ -10,7 +10,7 @@ import ./word_rows
 pub type Reader {
   pub readonly book: Size,
   new_words: Frozen<List<(Text, Int)>>,  // The commonest is first.
-  selected_new_word: Size = 0,
+  new_word_row: Size = 0,                // The selected row among those.
   // The position among the story's words that was last selected. That word may since have been
   // learned.
   cursor: Size? = none,
@@ -67,7 +67,7 @@ fn Reader.selected_word(self, book: Book) -> Size? {
 
 // Returns the new words that the selection can stand for, in the panel that has the focus.
 pub fn Reader.selected_meanings(self, library: Library) -> List<Text> {
-  if ui.has_focus("new words") and @new_words.value.get(@selected_new_word) is some((word, _)) {
+  if ui.has_focus("new words") and @new_words.value.get(@new_word_row) is some((word, _)) {
     return [word]
   }
 
@@ -145,10 +145,10 @@ fn Reader.keep_selection_shown(edit self, book: Book, height: Size) {
 }
 
 fn Reader.show_new_words(edit self) {
-  @selected_new_word = word_rows.show_list(
+  @new_word_row = word_rows.show_list(
     "new words",
     @new_words.size,
-    @selected_new_word,
+    @new_word_row,
     (at, columns) => {
       (word, count) = @new_words.value[at]
       style = if count > 1 { Style { bold: true } } else { look.muted }

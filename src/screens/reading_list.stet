@@ -9,7 +9,8 @@ import ./look
 import ./questions { Dialog }
 import ./word_rows { Rows }
 
-pub fn show(library: Library, edit app: App, edit selected: Size) {
+// Returns the study list's selected word, while that has the focus.
+pub fn show(library: Library, edit app: App, edit selected: Size) -> Text? {
   ui.panel("Reading list: {look.stories(app.shelf.size)}", height: :weighted(2), () => {
     if app.shelf.is_empty() {
       ui.text("Nothing is listed yet. Press 1, and then Space on a story to add it.")
@@ -18,19 +19,13 @@ pub fn show(library: Library, edit app: App, edit selected: Size) {
     }
   })
 
+  words = app.plan.study_list()
   ui.row(height: :weighted(3), () => {
-    show_study_list(library, app.plan, edit selected)
+    show_study_list(library, app.plan, words, edit selected)
     show_opened(library, app.plan)
   })
-}
 
-// Returns the study list's selected word, while that has the focus.
-pub fn selected_meanings(app: App, selected: Size) -> List<Text> {
-  if ui.has_focus("study list") and app.plan.study_list().get(selected) is some(word) {
-    [word]
-  } else {
-    []
-  }
+  word_rows.focused_word("study list", words, selected)
 }
 
 // Handles s. It changes nothing, so unlike k it doesn't need the study list to have the focus.
@@ -40,8 +35,7 @@ pub fn stories_key(library: Library, plan: Plan, selected: Size) -> Dialog? {
   questions.stories_of(word, titles_using(library, plan, word))
 }
 
-fn show_study_list(library: Library, plan: Plan, edit selected: Size) {
-  words = plan.study_list()
+fn show_study_list(library: Library, plan: Plan, words: [Text], edit selected: Size) {
   ui.panel("Study list: {look.words(words.size)}", width: :fill, () => {
     selected = word_rows.show_list(
       "study list",

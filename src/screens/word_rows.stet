@@ -63,6 +63,11 @@ pub fn show_list(
   chosen
 }
 
+// Returns the word in a list's selected row, if that list has the focus.
+pub fn focused_word(name: Str, words: [Text], row: Size) -> Text? {
+  if ui.has_focus(name) { words.get(row) } else { none }
+}
+
 // Rows that are too many for their room are shown a page at a time, and m turns to the next.
 pub fn show_paged(rows: Rows, room: Size, takes_key: Bool) {
   if rows.size <= room { return show_rows(rows) }
