@@ -9,10 +9,13 @@ import ./record_file { NotSaved, RecordFile }
 import ./screens/key_word_list
 import ./screens/look
 import ./screens/progress
-import ./screens/questions { Dialog }
+import ./screens/questions { Question }
 import ./screens/reader { Reader }
 import ./screens/reading_list
 import ./screens/shelf
+import ./screens/word_stories { WordStories }
+
+type Dialog = question(Question) | stories(WordStories)
 
 pub type State {
   pub readonly lesson: Lesson,
@@ -120,8 +123,8 @@ pub fn show(edit state: State) {
       :reading_list => {
         word = reading_list.show(library, edit state.app, edit state.word_row)
         change = learn_key_in_list(word, "the study list", edit state)
-        if reading_list.stories_key(library, state.app.plan, state.word_row) is some(dialog) {
-          state.dialog = dialog
+        if reading_list.stories_key(library, state.app.plan, state.word_row) is some(stories) {
+          state.dialog = :stories(stories)
         }
       }
       :key_words => {
@@ -147,13 +150,24 @@ pub fn show(edit state: State) {
   ui.label(" {state.notice}", style: Style { bold: true })
   ui.key_help()
 
-  if edit state.dialog is some(dialog) and dialog.show() is some(answer) {
-    state.dialog = none
-    if answer is :confirmed(asked) { change = asked }
-  }
+  change = show_dialog(edit state) else change
 
   if is_undoing { state.undo() }
   if change is some(asked) { state.make(asked) }
+}
+
+// Returns the change that the tutor has confirmed, if any.
+fn show_dialog(edit state: State) -> Change? {
+  edit dialog = state.dialog else return none
+  match edit dialog {
+    :question(question) => if question.show() is some(answer) {
+      state.dialog = none
+      if answer is :confirmed(change) { return change }
+    }
+    :stories(stories) => if stories.show() { state.dialog = none }
+  }
+
+  none
 }
 
 // Handles k, given the new words that the selection can stand for.
@@ -162,7 +176,7 @@ fn learn_key(meanings: [Text], how_to_select: Str, edit state: State) -> Change?
   match meanings {
     [] => state.notice = "Select a new word first, {how_to_select}."
     [only] => return :learn(only)
-    else => state.dialog = questions.which_meaning(meanings)
+    else => state.dialog = :question(questions.which_meaning(meanings))
   }
 
   none
@@ -189,7 +203,7 @@ fn story_keys(library: Library, id: Size, edit state: State) -> Change? {
   has_room = state.reader is none and state.app.tab is not :key_words
   is_toggled = ui.is_pressed(:char(' '), help: space_help(is_listed, has_room))
   if ui.is_pressed(:char('f'), help: "finish") {
-    state.dialog = questions.finish(library, state.app.plan, id)
+    state.dialog = :question(questions.finish(library, state.app.plan, id))
   }
 
   if not is_toggled { return none }

@@ -1,6 +1,5 @@
-// The dialogs that ask the tutor something before a change is made, or show a word's stories.
+// The dialogs that ask the tutor something before a change is made.
 import extra/term_ui as ui
-import extra/tui { Run }
 import ../lesson { Change }
 import ../library { Library }
 import ../plan { Plan }
@@ -9,52 +8,41 @@ import ./word_rows
 
 data Tick { word: Text, uses: Int, is_ticked: Bool = true }
 
-type Question =
-  | which_meaning(meanings: List<Text>)
-  | finish(story: Text, ticks: List<Tick>)
-  | stories(titles: List<Text>)
+type Kind = which_meaning(meanings: List<Text>) | finish(story: Text, ticks: List<Tick>)
 
-pub type Dialog { title: Text, question: Question, selected: Size = 0 }
+pub type Question { title: Text, kind: Kind, selected: Size = 0 }
 
 pub type Answer = confirmed(Change) | canceled
 
-pub fn which_meaning(meanings: [Text]) -> Dialog {
-  Dialog { title: "Which meaning was learned?", question: :which_meaning(copy meanings) }
+pub fn which_meaning(meanings: [Text]) -> Question {
+  Question { title: "Which meaning was learned?", kind: :which_meaning(copy meanings) }
 }
 
 // The counts are the story's own, so a word that recurs across the reading list may show as ×1.
-pub fn finish(library: Library, plan: Plan, id: Size) -> Dialog {
+pub fn finish(library: Library, plan: Plan, id: Size) -> Question {
   book = library.books[id]
   ticks = plan.taught_by(library, id).map(word => Tick { word, uses: book.new_words[word] })
-  Dialog { title: "Finish {book.story.title}", question: :finish(book.story.file_name, ticks) }
+  Question { title: "Finish {book.story.title}", kind: :finish(book.story.file_name, ticks) }
 }
 
-pub fn stories_of(word: Str, take titles: List<Text>) -> Dialog {
-  Dialog { title: "{look.stories(titles.size)} with “{word}”", question: :stories(titles) }
-}
-
-pub fn Dialog.show(edit self) -> Answer? {
+// Returns none until the tutor has answered.
+pub fn Question.show(edit self) -> Answer? {
   var answer: Answer? = none
   ui.dialog("question", @title, () => {
-    change = match edit @question {
+    change = match edit @kind {
       :which_meaning(meanings) => ask_meaning(meanings, edit @selected)
       :finish(story, ticks) => ask_ticks(story, edit ticks, edit @selected)
-      :stories(titles) => {
-        @selected = show_choices(titles.size, @selected, row => titles[row])
-        none
-      }
     }
 
     if change is some(asked) { answer = :confirmed(asked) }
-    help = if @question is :stories(_) { "back" } else { "cancel" }
-    if ui.is_pressed(:escape, help: help) { answer = :canceled }
+    if ui.is_pressed(:escape, help: "cancel") { answer = :canceled }
   })
 
   answer
 }
 
 fn ask_meaning(meanings: [Text], edit selected: Size) -> Change? {
-  selected = show_choices(meanings.size, selected, row => meanings[row])
+  selected = word_rows.show_in_dialog(meanings.size, selected, row => meanings[row])
   if ui.is_pressed(:enter, help: "learn") { :learn(meanings[selected]) } else { none }
 }
 
@@ -63,7 +51,7 @@ fn ask_ticks(story: Text, edit ticks: List<Tick>, edit selected: Size) -> Change
     ui.label(" No new word is repeated in this story.", style: look.muted)
   } else {
     ui.label(" The ticked words will be learned.", style: look.muted)
-    selected = show_choices(ticks.size, selected, row => {
+    selected = word_rows.show_in_dialog(ticks.size, selected, row => {
       tick = ticks[row]
       "[{if tick.is_ticked { "✓" } else { " " }}] {tick.word} ×{tick.uses}"
     })
@@ -75,17 +63,4 @@ fn ask_ticks(story: Text, edit ticks: List<Tick>, edit selected: Size) -> Change
 
   if not ui.is_pressed(:enter, help: "finish") { return none }
   :finish(story, ticks.filter(tick => tick.is_ticked).map(tick => tick.word))
-}
-
-// A longer list scrolls.
-const most_rows = 14
-
-fn show_choices(count: Size, selected: Size, text_of: fn(Size) -> Text) -> Size {
-  word_rows.show_list(
-    "choices",
-    count,
-    selected,
-    most_rows: most_rows,
-    (at, columns) => word_rows.wrapped([Run { text: text_of(at) }], columns),
-  )
 }

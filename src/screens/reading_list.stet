@@ -6,8 +6,8 @@ import ../library { Library }
 import ../plan { Plan }
 import ./books
 import ./look
-import ./questions { Dialog }
 import ./word_rows { Rows }
+import ./word_stories { WordStories }
 
 // Returns the study list's selected word, while that has the focus.
 pub fn show(library: Library, edit app: App, edit selected: Size) -> Text? {
@@ -29,10 +29,10 @@ pub fn show(library: Library, edit app: App, edit selected: Size) -> Text? {
 }
 
 // Handles s. It changes nothing, so unlike k it doesn't need the study list to have the focus.
-pub fn stories_key(library: Library, plan: Plan, selected: Size) -> Dialog? {
+pub fn stories_key(library: Library, plan: Plan, selected: Size) -> WordStories? {
   if plan.study.is_empty() or not ui.is_pressed(:char('s'), help: "stories") { return none }
   word = plan.study.key_at(selected)
-  questions.stories_of(word, titles_using(library, plan, word))
+  WordStories.new(word, titles_using(library, plan, word))
 }
 
 fn show_study_list(library: Library, plan: Plan, words: [Text], edit selected: Size) {

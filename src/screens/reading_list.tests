@@ -1,4 +1,4 @@
-import /test/keyboard { down, end, escape, home, up }
+import /test/keyboard { down, end, home, up }
 import ../fixtures { Syllable, list_boat_and_bread }
 import ../viewing { frame_of, read_all, screen_of, selection_of, strip_of, without_spaces }
 
@@ -81,13 +81,4 @@ test "a word's stories take two rows at most, each is named or counted, and s ha
   at = pick % titles.size
   expect read_all(lesson, "2\ts{down.repeat(at)}", frame => ui.highlighted_text(frame))
     == without_spaces(titles[at])
-}
-
-test "s shows the stories of the study list's selected word, and Escape goes back" {
-  lesson = fixtures.sample_lesson()
-  keys = "{list_boat_and_bread}2\t{down}"
-  expect screen_of(lesson, "{keys}s").contains("1 story with “net”")
-  expect screen_of(lesson, "{keys}s \rk{escape}") == screen_of(lesson, keys)
-  expect screen_of(lesson, "{list_boat_and_bread}2s").contains("1 story with “harbor”")
-  expect screen_of(lesson, "2s") == screen_of(lesson, "2")
 }

@@ -63,6 +63,20 @@ pub fn show_list(
   chosen
 }
 
+// A longer list scrolls.
+const most_dialog_rows = 14
+
+// Shows a dialog's list of plain texts, and returns its selection.
+pub fn show_in_dialog(count: Size, selected: Size, text_of: fn(Size) -> Text) -> Size {
+  show_list(
+    "choices",
+    count,
+    selected,
+    most_rows: most_dialog_rows,
+    (at, columns) => wrapped([Run { text: text_of(at) }], columns),
+  )
+}
+
 // Returns the word in a list's selected row, if that list has the focus.
 pub fn focused_word(name: Str, words: [Text], row: Size) -> Text? {
   if ui.has_focus(name) { words.get(row) } else { none }
