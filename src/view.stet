@@ -100,7 +100,8 @@ fn title_of(library: Library, file_name: Str) -> Text {
   "“{library.books[library.id_of(file_name)].story.title}”"
 }
 
-// This runs again after every key, so it changes the state only inside a handler.
+// This runs again after every key, so it changes the state only inside a handler. The help has the
+// keys in the order that they're handled.
 pub fn show(edit state: State) {
   ui.intercept_keys(_ => {
     state.notice = ""
@@ -109,54 +110,61 @@ pub fn show(edit state: State) {
 
   // A change moves the books, so it's only made once nothing more is drawn from this library.
   library = copy state.lesson.library
-  var change: Change? = none
   show_header(library, edit state)
-  if edit state.reader is some(reader) {
-    reader.show(library)
-    meanings = reader.selected_meanings(library)
-    change = learn_key(meanings, "with Left or Right, or Tab to the new words", edit state)
-    if ui.is_pressed(:escape, help: "back") { state.reader = none }
+  from_body = if state.reader is none {
+    show_tab(library, edit state)
   } else {
-    // As a component, each tab starts with the focus on its own first list.
-    ui.component(state.app.tab.name, () => match state.app.tab {
-      :library => shelf.show(library, edit state.app)
-      :reading_list => {
-        word = reading_list.show(library, edit state.app, edit state.word_row)
-        change = learn_key_in_list(word, "the study list", edit state)
-        if reading_list.stories_key(library, state.app.plan, state.word_row) is some(stories) {
-          state.dialog = :stories(stories)
-        }
-      }
-      :key_words => {
-        word = key_word_list.show(library, edit state.app, edit state.word_row)
-        change = learn_key_in_list(word, "the key words", edit state)
-      }
-      :progress => change = progress.show(state.lesson, edit state.app, edit state.word_row)
-    })
-
-    if state.app.selected_book() is some(id) and ui.is_pressed(:enter, help: "open") {
-      state.reader = Reader.new(library, id)
-    }
+    show_reader(library, edit state)
   }
 
-  if (state.reader?.book else state.app.selected_book()) is some(id) {
-    change = story_keys(library, id, edit state) else change
-  }
-
-  if ui.is_pressed(:char('-')) { state.app.change_comfort(library, -1) }
-  if ui.is_pressed(:char('+')) or ui.is_pressed(:char('=')) { state.app.change_comfort(library, 1) }
+  from_story_keys = story_keys(library, edit state)
+  comfort_keys(library, edit state.app)
   is_undoing = ui.is_pressed(:char('u'), help: "undo")
   if ui.is_pressed(:char('q'), help: "quit") { ui.quit() }
-  ui.label(" {state.notice}", style: Style { bold: true })
-  ui.key_help()
-
-  change = show_dialog(edit state) else change
+  show_footer(state.notice)
+  from_dialog = show_dialog(edit state)
 
   if is_undoing { state.undo() }
-  if change is some(asked) { state.make(asked) }
+  if (from_dialog else from_story_keys else from_body) is some(change) { state.make(change) }
 }
 
-// Returns the change that the tutor has confirmed, if any.
+// Like the other parts of the view, this returns the change that the tutor has asked for, if any.
+fn show_tab(library: Library, edit state: State) -> Change? {
+  var change: Change? = none
+
+  // As a component, each tab starts with the focus on its own first list.
+  ui.component(state.app.tab.name, () => match state.app.tab {
+    :library => shelf.show(library, edit state.app)
+    :reading_list => {
+      word = reading_list.show(library, edit state.app, edit state.word_row)
+      change = learn_key_in_list(word, "the study list", edit state)
+      if reading_list.stories_key(library, state.app.plan, state.word_row) is some(stories) {
+        state.dialog = :stories(stories)
+      }
+    }
+    :key_words => {
+      word = key_word_list.show(library, edit state.app, edit state.word_row)
+      change = learn_key_in_list(word, "the key words", edit state)
+    }
+    :progress => change = progress.show(state.lesson, edit state.app, edit state.word_row)
+  })
+
+  if state.app.selected_book() is some(id) and ui.is_pressed(:enter, help: "open") {
+    state.reader = Reader.new(library, id)
+  }
+
+  change
+}
+
+fn show_reader(library: Library, edit state: State) -> Change? {
+  edit reader = state.reader else panic("a story is open")
+  reader.show(library)
+  meanings = reader.selected_meanings(library)
+  change = learn_key(meanings, "with Left or Right, or Tab to the new words", edit state)
+  if ui.is_pressed(:escape, help: "back") { state.reader = none }
+  change
+}
+
 fn show_dialog(edit state: State) -> Change? {
   edit dialog = state.dialog else return none
   match edit dialog {
@@ -189,7 +197,8 @@ fn learn_key_in_list(selected: Text?, list: Str, edit state: State) -> Change? {
 }
 
 // Handles the keys for the story that's open or selected.
-fn story_keys(library: Library, id: Size, edit state: State) -> Change? {
+fn story_keys(library: Library, edit state: State) -> Change? {
+  id = try (state.reader?.book else state.app.selected_book())
   story = library.books[id].story.file_name
   if library.is_read(id) {
     if ui.is_pressed(:char(' ')) or ui.is_pressed(:char('f')) {
@@ -218,6 +227,11 @@ table space_help(is_listed: Bool, has_room: Bool) -> Str {
   true  | false => "drop"
 }
 
+fn comfort_keys(library: Library, edit app: App) {
+  if ui.is_pressed(:char('-')) { app.change_comfort(library, -1) }
+  if ui.is_pressed(:char('+')) or ui.is_pressed(:char('=')) { app.change_comfort(library, 1) }
+}
+
 // The tabs' whole titles and the comfort level need this many columns.
 const wide_header = 72
 
@@ -244,4 +258,9 @@ fn show_header(library: Library, edit state: State) {
 
     ui.label("Comfort {state.app.plan.comfort}% (-/+)", align: :right, width: :fill)
   }))
+}
+
+fn show_footer(notice: Str) {
+  ui.label(" {notice}", style: Style { bold: true })
+  ui.key_help()
 }
