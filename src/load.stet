@@ -7,6 +7,7 @@ import ./lesson { Lesson }
 import ./lexicon { Lexicon }
 import ./library { Library }
 import ./names { NameList }
+import ./plain_text { with_plain_lines }
 import ./record { Damaged, Record }
 import ./record_file { RecordFile }
 import ./story { Story }
@@ -17,10 +18,9 @@ fn read_bytes(path: Path) -> List<u8> {
   io.read(path) catch e { fail Unusable { message: "{e}" } }
 }
 
-// Some editors begin a file with a byte-order mark, and some end its lines with CR alone.
 fn decode(path: Path, contents: [u8]) -> Text {
-  text = contents.utf8() else fail Unusable { message: "{io.error(path, :not_utf8)}" }
-  text.trim_prefix("\u{feff}").replace("\r\n", "\n").replace("\r", "\n")
+  with_plain_lines(contents).into_text()
+    else fail Unusable { message: "{io.error(path, :not_utf8)}" }
 }
 
 fn read_text(path: Path) -> Text { decode(path, read_bytes(path)) }

@@ -2,6 +2,7 @@
 // nothing of the library, so a story whose file is missing stays in it like any other.
 import json
 import unicode
+import ./plain_text { with_plain_lines }
 
 // Stories are the names of their files. In each set, the oldest is first.
 pub type Record {
@@ -70,15 +71,9 @@ fn line_for(kind: Str, name: Str) -> Text {
 pub type Damage = no_heading | not_utf8 | not_an_entry | repeated
 pub data Damaged { line_number: Int, damage: Damage }
 
-// Some editors begin a file with a byte-order mark, and some end its lines with CR alone.
-fn plain_lines(contents: [u8]) -> List<u8> {
-  unmarked = contents.strip_prefix("\u{feff}") else contents
-  unmarked.replace("\r\n", "\n").replace("\r", "\n")
-}
-
 // Says that a file is somebody's record, even if it's damaged further down.
 pub fn begins_with_heading(contents: [u8]) -> Bool {
-  lines = plain_lines(contents)
+  lines = with_plain_lines(contents)
   for bytes in lines.split('\n') {
     line = unicode.trim(bytes.utf8() else return false)
     if not line.is_empty() { return line == heading }
@@ -88,7 +83,7 @@ pub fn begins_with_heading(contents: [u8]) -> Bool {
 }
 
 pub fn parse(contents: [u8]) -> Record {
-  lines = plain_lines(contents)
+  lines = with_plain_lines(contents)
   var record = Record {}, line_number = 0, has_heading = false
   for bytes in lines.split('\n') {
     line_number += 1
