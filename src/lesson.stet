@@ -22,13 +22,13 @@ pub type Lesson {
   known_words: Frozen<Set<Text>>,  // These are from the tutor's list.
   first_record: Frozen<Record>,
   pub readonly record: Frozen<Record>,
-  // The record's words, oldest first. One that it spells in several ways is here once.
-  pub readonly learned: Frozen<List<Text>>,
+  // The record's learned words, oldest first. One that it spells in several ways is here once.
+  pub readonly distinct_learned: Frozen<List<Text>>,
   pub readonly library: Frozen<Library>,
   past: List<Frozen<Step>> = [],
 }
   // The library is never behind the record, and nothing else counts as known or read.
-  claim @library.read_files == @record.finished
+  claim @library.read_files == @record.read_files
   claim @library.known == all_known(@lexicon, @known_words, @record.learned)
 
 // Returns the known words, and the dictionary forms that the learned words stand for.
@@ -81,8 +81,8 @@ pub fn Lesson.new(take library: Library, take lexicon: Lexicon, take record: Rec
     known_words: Frozen.of(copy library.known),
     first_record,
     record: first_record,
-    learned: each_once(first_record.learned),
-    library: Frozen.of(library.with_known(known).with_read_files(first_record.finished)),
+    distinct_learned: each_once(first_record.learned),
+    library: Frozen.of(library.with_known(known).with_read_files(first_record.read_files)),
   }
 }
 
@@ -93,8 +93,14 @@ fn Lesson.with_record(self, take record: Frozen<Record>, take past: List<Frozen<
   claim have_same_stories(result.library, @library)
 
   known = all_known(@lexicon, @known_words, record.learned)
-  library = @library.with_known(known).with_read_files(record.finished)
-  Lesson { ..self, record, learned: each_once(record.learned), library: Frozen.of(library), past }
+  library = @library.with_known(known).with_read_files(record.read_files)
+  Lesson {
+    ..self,
+    record,
+    distinct_learned: each_once(record.learned),
+    library: Frozen.of(library),
+    past,
+  }
 }
 
 // Returns the dictionary form that a learned word stands for with today's table, if any.
@@ -132,10 +138,10 @@ pub fn Lesson.after(self, take change: Change) -> Lesson {
   }
 
   claim every story: Text {
-    result.record.finished.has(story) == match change {
-      :finish(added, _) => story == added or @record.finished.has(story)
-      :take_back_story(removed) => story != removed and @record.finished.has(story)
-      else => @record.finished.has(story)
+    result.record.read_files.has(story) == match change {
+      :finish(added, _) => story == added or @record.read_files.has(story)
+      :take_back_story(removed) => story != removed and @record.read_files.has(story)
+      else => @record.read_files.has(story)
     }
   }
 
@@ -160,8 +166,8 @@ pub fn Lesson.after(self, take change: Change) -> Lesson {
     :list(story) => @record.with_listed(story)
     :unlist(story) => @record.without_listed(story)
     :learn(word) => @record.with_learned([word])
-    :finish(story, words) => @record.with_learned(words).with_finished(story)
-    :take_back_story(story) => @record.without_finished(story)
+    :finish(story, words) => @record.with_learned(words).with_read_file(story)
+    :take_back_story(story) => @record.without_read_file(story)
     :take_back_word(word) => @record.without_learned(@learned_as(word))
   }
 
@@ -198,7 +204,7 @@ pub proof fn undoing_restores(lesson: Lesson, change: Change) {
 
 // Returns the books that the record has gained as read since the start, oldest first.
 pub fn Lesson.newly_read(self) -> List<Size> {
-  @library.ids_of(@record.finished.difference(@first_record.finished))
+  @library.ids_of(@record.read_files.difference(@first_record.read_files))
 }
 
 // Returns the words that the record has gained since the start, oldest first. One that it had in

@@ -54,7 +54,7 @@ fn file_at(place: Place) -> Text { "00{place}.txt" }
 // Returns the change that the tutor's keys would make, if any.
 fn Lesson.change_for(self, move: Move) -> Change? {
   match move {
-    :toggle(place) | :finish(place, _) if @record.finished.has(file_at(place)) => none
+    :toggle(place) | :finish(place, _) if @record.read_files.has(file_at(place)) => none
     :toggle(place) if @record.listed.has(file_at(place)) => :unlist(file_at(place))
     :toggle(place) => :list(file_at(place))
     :learn(word) => :learn(word.text)
@@ -98,7 +98,7 @@ test "after any changes, undoing restores all that was there, and so does starti
 
 fn Lesson.readable_files(self, comfort: Comfort) -> Set<Text> {
   readable = @library.books.filter(book => book.coverage.is_readable(comfort))
-  Set.of(readable.map(book => book.story.file_name)).difference(@record.finished)
+  Set.of(readable.map(book => book.story.file_name)).difference(@record.read_files)
 }
 
 test "finishing the whole list, in any order, makes readable just what it promised" (

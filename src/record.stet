@@ -7,15 +7,15 @@ import ./plain_text { with_plain_lines }
 // Stories are the names of their files. In each set, the oldest is first.
 pub type Record {
   pub readonly listed: Set<Text> = Set(),
-  pub readonly finished: Set<Text> = Set(),
+  pub readonly read_files: Set<Text> = Set(),
   pub readonly learned: Set<Text> = Set(),
 }
-  claim every story in @listed { not @finished.has(story) }
+  claim every story in @listed { not @read_files.has(story) }
 
 pub fn Record.new() -> Record { Record {} }
 
 pub fn Record.with_listed(self, story: Text) -> Record {
-  require not @finished.has(story)
+  require not @read_files.has(story)
 
   var record = self
   record.listed.add(story)
@@ -27,18 +27,18 @@ pub fn Record.without_listed(self, story: Text) -> Record {
 }
 
 pub proof fn unlisting_undoes_listing(record: Record, story: Text) {
-  require not record.listed.has(story), not record.finished.has(story)
+  require not record.listed.has(story), not record.read_files.has(story)
 
   claim record.with_listed(story).listed.keys() == record.listed.keys() + [story]
   claim record.with_listed(story).without_listed(story).listed.keys() == record.listed.keys()
 }
 
-pub fn Record.with_finished(self, story: Text) -> Record {
-  Record { ..@without_listed(story), finished: @finished.union(Set.of([story])) }
+pub fn Record.with_read_file(self, story: Text) -> Record {
+  Record { ..@without_listed(story), read_files: @read_files.union(Set.of([story])) }
 }
 
-pub fn Record.without_finished(self, story: Text) -> Record {
-  Record { ..self, finished: @finished.filter(other => other != story) }
+pub fn Record.without_read_file(self, story: Text) -> Record {
+  Record { ..self, read_files: @read_files.filter(other => other != story) }
 }
 
 pub fn Record.with_learned(self, words: [Text]) -> Record {
@@ -55,7 +55,7 @@ pub const heading = "almost-read record"
 
 pub fn Record.text(self) -> Text {
   lines = @listed.map(story => line_for("listed", story))
-    + @finished.map(story => line_for("read", story))
+    + @read_files.map(story => line_for("read", story))
     + @learned.map(word => line_for("learned", word))
   "{heading}\n{lines.join("")}"
 }
@@ -104,8 +104,8 @@ pub fn parse(contents: [u8]) -> Record {
 fn Record.add_entry(edit self, line: Str, line_number: Int) {
   (kind, name) = parse_entry(line) else fail Damaged { line_number, damage: :not_an_entry }
   is_new = match kind {
-    "listed" => not @finished.has(name) and @listed.add(name)
-    "read" => not @listed.has(name) and @finished.add(name)
+    "listed" => not @read_files.has(name) and @listed.add(name)
+    "read" => not @listed.has(name) and @read_files.add(name)
     "learned" => @learned.add(name)
     else => fail Damaged { line_number, damage: :not_an_entry }
   }

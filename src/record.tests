@@ -2,7 +2,7 @@ const sample = "almost-read record\nlisted c.txt\nlisted my story.txt\nread a.tx
 
 test "a record is a line for each story and word, with the oldest first" {
   record = parse(sample)
-  expect record.listed.keys() == ["c.txt", "my story.txt"] and record.finished.keys() == ["a.txt"]
+  expect record.listed.keys() == ["c.txt", "my story.txt"] and record.read_files.keys() == ["a.txt"]
   expect record.learned.keys() == ["net", "bat (animal)"] and record.text() == sample
 }
 
@@ -45,16 +45,16 @@ test "a story or a list never passes for a record" {
   }
 }
 
-fn expect_round_trip(listed: [Text], finished: [Text], learned: [Text]) {
+fn expect_round_trip(listed: [Text], read_files: [Text], learned: [Text]) {
   record = Record {
     listed: Set.of(listed),
-    finished: Set.of(finished).difference(Set.of(listed)),
+    read_files: Set.of(read_files).difference(Set.of(listed)),
     learned: Set.of(learned),
   }
 
   back = parse(record.text())
   expect back.listed.keys() == record.listed.keys()
-    and back.finished.keys() == record.finished.keys()
+    and back.read_files.keys() == record.read_files.keys()
   expect back.learned.keys() == record.learned.keys()
 }
 
@@ -76,10 +76,10 @@ test "odd names and words are read back just as they were" {
 
 test "any record is read back just as it was" (
   listed: List<Text>,
-  finished: List<Text>,
+  read_files: List<Text>,
   learned: List<Text>,
 ) {
-  expect_round_trip(listed, finished, learned)
+  expect_round_trip(listed, read_files, learned)
 }
 
 test "any text is refused or read, and never causes a panic" (line: List<u8>) {

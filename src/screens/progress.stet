@@ -19,7 +19,7 @@ pub fn show(lesson: Lesson, edit app: App, edit selected: Size) -> Change? {
     }
   })
 
-  count = lesson.learned.size
+  count = lesson.distinct_learned.size
   ui.panel("Learned: {look.words(count)}", height: :weighted(3), () => {
     if count == 0 {
       ui.text("No word has been learned yet. Press k on a new one to learn it.")
@@ -43,7 +43,7 @@ pub fn show(lesson: Lesson, edit app: App, edit selected: Size) -> Change? {
 }
 
 fn word_at(lesson: Lesson, row: Size) -> Text {
-  lesson.first_spelling(lesson.learned.value[lesson.learned.size - 1 - row])
+  lesson.first_spelling(lesson.distinct_learned.value[lesson.distinct_learned.size - 1 - row])
 }
 
 // A word's share of its row. At 80 columns, the rest has room for the note on an ambiguous one.
