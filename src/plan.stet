@@ -131,7 +131,9 @@ pub fn Plan.new(library: Library, comfort: Comfort, take listed: List<Size>) -> 
 }
 
 // Returns the plan with this book added to the end of the list, or removed if it's already there.
-pub fn Plan.toggled(self, library: Library, id: Size) -> Plan {
+// This only serves the preview. Space changes the record instead, by `Lesson.after`, and then
+// `App.follow` makes a new plan from the record's list.
+fn Plan.toggled(self, library: Library, id: Size) -> Plan {
   claim result.is_right(library) and result.comfort == @comfort
   claim result.listed
     == if @listed.has(id) { @listed.filter(other => other != id) } else { @listed + [id] }
@@ -141,6 +143,23 @@ pub fn Plan.toggled(self, library: Library, id: Size) -> Plan {
 
   listed = if @listed.has(id) { @listed.filter(other => other != id) } else { copy @listed + [id] }
   Plan.new(library, @comfort, listed)
+}
+
+// Adding a book and removing it again leaves the plan just as it was. For Space,
+// `record.unlisting_undoes_listing` says the same of the list that its plan is made from.
+pub proof fn removing_undoes_adding(
+  library: Library,
+  comfort: Comfort,
+  listed: List<Size>,
+  id: Size,
+) {
+  require not listed.has(id)
+
+  claim if Plan.new(library, comfort, listed) returns before {
+    if before.toggled(library, id) returns added {
+      if added.toggled(library, id) returns after { after == before }
+    }
+  }
 }
 
 pub fn Plan.study_list(self) -> List<Text> {
@@ -176,23 +195,6 @@ pub fn Plan.taught_by(self, library: Library, id: Size) -> List<Text> {
   new_words = library.books[id].new_words
   new_words.keys()
     .filter(meaning => if is_listed { @study.has(meaning) } else { new_words[meaning] >= repeated })
-}
-
-// Adds a book and removes it again, and says whether the plan is just as it was.
-pub fn removing_undoes_adding(
-  library: Library,
-  comfort: Comfort,
-  listed: List<Size>,
-  id: Size,
-) -> Bool {
-  require not listed.has(id)
-
-  claim result
-
-  before = Plan.new(library, comfort, listed)
-  after = before.toggled(library, id).toggled(library, id)
-  prove identical(after.listed, listed)
-  after == before
 }
 
 // What having one book on the list brings that the rest of the list doesn't. The words have the
