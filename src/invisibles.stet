@@ -20,10 +20,14 @@ import unicode
 import ./characters { is_apostrophe, is_invisible, is_space }
 
 pub fn without_invisibles(text: Str) -> Text {
-  if text.is_ascii() or not text.chars.any(is_invisible) { return text }
+  if text.is_ascii() { text } else { map_visible(text, char => char) }
+}
+
+// Drops the invisible characters and replaces each of the others, in one pass.
+pub fn map_visible(text: Str, replacement: fn(Char) -> Char) -> Text {
   var visible = ""
   for char in text.chars {
-    if not is_invisible(char) { visible.push_char(char) }
+    if not is_invisible(char) { visible.push_char(replacement(char)) }
   }
 
   visible

@@ -1,12 +1,12 @@
 // Which spellings are the same word, and what a spelling's case is.
 import unicode
-import ./invisibles { trim_spacing, without_invisibles }
+import ./invisibles { map_visible, trim_spacing, without_invisibles }
 
 // Spellings match whatever their case, their kind of apostrophe or hyphen, or the way that an
 // accent was typed. Invisible characters, such as soft hyphens, are dropped.
 pub fn key(spelling: Str) -> Text {
   if spelling.is_ascii() { return spelling.lower_ascii() }
-  without_second_dots(unicode.lower(with_plain_marks(without_invisibles(spelling))))
+  without_second_dots(unicode.lower(map_visible(spelling, plain_mark)))
 }
 
 // Two dictionary forms are one word if this is the same for both. Unlike a key, it keeps the case.
@@ -28,7 +28,7 @@ table plain_mark(char: Char) -> Char {
   else                     => char
 }
 
-pub fn with_plain_marks(take text: Text) -> Text {
+pub fn with_plain_marks(text: Str) -> Text {
   if text.chars.all(char => plain_mark(char) == char) { return text }
   var plain = ""
   for char in text.chars { plain.push_char(plain_mark(char)) }
