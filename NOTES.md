@@ -54,8 +54,10 @@ None.
 - Forms match whatever their case, but accents matter. Dictionary forms keep their case, so "essen"
   and "Essen" are two. Case follows Unicode's general rules, so Turkish "Işık" doesn't match "ışık",
   nor "STRASSE" "Straße", unless the table lists that spelling.
-- A word's first spelling is the table's, or else the known words', or else the record's. A new word
-  that only a story has is shown in lower case, without its invisible characters.
+- `'` and `’` are the same, and so are `-` and the hyphens U+2010 and U+2011.
+- Dictionary forms that differ only in invisible characters are one word in the table, the known words
+  and the record. It's shown and printed as it's first spelled, in that order, so a Persian word keeps
+  its U+200C. A new word that only a story has is shown in lower case, without its invisible characters.
 - A mark that changes the direction of text, such as U+200E, is neither drawn nor printed in a word.
   A soft hyphen is printed, but isn't drawn where words are chosen.
 
@@ -64,29 +66,39 @@ None.
   listed number with other punctuation is, such as "5-year-old", "24/7" or "90's".
 - A language that's written without spaces needs them, or zero-width ones, between its words. So in a
   story, U+200B is a space, though it can't be seen.
-- Punctuation splits a word unless it's in a listed form. An apostrophe splits one only if the table
-  has the short part, such as `l'` or `'s`, and then what's left may be split again, as in "he'd've".
+- A form in the table or the known words is one word wherever a story has it, whatever punctuation it
+  has, as with `p.m.`, `col·legi` and `jack-o'-lantern`.
+- Other punctuation splits a word. An apostrophe splits one only if the table has the short part, such
+  as `l'` or `'s`, and then what's left may be split again, as in "he'd've".
 - A listed form is found beside any listed beginnings and endings, as in "l'après-midi". It takes all
   of the punctuation that it's listed with, as "C++" and "friend(s)" do.
 - Beside a hyphen, a listed form is found inside a longer compound, so "après-midi-là" has
   "après-midi". Beside an apostrophe it's found only if the table has the beginning or the ending, so
   "can" isn't found in "can't", nor "col·legi" in "col·legi's" unless `'s` is listed.
-- Where listed forms overlap, the one that begins first is found. One with no punctuation but
-  apostrophes gives way, so "d'après-midi" has "après-midi" even if the table has "d'après" too.
+- Where listed forms overlap, the one that begins first is found, and of two that begin together, the
+  longer. One with no punctuation but apostrophes gives way, so "d'après-midi" has "après-midi" even if
+  the table has "d'après" too.
 - A listed form may follow a number if it has punctuation between its letters. So "6p.m." has "p.m.",
   and "1st." doesn't have "st.".
-- If a word has an apostrophe on each side, the table's form with both comes first, as in "'n'", and
-  then the one that ends with it.
+- An apostrophe directly before or after a word is part of it if the table lists the word that way, as
+  in `po',poco` or `'em,they`, and is otherwise punctuation. With one on each side, the form with both
+  comes first, as in "'n'", and then the one that ends with it.
 
 ### Names that aren't listed
 - A name that isn't listed is a word that isn't in the table or the known words, has a capital in the
   middle of a sentence, and is never in lower case in that story. So "Monday" passes for one if the
   table leaves it out. Each story is judged alone, so "Nora" has to be listed if in some story she only
   begins sentences or lines.
+- A word is in the middle of a sentence if nothing lies between it and the word before but these: spaces
+  of any width, commas, numbers such as "3rd" or "9:30", `&`, `(`, `)` and `_`. A semicolon may be among
+  them, unless the word begins with a Greek letter, since it's Greek's question mark. A line break or a
+  tab may end a sentence, and so may a hyphen, unless it's all that's between the two words, as in
+  "Jean-Luc".
 - A number that keeps a sentence going may have `.`, `:` or `/` between its digits, or an apostrophe, as
   "'90s" does. A hyphen is no part of it, so "In 1990-91, Nora" doesn't show a name.
-- The punctuation that ends a listed form, such as "hey!", may end its sentence too, unless a comma
-  directly follows. A sign, as in "C++" or "C#", never does.
+- The punctuation that ends a listed form, such as "p.m." or "hey!", may end its sentence too, unless a
+  comma directly follows, as in "At 6 p.m., Nora came." A sign, as in "C++" or "C#", never does. Nor does
+  the full stop of a form that has a capital in the story, so "Mr. Darcy" shows that "Darcy" is a name.
 - A word that's all capitals may be a shout, so neither "NASA" nor "NASA's" shows that it's a name.
 - An ending doesn't make a name, so "I'm" is a word, and so is "Dad'll" if the table has "dad". A name
   of that shape, such as "T'challa", has to be listed.
@@ -97,6 +109,10 @@ None.
 - A listed name is set aside even if the table has it with a full stop, as with "Jan" and "Jan.", or
   has the whole of one with a hyphen. It isn't split at its own apostrophe, so "O'Brien" is whole even
   if the table has `o'`.
+- A listed name of several words or with hyphens, such as "van Gogh" or "al-Rashid", is set aside whole
+  wherever its words stand together with its own punctuation. Spaces and line breaks between them don't
+  matter. On its own, a part is a name only if neither the table nor the known words have it. So with
+  "Rose Lee" listed and "rose" in the table, "Rose" has to be listed too to be set aside alone.
 - Only the punctuation between a listed name's words has to be in the story, so "Dr." lists "Dr".
   Spaces beside it don't matter, so "J.R. Lee" is found in "J. R. Lee".
 - A name doesn't stand whole if its first or last word is part of a longer word. With "p.m." and
@@ -129,17 +145,27 @@ None.
 ### Keys and screens
 - `k` and `x` act on the selection in the panel that has the focus. If that has no selected word, `k`
   says how to select one. `s` acts on the study list's selected word, whichever panel has the focus.
+- If no word has been selected in a story, or the last one is off the screen, Right selects the first
+  unfamiliar word from the top row onward, and Left the nearest from the bottom row backward. Both wrap
+  round at the ends.
 - Once the word that's selected in a story's text is familiar, nothing is selected there, and Left and
   Right go on from where it was, if that's on the screen.
 - A selected word that's split between rows is on the screen while any of it is. From the screen's
   edges, Left and Right go by the row where a word begins.
 - The meanings of the word that's selected in a story's text take up to five rows below it. The text
   scrolls only if they would hide that word.
-- The key words take ten rows at most, and then scroll.
+- A long word in a list takes further rows. The key words take ten rows at most, and then scroll.
 - A story that's finished while it's open stays open.
 - Undoing leaves the comfort level, the tab and the selection as they are.
 
 ### The record
+- A name or a word that has a control character, a direction mark such as U+200E, a space at either end
+  or a `"` at its start is written as a JSON string.
+- A line that's no entry is damage, and so is a story or a word that's there twice in exactly the same
+  spelling. The program also doesn't start if the record is the table or a list.
+- Saving uses hidden files beside the record, which a crash may leave behind, and which do no harm.
+- If the table comes to make a learned word just an inflected form, the word stands for its dictionary
+  form, or for none if there are several.
 - Progress leaves out a story whose file is missing. It has a word that stands for nothing, and says so.
 - A record keeps each spelling that it has of a word, and Progress has the word once. Taking it back
   takes them all, and any other learned words that the table has merged with it.

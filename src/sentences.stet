@@ -1,5 +1,5 @@
 // Whether two words are in one sentence, so that the second one's capital isn't just a sentence's.
-// README.md gives the rule in a tutor's words.
+// NOTES.md gives the rule in a tutor's words.
 import unicode
 import ./characters { continues_word, is_apostrophe, starts_word }
 import ./invisibles { without_invisibles }
